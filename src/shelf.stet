@@ -1,0 +1,29 @@
+// The shelf of finished tasks, which new work is compared with.
+import fields
+import server/backend { Staff, Tx, User }
+import ../share/days { Days }
+import ./access
+import ./state { FinishedTask, Note, State, Title }
+
+// A finished task as the page has it.
+pub data Task { title: Title, days: Days, note: Note = "" }
+
+pub data Shelved { key id: Text, task: Task }
+
+pub Shelved is fields.Fields
+
+pub fn shown(id: Str, saved: FinishedTask) -> Shelved {
+  Shelved { id, task: Task { title: saved.title, days: saved.days, note: saved.note } }
+}
+
+fn Task.saved(self) -> FinishedTask { FinishedTask { title: @title, days: @days, note: @note } }
+
+// Gives the shortest task first.
+export query list(user: User, db: State) -> List<Shelved> {
+  tasks = access.finished_tasks(db, user).map(((id, saved)) => shown(id, saved))
+  tasks.sorted_by(it => it.task.days)
+}
+
+export mutation add(_: Staff, edit db: State, edit tx: Tx, task: Task) {
+  db.shelf.insert(tx.new_id(), task.saved())
+}
