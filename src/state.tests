@@ -12,16 +12,16 @@ fn is_allowed(user_id: Str, role: Int = 0, make_edit: fn(edit State)) -> Bool {
   tx.broken_rule is none  // It's an Error, whose text() is the rule's message, or else its name.
 }
 
-test "only staff can set someone else's name" {
+test "only a lead can set someone else's name" {
   expect is_allowed("ann", current => current.names.put("ann", "Ann"))
   expect not is_allowed("bo", current => current.names.put("ann", "Ann"))
-  expect is_allowed("bo", Role.staff.rank(), current => current.names.put("ann", "Ann"))
+  expect is_allowed("bo", Role.lead.rank(), current => current.names.put("ann", "Ann"))
 }
 
 test "only a lead changes the shelf" {
   task = FinishedTask { title: "Search", days: 8 }
   id = each("login", "search")
-  expect is_allowed("lee", Role.staff.rank(), current => current.shelf.put(id, task))
+  expect is_allowed("lee", Role.lead.rank(), current => current.shelf.put(id, task))
   expect not is_allowed("ann", current => current.shelf.put(id, task))
   expect not is_allowed("ann", current => current.shelf.remove("login"))
 }

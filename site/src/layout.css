@@ -1,0 +1,17 @@
+.account { display: flex; align-items: center; gap: 0.5rem; color: inherit; text-decoration: none }
+
+.entrance {
+  display: grid;
+  grid-template-columns: repeat(auto-fit, minmax(min(19rem, 100%), 1fr));
+  place-content: center;
+  align-items: center;
+  gap: 2rem 4rem;
+  max-width: 56rem;
+  min-height: 100dvh;
+  margin-inline: auto;
+  padding: 1.5rem;
+}
+
+.pitch { display: grid; gap: 0.75rem; font-size: 1.125rem }
+.pitch .mark { width: 3rem; height: 3rem; color: var(--primary-text) }
+.pitch .name { font-size: 2.25rem; font-weight: 700; letter-spacing: -0.03em; line-height: 1.1 }
