@@ -6,6 +6,7 @@
 
 .shell > main { max-width: 64rem }
 .short-form { max-width: 28rem }
+.form-dialog { width: 34rem }
 
 /* People's own words keep their line breaks, and a long link can't widen the page. */
 .written { white-space: pre-line; overflow-wrap: anywhere }
@@ -18,3 +19,15 @@ h1, h2, h3 { overflow-wrap: anywhere }
 .sign-in-again > .row { order: -1 }
 .sign-in-again::backdrop { background: var(--background) }
 fieldset[name=code] { display: contents }
+
+/* A row's title, with up to two lines about it. */
+.titled { display: grid; gap: 0.125rem; overflow-wrap: anywhere }
+.titled > strong { font-weight: 550 }
+.titled > small {
+  display: -webkit-box;
+  -webkit-box-orient: vertical;
+  -webkit-line-clamp: 2;
+  overflow: hidden;
+  color: var(--muted-foreground);
+  font-weight: normal;
+}

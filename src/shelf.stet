@@ -1,4 +1,5 @@
 // The shelf of finished tasks, which new work is compared with.
+import calls { Edit, Seen }
 import fields
 import server/backend { Staff, Tx, User }
 import ../share/days { Days }
@@ -26,4 +27,16 @@ export query list(user: User, db: State) -> List<Shelved> {
 
 export mutation add(_: Staff, edit db: State, edit tx: Tx, task: Task) {
   db.shelf.insert(tx.new_id(), task.saved())
+}
+
+export mutation update(lead: Staff, edit db: State, id: Text, change: Edit<Task>) -> Task {
+  task = change.over(shown(id, access.finished_task(db, lead, id)).task)
+  db.shelf.put(id, task.saved())
+  task
+}
+
+export mutation remove(lead: Staff, edit db: State, seen: Seen<Shelved>) {
+  id = seen.value.id
+  seen.check_unchanged(shown(id, access.finished_task(db, lead, id)))
+  db.shelf.remove(id)
 }

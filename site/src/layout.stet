@@ -2,6 +2,7 @@
 import avatar { Avatar }
 import icons { Icon }
 import router
+import widgets/dialog
 import ../../src/account
 import ./sign_in { SignInAgain }
 
@@ -43,6 +44,7 @@ pub view Shell(children: view()) in Layout {
       </div>
     </header>
     <main class="flow">children()</main>
+    <dialog.ConfirmDialog/>
   </div>
 }
 
@@ -74,3 +76,8 @@ pub view Entrance(children: view()) {
 // An input and its label. If what's typed is refused, Stet puts the reason after the label, inside
 // the div.
 pub view Field(label: Str, ...input) {<div><label>{label} <input .../></label></div>}
+
+// The same for several lines.
+pub view LongField(label: Str, hint: Str, ...textarea) {
+  <div><label>{label} <textarea ...></textarea> <small>{hint}</small></label></div>
+}

@@ -1,20 +1,105 @@
 // The finished tasks. Everyone can read them, and a lead keeps them.
+import calls
+import icons { Icon }
 import extra/data_table { DataTable }
+import widgets/dialog
 import ../../share/days { in_days }
-import ../../src/shelf
+import ../../src/account
+import ../../src/shelf { Shelved }
 import ./layout { Shell }
+import ./shelf_forms { EditTaskDialog, NewTaskDialog }
 
 view ShelfScreen() at "/" in Shell {
   live tasks = await Server.shelf.list()
-  live columns = [data_table.column("task.title", "Task"), data_table.column("task.days", "Took")]
-  live table = data_table.table(@tasks, shelved => shelved.id, @columns, default_sort: "task.days")
+  live is_lead = await Server.account.is_lead()
+  var is_adding = false
+  var editing_id: Text? = none
 
+  <title>"The shelf"</title>
   <header>
-    <h1>"The shelf"</h1>
+    <hgroup>
+      <h1>"The shelf"</h1>
+      <p>"Finished tasks, and the days that each one really took."</p>
+    </hgroup>
+    if @is_lead {
+      <button class="primary" on.click={@is_adding = true}>
+        <Icon name={icons.plus}/>"Add a task"
+      </button>
+    }
   </header>
-  <DataTable table={@table} label="Finished tasks" empty="The shelf is empty.">
+  if @tasks.is_empty() {
+    <div class="empty">
+      <Icon name={icons.library}/>
+      <h2>"The shelf is empty"</h2>
+      <p>
+        if @is_lead {
+          "Add five to fifteen tasks that the team remembers, from tiny to huge."
+        } else {
+          "A lead will put the team's finished tasks here."
+        }
+      </p>
+    </div>
+  } else {
+    <TaskTable tasks={@tasks} is_lead={@is_lead} on.edit={@editing_id = value}/>
+  }
+
+  if @is_adding { <NewTaskDialog on.close={@is_adding = false}/> }
+  if @tasks.first_where(it => it.id == @editing_id) is some(shelved) {
+    <EditTaskDialog shelved={shelved} on.close={@editing_id = none}/>
+  }
+}
+
+fn task_columns(is_lead: Bool) -> List<data_table.Column> {
+  var columns: List<data_table.Column> = [
+    data_table.column("task.title", "Task", cell_class: "wrap", also_shows: ["task.note"]),
+    data_table.column("task.days", "Took", width: 120),
+  ]
+
+  if is_lead {
+    columns.push(data_table.actions_column("Change", width: 104))
+  }
+
+  columns
+}
+
+view TaskTable(tasks: List<Shelved>, is_lead: Bool, on.edit: Text) {
+  live columns = task_columns(is_lead)
+  live table = data_table.table(tasks, shelved => shelved.id, @columns, default_sort: "task.days")
+
+  <DataTable table={@table} label="Finished tasks">
     view cell(shelved, field) {
-      if field == "task.days" { {in_days(shelved.task.days)} } else { {shelved.task.title} }
+      match field {
+        "task.title" => <div class="titled">
+          <strong>{shelved.task.title}</strong>
+          <small>{shelved.task.note}</small>
+        </div>
+        "task.days" => <span class="took">{in_days(shelved.task.days)}</span>
+        else => <TaskButtons shelved={shelved} on.edit={on.edit(shelved.id)}/>
+      }
     }
   </DataTable>
+}
+
+view TaskButtons(shelved: Shelved, on.edit) {
+  live title = shelved.task.title
+  live decision = calls.deciding_on(shelved)
+
+  <button class="ghost icon small" aria-label="Edit {@title}" on.click={on.edit()}>
+    <Icon name={icons.pencil}/>
+  </button>
+  <button
+    class="ghost icon small"
+    aria-label="Remove {@title}"
+    on.click={
+      if await dialog.confirm(
+        "Take “{@title}” off the shelf?",
+        accept: "Remove",
+        is_destructive: true,
+      ) {
+        await Server.shelf.remove(@decision.seen)
+      }
+    }
+  >
+    <Icon name={icons.trash}/>
+  </button>
 }

@@ -1,0 +1,16 @@
+// The frame and the buttons of a form that opens over the screen.
+import widgets/dialog
+
+pub view FormDialog(title: Str, on.close, children: view()) {
+  <dialog.Dialog class="form-dialog" aria-label={title} on.close={on.close()}>
+    <h2>{title}</h2>
+    children()
+  </dialog.Dialog>
+}
+
+pub view FormButtons(accept: Str, on.cancel) {
+  <footer>
+    <button type="button" on.click={on.cancel()}>"Cancel"</button>
+    <button class="primary">{accept}</button>
+  </footer>
+}
