@@ -1,0 +1,28 @@
+// A range of days, and how it's worded.
+import ./days { Days, figure, in_days }
+
+// An end that's none is open.
+pub data Range { low: Days? = none, high: Days? = none }
+
+// A range that's open at both ends says nothing.
+pub fn Range.has_an_end(self) -> Bool { @low is not none or @high is not none }
+
+// Whether `days` is inside the range, and not at one of its ends.
+pub fn Range.surrounds(self, days: Days) -> Bool {
+  if @low is some(low) and days <= low { return false }
+  if @high is some(high) and days >= high { return false }
+  true
+}
+
+pub fn Range.words(self) -> Text {
+  match (@low, @high) {
+    (some(low), some(high)) => "{figure(low)}–{in_days(high)}"
+    (some(low), none) => "Over {in_days(low)}"
+    (none, some(high)) => "Under {in_days(high)}"
+    (none, none) => "No range"
+  }
+}
+
+expect Range { low: 2.5, high: 8 }.words() == "2.5–8 days"
+expect Range { low: 21 }.words() == "Over 21 days"
+expect Range { high: 1 }.words() == "Under 1 day"
