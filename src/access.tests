@@ -1,9 +1,13 @@
+import calls { Seen }
 import server/access_test { Customer }
-import server/scenarios { anonymous }
+import server/scenarios { TestClient, anonymous }
 import server/two_worlds
 import ./account { joined, signed_in }
+import ./helpers { post_round }
 import ./main { play }
 import ./people { invited }
+import ./rounds
+import ./shelf { Task }
 
 // This fails if a user can see or change what's another's, or use what's only for leads. It finds
 // each export by itself, and the list has those that are meant for the whole team.
@@ -13,6 +17,8 @@ test "each route keeps users apart" with scenarios {
     :shared("/_calls/account/join"),
     :shared("/_calls/reset/*"),
     :shared("/_calls/shelf/list"),
+    :shared("/_calls/rounds/list_open"),
+    :shared("/_calls/rounds/one"),
   ])
 }
 
@@ -44,11 +50,22 @@ fn set_up_users(name: Str) -> Customer {
   expect signed_out.post("/_calls/sign_out", "").status() == 204
   ((clerk, _), (leaver, leaver_id)) =
     (invited("clerk-{name}", :lead), invited("left-{name}", :lead))
+  set_up_rounds(admin, name)
   Customer {
     people: [user],
     staff: [copy admin, copy clerk],  // They may see every user's data.
-    staff_only: ["/_calls/people/*", "/_calls/shelf/* except /_calls/shelf/list"],
+    staff_only: [
+      "/_calls/people/*",
+      "/_calls/rounds/* except /_calls/rounds/list_open /_calls/rounds/one",
+      "/_calls/shelf/* except /_calls/shelf/list",
+    ],
     refused: [(signed_out, "/_calls/account/my_name"), (clerk, only_for_admins)],
     leavers: [(leaver, admin.new_call(Server.people.set_disabled(leaver_id, true)))],
   }
+}
+
+fn set_up_rounds(lead: TestClient, name: Str) {
+  lead.send(Server.shelf.add(Task { title: "Login", days: 3 }))
+  mistake = post_round(lead, "A mistake for {name}")
+  lead.send(Server.rounds.delete(Seen.of(lead.send(Server.rounds.one(mistake)))))
 }

@@ -2,6 +2,7 @@
 import server/scenarios { TestClient }
 import ../share/days { Days }
 import ./people { invited }
+import ./rounds { Brief }
 import ./shelf { Task }
 
 const usual_shelf: List<(Text, Days)> = [
@@ -14,4 +15,9 @@ pub fn lead_with_shelf() -> TestClient {
   (lee, _) = invited("lee", :lead)
   for (title, days) in usual_shelf { lee.send(Server.shelf.add(Task { title, days })) }
   lee
+}
+
+// Returns the new round's id.
+pub fn post_round(lead: TestClient, title: Str) -> Text {
+  lead.send(Server.rounds.post(Brief { title }))
 }

@@ -7,7 +7,7 @@ import ./main { play }
 test "an engineer reads the shelf, shortest first, and can't change it" with scenarios, test_tabs {
   play(() => {
     (_, ann) = (lead_with_shelf(), joined("ann"))
-    tab = ann.open_tab("/")
+    tab = ann.open_tab("/shelf")
     expect tab.texts(css("td strong"))
       == ["Typo", "Export", "Login", "Webhooks", "Search", "Billing", "Migration"]
     expect tab.texts(css(".took"))
@@ -25,7 +25,7 @@ test "an engineer reads the shelf, shortest first, and can't change it" with sce
 
 test "a lead adds a task, edits it and removes it" with scenarios, test_tabs {
   play(() => {
-    tab = signed_in("admin").open_tab("/")
+    tab = signed_in("admin").open_tab("/shelf")
     tab.click("Add a task")
     tab.type("Title", "Dark mode")
     tab.type("Days it took", "2.5")
@@ -46,7 +46,7 @@ test "a lead adds a task, edits it and removes it" with scenarios, test_tabs {
 
 test "days that no task could take are refused, with the reason" with scenarios, test_tabs {
   play(() => {
-    tab = signed_in("admin").open_tab("/")
+    tab = signed_in("admin").open_tab("/shelf")
     tab.click("Add a task")
     tab.type("Title", "Dark mode")
     tab.type("Days it took", each("0", "-1", "1001"))

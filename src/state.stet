@@ -4,6 +4,7 @@ import server/members
 import server/saved_state
 import server/store
 import ../share/days { Days }
+import ./comparing { Reference }
 import ./roles { Role }
 
 // A form shows the message that follows each `where`.
@@ -17,10 +18,28 @@ pub type Note = Text where it.char_count() <= 2_000, "Keep this to 2,000 charact
 
 pub data FinishedTask { title: Title, days: Days, note: Note = "" }
 
+// An open round has its own copy of the shelf, so that a later edit can't move anyone's range.
+pub type Stage = open(shelf: List<Reference>) | closed(at: Moment)
+
+// A new task, and the estimating of it.
+pub data Round { title: Title, details: Note, posted_by: Text, posted_at: Moment, stage: Stage }
+
+pub data RoundIndexes { open: store.Index<Moment>, closed: store.Index<Moment> }
+
+pub RoundIndexes is store.Indexes<Text, Round> {
+  fn add_keys(edit self, _id: Text, round: Round) {
+    match round.stage {
+      :open(_) => @open.add(round.posted_at)
+      :closed(at) => @closed.add(at)
+    }
+  }
+}
+
 pub type State {
   // By user id. Show these to others, and not email addresses.
   pub names: store.Table<Text, UserName> = store.Table(),
-  pub shelf: store.Table<Text, FinishedTask> = store.Table(),  // by id
+  pub shelf: store.Table<Text, FinishedTask> = store.Table(),                          // by id
+  pub rounds: store.Table<Text, Round, store.InMemory, RoundIndexes> = store.Table(),  // by id
 }
 
 pub State is store.Tables
@@ -47,7 +66,7 @@ pub State is saved_state.Stored {
   // nothing is saved. To add a rule, copy one of these, and test it in state.tests.
   fn rules(before: State, after: State, edit tx: saved_state.Tx) {
     // A new table won't compile until it's listed here. Give it a rule, or write `name: _`.
-    State { names, shelf } = after
+    State { names, shelf, rounds } = after
 
     only_own_name = names.all_changes(before.names, (member_id, _, _) => member_id == tx.user_id)
     tx.guard_rule(
@@ -59,5 +78,18 @@ pub State is saved_state.Stored {
     is_same_shelf = shelf.all_changes(before.shelf, (_, _, _) => false)
     kept_shelf = tx.keeps_rule("only a lead changes the shelf", is_lead or is_same_shelf)
     proved require kept_shelf
+
+    are_same_rounds = rounds.all_changes(before.rounds, (_, _, _) => false)
+    kept_rounds = tx.keeps_rule("only a lead runs a round", is_lead or are_same_rounds)
+    proved require kept_rounds
+
+    only_closes = rounds.all_changes(before.rounds, (_, old_round, new_round) => {
+      (some(was), some(now)) = (old_round, new_round) else return true
+      was.stage == now.stage or (was.stage is :open(_) and now.stage is :closed(_))
+    })
+
+    kept_stages =
+      tx.keeps_rule("a round keeps its shelf until it closes, and never reopens", only_closes)
+    proved require kept_stages
   }
 }

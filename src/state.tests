@@ -1,11 +1,25 @@
 // These tests break each rule in `State.rules` on purpose. The mutations never do, so nothing else
 // would notice if a rule were weakened or removed.
 
-// Returns whether the rules let `user_id` make this edit, starting from a State with one task on
-// the shelf.
+const login = Reference { id: "login", title: "Login", days: 3 }
+const lead = Role.lead.rank()
+
+fn round_at(stage: Stage) -> Round {
+  Round { title: "SSO", details: "", posted_by: "lee", posted_at: Moment.epoch(), stage }
+}
+
+// There's one task on the shelf, an open round and a closed one.
+fn sample_state() -> State {
+  var sample = State {}
+  sample.shelf.insert("login", FinishedTask { title: "Login", days: 3 })
+  sample.rounds.insert("open", round_at(:open([login])))
+  sample.rounds.insert("closed", round_at(:closed(Moment.epoch())))
+  sample
+}
+
+// Returns whether the rules let `user_id` make this edit to the sample.
 fn is_allowed(user_id: Str, role: Int = 0, make_edit: fn(edit State)) -> Bool {
-  var before = State {}
-  before.shelf.insert("login", FinishedTask { title: "Login", days: 3 })
+  before = sample_state()
   var after = copy before, tx = saved_state.fake_tx(user_id, Moment.epoch(), role)
   make_edit(edit after)
   saved_state.run_rules(before, after, edit tx)
@@ -15,13 +29,27 @@ fn is_allowed(user_id: Str, role: Int = 0, make_edit: fn(edit State)) -> Bool {
 test "only a lead can set someone else's name" {
   expect is_allowed("ann", current => current.names.put("ann", "Ann"))
   expect not is_allowed("bo", current => current.names.put("ann", "Ann"))
-  expect is_allowed("bo", Role.lead.rank(), current => current.names.put("ann", "Ann"))
+  expect is_allowed("bo", lead, current => current.names.put("ann", "Ann"))
 }
 
 test "only a lead changes the shelf" {
   task = FinishedTask { title: "Search", days: 8 }
   id = each("login", "search")
-  expect is_allowed("lee", Role.lead.rank(), current => current.shelf.put(id, task))
+  expect is_allowed("lee", lead, current => current.shelf.put(id, task))
   expect not is_allowed("ann", current => current.shelf.put(id, task))
   expect not is_allowed("ann", current => current.shelf.remove("login"))
+}
+
+test "only a lead runs a round" {
+  (id, closed) = (each("open", "new"), round_at(:closed(Moment.epoch())))
+  expect is_allowed("lee", lead, current => current.rounds.put(id, closed))
+  expect not is_allowed("ann", current => current.rounds.put(id, closed))
+}
+
+test "a round keeps its shelf until it closes, and never reopens" {
+  expect not is_allowed(
+    "lee",
+    lead,
+    current => current.rounds.put(each("open", "closed"), round_at(:open([]))),
+  )
 }

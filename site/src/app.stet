@@ -6,6 +6,8 @@ import ./layout { Entrance, Layout }
 import ./account_screen
 import ./people_screen
 import ./reset_screens
+import ./round_screen
+import ./rounds_screen
 import ./shelf_screen
 import ./sign_in { SignInForm }
 

@@ -30,7 +30,8 @@ pub view Shell(children: view()) in Layout {
     <header>
       <a class="brand" href="/"><Icon name={icons.scale}/>"Bigger or Smaller"</a>
       <nav>
-        <NavLink section=""><Icon name={icons.library}/>"Shelf"</NavLink>
+        <NavLink section=""><Icon name={icons.arrow_left_right}/>"Rounds"</NavLink>
+        <NavLink section="shelf"><Icon name={icons.library}/>"Shelf"</NavLink>
         if @is_lead {
           <NavLink section="people"><Icon name={icons.users}/>"People"</NavLink>
         }

@@ -9,7 +9,7 @@ import ../../src/shelf { Shelved }
 import ./layout { Shell }
 import ./shelf_forms { EditTaskDialog, NewTaskDialog }
 
-view ShelfScreen() at "/" in Shell {
+view ShelfScreen() at "/shelf" in Shell {
   live tasks = await Server.shelf.list()
   live is_lead = await Server.account.is_lead()
   var is_adding = false
@@ -93,6 +93,7 @@ view TaskButtons(shelved: Shelved, on.edit) {
     on.click={
       if await dialog.confirm(
         "Take “{@title}” off the shelf?",
+        detail: "Rounds that are already open will still use it.",
         accept: "Remove",
         is_destructive: true,
       ) {

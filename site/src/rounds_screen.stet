@@ -1,0 +1,64 @@
+// The first screen, which has the rounds that are open.
+import icons { Icon }
+import widgets/relative_time { RelativeTime }
+import ../../src/account
+import ../../src/rounds { PostedRound }
+import ../../src/shelf
+import ./layout { Shell }
+import ./round_forms { NewRoundDialog }
+
+view RoundsScreen() at "/" in Shell {
+  live open = await Server.rounds.list_open()
+  live tasks = await Server.shelf.list()
+  live is_lead = await Server.account.is_lead()
+  var is_posting = false
+
+  <title>"Rounds"</title>
+  <header>
+    <hgroup>
+      <h1>"Open rounds"</h1>
+      <p>"Each takes a few comparisons. Nobody sees your range until the round closes."</p>
+    </hgroup>
+    if @is_lead and not @tasks.is_empty() {
+      <button class="primary" on.click={@is_posting = true}>
+        <Icon name={icons.plus}/>"Post a task"
+      </button>
+    }
+  </header>
+  if @open.is_empty() {
+    <NoRounds is_lead={@is_lead} has_shelf={not @tasks.is_empty()}/>
+  } else {
+    <div class="round-cards">
+      for round in @open { <RoundCard round={round}/> }
+    </div>
+  }
+
+  if @is_posting { <NewRoundDialog on.close={@is_posting = false}/> }
+}
+
+view NoRounds(is_lead: Bool, has_shelf: Bool) {
+  <div class="empty">
+    <Icon name={icons.scale}/>
+    <h2>"Nothing to estimate"</h2>
+    if not is_lead {
+      <p>"When a lead posts a task, it will appear here."</p>
+    } else if has_shelf {
+      <p>"Post a task, and the team can start comparing."</p>
+    } else {
+      <p>"New work is compared with finished work, so begin with some tasks that are done."</p>
+      <a class="button primary" href="/shelf">"Stock the shelf"</a>
+    }
+  </div>
+}
+
+view RoundCard(round: PostedRound) {
+  <a class="card round-card" href="/rounds/{round.id}">
+    <div class="titled">
+      <h2>{round.brief.title}</h2>
+      <small>{round.brief.details}</small>
+    </div>
+    <small class="muted">
+      "{round.posted_by}, " <RelativeTime at={round.posted_at} is_past={true}/>
+    </small>
+  </a>
+}

@@ -1,0 +1,66 @@
+// Posting new tasks, and running their rounds.
+import calls { Seen }
+import server/backend { Staff, Tx, User }
+import ./access
+import ./account
+import ./comparing { Reference }
+import ./state { Note, Round, State, Title }
+
+// What a lead writes about a new task.
+pub data Brief { title: Title, details: Note = "" }
+
+pub data PostedRound {
+  key id: Text,
+  brief: Brief,
+  posted_by: Text,
+  posted_at: Moment,
+  closed_at: Moment?,
+}
+
+fn shown(db: State, id: Str, round: Round) -> PostedRound {
+  PostedRound {
+    id,
+    brief: Brief { title: round.title, details: round.details },
+    posted_by: account.name_of(db, round.posted_by),
+    posted_at: round.posted_at,
+    closed_at: if round.stage is :closed(at) { at } else { none },
+  }
+}
+
+export query list_open(user: User, db: State) -> List<PostedRound> {
+  access.open_rounds(db, user).map(((id, round)) => shown(db, id, round))
+}
+
+export query one(_: User, db: State, id: Text) -> PostedRound {
+  shown(db, id, access.round(db, id))
+}
+
+// Returns the round's id.
+export mutation post(lead: Staff, edit db: State, edit tx: Tx, brief: Brief) -> Text {
+  shelf = db.shelf.all()
+    .to_list()
+    .map(((id, task)) => Reference { id, title: task.title, days: task.days, note: task.note })
+  if shelf.is_empty() {
+    fail calls.invalid(
+      "There's nothing to compare it with. Put some finished tasks on the shelf first."
+    )
+  }
+
+  Brief { title, details } = brief
+  id = tx.new_id()
+  db.rounds.insert(id, Round {
+    title,
+    details,
+    posted_by: lead.id,
+    posted_at: tx.now,
+    stage: :open(shelf),
+  })
+
+  id
+}
+
+export mutation delete(_: Staff, edit db: State, seen: Seen<PostedRound>) {
+  id = seen.value.id
+  seen.check_unchanged(shown(db, id, access.round(db, id)))
+  db.rounds.remove(id)
+}

@@ -1,0 +1,57 @@
+import test_tabs { css }
+import server/scenarios { becomes_true, wait }
+import ./account { joined, signed_in }
+import ./helpers { lead_with_shelf, post_round }
+import ./main { play }
+
+test "a task that a lead posts appears for the team, until it's deleted" with scenarios, test_tabs {
+  play(() => {
+    (lee, ann) = (lead_with_shelf().open_tab("/"), joined("ann").open_tab("/"))
+    expect ann.is_visible("Nothing to estimate") and not ann.is_visible("Post a task")
+    lee.click("Post a task")
+    lee.type("Title", "SSO")
+    lee.type(css("textarea"), "SAML only")
+    lee.click("Open the round")
+    expect lee.texts(css("h1")) == ["SSO"] and lee.is_visible("SAML only")
+    expect becomes_true(15s, () => ann.texts(css(".round-card h2")) == ["SSO"])
+
+    lee.click("More")
+    lee.click("Delete the round")
+    lee.click("Delete")
+    expect lee.address() == "/"
+    expect becomes_true(15s, () => ann.is_visible("Nothing to estimate"))
+  })
+}
+
+test "no task is posted while the shelf is empty" with scenarios, test_tabs {
+  play(() => {
+    admin = signed_in("admin")
+    tab = admin.open_tab("/")
+    expect tab.is_visible("Stock the shelf") and not tab.is_visible("Post a task")
+    expect post_round(admin, "SSO") fails e and e.message.contains("nothing to compare it with")
+  })
+}
+
+test "an engineer can't run a round" with scenarios, test_tabs {
+  play(() => {
+    (id, ann) = (post_round(lead_with_shelf(), "SSO"), joined("ann"))
+    tab = ann.open_tab("/rounds/{id}")
+    expect not tab.is_visible("More")
+    round = ann.send(Server.rounds.one(id))
+    expect post_round(ann, "Mine") fails e and e.kind is :forbidden
+    expect ann.send(Server.rounds.delete(Seen.of(round))) fails e and e.kind is :forbidden
+  })
+}
+
+test "a task is posted once, whatever the network does" with scenarios, test_tabs {
+  play(() => {
+    lee = lead_with_shelf()
+    tab = lee.open_tab("/")
+    tab.click("Post a task")
+    tab.type("Title", "SSO")
+    tab.set_network(each(:lost_request(1), :lost_reply(1), :repeat(5s)))
+    tab.click("Open the round")
+    wait(45s)
+    expect lee.send(Server.rounds.list_open()).size == 1
+  })
+}
