@@ -3,7 +3,9 @@
 
 import calls
 import server/backend { Staff, User }
-import ./state { FinishedTask, Round, State }
+import server/private_rows
+import ./comparing { Reference }
+import ./state { Estimate, FinishedTask, Round, State }
 
 // Everyone on the team may see the whole shelf.
 pub fn finished_tasks(db: State, _user: User) -> List<(Text, FinishedTask)> {
@@ -22,4 +24,27 @@ pub fn round(db: State, id: Str) -> Round {
 // Gives the one that has waited longest first.
 pub fn open_rounds(db: State, _user: User) -> List<(Text, Round)> {
   db.rounds.all_by(it => it.open).to_list()
+}
+
+// The tasks to compare with. Whatever changes an answer begins here, so a late one is refused.
+pub fn open_shelf(db: State, round_id: Str) -> List<Reference> {
+  :open(shelf) = round(db, round_id).stage
+    else fail calls.invalid("This round has closed, so answers can no longer be changed.")
+  shelf
+}
+
+// The only way to look inside an estimate. It's none if there's none that `user` may see.
+pub fn estimate(db: State, user: User, round_id: Str, person_id: Str) -> Estimate? {
+  claim if result is not none {
+    person_id == user.id or db.rounds.row(round_id)?.stage is some(:closed(_))
+  }
+
+  is_revealed = db.rounds.get(round_id)?.stage is some(:closed(_))
+  if person_id != user.id and not is_revealed { return none }
+  entry = try db.entries.get((round_id, person_id))
+  entry.estimate.read(private_rows.read_as(person_id))
+}
+
+pub fn own_estimate(db: State, user: User, round_id: Str) -> Estimate {
+  estimate(db, user, round_id, user.id) else Estimate {}
 }

@@ -3,7 +3,8 @@ import server/access_test { Customer }
 import server/scenarios { TestClient, anonymous }
 import server/two_worlds
 import ./account { joined, signed_in }
-import ./helpers { post_round }
+import ./estimates
+import ./helpers { give_answers, lead_with_shelf, post_round, question_for }
 import ./main { play }
 import ./people { invited }
 import ./rounds
@@ -19,6 +20,11 @@ test "each route keeps users apart" with scenarios {
     :shared("/_calls/shelf/list"),
     :shared("/_calls/rounds/list_open"),
     :shared("/_calls/rounds/one"),
+    // Everyone answers in the same rounds, and may be asked the same questions.
+    :shared_input("/_calls/estimates/*", "round_id"),
+    :shared_input("/_calls/estimates/answer", "seen"),
+    :shared_input("/_calls/estimates/answer", "id"),
+    :shared_input("/_calls/estimates/take_back", "task_id"),
   ])
 }
 
@@ -37,6 +43,23 @@ test "only a lead can tell what someone's email address is" with scenarios {
   })
 }
 
+test "nothing that anyone else reads or does tells them an answer in an open round" with scenarios {
+  set_time_limit(5m)
+  two_worlds.run(play, worlds => {
+    (lee, ann, bo) = (lead_with_shelf(), joined("ann"), joined("bo"))
+    (admin, id) = (signed_in("admin"), post_round(lee, "SSO"))
+    question = question_for(ann, id)
+    _ = worlds.secretly_either(
+      owner: ann,
+      outsiders: [copy bo, copy lee, copy admin, anonymous()],
+      () => ann.post_call(Server.estimates.answer(question, :bigger)),
+      () => ann.post_call(Server.estimates.answer(question, :smaller)),
+    )
+
+    for outsider in [bo, lee, admin] { change_mind(outsider, id) }
+  })
+}
+
 // List what a lower role may use after `except`, so that a route that's added later is refused too.
 const only_for_admins = """
   /_calls/people/* except /_calls/people/list /_calls/people/invite /_calls/people/withdraw
@@ -50,7 +73,7 @@ fn set_up_users(name: Str) -> Customer {
   expect signed_out.post("/_calls/sign_out", "").status() == 204
   ((clerk, _), (leaver, leaver_id)) =
     (invited("clerk-{name}", :lead), invited("left-{name}", :lead))
-  set_up_rounds(admin, name)
+  set_up_rounds(admin, user, name)
   Customer {
     people: [user],
     staff: [copy admin, copy clerk],  // They may see every user's data.
@@ -64,8 +87,18 @@ fn set_up_users(name: Str) -> Customer {
   }
 }
 
-fn set_up_rounds(lead: TestClient, name: Str) {
+fn set_up_rounds(lead: TestClient, engineer: TestClient, name: Str) {
   lead.send(Server.shelf.add(Task { title: "Login", days: 3 }))
+  lead.send(Server.shelf.add(Task { title: "Search", days: 8 }))
+  change_mind(engineer, post_round(lead, "SSO"))
   mistake = post_round(lead, "A mistake for {name}")
   lead.send(Server.rounds.delete(Seen.of(lead.send(Server.rounds.one(mistake)))))
+}
+
+// Gives an answer, takes it back, and gives another.
+fn change_mind(person: TestClient, round_id: Str) {
+  task = copy question_for(person, round_id).value.finished_task
+  give_answers(person, round_id, [:bigger])
+  person.send(Server.estimates.take_back(round_id, task.id))
+  give_answers(person, round_id, [:skipped])
 }

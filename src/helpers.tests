@@ -1,6 +1,9 @@
 // What the scenes share.
+import calls { Seen }
 import server/scenarios { TestClient }
 import ../share/days { Days }
+import ./comparing { Verdict }
+import ./estimates { Question }
 import ./people { invited }
 import ./rounds { Brief }
 import ./shelf { Task }
@@ -20,4 +23,17 @@ pub fn lead_with_shelf() -> TestClient {
 // Returns the new round's id.
 pub fn post_round(lead: TestClient, title: Str) -> Text {
   lead.send(Server.rounds.post(Brief { title }))
+}
+
+pub fn question_for(person: TestClient, round_id: Str) -> Seen<Question> {
+  Seen.of(
+    person.send(Server.estimates.mine(round_id))?.question else panic("nothing is left to ask")
+  )
+}
+
+// Gives each verdict in turn. The usual shelf first offers the task of 5 days, and then 2 or 13.
+pub fn give_answers(person: TestClient, round_id: Str, verdicts: [Verdict]) {
+  for verdict in verdicts {
+    person.send(Server.estimates.answer(question_for(person, round_id), verdict))
+  }
 }

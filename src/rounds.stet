@@ -9,6 +9,8 @@ import ./state { Note, Round, State, Title }
 // What a lead writes about a new task.
 pub data Brief { title: Title, details: Note = "" }
 
+pub fn Brief.new(round: Round) -> Brief { Brief { title: round.title, details: round.details } }
+
 pub data PostedRound {
   key id: Text,
   brief: Brief,
@@ -20,7 +22,7 @@ pub data PostedRound {
 fn shown(db: State, id: Str, round: Round) -> PostedRound {
   PostedRound {
     id,
-    brief: Brief { title: round.title, details: round.details },
+    brief: Brief(round),
     posted_by: account.name_of(db, round.posted_by),
     posted_at: round.posted_at,
     closed_at: if round.stage is :closed(at) { at } else { none },
@@ -62,5 +64,6 @@ export mutation post(lead: Staff, edit db: State, edit tx: Tx, brief: Brief) -> 
 export mutation delete(_: Staff, edit db: State, seen: Seen<PostedRound>) {
   id = seen.value.id
   seen.check_unchanged(shown(db, id, access.round(db, id)))
+  for key in db.entries.keys_in(:under(id)) { db.entries.remove(key) }
   db.rounds.remove(id)
 }

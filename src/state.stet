@@ -1,10 +1,11 @@
 // What the server saves, and the rules that it follows. Rows are held in memory, and each change is
 // synced to a log on disk before the reply is sent.
 import server/members
+import server/private_rows { Private }
 import server/saved_state
 import server/store
 import ../share/days { Days }
-import ./comparing { Reference }
+import ./comparing { Answer, Reference }
 import ./roles { Role }
 
 // A form shows the message that follows each `where`.
@@ -35,11 +36,18 @@ pub RoundIndexes is store.Indexes<Text, Round> {
   }
 }
 
+// One person's answers, in the order that they gave them.
+pub data Estimate { answers: List<Answer> = [] } where comparing.are_consistent(answers)
+
+// One person's part in one round.
+pub data Entry { estimate: Private<Estimate> }
+
 pub type State {
   // By user id. Show these to others, and not email addresses.
   pub names: store.Table<Text, UserName> = store.Table(),
-  pub shelf: store.Table<Text, FinishedTask> = store.Table(),                          // by id
+  pub shelf: store.Table<Text, FinishedTask> = store.Table(),  // by id
   pub rounds: store.Table<Text, Round, store.InMemory, RoundIndexes> = store.Table(),  // by id
+  pub entries: store.Table<(Text, Text), Entry> = store.Table(),  // by round and person
 }
 
 pub State is store.Tables
@@ -66,7 +74,7 @@ pub State is saved_state.Stored {
   // nothing is saved. To add a rule, copy one of these, and test it in state.tests.
   fn rules(before: State, after: State, edit tx: saved_state.Tx) {
     // A new table won't compile until it's listed here. Give it a rule, or write `name: _`.
-    State { names, shelf, rounds } = after
+    State { names, shelf, rounds, entries } = after
 
     only_own_name = names.all_changes(before.names, (member_id, _, _) => member_id == tx.user_id)
     tx.guard_rule(
@@ -91,5 +99,21 @@ pub State is saved_state.Stored {
     kept_stages =
       tx.keeps_rule("a round keeps its shelf until it closes, and never reopens", only_closes)
     proved require kept_stages
+
+    // The next two rules let an entry go along with its round.
+    only_own_answers = entries.all_changes(before.entries, ((round_id, person_id), _, entry) => {
+      person_id == tx.user_id or (entry is none and not rounds.has(round_id))
+    })
+
+    kept_own_answers = tx.keeps_rule("nobody answers for someone else", only_own_answers)
+    proved require kept_own_answers
+
+    are_in_time = entries.all_changes(before.entries, ((round_id, _), _, entry) => {
+      before.rounds.get(round_id)?.stage is some(:open(_))
+        or (entry is none and not rounds.has(round_id))
+    })
+
+    kept_in_time = tx.keeps_rule("no answer changes once its round has closed", are_in_time)
+    proved require kept_in_time
   }
 }

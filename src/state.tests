@@ -8,12 +8,17 @@ fn round_at(stage: Stage) -> Round {
   Round { title: "SSO", details: "", posted_by: "lee", posted_at: Moment.epoch(), stage }
 }
 
-// There's one task on the shelf, an open round and a closed one.
+fn entry_of(person_id: Str, verdict: comparing.Verdict) -> Entry {
+  Entry { estimate: Private(person_id, Estimate { answers: [Answer { task: login, verdict }] }) }
+}
+
+// There's one task on the shelf, an open round and a closed one. Ann has answered in both.
 fn sample_state() -> State {
   var sample = State {}
   sample.shelf.insert("login", FinishedTask { title: "Login", days: 3 })
   sample.rounds.insert("open", round_at(:open([login])))
   sample.rounds.insert("closed", round_at(:closed(Moment.epoch())))
+  for id in ["open", "closed"] { sample.entries.insert((id, "ann"), entry_of("ann", :bigger)) }
   sample
 }
 
@@ -52,4 +57,24 @@ test "a round keeps its shelf until it closes, and never reopens" {
     lead,
     current => current.rounds.put(each("open", "closed"), round_at(:open([]))),
   )
+}
+
+test "nobody answers for someone else" {
+  changed = entry_of("ann", :smaller)
+  expect is_allowed("ann", current => current.entries.put(("open", "ann"), changed))
+  expect not is_allowed("lee", lead, current => current.entries.put(("open", "ann"), changed))
+  expect not is_allowed("lee", lead, current => current.entries.remove(("open", "ann")))
+}
+
+test "no answer changes once its round has closed, unless the round is deleted" {
+  who = each("ann", "bo")
+  expect not is_allowed(
+    who,
+    current => current.entries.put(("closed", who), entry_of(who, :smaller)),
+  )
+  expect not is_allowed("ann", current => current.entries.remove(("closed", "ann")))
+  expect is_allowed("lee", lead, current => {
+    current.entries.remove(("closed", "ann"))
+    current.rounds.remove("closed")
+  })
 }

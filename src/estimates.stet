@@ -1,0 +1,65 @@
+// A person's own comparisons in an open round.
+import calls { Seen }
+import server/backend { Tx, User }
+import server/private_rows { Private }
+import ../share/ranges { Range }
+import ./access
+import ./comparing { Answer, Reference, Verdict }
+import ./rounds { Brief }
+import ./state { Entry, Estimate, State }
+
+// The two tasks that someone is shown. An answer brings this back, so it's never taken to be about
+// anything else.
+pub data Question { round_id: Text, new_task: Brief, finished_task: Reference }
+
+// `question` is none when there's nothing left to ask.
+pub data MyEstimate { question: Question?, answers: List<Answer>, range: Range }
+
+fn next_question(db: State, round_id: Str, answers: [Answer]) -> Question? {
+  finished_task = try comparing.next_task(access.open_shelf(db, round_id), answers)
+  Question { round_id, new_task: Brief(access.round(db, round_id)), finished_task }
+}
+
+// It's none once the round has closed.
+export query mine(user: User, db: State, round_id: Text) -> MyEstimate? {
+  :open(_) = access.round(db, round_id).stage else return none
+  answers = access.own_estimate(db, user, round_id).answers
+  MyEstimate {
+    question: next_question(db, round_id, answers),
+    answers,
+    range: comparing.range_of(answers),
+  }
+}
+
+export mutation answer(
+  user: User,
+  edit db: State,
+  edit tx: Tx,
+  seen: Seen<Question>,
+  verdict: Verdict,
+) {
+  round_id = seen.value.round_id
+  var answers = access.own_estimate(db, user, round_id).answers
+  question = next_question(db, round_id, answers)
+    else fail calls.invalid("You've already made every comparison in this round.")
+  seen.check_unchanged(
+    question,
+    message: "The comparison has changed since you saw it. Please look again.",
+  )
+  answers.push(Answer { task: question.finished_task, verdict })
+  save(edit db, tx, round_id, Estimate { answers })
+}
+
+// Takes back the answer about one task. The later ones go too, since it chose their questions.
+export mutation take_back(user: User, edit db: State, edit tx: Tx, round_id: Text, task_id: Text) {
+  _ = access.open_shelf(db, round_id)
+  var answers = access.own_estimate(db, user, round_id).answers
+  position = answers.find_where(it => it.task.id == task_id)
+    else fail calls.invalid("You've already taken that answer back.")
+  answers.truncate(position)
+  save(edit db, tx, round_id, Estimate { answers })
+}
+
+fn save(edit db: State, tx: Tx, round_id: Str, take estimate: Estimate) {
+  db.entries.put((round_id, tx.user_id), Entry { estimate: Private(tx.user_id, estimate) })
+}
