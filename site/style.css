@@ -2,7 +2,11 @@
 
 @palette { color: #4f46c8 }
 
-:root { --radius: 0.625rem }
+:root {
+  --radius: 0.625rem;
+  --smaller: light-dark(#0b7285, #66d9e8);
+  --bigger: light-dark(#b4480b, #ffb070);
+}
 
 .shell > main { max-width: 64rem }
 .short-form { max-width: 28rem }
@@ -30,4 +34,19 @@ fieldset[name=code] { display: contents }
   overflow: hidden;
   color: var(--muted-foreground);
   font-weight: normal;
+}
+
+.eyebrow {
+  color: var(--muted-foreground);
+  font-size: 0.75rem;
+  font-weight: 600;
+  letter-spacing: 0.06em;
+  text-transform: uppercase;
+}
+
+.big-range {
+  font-size: clamp(1.75rem, 6vw, 2.75rem);
+  font-weight: 700;
+  letter-spacing: -0.03em;
+  line-height: 1.1;
 }

@@ -2,6 +2,7 @@
 import calls { Seen }
 import server/backend { Tx, User }
 import server/private_rows { Private }
+import ../share/days { Days }
 import ../share/ranges { Range }
 import ./access
 import ./comparing { Answer, Reference, Verdict }
@@ -12,22 +13,48 @@ import ./state { Entry, Estimate, State }
 // anything else.
 pub data Question { round_id: Text, new_task: Brief, finished_task: Reference }
 
-// `question` is none when there's nothing left to ask.
-pub data MyEstimate { question: Question?, answers: List<Answer>, range: Range }
+// Where someone's answers have left a finished task.
+pub type Standing = shorter | longer | skipped | current | undecided
+
+pub data Placed { key id: Text, days: Days, standing: Standing }
+
+// `question` is none when there's nothing left to ask. `shelf` has the shortest task first.
+pub data MyEstimate {
+  question: Question?,
+  answers: List<Answer>,
+  range: Range,
+  shelf: List<Placed>,
+}
 
 fn next_question(db: State, round_id: Str, answers: [Answer]) -> Question? {
   finished_task = try comparing.next_task(access.open_shelf(db, round_id), answers)
   Question { round_id, new_task: Brief(access.round(db, round_id)), finished_task }
 }
 
+fn place_tasks(shelf: [Reference], answers: [Answer]) -> List<Placed> {
+  (range, next) = (comparing.range_of(answers), comparing.next_task(shelf, answers))
+  shelf.sorted_by(task => task.days).map(task => {
+    standing = if task == next { Standing.current } else { standing_of(task, answers, range) }
+    Placed { id: task.id, days: task.days, standing }
+  })
+}
+
+fn standing_of(task: Reference, answers: [Answer], range: Range) -> Standing {
+  if answers.has(Answer { task, verdict: :skipped }) { return :skipped }
+  if range.low is some(low) and task.days <= low { return :shorter }
+  if range.high is some(high) and task.days >= high { return :longer }
+  :undecided
+}
+
 // It's none once the round has closed.
 export query mine(user: User, db: State, round_id: Text) -> MyEstimate? {
-  :open(_) = access.round(db, round_id).stage else return none
+  :open(shelf) = access.round(db, round_id).stage else return none
   answers = access.own_estimate(db, user, round_id).answers
   MyEstimate {
     question: next_question(db, round_id, answers),
     answers,
     range: comparing.range_of(answers),
+    shelf: place_tasks(shelf, answers),
   }
 }
 

@@ -1,5 +1,6 @@
 import tasks
-import server/scenarios { TestClient, kill, start }
+import test_tabs { BrowserTab, css }
+import server/scenarios { TestClient, kill, start, wait }
 import ./account { joined }
 import ./helpers { give_answers, lead_with_shelf, post_round, question_for }
 import ./main { play }
@@ -67,5 +68,58 @@ test "an open round keeps the shelf that it was posted with" with scenarios {
     for shelved in lee.send(Server.shelf.list()) { lee.send(Server.shelf.remove(Seen.of(shelved))) }
     give_answers(ann, id, [:smaller, :bigger, :bigger])
     expect estimate_of(ann, id).range == Range { low: 3, high: 5 }
+  })
+}
+
+// ## Through the page
+
+fn finished_task_in(tab: BrowserTab) -> Text { tab.texts(css(".finished h2")).join("") }
+
+test "each answer narrows the range and the drawing of the shelf" with scenarios, test_tabs {
+  play(() => {
+    tab = joined("ann").open_tab("/rounds/{post_round(lead_with_shelf(), "SSO")}")
+    expect finished_task_in(tab) == "Webhooks" and not tab.screen().contains("5 days")
+    expect tab.texts(css("figcaption > *")) == ["It could be anywhere", "7 of 7 tasks left in play"]
+
+    tab.click("Bigger")
+    expect finished_task_in(tab) == "Billing"
+      and tab.texts(css(".book:nth-child(6).is-current")) == ["?"]
+    expect tab.texts(css("figcaption > *")) == ["Over 5 days", "3 of 7 tasks left in play"]
+
+    tab.click("Smaller")
+    tab.click("Can't tell")
+    expect tab.texts(css(".big-range")) == ["5–13 days"]
+    expect tab.texts(css(".is-shorter")) == ["1", "2", "3", "5"]
+    expect tab.texts(css(".is-skipped")) == ["8"] and tab.texts(css(".is-longer")) == ["13", "21"]
+    expect tab.texts(css(".answers p")) == [
+      "Bigger than Webhooks (5 days)",
+      "Smaller than Billing (13 days)",
+      "Skipped Search (8 days)",
+    ]
+
+    tab.click("Redo from Billing")
+    expect finished_task_in(tab) == "Billing" and tab.count(css(".answers p")) == 1
+  })
+}
+
+test "keys answer too, but not by being held down" with scenarios, test_tabs {
+  play(() => {
+    tab = joined("ann").open_tab("/rounds/{post_round(lead_with_shelf(), "SSO")}")
+    tab.key_down("left")
+    tab.key_repeat("left")
+    tab.key_up("left")
+    tab.press("right")
+    tab.press("x")
+    expect tab.texts(css(".big-range")) == ["2–5 days"]
+  })
+}
+
+test "a press answers one question, however often it's made or sent" with scenarios, test_tabs {
+  play(() => {
+    tab = joined("ann").open_tab("/rounds/{post_round(lead_with_shelf(), "SSO")}")
+    tab.set_network(each(:ok, :lost_request(1), :lost_reply(1), :repeat(5s)))
+    tab.double_click("Bigger")
+    wait(45s)
+    expect tab.texts(css(".answers p")) == ["Bigger than Webhooks (5 days)"]
   })
 }

@@ -6,11 +6,14 @@ import widgets/dialog
 import widgets/menus
 import widgets/relative_time { RelativeTime }
 import ../../src/account
+import ../../src/estimates
 import ../../src/rounds { PostedRound }
+import ./comparisons { Comparisons }
 import ./layout { Shell }
 
 view RoundScreen(id: Text) at "/rounds/{id}" in Shell {
   live round = await Server.rounds.one(id)
+  live estimate = await Server.estimates.mine(id)
   live is_lead = await Server.account.is_lead()
 
   <title>{@round.brief.title}</title>
@@ -24,7 +27,7 @@ view RoundScreen(id: Text) at "/rounds/{id}" in Shell {
     </hgroup>
     if @is_lead { <LeadButtons round={@round}/> }
   </header>
-  <p class="written">{@round.brief.details}</p>
+  if @estimate is some(estimate) { <Comparisons round_id={id} estimate={estimate}/> }
 }
 
 view LeadButtons(round: PostedRound) {
