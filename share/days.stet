@@ -1,8 +1,12 @@
 // How long work takes.
 
+pub type Hundredths = Decimal(2)
+
 // The upper limit is there to catch a slip of the finger. A form shows the message.
-pub type Days = Decimal(2)
+pub type Days = Hundredths
   where 0 < it <= 1_000, "Enter the days as a number such as 3 or 0.5, up to 1,000."
+
+pub fn parse_days(text: Str) -> Days? { Days.of(try Hundredths.read(text)) }
 
 // Gives "2.5" and not "2.50".
 pub fn figure(days: Days) -> Text { days.text().without_trailing_zeros() }

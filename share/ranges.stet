@@ -14,6 +14,19 @@ pub fn Range.surrounds(self, days: Days) -> Bool {
   true
 }
 
+// Whether all of `part` is in this range.
+pub fn Range.covers(self, part: Range) -> Bool {
+  claim if result {
+    every days: Days {
+      if part.surrounds(days) { @surrounds(days) }
+    }
+  }
+
+  if @low is some(low) and not (part.low is some(start) and low <= start) { return false }
+  if @high is some(high) and not (part.high is some(end) and end <= high) { return false }
+  true
+}
+
 pub fn Range.words(self) -> Text {
   match (@low, @high) {
     (some(low), some(high)) => "{figure(low)}–{in_days(high)}"
