@@ -4,7 +4,7 @@ import server/scenarios { TestClient, anonymous }
 import server/two_worlds
 import ./account { joined, signed_in }
 import ./estimates
-import ./helpers { give_answers, lead_with_shelf, post_round, question_for }
+import ./helpers { close_round, give_answers, lead_with_shelf, post_round, question_for }
 import ./main { play }
 import ./people { invited }
 import ./rounds
@@ -20,6 +20,7 @@ test "each route keeps users apart" with scenarios {
     :shared("/_calls/shelf/list"),
     :shared("/_calls/rounds/list_open"),
     :shared("/_calls/rounds/one"),
+    :shared("/_calls/results/*"),
     // Everyone answers in the same rounds, and may be asked the same questions.
     :shared_input("/_calls/estimates/*", "round_id"),
     :shared_input("/_calls/estimates/answer", "seen"),
@@ -91,6 +92,9 @@ fn set_up_rounds(lead: TestClient, engineer: TestClient, name: Str) {
   lead.send(Server.shelf.add(Task { title: "Login", days: 3 }))
   lead.send(Server.shelf.add(Task { title: "Search", days: 8 }))
   change_mind(engineer, post_round(lead, "SSO"))
+  audit = post_round(lead, "Audit log")
+  give_answers(engineer, audit, [:bigger])
+  close_round(lead, audit)
   mistake = post_round(lead, "A mistake for {name}")
   lead.send(Server.rounds.delete(Seen.of(lead.send(Server.rounds.one(mistake)))))
 }

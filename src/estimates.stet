@@ -74,7 +74,7 @@ export mutation answer(
     message: "The comparison has changed since you saw it. Please look again.",
   )
   answers.push(Answer { task: question.finished_task, verdict })
-  save(edit db, tx, round_id, Estimate { answers })
+  save_answers(edit db, tx, round_id, answers)
 }
 
 // Takes back the answer about one task. The later ones go too, since it chose their questions.
@@ -84,9 +84,11 @@ export mutation take_back(user: User, edit db: State, edit tx: Tx, round_id: Tex
   position = answers.find_where(it => it.task.id == task_id)
     else fail calls.invalid("You've already taken that answer back.")
   answers.truncate(position)
-  save(edit db, tx, round_id, Estimate { answers })
+  save_answers(edit db, tx, round_id, answers)
 }
 
-fn save(edit db: State, tx: Tx, round_id: Str, take estimate: Estimate) {
+fn save_answers(edit db: State, tx: Tx, round_id: Str, take answers: List<Answer>) {
+  is_complete = next_question(db, round_id, answers) is none
+  estimate = Estimate { answers, is_complete }
   db.entries.put((round_id, tx.user_id), Entry { estimate: Private(tx.user_id, estimate) })
 }

@@ -37,3 +37,7 @@ pub fn give_answers(person: TestClient, round_id: Str, verdicts: [Verdict]) {
     person.send(Server.estimates.answer(question_for(person, round_id), verdict))
   }
 }
+
+pub fn close_round(lead: TestClient, id: Str) {
+  lead.send(Server.rounds.close(Seen.of(lead.send(Server.rounds.one(id)))))
+}

@@ -61,6 +61,15 @@ export mutation post(lead: Staff, edit db: State, edit tx: Tx, brief: Brief) -> 
   id
 }
 
+// This reveals everyone's range, and can't be undone.
+export mutation close(_: Staff, edit db: State, edit tx: Tx, seen: Seen<PostedRound>) {
+  id = seen.value.id
+  round = access.round(db, id)
+  if round.stage is :closed(_) { fail calls.invalid("This round has already been closed.") }
+  seen.check_unchanged(shown(db, id, round))
+  db.rounds.put(id, Round { ..round, stage: :closed(tx.now) })
+}
+
 export mutation delete(_: Staff, edit db: State, seen: Seen<PostedRound>) {
   id = seen.value.id
   seen.check_unchanged(shown(db, id, access.round(db, id)))

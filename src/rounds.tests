@@ -1,7 +1,7 @@
 import test_tabs { css }
 import server/scenarios { becomes_true, wait }
 import ./account { joined, signed_in }
-import ./helpers { lead_with_shelf, post_round }
+import ./helpers { close_round, lead_with_shelf, post_round }
 import ./main { play }
 
 test "a task that a lead posts appears for the team, until it's deleted" with scenarios, test_tabs {
@@ -36,9 +36,10 @@ test "an engineer can't run a round" with scenarios, test_tabs {
   play(() => {
     (id, ann) = (post_round(lead_with_shelf(), "SSO"), joined("ann"))
     tab = ann.open_tab("/rounds/{id}")
-    expect not tab.is_visible("More")
+    expect not tab.is_visible("More") and not tab.is_visible("Close the round")
     round = ann.send(Server.rounds.one(id))
     expect post_round(ann, "Mine") fails e and e.kind is :forbidden
+    expect close_round(ann, id) fails e and e.kind is :forbidden
     expect ann.send(Server.rounds.delete(Seen.of(round))) fails e and e.kind is :forbidden
   })
 }

@@ -6,6 +6,7 @@ import ./account_mail
 import ./estimates
 import ./people
 import ./reset
+import ./results
 import ./rounds
 import ./shelf
 import ./state { database }
@@ -23,6 +24,7 @@ pub fn add(edit router: backend.Router) {
   estimates.add_routes(edit router)
   people.add_routes(edit router)
   reset.add_routes(edit router)
+  results.add_routes(edit router)
   rounds.add_routes(edit router)
   shelf.add_routes(edit router)
   backend.add_sign_out(edit router, database)

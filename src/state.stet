@@ -36,8 +36,9 @@ pub RoundIndexes is store.Indexes<Text, Round> {
   }
 }
 
-// One person's answers, in the order that they gave them.
-pub data Estimate { answers: List<Answer> = [] } where comparing.are_consistent(answers)
+// One person's answers, in the order that they gave them. It's complete if nothing is left to ask.
+pub data Estimate { answers: List<Answer> = [], is_complete: Bool = false }
+  where comparing.are_consistent(answers)
 
 // One person's part in one round.
 pub data Entry { estimate: Private<Estimate> }

@@ -10,8 +10,7 @@ const commands: List<Command<Verdict>> = [
   Command { id: Verdict.skipped, label: "Can't tell", keys: "x" },
 ]
 
-// A key that's held down or a double click would answer the next question unread, so each counts
-// once.
+// A key that's held down would answer the next question unread, so it counts once.
 pub view QuestionPanel(question: Question) {
   live decision = calls.deciding_on(question)
   var listener = shortcuts.Listener()
@@ -49,7 +48,7 @@ pub view QuestionPanel(question: Question) {
           class="choose-{command.id.name}"
           class.ghost={command.id is :skipped}
           aria-label={command.label}
-          on.click={if event.click_count <= 1 { answer(command.id) }}
+          on.click={answer(command.id)}
         >
           {command.label}
           <span class="wide-only key"><KeyCaps keys={command.keys}/></span>

@@ -1,4 +1,4 @@
-// One round.
+// One round. It asks for comparisons while it's open, and shows everyone's ranges once it's closed.
 import calls
 import icons { Icon }
 import router
@@ -7,13 +7,16 @@ import widgets/menus
 import widgets/relative_time { RelativeTime }
 import ../../src/account
 import ../../src/estimates
+import ../../src/results
 import ../../src/rounds { PostedRound }
 import ./comparisons { Comparisons }
 import ./layout { Shell }
+import ./round_results { RoundResults }
 
 view RoundScreen(id: Text) at "/rounds/{id}" in Shell {
   live round = await Server.rounds.one(id)
   live estimate = await Server.estimates.mine(id)
+  live revealed = await Server.results.of_round(id)
   live is_lead = await Server.account.is_lead()
 
   <title>{@round.brief.title}</title>
@@ -28,10 +31,23 @@ view RoundScreen(id: Text) at "/rounds/{id}" in Shell {
     if @is_lead { <LeadButtons round={@round}/> }
   </header>
   if @estimate is some(estimate) { <Comparisons round_id={id} estimate={estimate}/> }
+  if @revealed is some(people) {
+    if not @round.brief.details.is_blank() { <p class="written">{@round.brief.details}</p> }
+    <RoundResults people={people}/>
+  }
 }
 
 view LeadButtons(round: PostedRound) {
   live decision = calls.deciding_on(round)
+
+  action close() {
+    skip if running
+
+    detail = "Everyone will see each other's ranges, and no more answers will be taken. It can't be reopened."
+    if await dialog.confirm("Close this round?", detail: detail, accept: "Close and reveal") {
+      await Server.rounds.close(@decision.seen)
+    }
+  }
 
   action delete() {
     skip if running
@@ -48,6 +64,9 @@ view LeadButtons(round: PostedRound) {
     }
   }
 
+  if round.closed_at is none {
+    <button on.click={close()}><Icon name={icons.eye}/>"Close the round"</button>
+  }
   <menus.Menu class="ghost icon" aria-label="More">
     view label() { <Icon name={icons.ellipsis}/> }
     <menus.MenuItem on.click={delete()}>"Delete the round"</menus.MenuItem>

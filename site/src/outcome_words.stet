@@ -1,0 +1,23 @@
+// How a round's outcome is worded, wherever it's shown.
+import ../../share/agreement { Agreement }
+
+pub fn headline(found: Agreement) -> Text {
+  match found.outcome {
+    :no_ranges => "No ranges"
+    :agreed(range) => range.words()
+    :split(ranges) => ranges.map(range => range.words()).join(" or ")
+    :apart => "No agreement"
+  }
+}
+
+pub fn backing(found: Agreement) -> Text {
+  match found.outcome {
+    :no_ranges => "Nobody gave a range"
+    :agreed(_) if found.total == 1 => "Only one person gave a range"
+    :agreed(_) if found.total == 2 => "Both ranges agree"
+    :agreed(_) if found.support == found.total => "All {found.total} ranges agree"
+    :agreed(_) => "{found.support} of {found.total} ranges agree"
+    :split(_) => "A split, with {found.support} of {found.total} ranges for each"
+    :apart => "No two ranges overlap"
+  }
+}

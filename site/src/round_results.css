@@ -1,0 +1,12 @@
+.summary {
+  display: flex;
+  flex-wrap: wrap;
+  gap: 1.25rem 3rem;
+  border-color: color-mix(in srgb, var(--primary) 45%, transparent);
+  background: color-mix(in srgb, var(--primary) 7%, var(--card));
+}
+
+.summary > div { display: grid; align-content: start; justify-items: start; gap: 0.375rem }
+.agreed { flex: 1 1 18rem }
+.agreed .big-range { color: var(--primary-text) }
+.figure { font-size: 1.375rem; font-weight: 650 }

@@ -1,0 +1,33 @@
+// What everyone sees of a round once it has closed.
+import server/backend { User }
+import ../share/ranges { Range }
+import ./access
+import ./comparing { Answer }
+import ./state { State }
+
+// One person's estimate.
+pub data Revealed {
+  key id: Text,
+  name: Text,
+  range: Range,
+  answers: List<Answer>,
+  is_complete: Bool,
+}
+
+// Gives everyone who answered, from the lowest range up. It's none while the round is open.
+export query of_round(user: User, db: State, round_id: Text) -> List<Revealed>? {
+  if access.round(db, round_id).stage is :open(_) { return none }
+  revealed(db, user, round_id).sorted_by(person => order_of(person.range))
+}
+
+fn revealed(db: State, user: User, round_id: Str) -> List<Revealed> {
+  db.names.all().to_list().filter_map(((id, name)) => {
+    state.Estimate { answers, is_complete } = try access.estimate(db, user, round_id, id)
+    if answers.is_empty() { return none }
+    Revealed { id, name, range: comparing.range_of(answers), answers, is_complete }
+  })
+}
+
+fn order_of(range: Range) -> (Bool, Int, Int) {
+  (not range.has_an_end(), range.low?.units else 0, range.high?.units else Int.max_value())
+}

@@ -1,0 +1,135 @@
+import calls { Seen }
+import tasks
+import test_tabs { BrowserTab, css }
+import server/scenarios { becomes_true, kill, start }
+import ./account { joined }
+import ./comparing { Verdict }
+import ./estimates
+import ./helpers { close_round, give_answers, lead_with_shelf, post_round, question_for }
+import ./main { play }
+import ./rounds
+
+const too_late = "This round has closed, so answers can no longer be changed."
+
+// Has Ann, Bo and so on give these answers, and returns the lead's page once the round has closed.
+fn results_of(answers: List<List<Verdict>>) -> BrowserTab {
+  lee = lead_with_shelf()
+  (id, names) = (post_round(lee, "SSO"), ["ann", "bo", "cy", "di", "ed"])
+  for i, verdicts in answers { give_answers(joined(names[i]), id, verdicts) }
+  close_round(lee, id)
+  lee.open_tab("/rounds/{id}")
+}
+
+test "everyone's screen reveals the ranges when the lead closes the round"
+    with scenarios, test_tabs {
+  play(() => {
+    (lee, ann, bo) = (lead_with_shelf(), joined("ann"), joined("bo"))
+    id = post_round(lee, "SSO")
+    give_answers(ann, id, [:bigger, :smaller, :bigger])
+    give_answers(bo, id, [:bigger])
+    (leads, bos) = (lee.open_tab("/rounds/{id}"), bo.open_tab("/rounds/{id}"))
+    expect lee.send(Server.results.of_round(id)) is none
+
+    leads.click("Close the round")
+    leads.click("Close and reveal")
+    for tab in [leads, bos] {
+      expect becomes_true(
+        15s,
+        () => tab.texts(css(".agreed p")) == ["8–13 days", "Both ranges agree"],
+      )
+      expect tab.texts(css(".spread p")) == ["Over 5 days"] and tab.count(css(".choices")) == 0
+    }
+  })
+}
+
+test "the result is where most ranges agree, without anyone who skipped everything"
+    with scenarios, test_tabs {
+  play(() => {
+    tab = results_of([
+      [:bigger, :smaller, :smaller],
+      [:smaller, :bigger, :smaller],
+      [:bigger],
+      List.filled(7, Verdict.skipped),
+    ])
+    expect tab.texts(css(".agreed p")) == ["5–8 days", "2 of 3 ranges agree"]
+    expect tab.texts(css(".spread p")) == ["Over 2 days"]
+  })
+}
+
+test "a tie is shown as a split" with scenarios, test_tabs {
+  play(() => {
+    tab = results_of([
+      [:bigger, :smaller],
+      [:bigger, :smaller],
+      [:smaller, :bigger],
+      [:smaller, :bigger],
+    ])
+    expect tab.texts(css(".agreed p"))
+      == ["2–5 days or 5–13 days", "A split, with 2 of 4 ranges for each"]
+    expect tab.texts(css(".spread p")) == ["2–13 days", "They all touch at 5 days"]
+  })
+}
+
+test "a round says so if it has no ranges, one, or none that overlap" with scenarios, test_tabs {
+  play(() => {
+    answers: List<List<Verdict>> = [[:bigger], [:smaller]]
+    (people, headline, backing) = each(
+      (0, "No ranges", "Nobody gave a range"),
+      (1, "Over 5 days", "Only one person gave a range"),
+      (2, "No agreement", "No two ranges overlap"),
+    )
+    expect results_of(answers[..people]).texts(css(".agreed p")) == [headline, backing]
+  })
+}
+
+test "a closed round refuses every change to an answer, even after a restart" with scenarios {
+  play(() => {
+    (lee, ann) = (lead_with_shelf(), joined("ann"))
+    id = post_round(lee, "SSO")
+    first = question_for(lee, id)
+    give_answers(ann, id, [:bigger])
+    second = question_for(ann, id)
+    close_round(lee, id)
+    kill()
+    start([])
+
+    expect lee.send(Server.estimates.answer(first, :bigger)) fails e and e.message == too_late
+    expect ann.send(Server.estimates.answer(second, :bigger)) fails e and e.message == too_late
+    expect ann.send(Server.estimates.take_back(id, first.value.finished_task.id)) fails e
+      and e.message == too_late
+    expect close_round(lee, id) fails e and e.message == "This round has already been closed."
+    expect (ann.send(Server.results.of_round(id)) else []).map(it => it.range) == [Range { low: 5 }]
+  })
+}
+
+test "someone whose answer is overtaken by the close is told so" with scenarios, test_tabs {
+  play(() => {
+    lee = lead_with_shelf()
+    id = post_round(lee, "SSO")
+    tab = joined("ann").open_tab("/rounds/{id}")
+    tab.set_network(:late_request(2s))
+    tab.click("Bigger")
+    close_round(lee, id)
+    expect becomes_true(15s, () => tab.screen().contains(too_late) and tab.is_visible("No ranges"))
+  })
+}
+
+test "answers that race with the close are revealed if and only if they were taken" with scenarios {
+  play(() => {
+    (lee, team) = (lead_with_shelf(), ["ann", "bo", "cy"].map(name => joined(name)))
+    id = post_round(lee, "SSO")
+    answering = Server.estimates.answer(question_for(lee, id), :bigger)
+    closing = Server.rounds.close(Seen.of(lee.send(Server.rounds.one(id))))
+    simulate(only: [], () => {
+      replies = tasks.map_index(4, i => if i == 3 {
+        lee.post_call(closing)
+      } else {
+        team[i].post_call(answering)
+      })
+
+      taken = replies[..3].count(reply => reply.status() == 200)
+      expect lee.send(Server.results.of_round(id))?.size == taken
+      expect replies.count(reply => reply.contains(too_late)) == 3 - taken
+    })
+  })
+}
