@@ -51,6 +51,15 @@ pub fn Agreement.new(ranges: [Range]) -> Agreement {
   Agreement { outcome, support, total: counted(ranges).size }
 }
 
+// The stretches that people agree on, if there are any.
+pub fn Agreement.best(self) -> List<Range> {
+  match @outcome {
+    :agreed(range) => [range]
+    :split(ranges) => ranges
+    :no_ranges | :apart => []
+  }
+}
+
 // The narrowest range that covers everyone's.
 pub fn spread_of(ranges: [Range]) -> Range {
   (ends, voiced) = (ends_of(ranges), counted(ranges))

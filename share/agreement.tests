@@ -47,14 +47,9 @@ test "the agreement is what trying each half day finds" (marks: List<(Mark, Mark
   votes = List.filled_by(7, day => pairs.count(((low, high)) => low <= day < high))
   expect found.support == votes.max() and found.total == pairs.size
 
-  best: List<Range> = match found.outcome {
-    :agreed(range) => [range]
-    :split(several) => several
-    :no_ranges | :apart => return
-  }
-
+  if found.outcome is :no_ranges | :apart { return }
   for day, count in votes {
     halfway = days.parse_days("{day}.5") else panic("that's a number of days")
-    expect best.any(range => range.surrounds(halfway)) == (count == found.support)
+    expect found.best().any(range => range.surrounds(halfway)) == (count == found.support)
   }
 }

@@ -50,3 +50,7 @@ fieldset[name=code] { display: contents }
   letter-spacing: -0.03em;
   line-height: 1.1;
 }
+
+.said-smaller { color: var(--smaller) }
+.said-bigger { color: var(--bigger) }
+.said-skipped { color: var(--muted-foreground) }

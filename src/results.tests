@@ -53,6 +53,39 @@ test "the result is where most ranges agree, without anyone who skipped everythi
     ])
     expect tab.texts(css(".agreed p")) == ["5–8 days", "2 of 3 ranges agree"]
     expect tab.texts(css(".spread p")) == ["Over 2 days"]
+    expect tab.texts(css(".who small")).last() == "No range" and tab.count(css(".bar")) == 3
+  })
+}
+
+test "the chart draws each range between its ends, and counts the overlaps"
+    with scenarios, test_tabs {
+  play(() => {
+    tab = results_of([[:bigger, :smaller, :smaller], [:smaller, :smaller, :smaller], [:bigger]])
+    expect tab.texts(css(".who strong")) == ["bo", "ann", "cy"]
+    expect tab.texts(css(".who small")) == ["Under 1 day", "5–8 days", "Over 5 days (unfinished)"]
+    expect tab.texts(css(".axis span")) == ["1", "5", "8"]
+    expect tab.texts(css(".support")) == ["1", "2", "1"]
+      and tab.texts(css(".best .support")) == ["2"]
+
+    // The three ends cut the chart into quarters.
+    (labels, bars) = (tab.bounding_boxes(css(".axis span")), tab.bounding_boxes(css(".bar")))
+    expect labels.map(box => percent_along(tab, box.x + box.width / 2.0)) == [25.0, 50.0, 75.0]
+    expect bars.map(box => percent_along(tab, box.x)) == [0.0, 50.0, 50.0]
+    expect bars.map(box => percent_along(tab, box.x + box.width)) == [25.0, 75.0, 100.0]
+  })
+}
+
+fn percent_along(tab: BrowserTab, x: F64) -> F64 {
+  axis = tab.bounding_box(css(".axis"))
+  (100.0 * (x - axis.x) / axis.width).round()
+}
+
+test "the tasks that were judged both ways are listed, with who said what"
+    with scenarios, test_tabs {
+  play(() => {
+    tab = results_of([[:bigger, :smaller], [:smaller, :bigger], [:bigger, :skipped]])
+    expect tab.texts(css(".dispute > *"))
+      == ["Compared with Webhooks (5 days)", "Smaller: bo", "Bigger: ann, cy"]
   })
 }
 

@@ -16,7 +16,7 @@ figcaption strong { color: var(--foreground); font-size: 1.0625rem }
   justify-content: center;
   height: 7rem;
   padding-inline: 0.5rem;
-  border-bottom: 0.375rem solid light-dark(#c9a97e, #7a6244);
+  border-bottom: 0.375rem solid #b8976b;
 }
 
 .book {

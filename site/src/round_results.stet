@@ -3,13 +3,18 @@ import ../../share/agreement { Agreement }
 import ../../share/days { in_days }
 import ../../share/ranges { Range }
 import ../../src/results { Revealed }
+import ./disputes { Disputes }
 import ./outcome_words { backing, headline }
+import ./range_chart { RangeChart }
 
 pub view RoundResults(people: List<Revealed>) {
-  <Summary ranges={people.map(person => person.range)}/>
-  <ul class="list">
-    for person in people { <li class="lane">"{person.name} {person.range.words()}"</li> }
-  </ul>
+  live ranges = people.map(person => person.range)
+
+  <Summary ranges={@ranges}/>
+  if not people.is_empty() {
+    <RangeChart people={people} best={Agreement(@ranges).best()}/>
+  }
+  <div class="columns"><Disputes people={people}/></div>
 }
 
 view Summary(ranges: List<Range>) {
