@@ -25,7 +25,7 @@ h1, h2, h3 { overflow-wrap: anywhere }
 fieldset[name=code] { display: contents }
 
 /* A row's title, with up to two lines about it. */
-.titled { display: grid; gap: 0.125rem; overflow-wrap: anywhere }
+.titled { display: grid; align-content: start; gap: 0.125rem; overflow-wrap: anywhere }
 .titled > strong { font-weight: 550 }
 .titled > small {
   display: -webkit-box;

@@ -48,3 +48,11 @@ pub fn estimate(db: State, user: User, round_id: Str, person_id: Str) -> Estimat
 pub fn own_estimate(db: State, user: User, round_id: Str) -> Estimate {
   estimate(db, user, round_id, user.id) else Estimate {}
 }
+
+pub type Progress = not_started | comparing | done
+
+// This is all that others may know of someone's part in an open round.
+pub fn progress(db: State, round_id: Str, person_id: Str) -> Progress {
+  entry = db.entries.get((round_id, person_id)) else return :not_started
+  if entry.is_done { :done } else { :comparing }
+}

@@ -1,4 +1,4 @@
-import calls { Seen }
+import calls { Edit, Seen }
 import server/access_test { Customer }
 import server/scenarios { TestClient, anonymous }
 import server/two_worlds
@@ -21,6 +21,7 @@ test "each route keeps users apart" with scenarios {
     :shared("/_calls/rounds/list_open"),
     :shared("/_calls/rounds/one"),
     :shared("/_calls/results/*"),
+    :shared("/_calls/team/progress"),
     // Everyone answers in the same rounds, and may be asked the same questions.
     :shared_input("/_calls/estimates/*", "round_id"),
     :shared_input("/_calls/estimates/answer", "seen"),
@@ -94,6 +95,7 @@ fn set_up_rounds(lead: TestClient, engineer: TestClient, name: Str) {
   change_mind(engineer, post_round(lead, "SSO"))
   audit = post_round(lead, "Audit log")
   give_answers(engineer, audit, [:bigger])
+  _ = engineer.send(Server.estimates.hand_in(audit, Edit.of("", "A note from {name}")))
   close_round(lead, audit)
   mistake = post_round(lead, "A mistake for {name}")
   lead.send(Server.rounds.delete(Seen.of(lead.send(Server.rounds.one(mistake)))))

@@ -1,5 +1,5 @@
 // A person's own comparisons in an open round.
-import calls { Seen }
+import calls { Edit, Seen }
 import server/backend { Tx, User }
 import server/private_rows { Private }
 import ../share/days { Days }
@@ -7,7 +7,7 @@ import ../share/ranges { Range }
 import ./access
 import ./comparing { Answer, Reference, Verdict }
 import ./rounds { Brief }
-import ./state { Entry, Estimate, State }
+import ./state { Entry, Estimate, Note, State }
 
 // The two tasks that someone is shown. An answer brings this back, so it's never taken to be about
 // anything else.
@@ -24,6 +24,8 @@ pub data MyEstimate {
   answers: List<Answer>,
   range: Range,
   shelf: List<Placed>,
+  note: Note,
+  is_done: Bool,
 }
 
 fn next_question(db: State, round_id: Str, answers: [Answer]) -> Question? {
@@ -49,12 +51,14 @@ fn standing_of(task: Reference, answers: [Answer], range: Range) -> Standing {
 // It's none once the round has closed.
 export query mine(user: User, db: State, round_id: Text) -> MyEstimate? {
   :open(shelf) = access.round(db, round_id).stage else return none
-  answers = access.own_estimate(db, user, round_id).answers
+  Estimate { answers, note, .. } = access.own_estimate(db, user, round_id)
   MyEstimate {
     question: next_question(db, round_id, answers),
     answers,
     range: comparing.range_of(answers),
     shelf: place_tasks(shelf, answers),
+    note,
+    is_done: access.progress(db, round_id, user.id) is :done,
   }
 }
 
@@ -66,29 +70,44 @@ export mutation answer(
   verdict: Verdict,
 ) {
   round_id = seen.value.round_id
-  var answers = access.own_estimate(db, user, round_id).answers
-  question = next_question(db, round_id, answers)
+  var estimate = access.own_estimate(db, user, round_id)
+  question = next_question(db, round_id, estimate.answers)
     else fail calls.invalid("You've already made every comparison in this round.")
   seen.check_unchanged(
     question,
     message: "The comparison has changed since you saw it. Please look again.",
   )
-  answers.push(Answer { task: question.finished_task, verdict })
-  save_answers(edit db, tx, round_id, answers)
+  estimate.answers.push(Answer { task: question.finished_task, verdict })
+  save(edit db, tx, round_id, estimate, is_done: false)
 }
 
 // Takes back the answer about one task. The later ones go too, since it chose their questions.
 export mutation take_back(user: User, edit db: State, edit tx: Tx, round_id: Text, task_id: Text) {
   _ = access.open_shelf(db, round_id)
-  var answers = access.own_estimate(db, user, round_id).answers
-  position = answers.find_where(it => it.task.id == task_id)
+  var estimate = access.own_estimate(db, user, round_id)
+  position = estimate.answers.find_where(it => it.task.id == task_id)
     else fail calls.invalid("You've already taken that answer back.")
-  answers.truncate(position)
-  save_answers(edit db, tx, round_id, answers)
+  estimate.answers.truncate(position)
+  save(edit db, tx, round_id, estimate, is_done: false)
 }
 
-fn save_answers(edit db: State, tx: Tx, round_id: Str, take answers: List<Answer>) {
-  is_complete = next_question(db, round_id, answers) is none
-  estimate = Estimate { answers, is_complete }
-  db.entries.put((round_id, tx.user_id), Entry { estimate: Private(tx.user_id, estimate) })
+// Tells the team that this person is done. Their range counts whether they do this or not.
+export mutation hand_in(
+  user: User,
+  edit db: State,
+  edit tx: Tx,
+  round_id: Text,
+  note: Edit<Note>,
+) -> Note {
+  _ = access.open_shelf(db, round_id)
+  var estimate = access.own_estimate(db, user, round_id)
+  if not estimate.is_complete { fail calls.invalid("You still have a comparison to make.") }
+  estimate.note = note.over(estimate.note)
+  save(edit db, tx, round_id, estimate, is_done: true)
+  estimate.note
+}
+
+fn save(edit db: State, tx: Tx, round_id: Str, take estimate: Estimate, is_done: Bool) {
+  estimate.is_complete = next_question(db, round_id, estimate.answers) is none
+  db.entries.put((round_id, tx.user_id), Entry { estimate: Private(tx.user_id, estimate), is_done })
 }

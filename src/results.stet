@@ -12,6 +12,7 @@ pub data Revealed {
   range: Range,
   answers: List<Answer>,
   is_complete: Bool,
+  note: Text,
 }
 
 // Gives everyone who answered, from the lowest range up. It's none while the round is open.
@@ -22,9 +23,9 @@ export query of_round(user: User, db: State, round_id: Text) -> List<Revealed>? 
 
 fn revealed(db: State, user: User, round_id: Str) -> List<Revealed> {
   db.names.all().to_list().filter_map(((id, name)) => {
-    state.Estimate { answers, is_complete } = try access.estimate(db, user, round_id, id)
+    state.Estimate { answers, is_complete, note } = try access.estimate(db, user, round_id, id)
     if answers.is_empty() { return none }
-    Revealed { id, name, range: comparing.range_of(answers), answers, is_complete }
+    Revealed { id, name, range: comparing.range_of(answers), answers, is_complete, note }
   })
 }
 

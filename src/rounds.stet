@@ -1,7 +1,8 @@
 // Posting new tasks, and running their rounds.
 import calls { Seen }
 import server/backend { Staff, Tx, User }
-import ./access
+import ../share/ranges { Range }
+import ./access { Progress }
 import ./account
 import ./comparing { Reference }
 import ./state { Note, Round, State, Title }
@@ -29,8 +30,15 @@ fn shown(db: State, id: Str, round: Round) -> PostedRound {
   }
 }
 
-export query list_open(user: User, db: State) -> List<PostedRound> {
-  access.open_rounds(db, user).map(((id, round)) => shown(db, id, round))
+pub data OpenRound { round: PostedRound, my_progress: Progress, my_range: Range, done_count: Int }
+
+export query list_open(user: User, db: State) -> List<OpenRound> {
+  access.open_rounds(db, user).map(((id, round)) => OpenRound {
+    round: shown(db, id, round),
+    my_progress: access.progress(db, id, user.id),
+    my_range: comparing.range_of(access.own_estimate(db, user, id).answers),
+    done_count: db.names.all().keys().count(person => access.progress(db, id, person) is :done),
+  })
 }
 
 export query one(_: User, db: State, id: Text) -> PostedRound {

@@ -37,11 +37,12 @@ pub RoundIndexes is store.Indexes<Text, Round> {
 }
 
 // One person's answers, in the order that they gave them. It's complete if nothing is left to ask.
-pub data Estimate { answers: List<Answer> = [], is_complete: Bool = false }
+pub data Estimate { answers: List<Answer> = [], is_complete: Bool = false, note: Note = "" }
   where comparing.are_consistent(answers)
 
-// One person's part in one round.
-pub data Entry { estimate: Private<Estimate> }
+// One person's part in one round. Everyone can see `is_done`, so the person sets it themselves.
+// If it followed their last answer, how soon that came would hint at their range.
+pub data Entry { estimate: Private<Estimate>, is_done: Bool = false }
 
 pub type State {
   // By user id. Show these to others, and not email addresses.

@@ -3,16 +3,14 @@ import ../../share/days { in_days }
 import ../../src/comparing { Answer, Verdict }
 import ../../src/estimates { MyEstimate }
 import ./bookshelf { Bookshelf }
+import ./hand_in { HandIn }
 import ./question_panel { QuestionPanel }
 
 pub view Comparisons(round_id: Text, estimate: MyEstimate) {
   if estimate.question is some(question) {
     <QuestionPanel question={question}/>
   } else {
-    <div class="card stack">
-      <h2 class="eyebrow">"Your range"</h2>
-      <p class="big-range">{estimate.range.words()}</p>
-    </div>
+    <HandIn round_id={round_id} estimate={estimate}/>
   }
   <div class="columns">
     <section>

@@ -30,10 +30,10 @@ pub view Shell(children: view()) in Layout {
     <header>
       <a class="brand" href="/"><Icon name={icons.scale}/>"Bigger or Smaller"</a>
       <nav>
-        <NavLink section=""><Icon name={icons.arrow_left_right}/>"Rounds"</NavLink>
-        <NavLink section="shelf"><Icon name={icons.library}/>"Shelf"</NavLink>
+        <NavLink href="/" section="rounds"><Icon name={icons.arrow_left_right}/>"Rounds"</NavLink>
+        <NavLink href="/shelf" section="shelf"><Icon name={icons.library}/>"Shelf"</NavLink>
         if @is_lead {
-          <NavLink section="people"><Icon name={icons.users}/>"People"</NavLink>
+          <NavLink href="/people" section="people"><Icon name={icons.users}/>"People"</NavLink>
         }
       </nav>
       <div class="row">
@@ -49,10 +49,10 @@ pub view Shell(children: view()) in Layout {
   </div>
 }
 
-view NavLink(section: Str, children: view()) {
-  live is_current = (router.segments().first() else "") == section
+view NavLink(href: Href, section: Str, children: view()) {
+  live is_current = (router.segments().first() else "rounds") == section
 
-  <a href="/{section}" aria-current={if @is_current { "page" }}>
+  <a href={href} aria-current={if @is_current { "page" }}>
     children()
   </a>
 }

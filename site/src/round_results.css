@@ -10,3 +10,4 @@
 .agreed { flex: 1 1 18rem }
 .agreed .big-range { color: var(--primary-text) }
 .figure { font-size: 1.375rem; font-weight: 650 }
+.note { flex-wrap: nowrap; align-items: start }

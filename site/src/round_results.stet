@@ -1,4 +1,5 @@
 // A closed round: where the ranges agree, and what's left to talk about.
+import avatar { Avatar }
 import ../../share/agreement { Agreement }
 import ../../share/days { in_days }
 import ../../share/ranges { Range }
@@ -14,7 +15,7 @@ pub view RoundResults(people: List<Revealed>) {
   if not people.is_empty() {
     <RangeChart people={people} best={Agreement(@ranges).best()}/>
   }
-  <div class="columns"><Disputes people={people}/></div>
+  <div class="columns"><Disputes people={people}/><Notes people={people}/></div>
 }
 
 view Summary(ranges: List<Range>) {
@@ -39,4 +40,23 @@ view Summary(ranges: List<Range>) {
       </div>
     }
   </div>
+}
+
+view Notes(people: List<Revealed>) {
+  live writers = people.filter(person => not person.note.is_blank())
+
+  if @writers.is_empty() { return }
+  <section>
+    <h2>"Notes"</h2>
+    <ul class="list">
+      for person in @writers {
+        <li class="note">
+          <Avatar name={person.name}/>
+          <div class="titled">
+            <strong>{person.name}</strong><p class="written">{person.note}</p>
+          </div>
+        </li>
+      }
+    </ul>
+  </section>
 }

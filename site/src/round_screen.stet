@@ -12,6 +12,7 @@ import ../../src/rounds { PostedRound }
 import ./comparisons { Comparisons }
 import ./layout { Shell }
 import ./round_results { RoundResults }
+import ./team_progress { TeamProgress }
 
 view RoundScreen(id: Text) at "/rounds/{id}" in Shell {
   live round = await Server.rounds.one(id)
@@ -30,7 +31,10 @@ view RoundScreen(id: Text) at "/rounds/{id}" in Shell {
     </hgroup>
     if @is_lead { <LeadButtons round={@round}/> }
   </header>
-  if @estimate is some(estimate) { <Comparisons round_id={id} estimate={estimate}/> }
+  if @estimate is some(estimate) {
+    <Comparisons round_id={id} estimate={estimate}/>
+    <TeamProgress round_id={id}/>
+  }
   if @revealed is some(people) {
     if not @round.brief.details.is_blank() { <p class="written">{@round.brief.details}</p> }
     <RoundResults people={people}/>

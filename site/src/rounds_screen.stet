@@ -2,7 +2,7 @@
 import icons { Icon }
 import widgets/relative_time { RelativeTime }
 import ../../src/account
-import ../../src/rounds { PostedRound }
+import ../../src/rounds { OpenRound }
 import ../../src/shelf
 import ./layout { Shell }
 import ./round_forms { NewRoundDialog }
@@ -29,7 +29,7 @@ view RoundsScreen() at "/" in Shell {
     <NoRounds is_lead={@is_lead} has_shelf={not @tasks.is_empty()}/>
   } else {
     <div class="round-cards">
-      for round in @open { <RoundCard round={round}/> }
+      for listed in @open key listed.round.id { <RoundCard listed={listed}/> }
     </div>
   }
 
@@ -51,14 +51,23 @@ view NoRounds(is_lead: Bool, has_shelf: Bool) {
   </div>
 }
 
-view RoundCard(round: PostedRound) {
-  <a class="card round-card" href="/rounds/{round.id}">
+view RoundCard(listed: OpenRound) {
+  live round = listed.round
+
+  <a class="card round-card" href="/rounds/{@round.id}">
     <div class="titled">
-      <h2>{round.brief.title}</h2>
-      <small>{round.brief.details}</small>
+      <h2>{@round.brief.title}</h2>
+      <small>{@round.brief.details}</small>
     </div>
-    <small class="muted">
-      "{round.posted_by}, " <RelativeTime at={round.posted_at} is_past={true}/>
-    </small>
+    <div class="row">
+      match listed.my_progress {
+        :not_started => <span class="badge primary">"Your turn"</span>
+        :comparing => <span class="badge warning">"Finish yours"</span>
+        :done => <span class="badge">"You: {listed.my_range.words()}"</span>
+      }
+      <small class="muted end">
+        "{listed.done_count} done · " <RelativeTime at={@round.posted_at} is_past={true}/>
+      </small>
+    </div>
   </a>
 }

@@ -1,0 +1,56 @@
+// The end of someone's comparisons: their range, a note, and telling the team that they're done.
+import editing { Draft }
+import icons { Icon }
+import ../../src/estimates { MyEstimate }
+import ../../src/rounds
+import ./layout { LongField }
+
+pub view HandIn(round_id: Text, estimate: MyEstimate) {
+  var draft = Draft.of(estimate.note)
+
+  // This takes the focus from the buttons that it replaces.
+  <div class="card hand-in" tabindex="-1" autofocus>
+    <div class="stack">
+      <h2 class="eyebrow">"Your range"</h2>
+      <p class="big-range">{estimate.range.words()}</p>
+      <p class="muted">
+        "Only you can see it until the round closes. Until then you can redo any answer."
+      </p>
+    </div>
+    <form
+      edits={edit @draft}
+      key={round_id}
+      on.submit={await Server.estimates.hand_in(round_id, form)}
+    >
+      <LongField
+        label="Anything the team should know?"
+        hint="Optional. It's revealed with your range."
+        value={edit @draft}
+      />
+      <div class="row">
+        if not estimate.is_done {
+          <button class="primary"><Icon name={icons.check}/>"I'm done"</button>
+        } else if @draft.text() != estimate.note {
+          <button class="primary">"Save the note"</button>
+        } else {
+          <NextRound/>
+          <span class="status success" role="status">"The team knows you're done"</span>
+        }
+      </div>
+    </form>
+  </div>
+}
+
+view NextRound() {
+  live open = Server.rounds.list_open()
+
+  listed = @open else return
+
+  if listed.first_where(it => it.my_progress is not :done) is some(next) {
+    <a class="button primary" href="/rounds/{next.round.id}">
+      "Next task"<Icon name={icons.arrow_right}/>
+    </a>
+  } else {
+    <a class="button" href="/">"Back to the rounds"</a>
+  }
+}

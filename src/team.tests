@@ -1,0 +1,79 @@
+import calls { Edit }
+import test_tabs { css }
+import server/scenarios { becomes_true }
+import ./account { joined }
+import ./estimates
+import ./helpers { close_round, give_answers, lead_with_shelf, post_round }
+import ./main { play }
+import ./people { invited }
+
+test "the team sees who is done, and their note once the round closes" with scenarios, test_tabs {
+  play(() => {
+    (lee, ann, bo) = (lead_with_shelf(), joined("ann"), joined("bo"))
+    id = post_round(lee, "SSO")
+    give_answers(ann, id, [:bigger, :bigger, :bigger])
+    give_answers(bo, id, [:bigger, :bigger, :bigger])
+    anns = ann.open_tab("/rounds/{id}")
+    anns.type(css("textarea"), "It needs a security review")
+    anns.click("I'm done")
+    anns.type(css("textarea"), "It needs an audit")
+    anns.click("Save the note")
+
+    tab = lee.open_tab("/rounds/{id}")
+    expect tab.texts(css(".team h2")) == ["The team: 1 of 4 done"]
+    expect tab.texts(css(".team strong")) == ["Admin", "lee", "ann", "bo"]
+    expect tab.texts(css(".team .status")) == ["Not started", "Not started", "Done", "Comparing"]
+    expect not tab.received_text().contains("It needs")
+
+    close_round(lee, id)
+    expect becomes_true(
+      15s,
+      () => tab.texts(css(".note .titled > *")) == ["ann", "It needs an audit"],
+    )
+    expect bo.send(Server.estimates.hand_in(id, Edit.of("", "Me too"))) fails e
+      and e.message.contains("has closed")
+  })
+}
+
+test "a round doesn't wait for someone who has left, or hasn't joined" with scenarios {
+  play(() => {
+    (lee, (ann, ann_id), (_, bo_id)) = (lead_with_shelf(), invited("ann"), invited("bo"))
+    id = post_round(lee, "SSO")
+    give_answers(ann, id, [:bigger])
+    for leaver in [ann_id, bo_id] { lee.send(Server.people.set_disabled(leaver, true)) }
+    lee.send(Server.people.invite("cy", "cy@example.com", :engineer))
+    expect lee.send(Server.team.progress(id)).map(it => it.name) == ["Admin", "lee", "ann"]
+  })
+}
+
+test "the first screen says where each round stands for its reader" with scenarios, test_tabs {
+  play(() => {
+    (lee, ann) = (lead_with_shelf(), joined("ann"))
+    ids = ["SSO", "Audit log", "Themes"].map(title => post_round(lee, title))
+    close_round(lee, post_round(lee, "Over already"))
+    give_answers(ann, ids[0], [:bigger, :smaller, :bigger])
+    give_answers(ann, ids[1], [:bigger])
+    tab = ann.open_tab("/rounds/{ids[0]}")
+    tab.click("I'm done")
+    tab.click("Next task")
+    expect tab.texts(css("h1")) == ["Audit log"]
+
+    tab.click("Rounds")
+    expect tab.texts(css(".round-card h2")) == ["SSO", "Audit log", "Themes"]
+    expect tab.texts(css(".round-card .badge")) == ["You: 8–13 days", "Finish yours", "Your turn"]
+    expect tab.texts(css(".round-card .end")) == ["1 done · now", "0 done · now", "0 done · now"]
+  })
+}
+
+test "nobody is done while they have a comparison to make" with scenarios, test_tabs {
+  play(() => {
+    (id, ann) = (post_round(lead_with_shelf(), "SSO"), joined("ann"))
+    give_answers(ann, id, [:bigger, :smaller, :bigger])
+    tab = ann.open_tab("/rounds/{id}")
+    tab.click("I'm done")
+    tab.click("Redo from Search")
+    expect tab.texts(css(".team .status")).last() == "Comparing"
+    expect ann.send(Server.estimates.hand_in(id, Edit.of("", ""))) fails e
+      and e.message == "You still have a comparison to make."
+  })
+}
