@@ -4,11 +4,11 @@
 
 :root {
   --radius: 0.625rem;
+  --font-size: 0.9375rem;
   --smaller: light-dark(#0b7285, #66d9e8);
   --bigger: light-dark(#b4480b, #ffb070);
 }
 
-.shell > main { max-width: 64rem }
 .short-form { max-width: 28rem }
 .form-dialog { width: 34rem }
 

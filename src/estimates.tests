@@ -88,7 +88,7 @@ test "each answer narrows the range and the drawing of the shelf" with scenarios
 
     tab.click("Smaller")
     tab.click("Can't tell")
-    expect tab.texts(css(".big-range")) == ["5–13 days"]
+    expect tab.texts(css(".big-range")) == ["5–13 days"] and tab.count(css(".is-new")) == 1
     expect tab.texts(css(".is-shorter")) == ["1", "2", "3", "5"]
     expect tab.texts(css(".is-skipped")) == ["8"] and tab.texts(css(".is-longer")) == ["13", "21"]
     expect tab.texts(css(".answers p")) == [

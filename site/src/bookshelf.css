@@ -35,10 +35,14 @@ figcaption strong { color: var(--foreground); font-size: 1.0625rem }
   clip-path: inset(0 6% round 0.25rem 0.25rem 0 0);
 }
 
-.is-current { background: var(--primary); color: var(--primary-foreground) }
-.is-shorter, .is-longer { background: var(--muted); color: var(--muted-foreground) }
+.is-current, .is-new { background: var(--primary); color: var(--primary-foreground) }
+.is-shorter, .is-longer { background: var(--border); color: var(--muted-foreground) }
 
 .is-skipped {
   background: repeating-linear-gradient(45deg, var(--border) 0 3px, transparent 3px 7px);
   color: var(--muted-foreground);
 }
+
+/* The new task slots in just before the longer ones. */
+.is-longer { order: 1 }
+.is-new { min-width: 2.5rem }

@@ -14,9 +14,17 @@ pub view Bookshelf(tasks: List<Placed>, range: Range) {
       for position, task in tasks {
         <div
           class="book is-{task.standing.name}"
-          style.height="{30 + 70 * (position + 1) / tasks.size}%"
+          style.height="{height_of(position + 1, tasks.size)}%"
         >
           if tasks.size <= most_labeled { {spine(task)} }
+        </div>
+      }
+      if @left == 0 and range.has_an_end() {
+        <div
+          class="book is-new"
+          style.height="{height_of(tasks.count(task => task.standing is not :longer), tasks.size)}%"
+        >
+          "New"
         </div>
       }
     </div>
@@ -28,6 +36,9 @@ pub view Bookshelf(tasks: List<Placed>, range: Range) {
     </figcaption>
   </figure>
 }
+
+// A book's height is a percentage, which goes by its rank and not by its days.
+fn height_of(rank: Size, count: Size) -> F64 { 30.0 + 70.0 * F64(rank) / F64(count) }
 
 // The days stay off a task that may still come up, so that they don't sway the answer.
 fn spine(task: Placed) -> Text {

@@ -13,5 +13,6 @@
 }
 
 .pitch { display: grid; gap: 0.75rem; font-size: 1.125rem }
+.pitch p { margin: 0 }
 .pitch .mark { width: 3rem; height: 3rem; color: var(--primary-text) }
 .pitch .name { font-size: 2.25rem; font-weight: 700; letter-spacing: -0.03em; line-height: 1.1 }

@@ -2,6 +2,7 @@
 .prompt, .choices { grid-column: 1 / -1 }
 
 .task { display: grid; align-content: start; gap: 0.5rem; min-height: 10.5rem }
+.task > * { margin: 0 }
 .task h2 { font-size: 1.375rem; line-height: 1.25 }
 .task .written { color: var(--muted-foreground) }
 
@@ -11,7 +12,7 @@
 }
 
 .new .eyebrow, .prompt b { color: var(--primary-text) }
-.prompt { margin-top: 0.25rem; font-size: 1.0625rem; text-align: center }
+.prompt { margin: 0.25rem auto 0; font-size: 1.0625rem; text-align: center }
 
 .choices {
   display: grid;

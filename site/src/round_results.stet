@@ -30,7 +30,7 @@ view Summary(ranges: List<Range>) {
     </div>
     if @found.total > 1 {
       <div class="spread">
-        <h2 class="eyebrow">"Lowest to highest"</h2>
+        <h2 class="eyebrow">"All ranges together"</h2>
         <p class="figure">
           if @spread.has_an_end() { {@spread.words()} } else { "Open at both ends" }
         </p>

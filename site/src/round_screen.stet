@@ -31,12 +31,16 @@ view RoundScreen(id: Text) at "/rounds/{id}" in Shell {
     </hgroup>
     if @is_lead { <LeadButtons round={@round}/> }
   </header>
+
+  // A question has the details in it.
+  if @estimate?.question is none and not @round.brief.details.is_blank() {
+    <p class="written">{@round.brief.details}</p>
+  }
   if @estimate is some(estimate) {
     <Comparisons round_id={id} estimate={estimate}/>
     <TeamProgress round_id={id}/>
   }
   if @revealed is some(people) {
-    if not @round.brief.details.is_blank() { <p class="written">{@round.brief.details}</p> }
     <RoundResults people={people}/>
   }
 }

@@ -3,7 +3,7 @@ import calls
 import icons { Icon }
 import extra/data_table { DataTable }
 import widgets/dialog
-import ../../share/days { in_days }
+import ../../share/days { Days, in_days }
 import ../../src/account
 import ../../src/shelf { Shelved }
 import ./layout { Shell }
@@ -52,7 +52,7 @@ view ShelfScreen() at "/shelf" in Shell {
 fn task_columns(is_lead: Bool) -> List<data_table.Column> {
   var columns: List<data_table.Column> = [
     data_table.column("task.title", "Task", cell_class: "wrap", also_shows: ["task.note"]),
-    data_table.column("task.days", "Took", width: 120),
+    data_table.column("task.days", "Took", width: 300),
   ]
 
   if is_lead {
@@ -63,6 +63,7 @@ fn task_columns(is_lead: Bool) -> List<data_table.Column> {
 }
 
 view TaskTable(tasks: List<Shelved>, is_lead: Bool, on.edit: Text) {
+  live longest = tasks.last()?.task.days else 1
   live columns = task_columns(is_lead)
   live table = data_table.table(tasks, shelved => shelved.id, @columns, default_sort: "task.days")
 
@@ -73,11 +74,20 @@ view TaskTable(tasks: List<Shelved>, is_lead: Bool, on.edit: Text) {
           <strong>{shelved.task.title}</strong>
           <small>{shelved.task.note}</small>
         </div>
-        "task.days" => <span class="took">{in_days(shelved.task.days)}</span>
+        "task.days" => <Length days={shelved.task.days} longest={@longest}/>
         else => <TaskButtons shelved={shelved} on.edit={on.edit(shelved.id)}/>
       }
     }
   </DataTable>
+}
+
+view Length(days: Days, longest: Days) {
+  <div class="length">
+    <div class="wide-only">
+      <div class="bar" style.width="{100.0 * F64(days.units) / F64(longest.units)}%"></div>
+    </div>
+    <span class="took">{in_days(days)}</span>
+  </div>
 }
 
 view TaskButtons(shelved: Shelved, on.edit) {
