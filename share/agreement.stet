@@ -1,6 +1,6 @@
 // Where several people's ranges agree.
 import ./days { Days }
-import ./ranges { Range }
+import ./ranges { Landing, Range }
 
 // A stretch of days that has no range's end inside it, and how many of the ranges cover it.
 pub data Band { range: Range, support: Size }
@@ -58,6 +58,12 @@ pub fn Agreement.best(self) -> List<Range> {
     :split(ranges) => ranges
     :no_ranges | :apart => []
   }
+}
+
+// It's none unless the task is finished, and there was one range to judge it by.
+pub fn Agreement.landing(self, took: Days?) -> Landing? {
+  :agreed(range) = @outcome else return none
+  range.landing(try took)
 }
 
 // The narrowest range that covers everyone's.

@@ -27,6 +27,18 @@ pub fn Range.covers(self, part: Range) -> Bool {
   true
 }
 
+pub type Landing = shorter | within | longer
+
+// How the days that a task took compare with a range. Landing on an end counts as within it.
+pub fn Range.landing(self, took: Days) -> Landing {
+  if @low is some(low) and took < low { return :shorter }
+  if @high is some(high) and took > high { return :longer }
+  :within
+}
+
+expect Range { low: 3, high: 5 }.landing(2.5) == :shorter and Range { low: 3 }.landing(3) == :within
+expect Range { low: 3, high: 5 }.landing(5.5) == :longer and Range { high: 5 }.landing(5) == :within
+
 pub fn Range.words(self) -> Text {
   match (@low, @high) {
     (some(low), some(high)) => "{figure(low)}–{in_days(high)}"

@@ -97,6 +97,7 @@ fn set_up_rounds(lead: TestClient, engineer: TestClient, name: Str) {
   give_answers(engineer, audit, [:bigger])
   _ = engineer.send(Server.estimates.hand_in(audit, Edit.of("", "A note from {name}")))
   close_round(lead, audit)
+  _ = lead.send(Server.shelf.record_days(audit, Edit.of(none, 8)))
   mistake = post_round(lead, "A mistake for {name}")
   lead.send(Server.rounds.delete(Seen.of(lead.send(Server.rounds.one(mistake)))))
 }

@@ -1,6 +1,7 @@
 // Posting new tasks, and running their rounds.
 import calls { Seen }
 import server/backend { Staff, Tx, User }
+import ../share/days { Days }
 import ../share/ranges { Range }
 import ./access { Progress }
 import ./account
@@ -18,6 +19,7 @@ pub data PostedRound {
   posted_by: Text,
   posted_at: Moment,
   closed_at: Moment?,
+  took: Days?,
 }
 
 fn shown(db: State, id: Str, round: Round) -> PostedRound {
@@ -27,6 +29,7 @@ fn shown(db: State, id: Str, round: Round) -> PostedRound {
     posted_by: account.name_of(db, round.posted_by),
     posted_at: round.posted_at,
     closed_at: if round.stage is :closed(at) { at } else { none },
+    took: round.took,
   }
 }
 

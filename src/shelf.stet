@@ -4,7 +4,7 @@ import fields
 import server/backend { Staff, Tx, User }
 import ../share/days { Days }
 import ./access
-import ./state { FinishedTask, Note, State, Title }
+import ./state { FinishedTask, Note, Round, State, Title }
 
 // A finished task as the page has it.
 pub data Task { title: Title, days: Days, note: Note = "" }
@@ -32,6 +32,7 @@ export mutation add(_: Staff, edit db: State, edit tx: Tx, task: Task) {
 export mutation update(lead: Staff, edit db: State, id: Text, change: Edit<Task>) -> Task {
   task = change.over(shown(id, access.finished_task(db, lead, id)).task)
   db.shelf.put(id, task.saved())
+  _ = db.rounds.update(id, round => { round.took = task.days })  // if it was estimated here
   task
 }
 
@@ -39,4 +40,29 @@ export mutation remove(lead: Staff, edit db: State, seen: Seen<Shelved>) {
   id = seen.value.id
   seen.check_unchanged(shown(id, access.finished_task(db, lead, id)))
   db.shelf.remove(id)
+}
+
+// Records the days that a closed round's task took, which puts it on the shelf. Clearing them takes
+// it off again. A correction doesn't bring back a task that a lead has removed.
+export mutation record_days(
+  _: Staff,
+  edit db: State,
+  round_id: Text,
+  change: Edit<Days?>,
+) -> Days? {
+  round = access.round(db, round_id)
+  if round.stage is :open(_) {
+    fail calls.invalid("Close the round before you say how long it took.")
+  }
+
+  took = change.over(round.took)
+  match took {
+    none => db.shelf.remove(round_id)
+    some(days) if round.took is none =>
+      db.shelf.put(round_id, FinishedTask { title: round.title, days, note: round.details })
+    some(days) => _ = db.shelf.update(round_id, task => { task.days = days })
+  }
+
+  db.rounds.put(round_id, Round { ..round, took })
+  took
 }

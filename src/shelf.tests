@@ -1,8 +1,9 @@
 import test_tabs { css }
-import server/scenarios { anonymous }
+import server/scenarios { TestClient, anonymous }
 import ./account { joined, signed_in }
-import ./helpers { lead_with_shelf }
+import ./helpers { close_round, give_answers, lead_with_shelf, post_round }
 import ./main { play }
+import ./rounds
 
 test "an engineer reads the shelf, shortest first, and can't change it" with scenarios, test_tabs {
   play(() => {
@@ -67,5 +68,55 @@ test "a lead whose screen is behind can't undo another's edit" with scenarios {
     renaming = Server.shelf.update(typo.id, Edit.of(typo.task, Task { title: "Typos", days: 1 }))
     expect lee.send(renaming) fails e and e.code == "changed_elsewhere"
     expect lee.send(Server.shelf.remove(Seen.of(typo))) fails e and e.code == "changed_elsewhere"
+  })
+}
+
+fn find_shelved(person: TestClient, title: Str) -> Shelved? {
+  person.send(Server.shelf.list()).first_where(it => it.task.title == title)
+}
+
+test "recording a task's days puts it on the shelf, and they can be corrected or cleared"
+    with scenarios, test_tabs {
+  play(() => {
+    lee = lead_with_shelf()
+    id = post_round(lee, "SSO")
+    give_answers(lee, id, [:bigger, :smaller, :smaller])
+    close_round(lee, id)
+    tab = lee.open_tab("/rounds/{id}")
+    tab.click("Record how long it took")
+    tab.type("Days it took", "9")
+    tab.click("Save")
+    expect tab.texts(css(".actual .figure, .actual .badge")) == ["9 days", "Took longer"]
+    expect find_shelved(lee, "SSO")?.task.days == 9
+
+    tab.click("Correct the days")
+    tab.type("Days it took", "6")
+    tab.click("Save")
+    expect tab.texts(css(".actual .figure, .actual .badge")) == ["6 days", "In range"]
+    expect find_shelved(lee, "SSO")?.task.days == 6
+
+    tab.click("Correct the days")
+    tab.type("Days it took", "")
+    tab.click("Save")
+    expect tab.count(css(".actual")) == 0 and find_shelved(lee, "SSO") is none
+  })
+}
+
+test "a round's days follow an edit on the shelf, and outlast its removal" with scenarios {
+  play(() => {
+    lee = lead_with_shelf()
+    id = post_round(lee, "SSO")
+    recording = Server.shelf.record_days(id, Edit.of(none, 9))
+    expect lee.send(recording) fails e and e.message.contains("Close the round before")
+    close_round(lee, id)
+    expect joined("ann").send(recording) fails e and e.kind is :forbidden
+    _ = lee.send(recording)
+
+    task = Task { title: "SSO", days: 7 }
+    _ = lee.send(Server.shelf.update(id, Edit.of(Task { title: "SSO", days: 9 }, task)))
+    lee.send(Server.shelf.remove(Seen.of(Shelved { id, task })))
+    expect lee.send(Server.rounds.one(id)).took == 7
+    _ = lee.send(Server.shelf.record_days(id, Edit.of(7, 8)))
+    expect find_shelved(lee, "SSO") is none
   })
 }

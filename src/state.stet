@@ -22,8 +22,15 @@ pub data FinishedTask { title: Title, days: Days, note: Note = "" }
 // An open round has its own copy of the shelf, so that a later edit can't move anyone's range.
 pub type Stage = open(shelf: List<Reference>) | closed(at: Moment)
 
-// A new task, and the estimating of it.
-pub data Round { title: Title, details: Note, posted_by: Text, posted_at: Moment, stage: Stage }
+// A new task, and the estimating of it. `took` is recorded once the work is finished.
+pub data Round {
+  title: Title,
+  details: Note,
+  posted_by: Text,
+  posted_at: Moment,
+  stage: Stage,
+  took: Days? = none,
+}
 
 pub data RoundIndexes { open: store.Index<Moment>, closed: store.Index<Moment> }
 
@@ -118,4 +125,25 @@ pub State is saved_state.Stored {
     kept_in_time = tx.keeps_rule("no answer changes once its round has closed", are_in_time)
     proved require kept_in_time
   }
+
+  // These are true of all the rows, and are tested after every change.
+  fn invariants(before: State, after: State, edit checks: saved_state.Checks) {
+    State { shelf, rounds, entries, .. } = after
+
+    days_match = shelf.all_changes(before.shelf, (id, _, _) => after.has_same_days(id))
+      and rounds.all_changes(before.rounds, (id, _, _) => after.has_same_days(id))
+    checks.guard_rule("a round and its task on the shelf took the same days", days_match)
+
+    none_left = rounds.all_changes(
+      before.rounds,
+      (id, _, round) => round is not none or entries.count_under(id) == 0,
+    )
+    checks.guard_rule("a deleted round leaves no answers behind", none_left)
+  }
+}
+
+// A round's task goes on the shelf under the round's id.
+fn State.has_same_days(self, id: Str) -> Bool {
+  (some(task), some(round)) = (@shelf.get(id), @rounds.get(id)) else return true
+  round.took == task.days
 }

@@ -78,3 +78,17 @@ test "no answer changes once its round has closed, unless the round is deleted" 
     current.rounds.remove("closed")
   })
 }
+
+test "a deleted round leaves no answers behind" {
+  expect not is_allowed("lee", lead, current => current.rounds.remove("closed"))
+}
+
+test "a round and its task on the shelf took the same days" {
+  days: Days = each(4, 5)
+  is_saved = is_allowed("lee", lead, current => {
+    _ = current.rounds.update("closed", round => { round.took = 4 })
+    current.shelf.put("closed", FinishedTask { title: "SSO", days })
+  })
+
+  expect is_saved == (days == 4)
+}

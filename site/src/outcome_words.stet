@@ -1,5 +1,6 @@
 // How a round's outcome is worded, wherever it's shown.
 import ../../share/agreement { Agreement }
+import ../../share/ranges { Landing }
 
 pub fn headline(found: Agreement) -> Text {
   match found.outcome {
@@ -19,5 +20,15 @@ pub fn backing(found: Agreement) -> Text {
     :agreed(_) => "{found.support} of {found.total} ranges agree"
     :split(_) => "A split, with {found.support} of {found.total} ranges for each"
     :apart => "No two ranges overlap"
+  }
+}
+
+pub view LandingBadge(landing: Landing?) {
+  known = landing else return
+
+  match known {
+    :shorter => <span class="badge warning">"Took less"</span>
+    :within => <span class="badge success">"In range"</span>
+    :longer => <span class="badge danger">"Took longer"</span>
   }
 }

@@ -1,7 +1,8 @@
-// The forms with which a lead describes a new task.
+// The forms with which a lead describes a round's task.
 import editing { Draft }
 import router
-import ../../src/rounds { Brief }
+import ../../src/rounds { Brief, PostedRound }
+import ../../src/shelf
 import ./form_dialog { FormButtons, FormDialog }
 import ./layout { Field, LongField }
 
@@ -30,4 +31,29 @@ view BriefFields(edit draft: Draft<Brief>) {
     hint="Optional. Say what's in and what's out, and leave out your own guess."
     value={edit @draft.details}
   />
+}
+
+pub view RecordDaysDialog(round: PostedRound, on.close) {
+  var draft = Draft.of(round.took)
+
+  <FormDialog title="How long did it take?" on.close={on.close()}>
+    <form
+      edits={edit @draft}
+      key={round.id}
+      on.submit={
+        await Server.shelf.record_days(round.id, form)
+        on.close()
+      }
+    >
+      <Field label="Days it took" inputmode="decimal" value={edit @draft} autofocus/>
+      <p class="muted">
+        if round.took is none {
+          "The task then goes on the shelf, for later rounds to compare with."
+        } else {
+          "If it isn't finished after all, clear this, and it comes off the shelf."
+        }
+      </p>
+      <FormButtons accept="Save" on.cancel={on.close()}/>
+    </form>
+  </FormDialog>
 }

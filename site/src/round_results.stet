@@ -1,24 +1,24 @@
 // A closed round: where the ranges agree, and what's left to talk about.
 import avatar { Avatar }
 import ../../share/agreement { Agreement }
-import ../../share/days { in_days }
+import ../../share/days { Days, in_days }
 import ../../share/ranges { Range }
 import ../../src/results { Revealed }
 import ./disputes { Disputes }
-import ./outcome_words { backing, headline }
+import ./outcome_words { LandingBadge, backing, headline }
 import ./range_chart { RangeChart }
 
-pub view RoundResults(people: List<Revealed>) {
+pub view RoundResults(people: List<Revealed>, took: Days?) {
   live ranges = people.map(person => person.range)
 
-  <Summary ranges={@ranges}/>
+  <Summary ranges={@ranges} took={took}/>
   if not people.is_empty() {
     <RangeChart people={people} best={Agreement(@ranges).best()}/>
   }
   <div class="columns"><Disputes people={people}/><Notes people={people}/></div>
 }
 
-view Summary(ranges: List<Range>) {
+view Summary(ranges: List<Range>, took: Days?) {
   live found = Agreement(ranges)
   live spread = agreement.spread_of(ranges)
 
@@ -37,6 +37,13 @@ view Summary(ranges: List<Range>) {
         if agreement.meeting_point(ranges) is some(point) {
           <p>"They all touch at {in_days(point)}"</p>
         }
+      </div>
+    }
+    if took is some(days) {
+      <div class="actual">
+        <h2 class="eyebrow">"It really took"</h2>
+        <p class="figure">{in_days(days)}</p>
+        <LandingBadge landing={@found.landing(days)}/>
       </div>
     }
   </div>

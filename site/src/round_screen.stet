@@ -11,6 +11,7 @@ import ../../src/results
 import ../../src/rounds { PostedRound }
 import ./comparisons { Comparisons }
 import ./layout { Shell }
+import ./round_forms { RecordDaysDialog }
 import ./round_results { RoundResults }
 import ./team_progress { TeamProgress }
 
@@ -41,12 +42,13 @@ view RoundScreen(id: Text) at "/rounds/{id}" in Shell {
     <TeamProgress round_id={id}/>
   }
   if @revealed is some(people) {
-    <RoundResults people={people}/>
+    <RoundResults people={people} took={@round.took}/>
   }
 }
 
 view LeadButtons(round: PostedRound) {
   live decision = calls.deciding_on(round)
+  var is_recording = false
 
   action close() {
     skip if running
@@ -74,9 +76,18 @@ view LeadButtons(round: PostedRound) {
 
   if round.closed_at is none {
     <button on.click={close()}><Icon name={icons.eye}/>"Close the round"</button>
+  } else {
+    <button on.click={@is_recording = true}>
+      <Icon name={icons.calendar_check}/>
+      if round.took is none { "Record how long it took" } else { "Correct the days" }
+    </button>
   }
   <menus.Menu class="ghost icon" aria-label="More">
     view label() { <Icon name={icons.ellipsis}/> }
     <menus.MenuItem on.click={delete()}>"Delete the round"</menus.MenuItem>
   </menus.Menu>
+
+  if @is_recording {
+    <RecordDaysDialog round={round} on.close={@is_recording = false}/>
+  }
 }
