@@ -11,6 +11,7 @@
 
 .short-form { max-width: 28rem }
 .form-dialog { width: 34rem }
+.took { display: inline-block; min-width: 5rem; text-align: end }
 
 /* People's own words keep their line breaks, and a long link can't widen the page. */
 .written { white-space: pre-line; overflow-wrap: anywhere }
@@ -26,7 +27,8 @@ fieldset[name=code] { display: contents }
 
 /* A row's title, with up to two lines about it. */
 .titled { display: grid; align-content: start; gap: 0.125rem; overflow-wrap: anywhere }
-.titled > strong { font-weight: 550 }
+.titled > :is(strong, a) { color: inherit; font-weight: 550 }
+.titled > a:not(:hover) { text-decoration: none }
 .titled > small {
   display: -webkit-box;
   -webkit-box-orient: vertical;

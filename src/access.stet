@@ -26,6 +26,11 @@ pub fn open_rounds(db: State, _user: User) -> List<(Text, Round)> {
   db.rounds.all_by(it => it.open).to_list()
 }
 
+// Gives the latest to close first.
+pub fn closed_rounds(db: State, _user: User, limit: Size) -> List<(Text, Round)> {
+  db.rounds.all_by(it => it.closed).reversed().limit(limit).to_list()
+}
+
 // The tasks to compare with. Whatever changes an answer begins here, so a late one is refused.
 pub fn open_shelf(db: State, round_id: Str) -> List<Reference> {
   :open(shelf) = round(db, round_id).stage

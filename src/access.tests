@@ -45,9 +45,9 @@ test "only a lead can tell what someone's email address is" with scenarios {
   })
 }
 
-test "nothing that anyone else reads or does tells them an answer in an open round" with scenarios {
+test "nothing but closing the round tells anyone else what someone has answered" with scenarios {
   set_time_limit(5m)
-  two_worlds.run(play, worlds => {
+  two_worlds.run(play, except: ["POST /_calls/rounds/close"], worlds => {
     (lee, ann, bo) = (lead_with_shelf(), joined("ann"), joined("bo"))
     (admin, id) = (signed_in("admin"), post_round(lee, "SSO"))
     question = question_for(ann, id)

@@ -1,5 +1,8 @@
 // What everyone sees of a round once it has closed.
+import fields
 import server/backend { User }
+import ../share/agreement { Agreement }
+import ../share/days { Days }
 import ../share/ranges { Range }
 import ./access
 import ./comparing { Answer }
@@ -19,6 +22,24 @@ pub data Revealed {
 export query of_round(user: User, db: State, round_id: Text) -> List<Revealed>? {
   if access.round(db, round_id).stage is :open(_) { return none }
   revealed(db, user, round_id).sorted_by(person => order_of(person.range))
+}
+
+pub data ClosedRound { key id: Text, title: Text, closed_at: Moment, found: Agreement, took: Days? }
+
+pub ClosedRound is fields.Fields
+
+export query latest(user: User, db: State) -> List<ClosedRound> { summaries(db, user, 5) }
+
+export query history(user: User, db: State) -> List<ClosedRound> {
+  summaries(db, user, db.rounds.size())
+}
+
+fn summaries(db: State, user: User, limit: Size) -> List<ClosedRound> {
+  access.closed_rounds(db, user, limit).map(((id, round)) => {
+    :closed(closed_at) = round.stage else panic("the index only has closed rounds")
+    found = Agreement(revealed(db, user, id).map(person => person.range))
+    ClosedRound { id, title: round.title, closed_at, found, took: round.took }
+  })
 }
 
 fn revealed(db: State, user: User, round_id: Str) -> List<Revealed> {

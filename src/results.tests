@@ -1,13 +1,14 @@
-import calls { Seen }
+import calls { Edit, Seen }
 import tasks
 import test_tabs { BrowserTab, css }
-import server/scenarios { becomes_true, kill, start }
+import server/scenarios { becomes_true, kill, start, wait }
 import ./account { joined }
 import ./comparing { Verdict }
 import ./estimates
 import ./helpers { close_round, give_answers, lead_with_shelf, post_round, question_for }
 import ./main { play }
 import ./rounds
+import ./shelf
 
 const too_late = "This round has closed, so answers can no longer be changed."
 
@@ -164,5 +165,38 @@ test "answers that race with the close are revealed if and only if they were tak
       expect lee.send(Server.results.of_round(id))?.size == taken
       expect replies.count(reply => reply.contains(too_late)) == 3 - taken
     })
+  })
+}
+
+test "the history lists closed rounds, latest first, and scores the agreed ones"
+    with scenarios, test_tabs {
+  play(() => {
+    lee = lead_with_shelf()
+    tab = lee.open_tab("/history")
+    expect tab.is_visible("No round has closed yet")
+
+    // All but F are estimated at 5–13 days. G stays open, and the rest close from F back to A.
+    ids = ["A", "B", "C", "D", "E", "F", "G"].map(title => post_round(lee, title))
+    lengths: List<Days?> = [6, 13, 20, 8, none, 1]
+    for i, id in ids {
+      if i != 5 { give_answers(lee, id, [:bigger, :smaller]) }
+    }
+
+    for i, took in reverse lengths {
+      wait(1s)
+      close_round(lee, ids[i])
+      _ = lee.send(Server.shelf.record_days(ids[i], Edit.of(none, took)))
+    }
+
+    tab.reload()
+    expect tab.texts(css("td a")) == ["A", "B", "C", "D", "E", "F"]
+    expect tab.texts(css("td strong"))[4..] == ["5–13 days", "No ranges"]
+    expect tab.texts(css(".took")) == ["6 days", "13 days", "20 days", "8 days", "1 day"]
+    expect tab.texts(css("td .badge")) == ["In range", "In range", "Took longer", "In range"]
+    expect tab.texts(css(".stats dd")) == ["6", "3 of 4", "1", "0"]
+
+    tab.click("Rounds")
+    expect tab.texts(css(".latest a")) == ["A", "B", "C", "D", "E"]
+    expect tab.texts(css(".latest strong")).first() == "5–13 days"
   })
 }

@@ -1,14 +1,17 @@
-// The first screen, which has the rounds that are open.
+// The first screen, which has the open rounds and the latest results.
 import icons { Icon }
 import widgets/relative_time { RelativeTime }
 import ../../src/account
+import ../../src/results { ClosedRound }
 import ../../src/rounds { OpenRound }
 import ../../src/shelf
 import ./layout { Shell }
+import ./outcome_words { backing, headline }
 import ./round_forms { NewRoundDialog }
 
 view RoundsScreen() at "/" in Shell {
   live open = await Server.rounds.list_open()
+  live latest = await Server.results.latest()
   live tasks = await Server.shelf.list()
   live is_lead = await Server.account.is_lead()
   var is_posting = false
@@ -32,6 +35,7 @@ view RoundsScreen() at "/" in Shell {
       for listed in @open key listed.round.id { <RoundCard listed={listed}/> }
     </div>
   }
+  if not @latest.is_empty() { <LatestResults closed={@latest}/> }
 
   if @is_posting { <NewRoundDialog on.close={@is_posting = false}/> }
 }
@@ -70,4 +74,21 @@ view RoundCard(listed: OpenRound) {
       </small>
     </div>
   </a>
+}
+
+view LatestResults(closed: List<ClosedRound>) {
+  <section>
+    <header><h2>"Latest results"</h2><a href="/history">"See them all"</a></header>
+    <ul class="list latest">
+      for round in closed {
+        <li>
+          <div class="titled">
+            <a href="/rounds/{round.id}">{round.title}</a>
+            <small>{backing(round.found)}</small>
+          </div>
+          <strong>{headline(round.found)}</strong>
+        </li>
+      }
+    </ul>
+  </section>
 }
