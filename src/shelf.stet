@@ -4,7 +4,10 @@ import fields
 import server/backend { Staff, Tx, User }
 import ../share/days { Days }
 import ./access
-import ./state { FinishedTask, Note, Round, State, Title }
+import ./state { FinishedTask, Round, State }
+
+pub type Title = state.Title
+pub type Note = state.Note
 
 // A finished task as the page has it.
 pub data Task { title: Title, days: Days, note: Note = "" }
@@ -27,6 +30,10 @@ export query list(user: User, db: State) -> List<Shelved> {
 
 export mutation add(_: Staff, edit db: State, edit tx: Tx, task: Task) {
   db.shelf.insert(tx.new_id(), task.saved())
+}
+
+export mutation add_all(_: Staff, edit db: State, edit tx: Tx, tasks: List<Task>) {
+  for task in tasks { db.shelf.insert(tx.new_id(), task.saved()) }
 }
 
 export mutation update(lead: Staff, edit db: State, id: Text, change: Edit<Task>) -> Task {

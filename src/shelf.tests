@@ -18,6 +18,7 @@ test "an engineer reads the shelf, shortest first, and can't change it" with sce
     typo = copy ann.send(Server.shelf.list())[0]
     change = Edit.of(typo.task, Task { title: "Typo", days: 9 })
     expect ann.send(Server.shelf.add(typo.task)) fails e and e.kind is :forbidden
+    expect ann.send(Server.shelf.add_all([typo.task])) fails e and e.kind is :forbidden
     expect ann.send(Server.shelf.update(typo.id, change)) fails e and e.kind is :forbidden
     expect ann.send(Server.shelf.remove(Seen.of(typo))) fails e and e.kind is :forbidden
     expect anonymous().send(Server.shelf.list()) fails e and e.kind is :signed_out
@@ -42,6 +43,21 @@ test "a lead adds a task, edits it and removes it" with scenarios, test_tabs {
     tab.click("Remove Dark mode")
     tab.click("Remove")
     expect tab.is_visible("The shelf is empty")
+  })
+}
+
+test "a pasted list is added whole, or not at all" with scenarios, test_tabs {
+  play(() => {
+    tab = signed_in("admin").open_tab("/shelf")
+    tab.click("Paste a list")
+    tab.type(css("textarea"), "Search, 8\nLogin, soon")
+    tab.click("Add them all")
+    expect tab.screen().contains("Line 2 needs a title and then its days")
+
+    tab.type(css("textarea"), "Search, 8\nLogin, 3")
+    expect tab.texts(css(".preview li > *")) == ["Search", "8 days", "Login", "3 days"]
+    tab.click("Add them all")
+    expect tab.texts(css("td strong, td .took")) == ["Login", "3 days", "Search", "8 days"]
   })
 }
 

@@ -7,12 +7,14 @@ import ../../share/days { Days, in_days }
 import ../../src/account
 import ../../src/shelf { Shelved }
 import ./layout { Shell }
+import ./paste_dialog { PasteDialog }
 import ./shelf_forms { EditTaskDialog, NewTaskDialog }
 
 view ShelfScreen() at "/shelf" in Shell {
   live tasks = await Server.shelf.list()
   live is_lead = await Server.account.is_lead()
   var is_adding = false
+  var is_pasting = false
   var editing_id: Text? = none
 
   <title>"The shelf"</title>
@@ -22,6 +24,9 @@ view ShelfScreen() at "/shelf" in Shell {
       <p>"Finished tasks, and the days that each one really took."</p>
     </hgroup>
     if @is_lead {
+      <button on.click={@is_pasting = true}>
+        <Icon name={icons.clipboard_paste}/>"Paste a list"
+      </button>
       <button class="primary" on.click={@is_adding = true}>
         <Icon name={icons.plus}/>"Add a task"
       </button>
@@ -44,6 +49,7 @@ view ShelfScreen() at "/shelf" in Shell {
   }
 
   if @is_adding { <NewTaskDialog on.close={@is_adding = false}/> }
+  if @is_pasting { <PasteDialog on.close={@is_pasting = false}/> }
   if @tasks.first_where(it => it.id == @editing_id) is some(shelved) {
     <EditTaskDialog shelved={shelved} on.close={@editing_id = none}/>
   }
