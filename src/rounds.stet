@@ -1,5 +1,5 @@
 // Posting new tasks, and running their rounds.
-import calls { Seen }
+import calls { Edit, Seen }
 import server/backend { Staff, Tx, User }
 import ../share/days { Days }
 import ../share/ranges { Range }
@@ -70,6 +70,21 @@ export mutation post(lead: Staff, edit db: State, edit tx: Tx, brief: Brief) -> 
   })
 
   id
+}
+
+fn is_unanswered(db: State, id: Str) -> Bool { db.entries.count_under(id) == 0 }
+
+export query can_reword(_: Staff, db: State, id: Text) -> Bool { is_unanswered(db, id) }
+
+export mutation reword(_: Staff, edit db: State, id: Text, change: Edit<Brief>) -> Brief {
+  round = access.round(db, id)
+  if not is_unanswered(db, id) {
+    fail calls.invalid("Someone has already answered about this wording. Post a new task instead.")
+  }
+
+  brief = change.over(Brief(round))
+  db.rounds.put(id, Round { ..round, title: brief.title, details: brief.details })
+  brief
 }
 
 // This reveals everyone's range, and can't be undone.

@@ -1,7 +1,8 @@
 import test_tabs { css }
 import server/scenarios { becomes_true, wait }
 import ./account { joined, signed_in }
-import ./helpers { close_round, lead_with_shelf, post_round }
+import ./estimates
+import ./helpers { close_round, give_answers, lead_with_shelf, post_round, question_for }
 import ./main { play }
 
 test "a task that a lead posts appears for the team, until it's deleted" with scenarios, test_tabs {
@@ -39,6 +40,8 @@ test "an engineer can't run a round" with scenarios, test_tabs {
     expect not tab.is_visible("More") and not tab.is_visible("Close the round")
     round = ann.send(Server.rounds.one(id))
     expect post_round(ann, "Mine") fails e and e.kind is :forbidden
+    expect ann.send(Server.rounds.reword(id, Edit.of(round.brief, Brief { title: "Mine" }))) fails e
+      and e.kind is :forbidden
     expect close_round(ann, id) fails e and e.kind is :forbidden
     expect ann.send(Server.rounds.delete(Seen.of(round))) fails e and e.kind is :forbidden
   })
@@ -54,5 +57,38 @@ test "a task is posted once, whatever the network does" with scenarios, test_tab
     tab.click("Open the round")
     wait(45s)
     expect lee.send(Server.rounds.list_open()).size == 1
+  })
+}
+
+test "a task can be reworded until someone answers, and no answer is about the old words"
+    with scenarios, test_tabs {
+  play(() => {
+    (lee, ann) = (lead_with_shelf(), joined("ann"))
+    id = post_round(lee, "SSO")
+    (old_question, tab) = (question_for(ann, id), lee.open_tab("/rounds/{id}"))
+    tab.click("More")
+    tab.click("Reword the task")
+    tab.type("Title", "SSO and SCIM")
+    tab.click("Save")
+    expect tab.texts(css("h1")) == ["SSO and SCIM"]
+    expect ann.send(Server.estimates.answer(old_question, :smaller)) fails e
+      and e.code == "changed_elsewhere"
+
+    give_answers(ann, id, [:bigger])
+    change = Edit.of(Brief { title: "SSO and SCIM" }, Brief { title: "SSO" })
+    expect lee.send(Server.rounds.reword(id, change)) fails e
+      and e.message.contains("already answered")
+    expect not lee.send(Server.rounds.can_reword(id))
+  })
+}
+
+test "someone who is answering is told when the round is deleted" with scenarios, test_tabs {
+  play(() => {
+    lee = lead_with_shelf()
+    id = post_round(lee, "SSO")
+    tab = joined("ann").open_tab("/rounds/{id}")
+    tab.click("Bigger")
+    lee.send(Server.rounds.delete(Seen.of(lee.send(Server.rounds.one(id)))))
+    expect becomes_true(15s, () => tab.screen().contains("It may have been deleted."))
   })
 }

@@ -109,6 +109,14 @@ pub State is saved_state.Stored {
       tx.keeps_rule("a round keeps its shelf until it closes, and never reopens", only_closes)
     proved require kept_stages
 
+    keeps_wording = rounds.all_changes(before.rounds, (id, old_round, new_round) => {
+      (some(was), some(now)) = (old_round, new_round) else return true
+      (was.title == now.title and was.details == now.details) or entries.count_under(id) == 0
+    })
+
+    kept_wording = tx.keeps_rule("a task isn't reworded once anyone has answered", keeps_wording)
+    proved require kept_wording
+
     // The next two rules let an entry go along with its round.
     only_own_answers = entries.all_changes(before.entries, ((round_id, person_id), _, entry) => {
       person_id == tx.user_id or (entry is none and not rounds.has(round_id))

@@ -59,6 +59,12 @@ test "a round keeps its shelf until it closes, and never reopens" {
   )
 }
 
+test "a task isn't reworded once anyone has answered" {
+  open = round_at(:open([login]))
+  reworded = each(Round { ..open, title: "SCIM" }, Round { ..open, details: "With SCIM" })
+  expect not is_allowed("lee", lead, current => current.rounds.put("open", reworded))
+}
+
 test "nobody answers for someone else" {
   changed = entry_of("ann", :smaller)
   expect is_allowed("ann", current => current.entries.put(("open", "ann"), changed))

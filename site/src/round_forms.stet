@@ -24,6 +24,24 @@ pub view NewRoundDialog(on.close) {
   </FormDialog>
 }
 
+pub view RewordDialog(round: PostedRound, on.close) {
+  var draft = Draft.of(round.brief)
+
+  <FormDialog title="Reword the task" on.close={on.close()}>
+    <form
+      edits={edit @draft}
+      key={round.id}
+      on.submit={
+        await Server.rounds.reword(round.id, form)
+        on.close()
+      }
+    >
+      <BriefFields draft={edit @draft}/>
+      <FormButtons accept="Save" on.cancel={on.close()}/>
+    </form>
+  </FormDialog>
+}
+
 view BriefFields(edit draft: Draft<Brief>) {
   <Field label="Title" value={edit @draft.title} required autofocus/>
   <LongField

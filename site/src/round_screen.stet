@@ -11,7 +11,7 @@ import ../../src/results
 import ../../src/rounds { PostedRound }
 import ./comparisons { Comparisons }
 import ./layout { Shell }
-import ./round_forms { RecordDaysDialog }
+import ./round_forms { RecordDaysDialog, RewordDialog }
 import ./round_results { RoundResults }
 import ./team_progress { TeamProgress }
 
@@ -48,7 +48,9 @@ view RoundScreen(id: Text) at "/rounds/{id}" in Shell {
 
 view LeadButtons(round: PostedRound) {
   live decision = calls.deciding_on(round)
+  live can_reword = Server.rounds.can_reword(round.id)
   var is_recording = false
+  var is_rewording = false
 
   action close() {
     skip if running
@@ -84,9 +86,15 @@ view LeadButtons(round: PostedRound) {
   }
   <menus.Menu class="ghost icon" aria-label="More">
     view label() { <Icon name={icons.ellipsis}/> }
+    if @can_reword == true {
+      <menus.MenuItem on.click={@is_rewording = true}>"Reword the task"</menus.MenuItem>
+    }
     <menus.MenuItem on.click={delete()}>"Delete the round"</menus.MenuItem>
   </menus.Menu>
 
+  if @is_rewording {
+    <RewordDialog round={round} on.close={@is_rewording = false}/>
+  }
   if @is_recording {
     <RecordDaysDialog round={round} on.close={@is_recording = false}/>
   }
