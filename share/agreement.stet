@@ -38,6 +38,11 @@ pub fn bands_of(ranges: [Range]) -> List<Band> {
 }
 
 pub fn Agreement.new(ranges: [Range]) -> Agreement {
+  // "3 of 4 agree" means that just three of the ranges cover all of the agreed one.
+  claim if result.outcome is :agreed(part) {
+    result.support == counted(ranges).count(range => range.covers(part))
+  }
+
   bands = bands_of(ranges)
   support = bands.map(band => band.support).max() else 0
   best = bands.filter(band => band.support == support).map(band => band.range)

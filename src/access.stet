@@ -44,6 +44,12 @@ pub fn estimate(db: State, user: User, round_id: Str, person_id: Str) -> Estimat
     person_id == user.id or db.rounds.row(round_id)?.stage is some(:closed(_))
   }
 
+  // And nothing that they may see is held back.
+  claim if db.entries.row((round_id, person_id))?.estimate.owner == person_id {
+    result is not none
+      or (person_id != user.id and db.rounds.row(round_id)?.stage is not some(:closed(_)))
+  }
+
   is_revealed = db.rounds.get(round_id)?.stage is some(:closed(_))
   if person_id != user.id and not is_revealed { return none }
   entry = try db.entries.get((round_id, person_id))

@@ -38,6 +38,8 @@ fn days_with(answers: [Answer], verdict: Verdict) -> List<Days> {
 
 // The tasks that could still narrow the range.
 pub fn remaining(shelf: [Reference], answers: [Answer]) -> List<Reference> {
+  claim result == shelf.filter(task => not is_settled(task, answers))
+
   range = range_of(answers)
   shelf.filter(task => range.surrounds(task.days) and answers.all(it => it.task.id != task.id))
 }
@@ -93,6 +95,13 @@ pub fn are_consistent(answers: [Answer]) -> Bool {
       b => a.verdict != :bigger or b.verdict != :smaller or a.task.days < b.task.days
     )
   )
+}
+
+pub proof fn no_answer_can_contradict(shelf: [Reference], answers: [Answer], earlier: Answer) {
+  require answers.has(earlier)
+  claim if next_task(shelf, answers) is some(task) {
+    every verdict: Verdict { are_consistent([earlier, Answer { task, verdict }]) }
+  }
 }
 
 pub proof fn no_range_runs_backwards(answers: [Answer]) {

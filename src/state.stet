@@ -119,7 +119,10 @@ pub State is saved_state.Stored {
 
     // The next two rules let an entry go along with its round.
     only_own_answers = entries.all_changes(before.entries, ((round_id, person_id), _, entry) => {
-      person_id == tx.user_id or (entry is none and not rounds.has(round_id))
+      match entry {
+        some(saved) => person_id == tx.user_id and saved.estimate.owner == person_id
+        none => not rounds.has(round_id)
+      }
     })
 
     kept_own_answers = tx.keeps_rule("nobody answers for someone else", only_own_answers)

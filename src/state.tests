@@ -69,6 +69,7 @@ test "nobody answers for someone else" {
   changed = entry_of("ann", :smaller)
   expect is_allowed("ann", current => current.entries.put(("open", "ann"), changed))
   expect not is_allowed("lee", lead, current => current.entries.put(("open", "ann"), changed))
+  expect not is_allowed("bo", current => current.entries.put(("open", "bo"), changed))
   expect not is_allowed("lee", lead, current => current.entries.remove(("open", "ann")))
 }
 
