@@ -9,6 +9,7 @@
   --bigger: light-dark(#b4480b, #ffb070);
 }
 
+.stats, main > .written { margin-bottom: 0.75rem }
 .short-form { max-width: 28rem }
 .form-dialog { width: 34rem }
 .took { display: inline-block; min-width: 5rem; text-align: end }

@@ -96,6 +96,8 @@ test "each answer narrows the range and the drawing of the shelf" with scenarios
       "Smaller than Billing (13 days)",
       "Skipped Search (8 days)",
     ]
+    slot = tab.bounding_box(css(".is-new")).x
+    expect tab.bounding_boxes(css(".book")).count(book => book.x > slot) == 2
 
     tab.click("Redo from Billing")
     expect finished_task_in(tab) == "Billing" and tab.count(css(".answers p")) == 1

@@ -13,7 +13,10 @@ test "an engineer reads the shelf, shortest first, and can't change it" with sce
       == ["Typo", "Export", "Login", "Webhooks", "Search", "Billing", "Migration"]
     expect tab.texts(css(".took"))
       == ["1 day", "2 days", "3 days", "5 days", "8 days", "13 days", "21 days"]
-    expect not tab.is_visible("Add a task") and not tab.is_visible("Edit Typo")
+    bars = tab.bounding_boxes(css(".bar"))
+    expect bars.map(bar => (21.0 * bar.width / bars[6].width).round())
+      == [1.0, 2.0, 3.0, 5.0, 8.0, 13.0, 21.0]
+    expect not tab.is_visible("Add a task") and not tab.is_visible("Change Typo")
 
     typo = copy ann.send(Server.shelf.list())[0]
     change = Edit.of(typo.task, Task { title: "Typo", days: 9 })
@@ -35,12 +38,14 @@ test "a lead adds a task, edits it and removes it" with scenarios, test_tabs {
     tab.click("Add to the shelf")
     expect tab.texts(css(".titled > *, .took")) == ["Dark mode", "Every screen", "2.5 days"]
 
-    tab.click("Edit Dark mode")
+    tab.click("Change Dark mode")
+    tab.click("Edit")
     tab.type("Days it took", "4")
     tab.click("Save")
     expect tab.texts(css(".titled > *, .took")) == ["Dark mode", "Every screen", "4 days"]
 
-    tab.click("Remove Dark mode")
+    tab.click("Change Dark mode")
+    tab.click("Take off the shelf")
     tab.click("Remove")
     expect tab.is_visible("The shelf is empty")
   })
@@ -58,6 +63,8 @@ test "a pasted list is added whole, or not at all" with scenarios, test_tabs {
     expect tab.texts(css(".preview li > *")) == ["Search", "8 days", "Login", "3 days"]
     tab.click("Add them all")
     expect tab.texts(css("td strong, td .took")) == ["Login", "3 days", "Search", "8 days"]
+    tab.reload()
+    expect not tab.screen().contains("may not have been saved")
   })
 }
 

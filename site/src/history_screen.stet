@@ -36,7 +36,7 @@ view TrackRecord(closed: List<ClosedRound>) {
     <div><dt>"Rounds closed"</dt><dd>"{closed.size}"</dd></div>
     if not @landings.is_empty() {
       <div>
-        <dt>"Finished in the agreed range"</dt>
+        <dt>"Finished in range"</dt>
         <dd>"{@landings.count(it => it is :within)} of {@landings.size}"</dd>
       </div>
       <div><dt>"Took longer"</dt><dd>"{@landings.count(it => it is :longer)}"</dd></div>

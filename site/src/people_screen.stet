@@ -16,12 +16,22 @@ view PeopleScreen() at "/people" in Shell {
       <p>"Everyone here can estimate. Leads also keep the shelf and run the rounds."</p>
     </hgroup>
   </header>
-  <ul class="list">
-    for person in @everyone { <PersonRow person={person} is_admin={@is_admin}/> }
-  </ul>
-  <h2>"Invite someone"</h2>
+  <div class="columns">
+    <section class="wide">
+      <h2>"The team"</h2>
+      <ul class="list">
+        for person in @everyone { <PersonRow person={person} is_admin={@is_admin}/> }
+      </ul>
+    </section>
+    <section>
+      <h2>"Invite someone"</h2>
+      <InviteForm is_admin={@is_admin}/>
+    </section>
+  </div>
+}
+
+view InviteForm(is_admin: Bool) {
   <form
-    class="card short-form"
     on.submit={
       await Server.people.invite(form)
       form.reset()
@@ -32,12 +42,12 @@ view PeopleScreen() at "/people" in Shell {
     <label>
       "Their role"
       <select name="role">
-        for role in Role.all.filter(it => @is_admin or it is :engineer) key role {
+        for role in Role.all.filter(it => is_admin or it is :engineer) key role {
           <option value={role}>{role.name}</option>
         }
       </select>
     </label>
-    if @is_admin {
+    if is_admin {
       <p class="muted">"An admin can demote or disable any other admin, including you."</p>
     }
     <button class="primary">"Invite"</button>
@@ -47,11 +57,12 @@ view PeopleScreen() at "/people" in Shell {
 view PersonRow(person: Person, is_admin: Bool) {
   <li tabindex="-1">
     <Avatar name={person.name}/>
-    <div>
-      "{person.name} ({person.email})"
+    <div class="titled">
+      <strong>{person.name}</strong>
       <small>
-        {person.role.name}
-        if person.is_invited { ", invited" }
+        "{person.email} · {person.role.name}"
+        if person.is_invited { " · invited" }
+        if person.is_disabled { " · disabled" }
       </small>
     </div>
     if person.may_change {

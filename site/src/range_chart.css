@@ -1,6 +1,22 @@
-.line { display: grid; grid-template-columns: min(14rem, 36%) 1fr; gap: 0.75rem }
+/* With many ends on a narrow screen, the chart scrolls so that their labels can't collide. */
+.chart { overflow-x: auto }
+
+.line {
+  display: grid;
+  grid-template-columns: min(14rem, 32vw) 1fr;
+  gap: 0.75rem;
+  min-width: calc(min(14rem, 32vw) + (var(--ends) + 1) * 2rem);
+}
+
 .lane { border-top: 1px solid var(--border) }
-.caption { align-self: end; padding-block: 0.375rem; color: var(--muted-foreground); font-size: 0.8125rem }
+
+.caption {
+  align-self: end;
+  padding-block: 0.375rem;
+  color: var(--muted-foreground);
+  font-size: 0.8125rem;
+}
+
 .who { display: flex; align-items: center; gap: 0.625rem; padding-block: 0.5rem }
 
 .track, .axis { position: relative; display: flex }

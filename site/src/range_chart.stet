@@ -12,7 +12,7 @@ pub view RangeChart(people: List<Revealed>, best: List<Range>) {
   live ends = agreement.ends_of(@ranges)
   live bands = agreement.bands_of(@ranges)
 
-  <div class="chart">
+  <div class="chart" style.--ends="{@ends.size}">
     <div class="line" aria-hidden="true">
       <span class="caption">"Ranges that overlap"</span>
       <Overlaps bands={@bands} best={best}/>

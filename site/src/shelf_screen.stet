@@ -3,6 +3,7 @@ import calls
 import icons { Icon }
 import extra/data_table { DataTable }
 import widgets/dialog
+import widgets/menus
 import ../../share/days { Days, in_days }
 import ../../src/account
 import ../../src/shelf { Shelved }
@@ -58,12 +59,10 @@ view ShelfScreen() at "/shelf" in Shell {
 fn task_columns(is_lead: Bool) -> List<data_table.Column> {
   var columns: List<data_table.Column> = [
     data_table.column("task.title", "Task", cell_class: "wrap", also_shows: ["task.note"]),
-    data_table.column("task.days", "Took", width: 300),
+    data_table.column("task.days", "Took", width: 300, cell_class: "card-top"),
   ]
 
-  if is_lead {
-    columns.push(data_table.actions_column("Change", width: 104))
-  }
+  if is_lead { columns.push(data_table.actions_column("Change")) }
 
   columns
 }
@@ -81,7 +80,7 @@ view TaskTable(tasks: List<Shelved>, is_lead: Bool, on.edit: Text) {
           <small>{shelved.task.note}</small>
         </div>
         "task.days" => <Length days={shelved.task.days} longest={@longest}/>
-        else => <TaskButtons shelved={shelved} on.edit={on.edit(shelved.id)}/>
+        else => <TaskMenu shelved={shelved} on.edit={on.edit(shelved.id)}/>
       }
     }
   </DataTable>
@@ -96,27 +95,23 @@ view Length(days: Days, longest: Days) {
   </div>
 }
 
-view TaskButtons(shelved: Shelved, on.edit) {
+view TaskMenu(shelved: Shelved, on.edit) {
   live title = shelved.task.title
   live decision = calls.deciding_on(shelved)
 
-  <button class="ghost icon small" aria-label="Edit {@title}" on.click={on.edit()}>
-    <Icon name={icons.pencil}/>
-  </button>
-  <button
-    class="ghost icon small"
-    aria-label="Remove {@title}"
-    on.click={
-      if await dialog.confirm(
-        "Take “{@title}” off the shelf?",
-        detail: "Rounds that are already open will still use it.",
-        accept: "Remove",
-        is_destructive: true,
-      ) {
-        await Server.shelf.remove(@decision.seen)
-      }
+  action remove() {
+    skip if running
+
+    question: Text = "Take “{@title}” off the shelf?"
+    detail = "Rounds that are already open will still use it."
+    if await dialog.confirm(question, detail: detail, accept: "Remove", is_destructive: true) {
+      await Server.shelf.remove(@decision.seen)
     }
-  >
-    <Icon name={icons.trash}/>
-  </button>
+  }
+
+  <menus.Menu class="ghost icon small" aria-label="Change {@title}">
+    view label() { <Icon name={icons.ellipsis}/> }
+    <menus.MenuItem on.click={on.edit()}>"Edit"</menus.MenuItem>
+    <menus.MenuItem on.click={remove()}>"Take off the shelf"</menus.MenuItem>
+  </menus.Menu>
 }
