@@ -25,7 +25,9 @@ test "the team sees who is done, and their note once the round closes" with scen
     expect tab.texts(css(".team .status")) == ["Not started", "Not started", "Done", "Comparing"]
     expect not tab.received_text().contains("It needs")
 
-    close_round(lee, id)
+    tab.click("Close the round")
+    expect tab.has_text(css("dialog"), "Not done yet: Admin, lee, bo.")
+    tab.click("Close and reveal")
     expect becomes_true(
       15s,
       () => tab.texts(css(".note .titled > *")) == ["ann", "It needs an audit"],

@@ -1,9 +1,4 @@
 // One round. It asks for comparisons while it's open, and shows everyone's ranges once it's closed.
-import calls
-import icons { Icon }
-import router
-import widgets/dialog
-import widgets/menus
 import widgets/relative_time { RelativeTime }
 import ../../src/account
 import ../../src/estimates
@@ -11,7 +6,7 @@ import ../../src/results
 import ../../src/rounds { PostedRound }
 import ./comparisons { Comparisons }
 import ./layout { Shell }
-import ./round_forms { RecordDaysDialog, RewordDialog }
+import ./lead_buttons { LeadButtons }
 import ./round_results { RoundResults }
 import ./team_progress { TeamProgress }
 
@@ -43,59 +38,5 @@ view RoundScreen(id: Text) at "/rounds/{id}" in Shell {
   }
   if @revealed is some(people) {
     <RoundResults people={people} took={@round.took}/>
-  }
-}
-
-view LeadButtons(round: PostedRound) {
-  live decision = calls.deciding_on(round)
-  live can_reword = Server.rounds.can_reword(round.id)
-  var is_recording = false
-  var is_rewording = false
-
-  action close() {
-    skip if running
-
-    detail = "Everyone will see each other's ranges, and no more answers will be taken. It can't be reopened."
-    if await dialog.confirm("Close this round?", detail: detail, accept: "Close and reveal") {
-      await Server.rounds.close(@decision.seen)
-    }
-  }
-
-  action delete() {
-    skip if running
-
-    detail = "Everyone's answers go with it, and this can't be undone."
-    if await dialog.confirm(
-      "Delete this round?",
-      detail: detail,
-      accept: "Delete",
-      is_destructive: true,
-    ) {
-      await Server.rounds.delete(@decision.seen)
-      router.push("/")
-    }
-  }
-
-  if round.closed_at is none {
-    <button on.click={close()}><Icon name={icons.eye}/>"Close the round"</button>
-  } else {
-    <button on.click={@is_recording = true}>
-      <Icon name={icons.calendar_check}/>
-      if round.took is none { "Record how long it took" } else { "Correct the days" }
-    </button>
-  }
-  <menus.Menu class="ghost icon" aria-label="More">
-    view label() { <Icon name={icons.ellipsis}/> }
-    if @can_reword == true {
-      <menus.MenuItem on.click={@is_rewording = true}>"Reword the task"</menus.MenuItem>
-    }
-    <menus.MenuItem on.click={delete()}>"Delete the round"</menus.MenuItem>
-  </menus.Menu>
-
-  if @is_rewording {
-    <RewordDialog round={round} on.close={@is_rewording = false}/>
-  }
-  if @is_recording {
-    <RecordDaysDialog round={round} on.close={@is_recording = false}/>
   }
 }
