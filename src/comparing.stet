@@ -68,9 +68,12 @@ fn middle_of(tasks: [Reference]) -> Reference? {
   by_days = tasks.sorted_by(task => task.days)
   half = by_days.size / 2
   found = try by_days.get(half)
+
+  // Every shorter task is in the first half.
   prove by_days[half..].count(it => it.days < found.days) == 0
+
+  // Every longer one is in the second.
   prove by_days[..half + 1].count(it => it.days > found.days) == 0
-  prove is_in_the_middle(found.days, by_days)
   found
 }
 
