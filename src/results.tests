@@ -90,6 +90,23 @@ test "the tasks that were judged both ways are listed, with who said what"
   })
 }
 
+test "everyone can agree, and someone who took every answer back isn't listed"
+    with scenarios, test_tabs {
+  play(() => {
+    lee = lead_with_shelf()
+    id = post_round(lee, "SSO")
+    for name in ["ann", "bo", "cy"] { give_answers(joined(name), id, [:smaller]) }
+    first = question_for(lee, id)
+    give_answers(lee, id, [:bigger])
+    lee.send(Server.estimates.take_back(id, first.value.finished_task.id))
+    close_round(lee, id)
+
+    tab = lee.open_tab("/rounds/{id}")
+    expect tab.texts(css(".agreed p")) == ["Under 5 days", "All 3 ranges agree"]
+    expect tab.texts(css(".who strong")) == ["ann", "bo", "cy"]
+  })
+}
+
 test "a tie is shown as a split" with scenarios, test_tabs {
   play(() => {
     tab = results_of([
