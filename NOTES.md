@@ -17,11 +17,27 @@ Rounds:
 - Nobody sees another person's range, answers or note until the round closes. That includes leads and admins.
 - Once a round has closed, everyone sees every range, and where they agree.
 - Once a round has closed, no answer is added, changed or taken back, and the round never opens again.
-- Nobody answers for someone else. Answers only go otherwise when their whole round is deleted.
+- Nobody gives, changes or removes someone else's answer. A lead can only delete a whole round, open or closed.
 - Everyone in a round compares with the same finished tasks: the shelf as it was when the round was posted.
-- A new task isn't reworded while anyone has an answer about it.
+- A new task isn't reworded once anyone has answered, even if they take that answer back.
+- A deleted round leaves no answers behind.
+- A finished round and its task on the shelf show the same days.
 
 Ranges:
 - A range runs from the longest task called smaller to the shortest task called bigger. It stays open at an end that has no such task.
 - Each comparison comes from the middle of the finished tasks that remain.
 - Nobody is asked something that their answers already settle, so no range runs backwards.
+
+## Other rules
+- A task takes more than 0 days and at most 1,000, to two decimal places. A title has up to 120 characters, and a description or a note up to 2,000.
+- A pasted list is added whole or not at all. Pasting it again adds its tasks again.
+- No task can be posted while the shelf is empty.
+- The middle is counted in tasks, not days. Of two middle tasks, the longer is shown.
+- One answer settles every task that took the same days. "Can't tell" skips just that task, and moves neither end.
+- A comparison doesn't show the finished task's days until it's answered. They aren't a secret, since anyone can open the shelf.
+- Redoing an answer also takes back the later ones.
+- While a round is open, everyone sees who hasn't started, who is comparing and who has said "I'm done". That takes a finished range, and a redo withdraws it. A range counts either way.
+- A round waits for everyone who can sign in, but a lead can close it at any time.
+- The agreed range is the stretch of days that the most ranges cover. A tie is shown as a split. Someone who only skipped is listed, but not counted.
+- Recording a closed round's days puts its task on the shelf, and clearing them takes it off. Removing the task from the shelf leaves the round's days, and deleting the round leaves the task.
+- The history scores only finished tasks that had one agreed range, even if that was one person's. Landing exactly on an end counts as in range.
