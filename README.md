@@ -22,7 +22,7 @@ These are checked on every change: a deleted round leaves no answers behind, and
 
 The rest is only tested, by `stet test --thorough --scripts`, which needs Node 22.15 or later and Chromium:
 - That the server gives those functions the right person and answers, and saves the answer that was given.
-- That no reply hints at a hidden answer. A test plays a round twice with opposite answers, and compares what the others are sent. It tries every query, but can't make up calls of `answer`, `take_back`, `hand_in` or `record_days`.
+- That no reply hints at a hidden answer. A test plays a round twice with opposite answers, and compares what the others are sent.
 - That the agreed range is the one that most people cover, and the figures and drawings on the screens.
 - Races, lost replies, screens that are out of date, crashes and restarts.
 
