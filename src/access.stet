@@ -3,7 +3,7 @@
 
 import calls
 import server/backend { Staff, User }
-import server/private_rows
+import server/private_rows { Private }
 import ./comparing { Reference }
 import ./state { Estimate, FinishedTask, Round, State }
 
@@ -50,6 +50,11 @@ pub fn estimate(db: State, user: User, round_id: Str, person_id: Str) -> Estimat
       or (person_id != user.id and db.rounds.row(round_id)?.stage is not some(:closed(_)))
   }
 
+  // What it gives is just what that person saved in that round.
+  claim if result is some(found) {
+    db.entries.row((round_id, person_id))?.estimate == Private(person_id, found)
+  }
+
   is_revealed = db.rounds.get(round_id)?.stage is some(:closed(_))
   if person_id != user.id and not is_revealed { return none }
   entry = try db.entries.get((round_id, person_id))
@@ -57,6 +62,12 @@ pub fn estimate(db: State, user: User, round_id: Str, person_id: Str) -> Estimat
 }
 
 pub fn own_estimate(db: State, user: User, round_id: Str) -> Estimate {
+  // People carry on from what they saved themselves, or else start with nothing.
+  claim match db.entries.row((round_id, user.id)) {
+    some(entry) => entry.estimate.owner != user.id or entry.estimate == Private(user.id, result)
+    none => result == Estimate {}
+  }
+
   estimate(db, user, round_id, user.id) else Estimate {}
 }
 
