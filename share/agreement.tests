@@ -47,6 +47,8 @@ test "the agreement is what trying each half day finds" (marks: List<(Mark, Mark
   votes = List.filled_by(7, day => pairs.count(((low, high)) => low <= day < high))
   expect found.support == votes.max() and found.total == pairs.size
 
+  expect (found.outcome is :no_ranges) == pairs.is_empty()
+  expect (found.outcome is :apart) == (pairs.size > 1 and votes.all(count => count <= 1))
   if found.outcome is :no_ranges | :apart { return }
   for day, count in votes {
     halfway = days.parse_days("{day}.5") else panic("that's a number of days")

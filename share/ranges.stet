@@ -7,6 +7,11 @@ pub data Range { low: Days? = none, high: Days? = none }
 // A range that's open at both ends says nothing.
 pub fn Range.has_an_end(self) -> Bool { @low is not none or @high is not none }
 
+pub spec fn Range.runs_forward(self) -> Bool {
+  (some(low), some(high)) = (@low, @high) else return true
+  low < high
+}
+
 // Whether `days` is inside the range, and not at one of its ends.
 pub fn Range.surrounds(self, days: Days) -> Bool {
   if @low is some(low) and days <= low { return false }
