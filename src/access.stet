@@ -71,6 +71,17 @@ pub fn own_estimate(db: State, user: User, round_id: Str) -> Estimate {
   estimate(db, user, round_id, user.id) else Estimate {}
 }
 
+// The ids of everyone who has begun a round, whatever has become of their accounts since.
+pub fn entrants(db: State, round_id: Str) -> List<Text> {
+  claim every id: Text {
+    result.has(id) == (db.entries.row((round_id, id)) is not none)
+  }
+
+  claim result.all_distinct(id => id)
+
+  db.entries.keys_in(:under(round_id)).map(((_, person_id)) => person_id)
+}
+
 pub type Progress = not_started | comparing | done
 
 // This is all that others may know of someone's part in an open round.

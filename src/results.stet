@@ -5,8 +5,9 @@ import ../share/agreement { Agreement }
 import ../share/days { Days }
 import ../share/ranges { Range }
 import ./access
+import ./account
 import ./comparing { Answer }
-import ./state { State }
+import ./state { Estimate, State }
 
 // One person's estimate.
 pub data Revealed {
@@ -20,6 +21,24 @@ pub data Revealed {
 
 // Gives everyone who answered, from the lowest range up. It's none while the round is open.
 export query of_round(user: User, db: State, round_id: Text) -> List<Revealed>? {
+  spec stage = db.rounds.row(round_id)?.stage
+  claim succeeds == (stage is not none)
+  claim if succeeds { (result is not none) == (stage is some(:closed(_))) }
+
+  // It lists everyone who answered, once each, and nobody else.
+  claim if succeeds and result is some(people) {
+    every id: Text {
+      has_answered(db, user, round_id, id) == people.any(person => person.id == id)
+    }
+  }
+
+  claim if succeeds and result is some(people) { people.all_distinct(person => person.id) }
+
+  // Each has their own name, answers and note, and the range that those answers make.
+  claim if succeeds and result is some(people) {
+    every person in people { is_as_saved(db, user, round_id, person) }
+  }
+
   if access.round(db, round_id).stage is :open(_) { return none }
   revealed(db, user, round_id).sorted_by(person => order_of(person.range))
 }
@@ -43,11 +62,25 @@ fn summaries(db: State, user: User, limit: Size) -> List<ClosedRound> {
 }
 
 fn revealed(db: State, user: User, round_id: Str) -> List<Revealed> {
-  db.names.all().to_list().filter_map(((id, name)) => {
-    state.Estimate { answers, is_complete, note } = try access.estimate(db, user, round_id, id)
+  access.entrants(db, round_id).filter_map(id => {
+    Estimate { answers, is_complete, note } = try access.estimate(db, user, round_id, id)
     if answers.is_empty() { return none }
+    name = account.name_of(db, id)
     Revealed { id, name, range: comparing.range_of(answers), answers, is_complete, note }
   })
+}
+
+spec fn is_as_saved(db: State, user: User, round_id: Str, person: Revealed) -> Bool {
+  saved = access.estimate(db, user, round_id, person.id) else return false
+  person.answers == saved.answers
+    and person.range == comparing.range_of(saved.answers)
+    and person.is_complete == saved.is_complete
+    and person.note == saved.note
+    and person.name == account.name_of(db, person.id)
+}
+
+spec fn has_answered(db: State, user: User, round_id: Str, id: Str) -> Bool {
+  access.estimate(db, user, round_id, id) is some(saved) and not saved.answers.is_empty()
 }
 
 fn order_of(range: Range) -> (Bool, Int, Int) {

@@ -7,6 +7,7 @@ import ./comparing { Verdict }
 import ./estimates
 import ./helpers { close_round, give_answers, lead_with_shelf, post_round, question_for }
 import ./main { play }
+import ./people { invited }
 import ./rounds
 import ./shelf
 
@@ -104,6 +105,39 @@ test "everyone can agree, and someone who took every answer back isn't listed"
     tab = lee.open_tab("/rounds/{id}")
     expect tab.texts(css(".agreed p")) == ["Under 5 days", "All 3 ranges agree"]
     expect tab.texts(css(".who strong")) == ["ann", "bo", "cy"]
+  })
+}
+
+test "someone who has left is still shown and counted, whether they left before the close or after"
+    with scenarios, test_tabs {
+  play(() => {
+    (lee, (ann, ann_id), bo) = (lead_with_shelf(), invited("ann"), joined("bo"))
+    id = post_round(lee, "SSO")
+    give_answers(ann, id, [:bigger, :smaller, :bigger])
+    _ = ann.send(Server.estimates.hand_in(id, Edit.of("", "It needs an audit")))
+    give_answers(bo, id, [:bigger])
+
+    leaves_first = each(true, false)
+    if not leaves_first { close_round(lee, id) }
+    lee.send(Server.people.set_disabled(ann_id, true))
+    if leaves_first { close_round(lee, id) }
+
+    // Withdrawing an invitation is the only thing that removes a name.
+    expect lee.send(Server.people.withdraw(ann_id)) fails e and e.code == "in_use"
+    kill()
+    start([])
+
+    // Without Ann, the result would be Bo's "Over 5 days".
+    tab = bo.open_tab("/rounds/{id}")
+    expect tab.texts(css(".agreed p")) == ["8–13 days", "Both ranges agree"]
+    expect tab.texts(css(".who .titled > *"))
+      == ["bo", "Over 5 days (unfinished)", "ann", "8–13 days"]
+    expect tab.texts(css(".note .titled > *")) == ["ann", "It needs an audit"]
+    tab.click("History")
+    expect tab.texts(css("td .titled > *")) == ["8–13 days", "Both ranges agree"]
+    tab.click("Rounds")
+    expect tab.texts(css(".latest strong")) == ["8–13 days"]
+    expect ann.send(Server.results.of_round(id)) fails e and e.kind is :signed_out
   })
 }
 
