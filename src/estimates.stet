@@ -50,6 +50,19 @@ fn standing_of(task: Reference, answers: [Answer], range: Range) -> Standing {
 
 // It's none once the round has closed.
 export query mine(user: User, db: State, round_id: Text) -> MyEstimate? {
+  spec stage = db.rounds.row(round_id)?.stage
+  spec own = access.own_estimate(db, user, round_id)
+  claim succeeds == (stage is not none)
+
+  // People are shown their own answers, the range that those make, and the task that comes next.
+  claim if succeeds and stage is some(:open(tasks)) {
+    result is some(shown)
+      and shown.answers == own.answers
+      and shown.note == own.note
+      and shown.range == comparing.range_of(own.answers)
+      and shown.question?.finished_task == comparing.next_task(tasks, own.answers)
+  }
+
   :open(shelf) = access.round(db, round_id).stage else return none
   Estimate { answers, note, .. } = access.own_estimate(db, user, round_id)
   MyEstimate {
@@ -69,6 +82,20 @@ export mutation answer(
   seen: Seen<Question>,
   verdict: Verdict,
 ) {
+  spec id = seen.value.round_id
+  spec was = access.own_estimate(old db, user, id)
+
+  // An answer is taken just if its round is open, and it's about the person's next question.
+  claim succeeds == is_next(old db, seen.value, was.answers)
+
+  // It's added to their earlier ones, as it was given.
+  claim if succeeds and tx.user_id == user.id {
+    access.own_estimate(db, user, id).answers
+      == was.answers + [Answer { task: seen.value.finished_task, verdict }]
+  }
+
+  claim if succeeds { db.entries.differs_only_at(old db.entries, (id, tx.user_id)) }
+
   round_id = seen.value.round_id
   var estimate = access.own_estimate(db, user, round_id)
   question = next_question(db, round_id, estimate.answers)
@@ -77,12 +104,27 @@ export mutation answer(
     question,
     message: "The comparison has changed since you saw it. Please look again.",
   )
+
+  // allow(slow-guard): it only compares one person's answers in one round.
   estimate.answers.push(Answer { task: question.finished_task, verdict })
   save(edit db, tx, round_id, estimate, is_done: false)
 }
 
 // Takes back the answer about one task. The later ones go too, since it chose their questions.
 export mutation take_back(user: User, edit db: State, edit tx: Tx, round_id: Text, task_id: Text) {
+  spec was = access.own_estimate(old db, user, round_id).answers
+
+  // It drops that answer and those after it, and leaves the earlier ones.
+  claim succeeds == (is_open(old db, round_id) and was.any(it => it.task.id == task_id))
+  claim if succeeds and tx.user_id == user.id {
+    was.find_where(it => it.task.id == task_id) is some(kept)
+      and access.own_estimate(db, user, round_id).answers == was[..kept]
+  }
+
+  claim if succeeds {
+    db.entries.differs_only_at(old db.entries, (round_id, tx.user_id))
+  }
+
   _ = access.open_shelf(db, round_id)
   var estimate = access.own_estimate(db, user, round_id)
   position = estimate.answers.find_where(it => it.task.id == task_id)
@@ -99,6 +141,20 @@ export mutation hand_in(
   round_id: Text,
   note: Edit<Note>,
 ) -> Note {
+  spec was = access.own_estimate(old db, user, round_id)
+
+  // It takes a finished range, and leaves that as it is.
+  claim if succeeds { is_open(old db, round_id) and was.is_complete }
+  claim if succeeds and tx.user_id == user.id {
+    access.own_estimate(db, user, round_id) is Estimate { answers, note: saved, .. }
+      and answers == was.answers
+      and saved == result
+  }
+
+  claim if succeeds {
+    db.entries.differs_only_at(old db.entries, (round_id, tx.user_id))
+  }
+
   _ = access.open_shelf(db, round_id)
   var estimate = access.own_estimate(db, user, round_id)
   if not estimate.is_complete { fail calls.invalid("You still have a comparison to make.") }
@@ -108,6 +164,30 @@ export mutation hand_in(
 }
 
 fn save(edit db: State, tx: Tx, round_id: Str, take estimate: Estimate, is_done: Bool) {
+  // A range is marked as finished just if there's nothing left to ask.
+  claim if succeeds {
+    db.rounds.row(round_id)?.stage is some(:open(shelf))
+      and db.entries.row((round_id, tx.user_id)) == Entry {
+        estimate: Private(tx.user_id, Estimate {
+          ..old estimate,
+          is_complete: comparing.next_task(shelf, old estimate.answers) is none,
+        }),
+        is_done,
+      }
+  }
+
   estimate.is_complete = next_question(db, round_id, estimate.answers) is none
   db.entries.put((round_id, tx.user_id), Entry { estimate: Private(tx.user_id, estimate), is_done })
+}
+
+spec fn is_open(db: State, round_id: Str) -> Bool {
+  db.rounds.row(round_id)?.stage is some(:open(_))
+}
+
+// Whether this is what someone who has given `answers` should be asked, in an open round.
+spec fn is_next(db: State, question: Question, answers: [Answer]) -> Bool {
+  round = db.rounds.row(question.round_id) else return false
+  round.stage is :open(shelf)
+    and question.finished_task == comparing.next_task(shelf, answers)
+    and question.new_task == Brief { title: round.title, details: round.details }
 }

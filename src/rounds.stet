@@ -50,6 +50,15 @@ export query one(_: User, db: State, id: Text) -> PostedRound {
 
 // Returns the round's id.
 export mutation post(lead: Staff, edit db: State, edit tx: Tx, brief: Brief) -> Text {
+  claim succeeds == (old db.shelf.entries().size > 0)
+
+  // The round opens with a copy of the whole shelf.
+  claim if succeeds {
+    db.rounds.row(result)?.stage is some(:open(copies))
+      and copies.map(it => (it.id, it.title, it.days))
+        == db.shelf.entries().map(((id, it)) => (id, it.title, it.days))
+  }
+
   shelf = db.shelf.all()
     .to_list()
     .map(((id, task)) => Reference { id, title: task.title, days: task.days, note: task.note })
@@ -89,6 +98,13 @@ export mutation reword(_: Staff, edit db: State, id: Text, change: Edit<Brief>) 
 
 // This reveals everyone's range, and can't be undone.
 export mutation close(_: Staff, edit db: State, edit tx: Tx, seen: Seen<PostedRound>) {
+  // A lead who has seen an open round as it is can close it, whoever hasn't answered.
+  claim succeeds
+    == (old db.rounds.row(seen.value.id) is some(was)
+      and was.stage is :open(_)
+      and seen.value == shown(old db, seen.value.id, was))
+  claim if succeeds { db.rounds.row(seen.value.id)?.stage is some(:closed(_)) }
+
   id = seen.value.id
   round = access.round(db, id)
   if round.stage is :closed(_) { fail calls.invalid("This round has already been closed.") }
