@@ -78,8 +78,21 @@ pub fn entrants(db: State, round_id: Str) -> List<Text> {
   }
 
   claim result.all_distinct(id => id)
+  claim identical(result, ids_under(db, round_id)) by {
+    same_members_sorted(result, ids_under(db, round_id), (a, b) => a < b)
+  }
 
   db.entries.keys_in(:under(round_id)).map(((_, person_id)) => person_id)
+}
+
+pub spec fn ids_under(db: State, round_id: Str) -> List<Text> {
+  claim every id: Text {
+    result.has(id) == (db.entries.row((round_id, id)) is not none)
+  }
+
+  claim result.strictly_sorted((a, b) => a < b)
+
+  db.entries.entries().filter(((key, _)) => key.0 == round_id).map(((key, _)) => key.1)
 }
 
 pub type Progress = not_started | comparing | done

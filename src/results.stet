@@ -62,12 +62,15 @@ fn summaries(db: State, user: User, limit: Size) -> List<ClosedRound> {
 }
 
 fn revealed(db: State, user: User, round_id: Str) -> List<Revealed> {
-  access.entrants(db, round_id).filter_map(id => {
-    Estimate { answers, is_complete, note } = try access.estimate(db, user, round_id, id)
-    if answers.is_empty() { return none }
-    name = account.name_of(db, id)
-    Revealed { id, name, range: comparing.range_of(answers), answers, is_complete, note }
-  })
+  people = access.entrants(db, round_id).map(id => revealed_one(db, user, round_id, id))
+  people.filter_map(person => person)
+}
+
+fn revealed_one(db: State, user: User, round_id: Str, id: Str) -> Revealed? {
+  Estimate { answers, is_complete, note } = try access.estimate(db, user, round_id, id)
+  if answers.is_empty() { return none }
+  name = account.name_of(db, id)
+  Revealed { id, name, range: comparing.range_of(answers), answers, is_complete, note }
 }
 
 spec fn is_as_saved(db: State, user: User, round_id: Str, person: Revealed) -> Bool {
@@ -85,4 +88,26 @@ spec fn has_answered(db: State, user: User, round_id: Str, id: Str) -> Bool {
 
 fn order_of(range: Range) -> (Bool, Int, Int) {
   (not range.has_an_end(), range.low?.units else 0, range.high?.units else Int.max_value())
+}
+
+// The results depend on the entries only through access.stet. privacy.stet builds on this.
+pub proof fn same_results(first: State, second: State, user: User) {
+  require identical(first.rounds, second.rounds) and identical(first.names, second.names)
+  require every id: Text {
+    identical(access.ids_under(first, id), access.ids_under(second, id))
+  }
+
+  require every id: Text {
+    every person: Text {
+      identical(access.estimate(first, user, id, person), access.estimate(second, user, id, person))
+    }
+  }
+
+  claim every id: Text {
+    identical(revealed(first, user, id), revealed(second, user, id))
+  }
+
+  claim every limit: Size {
+    identical(summaries(first, user, limit), summaries(second, user, limit))
+  }
 }

@@ -113,8 +113,29 @@ export mutation close(_: Staff, edit db: State, edit tx: Tx, seen: Seen<PostedRo
 }
 
 export mutation delete(_: Staff, edit db: State, seen: Seen<PostedRound>) {
+  // All of its answers go with it, and no other round's do.
+  claim every key: (Text, Text) {
+    if succeeds and key.0 == seen.value.id {
+      db.entries.row(key) is none
+    } else {
+      identical(db.entries.row(key), (old db).entries.row(key))
+    }
+  }
+
   id = seen.value.id
   seen.check_unchanged(shown(db, id, access.round(db, id)))
-  for key in db.entries.keys_in(:under(id)) { db.entries.remove(key) }
+  keys = db.entries.keys_in(:under(id))
+  for done, key in keys {
+    invariant every other: (Text, Text) {
+      if keys[..done].has(other) {
+        db.entries.row(other) is none
+      } else {
+        identical(db.entries.row(other), (old db).entries.row(other))
+      }
+    }
+
+    db.entries.remove(key)
+  }
+
   db.rounds.remove(id)
 }

@@ -1,0 +1,267 @@
+// Proves that no reply depends on what's in someone else's estimate while its round is open.
+// Each function makes one export's call twice, with that estimate and with any other in its place.
+// Nothing calls them. Add one for each new export that reads `db.entries` or runs a round.
+import calls { Edit, Seen }
+import server/backend { Staff, Tx, User }
+import server/members { Member }
+import server/private_rows { Private }
+import ../share/days { Days }
+import ./access
+import ./comparing { Verdict }
+import ./estimates { Question }
+import ./results
+import ./rounds { Brief, PostedRound }
+import ./shelf
+import ./state { Entry, Estimate, Note, State }
+import ./team
+
+// Any answers and note that someone might have given in place of their real ones.
+pub data Swap { round_id: Text, person_id: Text, estimate: Estimate }
+
+pub type Proved = ProofOnly<Bool>
+
+// ## Queries
+
+pub fn shelf_list(db: State, user: User, swap: Swap) -> Proved fails nothing {
+  claim result
+
+  reads_alike(db, swapped(db, user.id, swap), it => shelf.list(user, it))
+}
+
+pub fn list_open(db: State, user: User, swap: Swap) -> Proved fails nothing {
+  claim result
+
+  reads_alike(db, swapped(db, user.id, swap), it => rounds.list_open(user, it))
+}
+
+pub fn one_round(db: State, user: User, swap: Swap, id: Text) -> Proved fails nothing {
+  claim result
+
+  reads_alike(db, swapped(db, user.id, swap), it => rounds.one(user, it, id))
+}
+
+pub fn can_reword(db: State, lead: Staff, swap: Swap, id: Text) -> Proved fails nothing {
+  claim result
+
+  reads_alike(db, swapped(db, lead.id, swap), it => rounds.can_reword(lead, it, id))
+}
+
+pub fn mine(db: State, user: User, swap: Swap, id: Text) -> Proved fails nothing {
+  claim result
+
+  reads_alike(db, swapped(db, user.id, swap), it => estimates.mine(user, it, id))
+}
+
+pub fn progress(db: State, user: User, swap: Swap, accounts: [Member], id: Text) -> Proved
+    fails nothing {
+  claim result
+
+  reads_alike(db, swapped(db, user.id, swap), it => team.teammates(it, accounts, id))
+}
+
+pub fn of_round(db: State, user: User, swap: Swap, id: Text) -> Proved fails nothing {
+  claim result
+
+  other = swapped(db, user.id, swap)
+  proof results.same_results(db, other, user)
+  reads_alike(db, other, it => results.of_round(user, it, id))
+}
+
+pub fn latest(db: State, user: User, swap: Swap) -> Proved fails nothing {
+  claim result
+
+  other = swapped(db, user.id, swap)
+  proof results.same_results(db, other, user)
+  reads_alike(db, other, it => results.latest(user, it))
+}
+
+pub fn history(db: State, user: User, swap: Swap) -> Proved fails nothing {
+  claim result
+
+  other = swapped(db, user.id, swap)
+  proof results.same_results(db, other, user)
+  reads_alike(db, other, it => results.history(user, it))
+}
+
+// ## Mutations
+
+pub fn answer(
+  db: State,
+  tx: Tx,
+  user: User,
+  swap: Swap,
+  seen: Seen<Question>,
+  verdict: Verdict,
+) -> Proved fails nothing {
+  claim result
+
+  writes_alike(
+    db,
+    tx,
+    user.id,
+    swap,
+    (edit it, edit its_tx) => estimates.answer(user, edit it, edit its_tx, seen, verdict),
+  )
+}
+
+pub fn take_back(db: State, tx: Tx, user: User, swap: Swap, id: Text, task_id: Text) -> Proved
+    fails nothing {
+  claim result
+
+  writes_alike(
+    db,
+    tx,
+    user.id,
+    swap,
+    (edit it, edit its_tx) => estimates.take_back(user, edit it, edit its_tx, id, task_id),
+  )
+}
+
+pub fn hand_in(db: State, tx: Tx, user: User, swap: Swap, id: Text, note: Edit<Note>) -> Proved
+    fails nothing {
+  claim result
+
+  writes_alike(
+    db,
+    tx,
+    user.id,
+    swap,
+    (edit it, edit its_tx) => estimates.hand_in(user, edit it, edit its_tx, id, note),
+  )
+}
+
+pub fn post(db: State, tx: Tx, lead: Staff, swap: Swap, brief: Brief) -> Proved fails nothing {
+  claim result
+
+  writes_alike(
+    db,
+    tx,
+    lead.id,
+    swap,
+    (edit it, edit its_tx) => rounds.post(lead, edit it, edit its_tx, brief),
+  )
+}
+
+pub fn reword(db: State, tx: Tx, lead: Staff, swap: Swap, id: Text, change: Edit<Brief>) -> Proved
+    fails nothing {
+  claim result
+
+  writes_alike(db, tx, lead.id, swap, (edit it, _) => rounds.reword(lead, edit it, id, change))
+}
+
+pub fn close(db: State, tx: Tx, lead: Staff, swap: Swap, seen: Seen<PostedRound>) -> Proved
+    fails nothing {
+  claim result
+
+  writes_alike(
+    db,
+    tx,
+    lead.id,
+    swap,
+    (edit it, edit its_tx) => rounds.close(lead, edit it, edit its_tx, seen),
+  )
+}
+
+pub fn delete(db: State, tx: Tx, lead: Staff, swap: Swap, seen: Seen<PostedRound>) -> Proved
+    fails nothing {
+  claim result
+
+  writes_alike(db, tx, lead.id, swap, (edit it, _) => rounds.delete(lead, edit it, seen))
+}
+
+pub fn record_days(
+  db: State,
+  tx: Tx,
+  lead: Staff,
+  swap: Swap,
+  id: Text,
+  change: Edit<Days?>,
+) -> Proved fails nothing {
+  claim result
+
+  writes_alike(db, tx, lead.id, swap, (edit it, _) => shelf.record_days(lead, edit it, id, change))
+}
+
+// ## Running a call twice
+
+// The same data with the swap made, if that's in an open round and isn't the viewer's own. This
+// doesn't ask access.stet, or a mistake there would change the rule along with the code.
+fn swapped(db: State, viewer_id: Str, swap: Swap) -> State {
+  claim every id: Text {
+    identical(access.ids_under(result, id), access.ids_under(db, id))
+  } by {
+    same_entrants(result, db, id)
+  }
+
+  Swap { round_id, person_id, estimate } = swap
+  var other = copy db
+  is_hidden = person_id != viewer_id and db.rounds.get(round_id)?.stage is some(:open(_))
+  if is_hidden and db.entries.get((round_id, person_id)) is some(entry) {
+    other.entries.put((round_id, person_id), Entry {
+      estimate: Private(person_id, estimate),
+      is_done: entry.is_done,
+    })
+  }
+
+  other
+}
+
+// A refusal can give a secret away too, so it's compared like any other reply.
+type Reply<T, E> = sent(T) | refused(E)
+
+fn reply<T, E>(call: fn() -> T fails E) -> Reply<T, E> {
+  :sent(call() catch refusal { return :refused(refusal) })
+}
+
+fn reads_alike<T, E>(db: State, other: State, call: fn(State) -> T fails E) -> Proved {
+  (first, second) = (reply(() => call(db)), reply(() => call(other)))
+  proof_only(identical(first, second))
+}
+
+// Whether a write gets the same reply with the swap, and leaves only the hidden entry different.
+fn writes_alike<T, E>(
+  db: State,
+  tx: Tx,
+  viewer_id: Str,
+  swap: Swap,
+  call: fn(edit State, edit Tx) -> T fails E,
+) -> Proved {
+  (first, real) = dry_run(db, tx, call)
+  (second, other) = dry_run(swapped(db, viewer_id, swap), tx, call)
+  proof_only(
+    identical(first, second)
+      and identical(real.names, other.names)
+      and identical(real.shelf, other.shelf)
+      and identical(real.rounds, other.rounds)
+      and every key: (Text, Text) {
+        key == (swap.round_id, swap.person_id)
+          or identical(real.entries.row(key), other.entries.row(key))
+      }
+  )
+}
+
+fn dry_run<T, E>(
+  db: State,
+  tx: Tx,
+  call: fn(edit State, edit Tx) -> T fails E,
+) -> (Reply<T, E>, State) {
+  var after = copy db, its_tx = copy tx
+
+  // allow(lost-edit): nothing here is meant to be saved.
+  sent = reply(() => call(edit after, edit its_tx))
+  (sent, after)
+}
+
+proof fn same_entrants(first: State, second: State, round_id: Text) {
+  require every id: Text {
+    (first.entries.row((round_id, id)) is none) == (second.entries.row((round_id, id)) is none)
+  }
+
+  claim identical(access.ids_under(first, round_id), access.ids_under(second, round_id))
+
+  same_members_sorted(
+    access.ids_under(first, round_id),
+    access.ids_under(second, round_id),
+    (a, b) => a < b,
+  )
+}
