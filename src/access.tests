@@ -1,14 +1,18 @@
 import calls { Edit, Seen }
 import server/access_test { Customer }
-import server/scenarios { TestClient, anonymous }
+import server/scenarios { Reply, TestClient, anonymous }
 import server/two_worlds
 import ./account { joined, signed_in }
+import ./comparing { Verdict }
 import ./estimates
-import ./helpers { close_round, give_answers, lead_with_shelf, post_round, question_for }
+import ./helpers {
+  close_round, estimate_of, give_answers, lead_with_shelf, post_round, question_for,
+}
 import ./main { play }
 import ./people { invited }
 import ./rounds
 import ./shelf { Task }
+import ./state { Note }
 
 // This fails if a user can see or change what's another's, or use what's only for leads. It finds
 // each export by itself, and the list has those that are meant for the whole team.
@@ -38,28 +42,89 @@ test "only a lead can tell what someone's email address is" with scenarios {
     (admin, (bo, _)) = (signed_in("admin"), invited("bo"))
     _ = worlds.secretly_either(
       owner: admin,
-      outsiders: [bo, anonymous()],
+      outsiders: [copy bo, anonymous()],
       () => admin.post_call(Server.people.invite("Ann", "ann@example.com", :engineer)),
       () => admin.post_call(Server.people.invite("Ann", "amy@example.com", :engineer)),
     )
+
+    // The test can't make up calls about a round, so this shows it some.
+    set_up_rounds(admin, bo, "bo")
   })
 }
 
 test "nothing but closing the round tells anyone else what someone has answered" with scenarios {
   set_time_limit(5m)
+  expect_hidden([:say(:bigger)], [:say(:smaller)])
+}
+
+test "nobody else can tell a skip from an answer" with scenarios {
+  set_time_limit(5m)
+  expect_hidden([:say(:skipped)], [:say(:bigger)])
+}
+
+test "nobody else can tell that someone has taken their answers back" with scenarios {
+  set_time_limit(5m)
+  expect_hidden([:say(:bigger), :redo], [:say(:bigger), :say(:smaller)])
+}
+
+test "nobody else can tell a finished range from an unfinished one" with scenarios {
+  set_time_limit(5m)
+  expect_hidden([:say(:bigger), :say(:smaller), :say(:bigger)], [:say(:bigger)])
+}
+
+test "nobody else can tell the range or the note of someone who is done" with scenarios {
+  set_time_limit(5m)
+  expect_hidden(
+    [:say(:bigger), :say(:bigger), :say(:bigger), :hand_in("It needs an audit")],
+    [:say(:bigger), :say(:bigger), :say(:smaller), :hand_in("")],
+  )
+}
+
+type Move = say(Verdict) | redo | hand_in(Note)
+
+// Fails if anyone but Ann can tell which of these she did in an open round. She has also answered
+// in a closed one, so that the results and the history have something of hers to show.
+fn expect_hidden(first: [Move], second: [Move]) {
   two_worlds.run(play, except: ["POST /_calls/rounds/close"], worlds => {
-    (lee, ann, bo) = (lead_with_shelf(), joined("ann"), joined("bo"))
-    (admin, id) = (signed_in("admin"), post_round(lee, "SSO"))
-    question = question_for(ann, id)
+    (lee, ann, bo, admin) = (lead_with_shelf(), joined("ann"), joined("bo"), signed_in("admin"))
+    (id, closed) = (post_round(lee, "SSO"), post_round(lee, "Audit log"))
+    give_answers(ann, closed, [:smaller])
     _ = worlds.secretly_either(
       owner: ann,
       outsiders: [copy bo, copy lee, copy admin, anonymous()],
-      () => ann.post_call(Server.estimates.answer(question, :bigger)),
-      () => ann.post_call(Server.estimates.answer(question, :smaller)),
+      () => make_moves(ann, id, first),
+      () => make_moves(ann, id, second),
     )
 
-    for outsider in [bo, lee, admin] { change_mind(outsider, id) }
+    close_round(lee, closed)
+    _ = lee.send(Server.shelf.record_days(closed, Edit.of(none, 8)))
+    for outsider in [copy bo, lee, admin] { change_mind(outsider, id) }
+
+    // Bo's estimate then matches Ann's exactly, in the world where she left a note.
+    _ = make_moves(bo, id, [
+      :redo, :say(:bigger), :say(:bigger), :say(:bigger), :hand_in("It needs an audit"),
+    ])
   })
+}
+
+// Returns the reply to the last move. A redo goes back to the first question.
+fn make_moves(person: TestClient, round_id: Str, moves: [Move]) -> Reply {
+  var last: Reply? = none
+  for move in moves {
+    reply = match move {
+      :say(verdict) =>
+        person.post_call(Server.estimates.answer(question_for(person, round_id), verdict))
+      :redo => person.post_call(
+        Server.estimates.take_back(round_id, estimate_of(person, round_id).answers[0].task.id)
+      )
+      :hand_in(note) => person.post_call(Server.estimates.hand_in(round_id, Edit.of("", note)))
+    }
+
+    expect reply.status() == 200
+    last = reply
+  }
+
+  last else panic("there's at least one move")
 }
 
 // List what a lower role may use after `except`, so that a route that's added later is refused too.

@@ -1,14 +1,10 @@
 import tasks
 import test_tabs { BrowserTab, css }
-import server/scenarios { TestClient, kill, start, wait }
+import server/scenarios { kill, start, wait }
 import ./account { joined }
-import ./helpers { give_answers, lead_with_shelf, post_round, question_for }
+import ./helpers { estimate_of, give_answers, lead_with_shelf, post_round, question_for }
 import ./main { play }
 import ./shelf
-
-fn estimate_of(person: TestClient, round_id: Str) -> MyEstimate {
-  person.send(Server.estimates.mine(round_id)) else panic("the round is open")
-}
 
 test "each person has their own range in each round, which outlasts a restart" with scenarios {
   play(() => {

@@ -3,7 +3,7 @@ import calls { Seen }
 import server/scenarios { TestClient }
 import ../share/days { Days }
 import ./comparing { Verdict }
-import ./estimates { Question }
+import ./estimates { MyEstimate, Question }
 import ./people { invited }
 import ./rounds { Brief }
 import ./shelf { Task }
@@ -23,6 +23,10 @@ pub fn lead_with_shelf() -> TestClient {
 // Returns the new round's id.
 pub fn post_round(lead: TestClient, title: Str) -> Text {
   lead.send(Server.rounds.post(Brief { title }))
+}
+
+pub fn estimate_of(person: TestClient, round_id: Str) -> MyEstimate {
+  person.send(Server.estimates.mine(round_id)) else panic("the round is open")
 }
 
 pub fn question_for(person: TestClient, round_id: Str) -> Seen<Question> {
