@@ -94,7 +94,7 @@ export mutation answer(
       == was.answers + [Answer { task: seen.value.finished_task, verdict }]
   }
 
-  claim if succeeds { db.entries.differs_only_at(old db.entries, (id, tx.user_id)) }
+  claim if succeeds { shows_only(old db, db, (id, tx.user_id), is_done: false) }
 
   round_id = seen.value.round_id
   var estimate = access.own_estimate(db, user, round_id)
@@ -122,7 +122,7 @@ export mutation take_back(user: User, edit db: State, edit tx: Tx, round_id: Tex
   }
 
   claim if succeeds {
-    db.entries.differs_only_at(old db.entries, (round_id, tx.user_id))
+    shows_only(old db, db, (round_id, tx.user_id), is_done: false)
   }
 
   _ = access.open_shelf(db, round_id)
@@ -152,7 +152,7 @@ export mutation hand_in(
   }
 
   claim if succeeds {
-    db.entries.differs_only_at(old db.entries, (round_id, tx.user_id))
+    shows_only(old db, db, (round_id, tx.user_id), is_done: true)
   }
 
   _ = access.open_shelf(db, round_id)
@@ -190,4 +190,11 @@ spec fn is_next(db: State, question: Question, answers: [Answer]) -> Bool {
   round.stage is :open(shelf)
     and question.finished_task == comparing.next_task(shelf, answers)
     and question.new_task == Brief { title: round.title, details: round.details }
+}
+
+// Whether all that changed is one entry, whose public part says `is_done` whatever is inside it.
+spec fn shows_only(was: State, now: State, key: (Text, Text), is_done: Bool) -> Bool {
+  identical(now, State { ..was, entries: now.entries })
+    and now.entries.differs_only_at(was.entries, key)
+    and now.entries.row(key)?.is_done == is_done
 }
