@@ -137,6 +137,7 @@ pub State is saved_state.Stored {
   fn invariants(before: State, after: State, edit checks: saved_state.Checks) {
     State { shelf, rounds, entries, .. } = after
 
+    // This one is only checked, since a proof doesn't know that a new id is in neither table.
     days_match = shelf.all_changes(before.shelf, (id, _, _) => after.has_same_days(id))
       and rounds.all_changes(before.rounds, (id, _, _) => after.has_same_days(id))
     checks.guard_rule("a round and its task on the shelf took the same days", days_match)
@@ -145,7 +146,8 @@ pub State is saved_state.Stored {
       before.rounds,
       (id, _, round) => round is not none or entries.count_under(id) == 0,
     )
-    checks.guard_rule("a deleted round leaves no answers behind", none_left)
+    kept_none_left = checks.keeps_rule("a deleted round leaves no answers behind", none_left)
+    proved require kept_none_left
   }
 }
 
