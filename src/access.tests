@@ -13,6 +13,8 @@ import ./people { invited }
 import ./rounds
 import ./shelf { Task }
 import ./state { Note }
+import ./team
+import ./results
 
 // This fails if a user can see or change what's another's, or use what's only for leads. It finds
 // each export by itself, and the list has those that are meant for the whole team.
@@ -34,7 +36,27 @@ test "each route keeps users apart" with scenarios {
   ])
 }
 
-// The test above lets a `:shared` route send anything. This one plays a scene twice, changing only
+test "a visitor sees nothing of the team's work, even once a round has closed" with scenarios {
+  play(() => {
+    (lee, visitor) = (lead_with_shelf(), anonymous())
+    id = post_round(lee, "SSO")
+    give_answers(lee, id, [:bigger])
+    if each(false, true) { close_round(lee, id) }
+    replies = [
+      visitor.post_call(Server.shelf.list()),
+      visitor.post_call(Server.rounds.list_open()),
+      visitor.post_call(Server.rounds.one(id)),
+      visitor.post_call(Server.team.progress(id)),
+      visitor.post_call(Server.estimates.mine(id)),
+      visitor.post_call(Server.results.of_round(id)),
+      visitor.post_call(Server.results.latest()),
+      visitor.post_call(Server.results.history()),
+    ]
+    for reply in replies { expect reply.status() == 401 }
+  })
+}
+
+// The first test lets a `:shared` route send anything. This one plays a scene twice, changing only
 // a secret, and fails if any route then sends an outsider something different.
 test "only a lead can tell what someone's email address is" with scenarios {
   set_time_limit(5m)

@@ -21,6 +21,10 @@ test "each comparison halves the tasks that remain, whatever order they're in" {
   expect asked == [5, 13, 8] and range == Range { low: 5, high: 8 }
 }
 
+test "of two middle tasks, the longer is shown" {
+  expect next_task(shelf_of([1_000, 1, 3, 2]), [])?.days == 3
+}
+
 test "a range stays open at an end that has no task" {
   expect play_out([1, 2, 3], _ => :bigger).1 == Range { low: 3 }
   expect play_out([1, 2, 3], _ => :smaller).1 == Range { high: 1 }

@@ -251,3 +251,28 @@ test "the history lists closed rounds, latest first, and scores the agreed ones"
     expect tab.texts(css(".latest strong")).first() == "5–13 days"
   })
 }
+
+test "the history scores a task that took less, but not a split or a round with no agreement"
+    with scenarios, test_tabs {
+  play(() => {
+    team = [lead_with_shelf(), joined("ann"), joined("bo"), joined("cy")]
+    votes: List<List<Verdict>> = [
+      [:bigger, :smaller],
+      [:bigger, :bigger, :smaller, :smaller],
+      [:bigger],
+    ]
+    ids = votes.map(_ => post_round(team[0], "SSO"))
+    for round, id in ids {
+      for i, verdict in votes[round] { give_answers(team[i], id, [verdict]) }
+      close_round(team[0], id)
+      _ = team[0].send(Server.shelf.record_days(id, Edit.of(none, 4)))
+      wait(1s)
+    }
+
+    tab = team[1].open_tab("/history")
+    expect tab.texts(css("td strong"))
+      == ["Over 5 days", "Under 5 days or Over 5 days", "No agreement"]
+    expect tab.texts(css("td .badge")) == ["Took less"]
+    expect tab.texts(css(".stats dd")) == ["3", "0 of 1", "0", "1"]
+  })
+}

@@ -1,8 +1,11 @@
+import tasks
 import test_tabs { css }
 import server/scenarios { becomes_true, wait }
 import ./account { joined, signed_in }
 import ./estimates
-import ./helpers { close_round, give_answers, lead_with_shelf, post_round, question_for }
+import ./helpers {
+  close_round, estimate_of, give_answers, lead_with_shelf, post_round, question_for,
+}
 import ./main { play }
 
 test "a task that a lead posts appears for the team, until it's deleted" with scenarios, test_tabs {
@@ -79,6 +82,31 @@ test "a task can be reworded until someone answers, and no answer is about the o
     expect lee.send(Server.rounds.reword(id, change)) fails e
       and e.message.contains("already answered")
     expect not lee.send(Server.rounds.can_reword(id))
+  })
+}
+
+test "of an answer and a rewording at once, just one is taken" with scenarios {
+  play(() => {
+    (lee, ann) = (lead_with_shelf(), joined("ann"))
+    id = post_round(lee, "SSO")
+    answering = Server.estimates.answer(question_for(ann, id), :bigger)
+    rewording = Server.rounds.reword(id, Edit.of(Brief { title: "SSO" }, Brief { title: "SCIM" }))
+    simulate(only: [], () => {
+      replies = tasks.map_index(2, i => if i == 0 {
+        ann.post_call(answering)
+      } else {
+        lee.post_call(rewording)
+      })
+
+      saved = (lee.send(Server.rounds.one(id)).brief.title, estimate_of(ann, id).answers.size)
+      if replies[0].status() == 200 {
+        expect replies[1].contains("already answered") and saved == ("SSO", 1)
+      } else {
+        expect replies[0].contains("The comparison has changed")
+          and replies[1].status() == 200
+          and saved == ("SCIM", 0)
+      }
+    })
   })
 }
 

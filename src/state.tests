@@ -99,3 +99,9 @@ test "a round and its task on the shelf took the same days" {
 
   expect is_saved == (days == 4)
 }
+
+test "a title has up to 120 characters and a note 2,000, however many bytes those take" {
+  expect Title.of("é".repeat(120)) is not none and Title.of("e".repeat(121)) is none
+  expect Note.of("é".repeat(2_000)) is not none and Note.of("e".repeat(2_001)) is none
+  expect Title.of(" ") is none and Note.of("") is not none
+}
