@@ -24,16 +24,12 @@ pub fn ends_of(ranges: [Range]) -> List<Days> {
   claim every end in result { is_an_end(end, ranges) }
 
   ends = ranges.filter_map(range => range.low) + ranges.filter_map(range => range.high)
-  prove every range in ranges { has_ends_in(range, ends) }
-  prove every end in ends { is_an_end(end, ranges) }
   in_order = ends.sorted()
-  prove every end in in_order { is_an_end(end, ranges) }
   prove every range in ranges { has_ends_in(range, in_order) }
   var distinct = List<Days>()
   for at, end in in_order {
     invariant is_rising(distinct) and distinct.last() == in_order[..at].last()
     invariant every earlier in in_order[..at] { distinct.has(earlier) }
-    invariant every kept in distinct { is_an_end(kept, ranges) }
 
     if distinct.last() != end { distinct.push(end) }
   }
@@ -129,9 +125,9 @@ pub fn Agreement.new(ranges: [Range]) -> Agreement {
     counted(ranges).size == 1
   } by {
     prove every range in counted(ranges) { range.runs_forward() }
-    prove every range in counted(ranges) { range.covers(best[0]) }
   }
 
+  // And if two bands have one vote each, those come from different ranges.
   prove if support == 1 and best.size > 1 { counted(ranges).size > 1 } by {
     prove covering(ranges, best[0]) == 1 and covering(ranges, best[1]) == 1
   }
@@ -167,6 +163,8 @@ fn most_covered(ranges: [Range]) -> (List<Range>, Size) {
   }
 
   bands = bands_of(ranges)
+
+  // No range ends inside a band, so all of its lengths get the same votes.
   prove every band in bands {
     every length: Int {
       if allows(band.range, length) { votes(ranges, length) == band.support }
@@ -180,7 +178,6 @@ fn most_covered(ranges: [Range]) -> (List<Range>, Size) {
   prove any band in bands { allows(band.range, 0) }
   best = bands.filter(band => band.support == support).map(band => band.range)
   prove are_in_order(best)
-  prove best.size > 0
   prove allows(best[0], shortest_in(best[0]))
   prove if best.size > 1 { is_before(best[0], best[1]) }
   (best, support)
