@@ -15,7 +15,7 @@ Who may do what:
 
 Rounds:
 - Nobody sees another person's range, answers or note until the round closes. That includes leads and admins.
-- Once a round has closed, everyone sees every range, and where they agree.
+- Once a round has closed, everyone sees every range, and where they agree. A range still counts if its owner has been disabled, before the close or after.
 - Once a round has closed, no answer is added, changed or taken back, and the round never opens again.
 - Nobody gives, changes or removes someone else's answer. A lead can only delete a whole round, open or closed.
 - Everyone in a round compares with the same finished tasks: the shelf as it was when the round was posted.
@@ -38,6 +38,6 @@ Ranges:
 - Redoing an answer also takes back the later ones.
 - While a round is open, everyone sees who hasn't started, who is comparing and who has said "I'm done". That takes a finished range, and a redo withdraws it. A range counts either way.
 - A round waits for everyone who can sign in, but a lead can close it at any time.
-- The agreed range is the stretch of days that the most ranges cover. A tie is shown as a split. Someone who only skipped is listed, but not counted.
+- The agreed range is the stretch of days that the most ranges cover. A tie is shown as a split, or as "No agreement" if no two ranges overlap. Someone who only skipped is listed, but not counted. Someone who took every answer back isn't listed, and nor is their note.
 - Recording a closed round's days puts its task on the shelf, and clearing them takes it off. Removing the task from the shelf leaves the round's days, and deleting the round leaves the task.
 - The history scores only finished tasks that had one agreed range, even if that was one person's. Landing exactly on an end counts as in range.

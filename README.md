@@ -10,20 +10,41 @@ Open http://127.0.0.1:8080 and sign in with those. Stock the shelf, post a task,
 [NOTES.md](NOTES.md) has the rules and the open questions. To read the code, begin with src/comparing.stet and share/agreement.stet, and then src/state.stet and src/access.stet. The page is in site/.
 
 ## What's proved and what's tested
-`stet prove --thorough` proves these:
+`stet prove --thorough` proves the rules in these lists. The proofs trust Stet's store, and its sign-in to say who is calling. They say nothing of a call that panics, or of what the page draws.
+
+**Comparing** (src/comparing.stet and src/estimates.stet)
 - A range runs from the longest task called smaller to the shortest called bigger, and is open just where there's no such task.
 - The next task is from the middle of those that the answers leave unsettled, and there is one as long as any is unsettled. No answer about it can contradict an earlier one.
-- Only one function can look inside someone's saved answers and note. It does so only for that person, or once the round has closed.
-- No change adds, alters or removes an answer after its round has closed, or for another person, except by deleting the whole round.
+- An open round's page is sent that person's own saved answers, their range and their next task.
+- An answer is accepted just when its round is open and it's about that question, and is saved as it was given. A redo drops that answer and the later ones. "I'm done" changes no answer, and answering never marks anyone as done.
+
+Which of two middle tasks is shown, and that a valid "I'm done" is accepted with the note as typed, are only tested.
+
+**Secrecy** (src/access.stet and src/privacy.stet)
+- Only one function can look inside someone's saved answers and note. It does so only for that person, or once the round has closed, and gives just what they saved in that round.
+- While a round is open, putting any other answers and note in place of someone's changes nothing that anyone else is sent, even a refusal. Others can still see whether they've begun, and whether they've said that they're done.
+
+That second proof covers the calls listed in src/privacy.stet: every query about the shelf, the rounds, progress and results, and every call that answers in a round, runs one or records its days. The calls about accounts, those that stock the shelf, and any that are added later are only tested. That test plays a round twice beside a closed one, varying an answer, a skip, a redo, a note or whether the range is finished, and compares what the others are sent. Nothing checks timing, such as how long a reply takes or when an open page is told to refresh.
+
+**Results** (src/results.stet and share/agreement.stet)
+- A closed round lists everyone who has an answer in it, once each, with their own name, range and note. That includes someone who has since been disabled.
+- The agreed range has all the lengths of time that the most ranges allow, and no others. So do the sides of a split, between them, and they don't overlap.
+- The number said to agree is the number whose ranges cover the agreed range, or each side of the split. The total counts every range that has an end.
+- It's "No agreement" just when there are several ranges and no two overlap, and "No ranges" just when there are none.
+
+It's only tested that the history lists every closed round with that same result and scores it rightly, and that a split has no more sides than it needs.
+
+**Saved data** (src/state.stet and src/rounds.stet)
+- No change adds, alters or removes an answer after its round has closed, or for another person, except by deleting the whole round. A deleted round leaves no answers behind.
 - Only a lead or an admin changes the shelf or a round. A round keeps its copy of the shelf until it closes, never reopens, and isn't reworded once anyone has answered.
-- When one range is agreed on, the number said to agree is the number whose ranges cover it.
+- A lead can post a task just when the shelf isn't empty, and its round gets every task's title and days. They can close any open round that hasn't changed since they saw it.
 
-These are checked on every change: a deleted round leaves no answers behind, and a round shows the same days as its task on the shelf.
+**Checked as the server runs,** and not proved: a round shows the same days as its task on the shelf.
 
-The rest is only tested, by `stet test --thorough --scripts`, which needs Node 22.15 or later and Chromium:
-- That the server gives those functions the right person and answers, and saves the answer that was given.
-- That no reply hints at a hidden answer. A test plays a round twice with opposite answers, and compares what the others are sent.
-- That the agreed range is the one that most people cover, and the figures and drawings on the screens.
+**Only tested,** by `stet test --thorough --scripts`, which needs Node 22.15 or later and Chromium:
+- That a visitor is refused, and who may invite people, disable them and give roles.
+- That the calls work together. src/routes.tests compares the server with a plain model after each of a series of generated steps.
+- The words, figures and drawings on the screens.
 - Races, lost replies, screens that are out of date, crashes and restarts.
 
 ## Stet's parts
