@@ -1,11 +1,12 @@
 import calls { Edit }
 import test_tabs { css }
-import server/scenarios { becomes_true }
-import ./account { joined }
+import server/scenarios { becomes_true, wait }
+import ./account { joined, signed_in }
 import ./estimates
 import ./helpers { close_round, give_answers, lead_with_shelf, post_round }
 import ./main { play }
 import ./people { invited }
+import ./rounds
 
 test "the team sees who is done, and their note once the round closes" with scenarios, test_tabs {
   play(() => {
@@ -34,6 +35,34 @@ test "the team sees who is done, and their note once the round closes" with scen
     )
     expect bo.send(Server.estimates.hand_in(id, Edit.of("", "Me too"))) fails e
       and e.message.contains("has closed")
+  })
+}
+
+test "a lead who was told that everyone is done doesn't cut off someone who has begun again"
+    with scenarios, test_tabs {
+  play(() => {
+    (lee, admin) = (lead_with_shelf(), signed_in("admin"))
+    id = post_round(lee, "SSO")
+    for person in [copy lee, copy admin] {
+      give_answers(person, id, [:bigger, :bigger, :bigger])
+      _ = person.send(Server.estimates.hand_in(id, Edit.of("", "")))
+    }
+
+    tab = lee.open_tab("/rounds/{id}")
+    tab.click("Close the round")
+    expect tab.has_text(css("dialog"), "Everyone is done.")
+    admin.open_tab("/rounds/{id}").click("Redo from Webhooks")
+    wait(2s)
+    tab.click("Close and reveal")
+    expect lee.send(Server.rounds.one(id)).closed_at is none
+    expect tab.screen().contains("Admin is now comparing, so the round is still open.")
+
+    // Once the lead has been warned, it's their choice.
+    wait(2s)
+    tab.click("Close the round")
+    expect tab.has_text(css("dialog"), "Not done yet: Admin.")
+    tab.click("Close and reveal")
+    expect lee.send(Server.rounds.one(id)).closed_at is not none
   })
 }
 
