@@ -7,6 +7,7 @@ import ./estimates { MyEstimate, Question }
 import ./people { invited }
 import ./rounds { Brief }
 import ./shelf { Task }
+import ./team
 
 const usual_shelf: List<(Text, Days)> = [
   ("Search", 8), ("Typo", 1), ("Migration", 21), ("Login", 3), ("Billing", 13), ("Export", 2),
@@ -42,6 +43,11 @@ pub fn give_answers(person: TestClient, round_id: Str, verdicts: [Verdict]) {
   }
 }
 
+// The ids of those whom a lead would be warned of, before closing the round.
+pub fn not_done(lead: TestClient, id: Str) -> List<Text> {
+  lead.send(Server.team.progress(id)).filter(it => it.progress is not :done).map(it => it.id)
+}
+
 pub fn close_round(lead: TestClient, id: Str) {
-  lead.send(Server.rounds.close(Seen.of(lead.send(Server.rounds.one(id)))))
+  lead.send(Server.rounds.close(Seen.of(lead.send(Server.rounds.one(id))), not_done(lead, id)))
 }

@@ -149,8 +149,14 @@ pub fn reword(db: State, tx: Tx, lead: Staff, swap: Swap, id: Text, change: Edit
   writes_alike(db, tx, lead.id, swap, (edit it, _) => rounds.reword(lead, edit it, id, change))
 }
 
-pub fn close(db: State, tx: Tx, lead: Staff, swap: Swap, seen: Seen<PostedRound>) -> Proved
-    fails nothing {
+pub fn close(
+  db: State,
+  tx: Tx,
+  lead: Staff,
+  swap: Swap,
+  seen: Seen<PostedRound>,
+  warned_of: List<Text>,
+) -> Proved fails nothing {
   claim result
 
   writes_alike(
@@ -158,7 +164,7 @@ pub fn close(db: State, tx: Tx, lead: Staff, swap: Swap, seen: Seen<PostedRound>
     tx,
     lead.id,
     swap,
-    (edit it, edit its_tx) => rounds.close(lead, edit it, edit its_tx, seen),
+    (edit it, edit its_tx) => rounds.close(lead, edit it, edit its_tx, seen, warned_of),
   )
 }
 

@@ -5,7 +5,7 @@ import server/scenarios { becomes_true, kill, start, wait }
 import ./account { joined }
 import ./comparing { Verdict }
 import ./estimates
-import ./helpers { close_round, give_answers, lead_with_shelf, post_round, question_for }
+import ./helpers { close_round, give_answers, lead_with_shelf, not_done, post_round, question_for }
 import ./main { play }
 import ./people { invited }
 import ./rounds
@@ -204,7 +204,7 @@ test "answers that race with the close are revealed if and only if they were tak
     (lee, team) = (lead_with_shelf(), ["ann", "bo", "cy"].map(name => joined(name)))
     id = post_round(lee, "SSO")
     answering = Server.estimates.answer(question_for(lee, id), :bigger)
-    closing = Server.rounds.close(Seen.of(lee.send(Server.rounds.one(id))))
+    closing = Server.rounds.close(Seen.of(lee.send(Server.rounds.one(id))), not_done(lee, id))
     simulate(only: [], () => {
       replies = tasks.map_index(4, i => if i == 3 {
         lee.post_call(closing)

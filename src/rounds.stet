@@ -96,13 +96,21 @@ export mutation reword(_: Staff, edit db: State, id: Text, change: Edit<Brief>) 
   brief
 }
 
-// This reveals everyone's range, and can't be undone.
-export mutation close(_: Staff, edit db: State, edit tx: Tx, seen: Seen<PostedRound>) {
-  // A lead who has seen an open round as it is can close it, whoever hasn't answered.
+// This reveals everyone's range, and can't be undone. `warned_of` has the ids of those whom the
+// lead was shown as not done.
+export mutation close(
+  _: Staff,
+  edit db: State,
+  edit tx: Tx,
+  seen: Seen<PostedRound>,
+  warned_of: List<Text>,
+) {
+  // A lead who has seen an open round as it is can close it, but can't cut anyone off unawares.
   claim succeeds
     == (old db.rounds.row(seen.value.id) is some(was)
       and was.stage is :open(_)
-      and seen.value == shown(old db, seen.value.id, was))
+      and seen.value == shown(old db, seen.value.id, was)
+      and not cuts_off_others(old db, seen.value.id, warned_of))
   claim if succeeds { db.rounds.row(seen.value.id)?.stage is some(:closed(_)) }
 
   id = seen.value.id
@@ -110,6 +118,13 @@ export mutation close(_: Staff, edit db: State, edit tx: Tx, seen: Seen<PostedRo
   if round.stage is :closed(_) { fail calls.invalid("This round has already been closed.") }
   seen.check_unchanged(shown(db, id, round))
   db.rounds.put(id, Round { ..round, stage: :closed(tx.now) })
+}
+
+// Whether anyone but those in `known` has begun the round and isn't done.
+spec fn cuts_off_others(db: State, round_id: Str, known: [Text]) -> Bool {
+  any person: Text {
+    db.entries.row((round_id, person))?.is_done == false and not known.has(person)
+  }
 }
 
 export mutation delete(_: Staff, edit db: State, seen: Seen<PostedRound>) {

@@ -1,12 +1,14 @@
-import calls { Edit }
+import calls { Edit, Seen }
+import tasks
 import test_tabs { css }
 import server/scenarios { becomes_true, wait }
 import ./account { joined, signed_in }
 import ./estimates
-import ./helpers { close_round, give_answers, lead_with_shelf, post_round }
+import ./helpers { close_round, estimate_of, give_answers, lead_with_shelf, not_done, post_round }
 import ./main { play }
 import ./people { invited }
 import ./rounds
+import ./results
 
 test "the team sees who is done, and their note once the round closes" with scenarios, test_tabs {
   play(() => {
@@ -63,6 +65,32 @@ test "a lead who was told that everyone is done doesn't cut off someone who has 
     expect tab.has_text(css("dialog"), "Not done yet: Admin.")
     tab.click("Close and reveal")
     expect lee.send(Server.rounds.one(id)).closed_at is not none
+  })
+}
+
+test "of a redo and a close that counts on that person being done, just one is taken"
+    with scenarios {
+  play(() => {
+    (lee, ann) = (lead_with_shelf(), joined("ann"))
+    id = post_round(lee, "SSO")
+    give_answers(ann, id, [:bigger, :bigger, :bigger])
+    _ = ann.send(Server.estimates.hand_in(id, Edit.of("", "")))
+    redoing = Server.estimates.take_back(id, estimate_of(ann, id).answers[0].task.id)
+    closing = Server.rounds.close(Seen.of(lee.send(Server.rounds.one(id))), not_done(lee, id))
+    simulate(only: [], () => {
+      replies = tasks.map_index(2, i => if i == 0 {
+        ann.post_call(redoing)
+      } else {
+        lee.post_call(closing)
+      })
+
+      revealed = lee.send(Server.results.of_round(id))
+      if replies[0].status() == 200 {
+        expect replies[1].contains("ann is now comparing") and revealed is none
+      } else {
+        expect replies[0].contains("has closed") and revealed?.size == 1
+      }
+    })
   })
 }
 

@@ -5,7 +5,7 @@ import router
 import widgets/dialog
 import widgets/menus
 import ../../src/rounds { PostedRound }
-import ../../src/team { Teammate }
+import ../../src/team
 import ./round_forms { RecordDaysDialog, RewordDialog }
 
 pub view LeadButtons(round: PostedRound) {
@@ -17,9 +17,11 @@ pub view LeadButtons(round: PostedRound) {
   action close() {
     skip if running
 
-    detail = closing_warning(await Server.team.progress(round.id))
+    teammates = await Server.team.progress(round.id)
+    not_done = teammates.filter(it => it.progress is not :done)
+    detail = closing_warning(not_done.map(it => it.name))
     if await dialog.confirm("Close this round?", detail: detail, accept: "Close and reveal") {
-      await Server.rounds.close(@decision.seen)
+      await Server.rounds.close(@decision.seen, not_done.map(it => it.id))
     }
   }
 
@@ -62,8 +64,7 @@ pub view LeadButtons(round: PostedRound) {
   }
 }
 
-fn closing_warning(teammates: [Teammate]) -> Text {
-  names = teammates.filter(it => it.progress is not :done).map(it => it.name)
+fn closing_warning(names: [Text]) -> Text {
   waiting: Text = if names.is_empty() {
     "Everyone is done."
   } else {
