@@ -37,7 +37,7 @@ Ranges:
 - A comparison doesn't show the finished task's days until it's answered. They aren't a secret, since anyone can open the shelf.
 - Redoing an answer also takes back the later ones.
 - While a round is open, everyone sees who hasn't started, who is comparing and who has said "I'm done". That takes a finished range, and a redo withdraws it. A range counts either way.
-- A round waits for everyone who can sign in, but a lead can close it at any time.
+- A round waits for everyone who can sign in, but a lead can close it at any time, after being told who isn't done. If anyone else is comparing by the time that they confirm, it stays open, and they're told who.
 - The agreed range is the stretch of days that the most ranges cover. A tie is shown as a split, or as "No agreement" if no two ranges overlap. Someone who only skipped is listed, but not counted. Someone who took every answer back isn't listed, and nor is their note.
 - Recording a closed round's days puts its task on the shelf, and clearing them takes it off. Removing the task from the shelf leaves the round's days, and deleting the round leaves the task.
 - The history scores only finished tasks that had one agreed range, even if that was one person's. Landing exactly on an end counts as in range.

@@ -183,7 +183,9 @@ fn set_up_rounds(lead: TestClient, engineer: TestClient, name: Str) {
   audit = post_round(lead, "Audit log")
   give_answers(engineer, audit, [:bigger])
   _ = engineer.send(Server.estimates.hand_in(audit, Edit.of("", "A note from {name}")))
-  close_round(lead, audit)
+
+  // `close_round` lists the whole team, and the test needs the same requests for both users.
+  lead.send(Server.rounds.close(Seen.of(lead.send(Server.rounds.one(audit))), []))
   _ = lead.send(Server.shelf.record_days(audit, Edit.of(none, 8)))
   mistake = post_round(lead, "A mistake for {name}")
   lead.send(Server.rounds.delete(Seen.of(lead.send(Server.rounds.one(mistake)))))

@@ -117,7 +117,19 @@ export mutation close(
   round = access.round(db, id)
   if round.stage is :closed(_) { fail calls.invalid("This round has already been closed.") }
   seen.check_unchanged(shown(db, id, round))
+  if still_comparing(db, id).first_where(it => not warned_of.has(it)) is some(person) {
+    name = account.name_of(db, person)
+    fail calls.invalid(
+      "{name} is now comparing, so the round is still open. Close it again if you don't want to wait."
+    )
+  }
+
   db.rounds.put(id, Round { ..round, stage: :closed(tx.now) })
+}
+
+fn still_comparing(db: State, round_id: Str) -> List<Text> {
+  people = access.entrants(db, round_id).map(id => (id, access.progress(db, round_id, id)))
+  people.filter(((_, progress)) => progress is :comparing).map(((id, _)) => id)
 }
 
 // Whether anyone but those in `known` has begun the round and isn't done.
