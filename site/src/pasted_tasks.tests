@@ -12,3 +12,14 @@ test "a line with no title, or no usable days, isn't read" {
   text = each("Login", ", 3", "Login, 0", "Login, 1001", "Title\tDays")
   expect read_lines(text) == [Line { number: 1, task: none }]
 }
+
+test "a comma inside a number isn't taken for the end of the title" {
+  text =
+    each("Fix typo, 0,5", "Fix typo 0,5", "Fix typo;0,5", "Rewrite, 1,200", "Login,3,42", "2,5")
+  expect read_lines(text) == [Line { number: 1, task: none }]
+}
+
+test "a typed title keeps its first quote" {
+  task = Task { title: "'--force' flag", days: 2 }
+  expect read_lines("'--force' flag, 2") == [Line { number: 1, task }]
+}
