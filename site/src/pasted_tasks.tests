@@ -1,3 +1,5 @@
+import ../../share/days { Days, figure }
+
 test "a typed line's days follow its last comma, and blank lines keep their numbers" {
   task = Task { title: "Search, sort and filter", days: 2.5 }
   expect read_lines("\n Search, sort and filter , 2.5\r\n") == [Line { number: 2, task }]
@@ -22,4 +24,38 @@ test "a comma inside a number isn't taken for the end of the title" {
 test "a typed title keeps its first quote" {
   task = Task { title: "'--force' flag", days: 2 }
   expect read_lines("'--force' flag, 2") == [Line { number: 1, task }]
+}
+
+// Parts of titles that look like separators, numbers or a spreadsheet's quoting.
+const pieces: List<Text> = ["Login", "é", " ", ",", ";", ".", "\"", "'", "-", "=", "0", "12"]
+
+type Piece = Int where 0 <= it < 12
+type Spelling = List<Piece> where it.size <= 6
+
+fn task_from(spelling: Spelling, days: Days) -> Task? {
+  Task { title: try Title.of(spelling.map(i => pieces[i]).join("").trim()), days }
+}
+
+test "a list that's typed as the hint says is read just as it was meant" (
+  drawn: List<(Spelling, Days)>,
+) {
+  tasks = drawn.filter_map(((spelling, days)) => task_from(spelling, days))
+  text = tasks.map(task => "{task.title}, {figure(task.days)}").join("\n")
+  expect read_lines(text).map(line => line.task) == tasks.map(task => some(task))
+}
+
+test "a line that's written another way is read as it was meant, or not at all" (
+  spelling: Spelling,
+  days: Days,
+) {
+  task = task_from(spelling, days) else Task { title: "Login", days }
+  (separator, point) = (each(",", ", ", "\t"), each(".", ","))
+  lines = read_lines("Add {task.title}{separator}{figure(days).replace(".", point)}")
+  expect lines.size == 1
+  if lines[0].task is some(found) { expect found == Task { title: "Add {task.title}", days } }
+}
+
+test "a title that ends in a digit needs no space before its days" {
+  title: Title = each("OAuth2", "ENG-123", "Bug #42", "Release v1.2")
+  expect read_lines("{title},5") == [Line { number: 1, task: Task { title, days: 5 } }]
 }
