@@ -30,7 +30,7 @@ Ranges:
 
 ## Other rules
 - A task takes more than 0 days and at most 1,000, to two decimal places. A title has up to 120 characters, and a description or a note up to 2,000.
-- A pasted list is added whole or not at all. Pasting it again adds its tasks again.
+- A pasted list is added whole or not at all. Pasting it again adds its tasks again. A line is refused if its last comma could be inside a number, as in "Fix typo, 0,5" or "Python 3,5".
 - No task can be posted while the shelf is empty.
 - The middle is counted in tasks, not days. Of two middle tasks, the longer is shown.
 - One answer settles every task that took the same days. "Can't tell" skips just that task, and moves neither end.

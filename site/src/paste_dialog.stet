@@ -34,7 +34,7 @@ pub view PasteDialog(on.close) {
 
 fn checked_tasks(lines: [Line]) -> List<shelf.Task> {
   if lines.first_where(line => line.task is none) is some(line) {
-    fail calls.invalid("Line {line.number} needs a title and then its days, as in “Search, 8”.")
+    fail calls.invalid("Line {line.number} needs a title and then its days, as in “Search, 2.5”.")
   }
 
   lines.filter_map(line => line.task)

@@ -26,6 +26,11 @@ test "a typed title keeps its first quote" {
   expect read_lines("'--force' flag, 2") == [Line { number: 1, task }]
 }
 
+test "a spreadsheet's cell keeps the quotes inside it" {
+  task = Task { title: "Add '-v','-q'", days: 2 }
+  expect read_lines("Add '-v','-q'\t2") == [Line { number: 1, task }]
+}
+
 // Parts of titles that look like separators, numbers or a spreadsheet's quoting.
 const pieces: List<Text> = ["Login", "é", " ", ",", ";", ".", "\"", "'", "-", "=", "0", "12"]
 
