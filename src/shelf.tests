@@ -68,6 +68,22 @@ test "a pasted list is added whole, or not at all" with scenarios, test_tabs {
   })
 }
 
+test "a stray click beside a form keeps what was typed, and Escape cancels it"
+    with scenarios, test_tabs {
+  play(() => {
+    tab = signed_in("admin").open_tab("/shelf")
+    tab.click(each("Paste a list", "Add a task"))
+    tab.type(css("textarea"), "Search, 8\nLogin, 3")
+    tab.point_at(css("dialog"), -20.0, 20.0)
+    tab.pointer_down()
+    tab.pointer_up()
+    expect tab.count(css("dialog")) == 1 and tab.value(css("textarea")) == "Search, 8\nLogin, 3"
+
+    tab.press("escape")
+    expect tab.count(css("dialog")) == 0
+  })
+}
+
 test "days that no task could take are refused, with the reason" with scenarios, test_tabs {
   play(() => {
     tab = signed_in("admin").open_tab("/shelf")
