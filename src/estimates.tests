@@ -100,6 +100,22 @@ test "each answer narrows the range and the drawing of the shelf" with scenarios
   })
 }
 
+// Each book's label and height, from left to right.
+fn books_in(tab: BrowserTab) -> List<(Text, F64)> {
+  (labels, boxes) = (tab.texts(css(".book")), tab.bounding_boxes(css(".book")))
+  positions = List.filled_by(boxes.size, i => i).sorted_by(i => boxes[i].x)
+  positions.map(i => (labels[i], boxes[i].height))
+}
+
+test "a skipped task keeps its place on the shelf" with scenarios, test_tabs {
+  play(() => {
+    (id, ann) = (post_round(lead_with_shelf(), "SSO"), joined("ann"))
+    give_answers(ann, id, [:skipped, :smaller, :smaller, :smaller])
+    books = books_in(ann.open_tab("/rounds/{id}"))
+    expect books.map(((label, _)) => label) == ["New", "1", "2", "3", "5", "8", "13", "21"]
+  })
+}
+
 test "keys answer too, but not by being held down" with scenarios, test_tabs {
   play(() => {
     tab = joined("ann").open_tab("/rounds/{post_round(lead_with_shelf(), "SSO")}")
