@@ -1,10 +1,10 @@
 import tasks
 import test_tabs { BrowserTab, css }
-import server/scenarios { kill, start, wait }
-import ./account { joined }
+import server/scenarios { TestClient, kill, start, wait }
+import ./account { joined, signed_in }
 import ./helpers { estimate_of, give_answers, lead_with_shelf, post_round, question_for }
 import ./main { play }
-import ./shelf
+import ./shelf { Task }
 
 test "each person has their own range in each round, which outlasts a restart" with scenarios {
   play(() => {
@@ -114,6 +114,41 @@ test "a skipped task keeps its place on the shelf" with scenarios, test_tabs {
     books = books_in(ann.open_tab("/rounds/{id}"))
     expect books.map(((label, _)) => label) == ["New", "1", "2", "3", "5", "8", "13", "21"]
   })
+}
+
+test "whatever the answers, the books rise from left to right and the new one is within its range"
+    with scenarios, test_tabs {
+  set_time_limit(5m)
+  play(() => {
+    lee = signed_in("admin")
+    lengths: List<Days> = [1, 2, 2, 3]
+    lee.send(Server.shelf.add_all(lengths.map(days => Task { title: "Task", days })))
+    id = post_round(lee, "SSO")
+    check_every_path(lee, lee.open_tab("/rounds/{id}"), id)
+  })
+}
+
+// Checks the drawing now, and after every series of answers that could follow.
+fn check_every_path(person: TestClient, tab: BrowserTab, round_id: Str) {
+  tab.reload()
+  (books, now) = (books_in(tab), estimate_of(person, round_id))
+  heights = books.map(((_, height)) => height)
+  expect heights == heights.sorted()
+
+  if now.question is some(question) {
+    for verdict in Verdict.all {
+      give_answers(person, round_id, [verdict])
+      check_every_path(person, tab, round_id)
+      person.send(Server.estimates.take_back(round_id, question.finished_task.id))
+    }
+  } else if now.range.has_an_end() {
+    var labels = books.map(((label, _)) => label)
+    slot = labels.find("New") else panic("the new task isn't drawn")
+    _ = labels.remove(slot)
+    expect labels == ["1", "2", "2", "3"]
+    if now.range.low is some(low) { expect now.shelf[slot..].all(task => task.days > low) }
+    if now.range.high is some(high) { expect now.shelf[..slot].all(task => task.days < high) }
+  }
 }
 
 test "keys answer too, but not by being held down" with scenarios, test_tabs {
