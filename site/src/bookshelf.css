@@ -43,6 +43,4 @@ figcaption strong { color: var(--foreground); font-size: 1.0625rem }
   color: var(--muted-foreground);
 }
 
-/* The new task slots in just before the longer ones. */
-.is-longer { order: 1 }
 .is-new { min-width: 2.5rem }

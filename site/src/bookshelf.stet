@@ -9,23 +9,19 @@ const most_labeled = 16
 pub view Bookshelf(tasks: List<Placed>, range: Range) {
   live left = tasks.count(task => task.standing is :current | :undecided)
 
+  // The new task goes just before those that took longer, even if they were skipped.
+  live slot = tasks.find_where(task => range.high is some(high) and task.days >= high) else tasks.size
+
   <figure>
     <div class="books" aria-hidden="true">
-      for position, task in tasks {
-        <div
-          class="book is-{task.standing.name}"
-          style.height="{height_of(position + 1, tasks.size)}%"
-        >
-          if tasks.size <= most_labeled { {spine(task)} }
-        </div>
+      for position, task in tasks if position < @slot {
+        <Book task={task} position={position} count={tasks.size}/>
       }
       if @left == 0 and range.has_an_end() {
-        <div
-          class="book is-new"
-          style.height="{height_of(tasks.count(task => task.standing is not :longer), tasks.size)}%"
-        >
-          "New"
-        </div>
+        <div class="book is-new" style.height="{height_of(@slot, tasks.size)}%">"New"</div>
+      }
+      for position, task in tasks if position >= @slot {
+        <Book task={task} position={position} count={tasks.size}/>
       }
     </div>
     <figcaption role="status">
@@ -35,6 +31,12 @@ pub view Bookshelf(tasks: List<Placed>, range: Range) {
       <span class="muted">"{@left} of {tasks.size.with_noun("task", "tasks")} left in play"</span>
     </figcaption>
   </figure>
+}
+
+view Book(task: Placed, position: Size, count: Size) {
+  <div class="book is-{task.standing.name}" style.height="{height_of(position + 1, count)}%">
+    if count <= most_labeled { {spine(task)} }
+  </div>
 }
 
 // A book's height is a percentage, which goes by its rank and not by its days.
