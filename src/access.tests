@@ -1,9 +1,10 @@
 import calls { Edit, Seen }
+import sim
 import server/access_test { Customer }
 import server/scenarios { Reply, TestClient, anonymous }
 import server/two_worlds
 import ./account { joined, signed_in }
-import ./comparing { Verdict }
+import ./comparing { Answer, Verdict }
 import ./estimates
 import ./helpers {
   close_round, estimate_of, give_answers, lead_with_shelf, post_round, question_for,
@@ -12,7 +13,7 @@ import ./main { play }
 import ./people { invited }
 import ./rounds
 import ./shelf { Task }
-import ./state { Note }
+import ./state { Entry, Note }
 import ./team
 import ./results
 
@@ -100,6 +101,24 @@ test "nobody else can tell the range or the note of someone who is done" with sc
     [:say(:bigger), :say(:bigger), :say(:bigger), :hand_in("It needs an audit")],
     [:say(:bigger), :say(:bigger), :say(:smaller), :hand_in("")],
   )
+}
+
+// A reply that copies someone's answers takes longer if they're longer, which hints at their range.
+// Time is too noisy to test, so this counts bytes. A large table stores its rows differently.
+test "finding out whether someone is done takes the same work whatever they answered" {
+  other_entries = each(0, 20_000)
+  bytes = [1, 3].map(answer_count => {
+    answer = Answer { task: Reference { id: "login", title: "Login", days: 3 }, verdict: :bigger }
+    estimate = Estimate { answers: List.filled(answer_count, answer) }
+    var db = State {}
+    for i in 0..=other_entries {
+      db.entries.insert(("{i}", "ann"), Entry { estimate: Private("ann", estimate) })
+    }
+
+    sim.bytes_allocated(() => { expect progress(db, "0", "ann") == :comparing })
+  })
+
+  expect bytes[0] == bytes[1]
 }
 
 type Move = say(Verdict) | redo | hand_in(Note)
