@@ -1,6 +1,7 @@
 import calls { Edit, Seen }
 import sim
 import server/access_test { Customer }
+import server/backend
 import server/scenarios { Reply, TestClient, anonymous }
 import server/two_worlds
 import ./account { joined, signed_in }
@@ -116,6 +117,29 @@ test "finding out whether someone is done takes the same work whatever they answ
     }
 
     sim.bytes_allocated(() => { expect progress(db, "0", "ann") == :comparing })
+  })
+
+  expect bytes[0] == bytes[1]
+}
+
+test "no query copies someone else's estimate in an open round" (hidden: Estimate, is_done: Bool) {
+  bo = backend.fake_user("bo")
+  bytes = [Estimate {}, hidden].map(estimate => {
+    var db = State {}
+    db.names.insert("ann", "Ann")
+    db.rounds.insert("sso", Round {
+      title: "SSO",
+      details: "",
+      posted_by: "ann",
+      posted_at: Moment.epoch(),
+      stage: :open([]),
+    })
+
+    db.entries.insert(("sso", "ann"), Entry { estimate: Private("ann", estimate), is_done })
+    sim.bytes_allocated(() => {
+      _ = (rounds.list_open(bo, db), rounds.one(bo, db, "sso"), estimates.mine(bo, db, "sso"))
+      _ = (results.of_round(bo, db, "sso"), results.latest(bo, db), results.history(bo, db))
+    })
   })
 
   expect bytes[0] == bytes[1]
