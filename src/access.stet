@@ -52,19 +52,20 @@ pub fn estimate(db: State, user: User, round_id: Str, person_id: Str) -> Estimat
 
   // What it gives is just what that person saved in that round.
   claim if result is some(found) {
-    db.entries.row((round_id, person_id))?.estimate == Private(person_id, found)
+    db.entries.row((round_id, person_id))?.estimate.value == Private(person_id, found)
   }
 
   is_revealed = db.rounds.get(round_id)?.stage is some(:closed(_))
   if person_id != user.id and not is_revealed { return none }
   entry = try db.entries.get((round_id, person_id))
-  entry.estimate.read(private_rows.read_as(person_id))
+  entry.estimate.value.read(private_rows.read_as(person_id))
 }
 
 pub fn own_estimate(db: State, user: User, round_id: Str) -> Estimate {
   // People carry on from what they saved themselves, or else start with nothing.
   claim match db.entries.row((round_id, user.id)) {
-    some(entry) => entry.estimate.owner != user.id or entry.estimate == Private(user.id, result)
+    some(entry) =>
+      entry.estimate.owner != user.id or entry.estimate.value == Private(user.id, result)
     none => result == Estimate {}
   }
 

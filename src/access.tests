@@ -113,10 +113,13 @@ test "finding out whether someone is done takes the same work whatever they answ
     estimate = Estimate { answers: List.filled(answer_count, answer) }
     var db = State {}
     for i in 0..=other_entries {
-      db.entries.insert(("{i}", "ann"), Entry { estimate: Private("ann", estimate) })
+      db.entries.insert(("{i}", "ann"), Entry { estimate: Frozen.of(Private("ann", estimate)) })
     }
 
-    sim.bytes_allocated(() => { expect progress(db, "0", "ann") == :comparing })
+    var found = Progress.not_started
+    used = sim.bytes_allocated(() => { found = progress(db, "0", "ann") })
+    expect found == :comparing
+    used
   })
 
   expect bytes[0] == bytes[1]
@@ -135,7 +138,11 @@ test "no query copies someone else's estimate in an open round" (hidden: Estimat
       stage: :open([]),
     })
 
-    db.entries.insert(("sso", "ann"), Entry { estimate: Private("ann", estimate), is_done })
+    db.entries.insert(("sso", "ann"), Entry {
+      estimate: Frozen.of(Private("ann", estimate)),
+      is_done,
+    })
+
     sim.bytes_allocated(() => {
       _ = (rounds.list_open(bo, db), rounds.one(bo, db, "sso"), estimates.mine(bo, db, "sso"))
       _ = (results.of_round(bo, db, "sso"), results.latest(bo, db), results.history(bo, db))

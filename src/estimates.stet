@@ -168,16 +168,19 @@ fn save(edit db: State, tx: Tx, round_id: Str, take estimate: Estimate, is_done:
   claim if succeeds {
     db.rounds.row(round_id)?.stage is some(:open(shelf))
       and db.entries.row((round_id, tx.user_id)) == Entry {
-        estimate: Private(tx.user_id, Estimate {
+        estimate: Frozen.of(Private(tx.user_id, Estimate {
           ..old estimate,
           is_complete: comparing.next_task(shelf, old estimate.answers) is none,
-        }),
+        })),
         is_done,
       }
   }
 
   estimate.is_complete = next_question(db, round_id, estimate.answers) is none
-  db.entries.put((round_id, tx.user_id), Entry { estimate: Private(tx.user_id, estimate), is_done })
+  db.entries.put((round_id, tx.user_id), Entry {
+    estimate: Frozen.of(Private(tx.user_id, estimate)),
+    is_done,
+  })
 }
 
 spec fn is_open(db: State, round_id: Str) -> Bool {

@@ -204,7 +204,7 @@ fn swapped(db: State, viewer_id: Str, swap: Swap) -> State {
   is_hidden = person_id != viewer_id and db.rounds.get(round_id)?.stage is some(:open(_))
   if is_hidden and db.entries.get((round_id, person_id)) is some(entry) {
     other.entries.put((round_id, person_id), Entry {
-      estimate: Private(person_id, estimate),
+      estimate: Frozen.of(Private(person_id, estimate)),
       is_done: entry.is_done,
     })
   }

@@ -49,7 +49,18 @@ pub data Estimate { answers: List<Answer> = [], is_complete: Bool = false, note:
 
 // One person's part in one round. Everyone can see `is_done`, so the person sets it themselves.
 // If it followed their last answer, how soon that came would hint at their range.
-pub data Entry { estimate: Private<Estimate>, is_done: Bool = false }
+// So would the time taken to copy their estimate, which is why that's Frozen.
+pub data Entry { estimate: Frozen<Private<Estimate>>, is_done: Bool = false }
+
+pub Entry is store.Row {
+  version = 2
+  fn upgrade(take old: EntryV1) -> Entry {
+    Entry { estimate: Frozen.of(old.estimate), is_done: old.is_done }
+  }
+}
+
+data EntryV1 { estimate: Private<Estimate>, is_done: Bool = false }
+pub EntryV1 is store.Row
 
 pub type State {
   // By user id. Show these to others, and not email addresses.

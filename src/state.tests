@@ -9,7 +9,11 @@ fn round_at(stage: Stage) -> Round {
 }
 
 fn entry_of(person_id: Str, verdict: comparing.Verdict) -> Entry {
-  Entry { estimate: Private(person_id, Estimate { answers: [Answer { task: login, verdict }] }) }
+  Entry {
+    estimate: Frozen.of(Private(person_id, Estimate {
+      answers: [Answer { task: login, verdict }],
+    })),
+  }
 }
 
 // There's one task on the shelf, an open round and a closed one. Ann has answered in both.
@@ -104,4 +108,12 @@ test "a title has up to 120 characters and a note 2,000, however many bytes thos
   expect Title.of("é".repeat(120)) is not none and Title.of("e".repeat(121)) is none
   expect Note.of("é".repeat(2_000)) is not none and Note.of("e".repeat(2_001)) is none
   expect Title.of(" ") is none and Note.of("") is not none
+}
+
+test "an entry from the first version keeps its owner, its answers and whether it's done" (
+  estimate: Estimate,
+  is_done: Bool,
+) {
+  entry = Entry.upgrade(EntryV1 { estimate: Private("ann", estimate), is_done })
+  expect entry.estimate.value == Private("ann", estimate) and entry.is_done == is_done
 }

@@ -10,7 +10,8 @@ pub view Bookshelf(tasks: List<Placed>, range: Range) {
   live left = tasks.count(task => task.standing is :current | :undecided)
 
   // The new task goes just before those that took longer, even if they were skipped.
-  live slot = tasks.find_where(task => range.high is some(high) and task.days >= high) else tasks.size
+  live slot =
+    tasks.find_where(task => range.high is some(high) and task.days >= high) else tasks.size
 
   <figure>
     <div class="books" aria-hidden="true">
