@@ -55,8 +55,8 @@ export mutation post(lead: Staff, edit db: State, edit tx: Tx, brief: Brief) -> 
   // The round opens with a copy of the whole shelf.
   claim if succeeds {
     db.rounds.row(result)?.stage is some(:open(copies))
-      and copies.map(it => (it.id, it.title, it.days))
-        == db.shelf.entries().map(((id, it)) => (id, it.title, it.days))
+      and copies.map(it => (it.id, it.title, it.days, it.note))
+        == db.shelf.entries().map(((id, it)) => (id, it.title, it.days, it.note))
   }
 
   shelf = db.shelf.all()
@@ -112,6 +112,9 @@ export mutation close(
       and seen.value == shown(old db, seen.value.id, was)
       and not cuts_off_others(old db, seen.value.id, warned_of))
   claim if succeeds { db.rounds.row(seen.value.id)?.stage is some(:closed(_)) }
+
+  // No other round's ranges are revealed.
+  claim if succeeds { db.rounds.differs_only_at(old db.rounds, seen.value.id) }
 
   id = seen.value.id
   round = access.round(db, id)

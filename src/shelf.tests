@@ -141,6 +141,18 @@ test "recording a task's days puts it on the shelf, and they can be corrected or
   })
 }
 
+test "a finished round's description is shown when a later task is compared with it"
+    with scenarios, test_tabs {
+  play(() => {
+    lee = lead_with_shelf()
+    id = lee.send(Server.rounds.post(rounds.Brief { title: "SSO", details: "SAML only" }))
+    close_round(lee, id)
+    _ = lee.send(Server.shelf.record_days(id, Edit.of(none, 6)))
+    tab = lee.open_tab("/rounds/{post_round(lee, "SCIM")}")
+    expect tab.texts(css(".finished h2, .finished .written")) == ["SSO", "SAML only"]
+  })
+}
+
 test "a round's days follow an edit on the shelf, and outlast its removal" with scenarios {
   play(() => {
     lee = lead_with_shelf()
