@@ -5,6 +5,10 @@
 - **Do ranges that only touch agree?** We say no. With 3–5 days and 5–8 days, two people gave opposite answers about a 5-day task. If all the ranges meet at one number, the result says so.
 - **Does an unfinished range count?** We say yes. Whatever someone has answered when the round closes is their range, and it's marked as unfinished.
 - **Who may join?** A server is for one team, and its plans aren't public, so people join by invitation only.
+- **Should the team see who is comparing, as it happens?** We say yes, so that a lead knows when to close. But how soon "Done" follows can hint at a range: on a shelf of two tasks, "bigger" takes one answer and "smaller" takes two. Showing only who is done would hide that.
+- **Should a redo withdraw the note too?** We keep it, so that it needn't be typed again. If the round closes mid-redo, a note about the old range is revealed beside the new one, and its writer can't see or clear it until they finish comparing.
+- **Must names differ?** We say no. So anyone can take a teammate's name, and the results then don't show whose range is whose. Refusing a name that's in use would stop most of that.
+- **May a lead enable an engineer whom an admin disabled?** Today they can. Enabling could be left to admins.
 
 ## Rules that always hold
 Who may do what:
@@ -31,6 +35,7 @@ Ranges:
 ## Other rules
 - A task takes more than 0 days and at most 1,000, to two decimal places. A title has up to 120 characters, and a description or a note up to 2,000.
 - A pasted list is added whole or not at all. Pasting it again adds its tasks again. A line is refused if its last comma could be inside a number, as in "Fix typo, 0,5" or "Python 3,5".
+- Cancel or Escape discards a form that opens over the screen. A click beside it does nothing.
 - No task can be posted while the shelf is empty.
 - The middle is counted in tasks, not days. Of two middle tasks, the longer is shown.
 - One answer settles every task that took the same days. "Can't tell" skips just that task, and moves neither end.
@@ -39,5 +44,6 @@ Ranges:
 - While a round is open, everyone sees who hasn't started, who is comparing and who has said "I'm done". That takes a finished range, and a redo withdraws it. A range counts either way.
 - A round waits for everyone who can sign in, but a lead can close it at any time, after being told who isn't done. If anyone else is comparing by the time that they confirm, it stays open, and they're told who.
 - The agreed range is the stretch of days that the most ranges cover. A tie is shown as a split, or as "No agreement" if no two ranges overlap. Someone who only skipped is listed, but not counted. Someone who took every answer back isn't listed, and nor is their note.
+- "Where people differ" lists only the finished tasks that were judged both ways. After a skip, two ranges can differ with nothing listed.
 - Recording a closed round's days puts its task on the shelf, and clearing them takes it off. Removing the task from the shelf leaves the round's days, and deleting the round leaves the task.
 - The history scores only finished tasks that had one agreed range, even if that was one person's. Landing exactly on an end counts as in range.

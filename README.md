@@ -24,7 +24,9 @@ Which of two middle tasks is shown, and that a valid "I'm done" is accepted with
 - Only one function can look inside someone's saved answers and note. It does so only for that person, or once the round has closed, and gives just what they saved in that round.
 - While a round is open, putting any other answers and note in place of someone's changes nothing that anyone else is sent, even a refusal. Others can still see whether they've begun, and whether they've said that they're done.
 
-That second proof covers the calls listed in src/privacy.stet: every query about the shelf, the rounds, progress and results, and every call that answers in a round, runs one or records its days. The calls about accounts, those that stock the shelf, and any that are added later are only tested. That test plays a round twice beside a closed one, varying an answer, a skip, a redo, a note or whether the range is finished, and compares what the others are sent. Nothing checks timing, such as how long a reply takes or when an open page is told to refresh.
+That second proof covers the calls listed in src/privacy.stet: every query about the shelf, the rounds, progress and results, and every call that answers in a round, runs one or records its days. The calls about accounts, those that stock the shelf, the line that fetches the accounts for the progress list, and any calls that are added later are only tested. That test plays a round twice beside a closed one, varying an answer, a skip, a redo, a note or whether the range is finished, and compares what the others are sent.
+
+Nothing is proved about timing. It's tested that no query about rounds copies someone else's hidden answers, which would make it slower for some answers than for others.
 
 **Results** (src/results.stet and share/agreement.stet)
 - A closed round lists everyone who has an answer in it, once each, with their own name, range and note. That includes someone who has since been disabled.
@@ -32,12 +34,13 @@ That second proof covers the calls listed in src/privacy.stet: every query about
 - The number said to agree is the number whose ranges cover the agreed range, or each side of the split. The total counts every range that has an end.
 - It's "No agreement" just when there are several ranges and no two overlap, and "No ranges" just when there are none.
 
-It's only tested that the history lists every closed round with that same result and scores it rightly, and that a split has no more sides than it needs.
+It's only tested that the history lists every closed round with that same result and scores it rightly, that a split has no more sides than it needs, and what's under "All ranges together" and "Where people differ".
 
 **Saved data** (src/state.stet and src/rounds.stet)
 - No change adds, alters or removes an answer after its round has closed, or for another person, except by deleting the whole round. A deleted round leaves no answers behind.
 - Only a lead or an admin changes the shelf or a round. A round keeps its copy of the shelf until it closes, never reopens, and isn't reworded once anyone has answered.
-- A lead can post a task just when the shelf isn't empty, and its round gets every task's title and days. They can close any open round that hasn't changed since they saw it.
+- A lead can post a task just when the shelf isn't empty, and its round gets every task's title, days and note.
+- A lead can close an open round just when it hasn't changed since they saw it, and they've been warned of everyone who is still comparing. No other round closes with it. The page says whom it warned them of, which is only tested.
 
 **Checked as the server runs,** and not proved: a round shows the same days as its task on the shelf.
 
@@ -56,6 +59,6 @@ Stet's pages are experimental, and `stet doc KNOWN.pages` lists their known bugs
 For a hosting service, run `stet release --verify --target x86_64-linux-gnu` and then `stet deploy docker`, which adds a Dockerfile and out/backup. Ship everything in out/, and give it these settings. `stet doc DEPLOY BACKUPS` has the rest.
 - HOST=0.0.0.0 serves other machines, and PORT is 8080 by default. HOSTS lists the names that people call it by, separated by commas, such as notes.example.com or a router's nas.lan or nas.fritz.box. The server refuses any other, apart from an address or a local name such as localhost.
 - STET_BEHIND_PROXY=https says that a proxy in front of it handles TLS. With no proxy, as on a local network, set it to `none`. Passwords and cookies then travel unencrypted.
-- DATA is the folder that it saves in, which has to be on a disk that lasts. After the first start, set DATA_THERE=1, so that it won't start empty if that disk is missing. Back it up with `out/backup --from FOLDER --to NEW_FOLDER`, and never with cp.
+- DATA is the folder that it saves in, which has to be on a disk that lasts. After the first start, set DATA_THERE=1, so that it won't start empty if that disk is missing. Back it up with `out/backup --from FOLDER --to NEW_FOLDER`, and never with cp. Do that before each update too, since an older build may refuse the data afterwards.
 - ADMIN_EMAIL and ADMIN_PASSWORD add an admin. Use an address that's yours, since its mail can reset the password. If no admin can sign in, a new address adds another.
 - SMTP is the mail relay's HOST:PORT, and SMTP_LOGIN is user:password@HOST if it needs a login. MAIL_FROM is the sender's address, and SITE_URL is where a mail's links lead.
