@@ -1,20 +1,14 @@
 # Notes
 
 ## Open questions
-- **Which task is "called smaller"?** An engineer judges the new task, but the brief's range speaks of the finished ones. We take "the new task is bigger" to call the finished task smaller, so that its days become the low end. The other reading would run every range backwards.
-- **Do ranges that only touch agree?** We say no. With 3–5 days and 5–8 days, two people gave opposite answers about a 5-day task. If all the ranges meet at one number, the result says so.
-- **Does an unfinished range count?** We say yes. Whatever someone has answered when the round closes is their range, and it's marked as unfinished.
-- **Who may join?** A server is for one team, and its plans aren't public, so people join by invitation only.
-- **Should the team see who is comparing, as it happens?** We say yes, so that a lead knows when to close. But how soon "Done" follows can hint at a range: on a shelf of two tasks, "bigger" takes one answer and "smaller" takes two. Showing only who is done would hide that.
 - **Should a redo withdraw the note too?** We keep it, so that it needn't be typed again. If the round closes mid-redo, a note about the old range is revealed beside the new one, and its writer can't see or clear it until they finish comparing.
 - **Must names differ?** We say no. So anyone can take a teammate's name, and the results then don't show whose range is whose. Refusing a name that's in use would stop most of that.
-- **May a lead enable an engineer whom an admin disabled?** Today they can. Enabling could be left to admins.
 
 ## Rules that always hold
 Who may do what:
-- A visitor sees nothing of the team's work.
+- A visitor sees nothing of the team's work. People join by invitation only.
 - An engineer sees the shelf, the rounds and the results, and answers for themselves.
-- A lead does that too. Only a lead changes the shelf, or posts, rewords, closes or deletes a round. A lead can invite engineers.
+- A lead does that too. Only a lead changes the shelf, or posts, rewords, closes or deletes a round. A lead can invite engineers, and may enable any engineer, whoever disabled them.
 - An admin is a lead who also gives out roles.
 
 Rounds:
@@ -29,8 +23,11 @@ Rounds:
 
 Ranges:
 - A range runs from the longest task called smaller to the shortest task called bigger. It stays open at an end that has no such task.
+- "The new task is bigger" calls the finished task smaller, so that its days become the low end.
 - Each comparison comes from the middle of the finished tasks that remain.
 - Nobody is asked something that their answers already settle, so no range runs backwards.
+- An unfinished range counts. Whatever someone has answered when the round closes is their range, and it's marked as unfinished.
+- Ranges that only touch, such as 3–5 days and 5–8 days, don't agree. If all the ranges meet at one number, the result says so.
 
 ## Other rules
 - A task takes more than 0 days and at most 1,000, to two decimal places. A title has up to 120 characters, and a description or a note up to 2,000.
@@ -41,7 +38,7 @@ Ranges:
 - One answer settles every task that took the same days. "Can't tell" skips just that task, and moves neither end.
 - A comparison doesn't show the finished task's days until it's answered. They aren't a secret, since anyone can open the shelf.
 - Redoing an answer also takes back the later ones.
-- While a round is open, everyone sees who hasn't started, who is comparing and who has said "I'm done". That takes a finished range, and a redo withdraws it. A range counts either way.
+- While a round is open, everyone sees who hasn't started, who is comparing and who has said "I'm done", as it happens, since a lead needs that before closing. Being done takes a finished range, and a redo withdraws it. A range counts either way.
 - A round waits for everyone who can sign in, but a lead can close it at any time, after being told who isn't done. If anyone else is comparing by the time that they confirm, it stays open, and they're told who.
 - The agreed range is the stretch of days that the most ranges cover. A tie is shown as a split, or as "No agreement" if no two ranges overlap. Someone who only skipped is listed, but not counted. Someone who took every answer back isn't listed, and nor is their note.
 - "Where people differ" lists only the finished tasks that were judged both ways. After a skip, two ranges can differ with nothing listed.

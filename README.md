@@ -26,7 +26,7 @@ Which of two middle tasks is shown, and that a valid "I'm done" is accepted with
 
 That second proof covers the calls listed in src/privacy.stet: every query about the shelf, the rounds, progress and results, and every call that answers in a round, runs one or records its days. The calls about accounts, those that stock the shelf, the line that fetches the accounts for the progress list, and any calls that are added later are only tested. That test plays a round twice beside a closed one, varying an answer, a skip, a redo, a note or whether the range is finished, and compares what the others are sent.
 
-Nothing is proved about timing. It's tested that an engineer's queries don't copy someone else's hidden answers, which would make them slower for some answers than for others.
+Nothing is proved about timing. It's tested that an engineer's queries don't copy someone else's hidden answers, which would make them slower for some answers than for others. The team does see who is comparing and who is done as it happens, and on a tiny shelf that timing can hint at a range: with two tasks, "bigger" takes one answer and "smaller" takes two.
 
 **Results** (src/results.stet and share/agreement.stet)
 - A closed round lists everyone who has an answer in it, once each, with their own name, range and note. That includes someone who has since been disabled.
