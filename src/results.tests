@@ -1,8 +1,8 @@
 import calls { Edit, Seen }
 import tasks
 import test_tabs { BrowserTab, css }
-import server/scenarios { becomes_true, kill, start, wait }
-import ./account { joined }
+import server/scenarios { TestClient, becomes_true, kill, start, wait }
+import ./account { joined, signed_in }
 import ./comparing { Verdict }
 import ./estimates
 import ./helpers { close_round, give_answers, lead_with_shelf, not_done, post_round, question_for }
@@ -274,5 +274,83 @@ test "the history scores a task that took less, but not a split or a round with 
       == ["Over 5 days", "Under 5 days or Over 5 days", "No agreement"]
     expect tab.texts(css("td .badge")) == ["Took less"]
     expect tab.texts(css(".stats dd")) == ["3", "0 of 1", "0", "1"]
+  })
+}
+
+// ## Withdrawn notes
+
+const first_note = "Trivial, just a config flag"
+
+// Returns the page of someone who was done at 1–2 days with a note, and has redone their first
+// answer as "bigger".
+fn think_again(person: TestClient, round_id: Str) -> BrowserTab {
+  give_answers(person, round_id, [:smaller, :smaller, :bigger])
+  tab = person.open_tab("/rounds/{round_id}")
+  expect tab.texts(css(".big-range")) == ["1–2 days"]
+  tab.type(css("textarea"), first_note)
+  for button in ["I'm done", "Redo from Webhooks", "Bigger"] { tab.click(button) }
+  tab
+}
+
+// Goes on from there to 13–21 days.
+fn finish_again(tab: BrowserTab) {
+  wait(2s)  // A quicker press would be taken for a double click.
+  tab.click("Bigger")
+  tab.click("Smaller")
+  expect tab.value(css("textarea")) == first_note
+}
+
+test "a note that a redo withdrew is sent to nobody else, even after a restart"
+    with scenarios, test_tabs {
+  play(() => {
+    (lee, ann, bo) = (lead_with_shelf(), joined("ann"), joined("bo"))
+    id = post_round(lee, "SSO")
+    think_again(ann, id).close()
+    close_round(lee, id)
+    if each(false, true) {
+      kill()
+      start([])
+    }
+
+    for person in [bo, lee, signed_in("admin")] {
+      tab = person.open_tab("/rounds/{id}")
+      expect tab.texts(css(".who .titled > *")) == ["ann", "Over 5 days (unfinished)"]
+      tab.click("History")
+      tab.click("Rounds")
+      expect not tab.received_text().contains(first_note)
+    }
+  })
+}
+
+test "finishing again doesn't hand the note in, and its writer sees the same results as the team"
+    with scenarios, test_tabs {
+  play(() => {
+    (lee, ann) = (lead_with_shelf(), joined("ann"))
+    id = post_round(lee, "SSO")
+    finish_again(think_again(ann, id))
+    close_round(lee, id)
+    for person in [lee, ann] {
+      tab = person.open_tab("/rounds/{id}")
+      expect tab.texts(css(".who .titled > *")) == ["ann", "13–21 days"]
+      expect tab.count(css(".note")) == 0
+    }
+  })
+}
+
+test "being done again hands in whatever the box then holds" with scenarios, test_tabs {
+  play(() => {
+    (lee, ann, bo) = (lead_with_shelf(), joined("ann"), joined("bo"))
+    id = post_round(lee, "SSO")
+    anns = think_again(ann, id)
+    finish_again(anns)
+    note = each(first_note, "Needs a migration", "")
+    if note != first_note { anns.type(css("textarea"), note) }
+    anns.click("I'm done")
+    close_round(lee, id)
+    for person in [lee, ann, bo] {
+      tab = person.open_tab("/rounds/{id}")
+      expect tab.texts(css(".who .titled > *")) == ["ann", "13–21 days"]
+      expect tab.texts(css(".note .written")).join("") == note
+    }
   })
 }
