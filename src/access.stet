@@ -5,7 +5,7 @@ import calls
 import server/backend { Staff, User }
 import server/private_rows { Private }
 import ./comparing { Reference }
-import ./state { Estimate, FinishedTask, Round, State }
+import ./state { Estimate, FinishedTask, Note, Round, State }
 
 // Everyone on the team may see the whole shelf.
 pub fn finished_tasks(db: State, _user: User) -> List<(Text, FinishedTask)> {
@@ -50,9 +50,22 @@ pub fn estimate(db: State, user: User, round_id: Str, person_id: Str) -> Estimat
       or (person_id != user.id and db.rounds.row(round_id)?.stage is not some(:closed(_)))
   }
 
-  // What it gives is just what that person saved in that round.
+  // Nobody gets another person's note unless the round has closed with that person done.
+  claim if result is some(found) and person_id != user.id and found.note != "" {
+    db.rounds.row(round_id)?.stage is some(:closed(_))
+      and db.entries.row((round_id, person_id))?.is_done == true
+  }
+
+  // What it gives is just what that person saved in that round, less a note that wasn't handed in
+  // when it closed.
+  spec saved = db.entries.row((round_id, person_id))?.estimate.value
   claim if result is some(found) {
-    db.entries.row((round_id, person_id))?.estimate.value == Private(person_id, found)
+    if closed_before_done(db, round_id, person_id) {
+      found.note == ""
+        and any note: Note { saved == Private(person_id, Estimate { ..found, note }) }
+    } else {
+      saved == Private(person_id, found)
+    }
   }
 
   is_revealed = db.rounds.get(round_id)?.stage is some(:closed(_))
@@ -61,11 +74,17 @@ pub fn estimate(db: State, user: User, round_id: Str, person_id: Str) -> Estimat
   entry.estimate.value.read(private_rows.read_as(person_id))
 }
 
+spec fn closed_before_done(db: State, round_id: Str, person_id: Str) -> Bool {
+  db.rounds.row(round_id)?.stage is some(:closed(_))
+    and db.entries.row((round_id, person_id))?.is_done == false
+}
+
 pub fn own_estimate(db: State, user: User, round_id: Str) -> Estimate {
   // People carry on from what they saved themselves, or else start with nothing.
   claim match db.entries.row((round_id, user.id)) {
-    some(entry) =>
-      entry.estimate.owner != user.id or entry.estimate.value == Private(user.id, result)
+    some(entry) => entry.estimate.owner != user.id
+      or closed_before_done(db, round_id, user.id)
+      or entry.estimate.value == Private(user.id, result)
     none => result == Estimate {}
   }
 

@@ -1,4 +1,5 @@
-// Proves that no reply depends on what's in someone else's estimate while its round is open.
+// Proves that no reply depends on what's in someone else's estimate while its round is open, or
+// ever on a note that they've withdrawn.
 // Each function makes one export's call twice, with that estimate and with any other in its place.
 // Nothing calls them. Add one for each new export that reads `db.entries` or runs a round.
 import calls { Edit, Seen }
@@ -15,8 +16,9 @@ import ./shelf
 import ./state { Entry, Estimate, Note, State }
 import ./team
 
-// Any answers and note that someone might have given in place of their real ones.
-pub data Swap { round_id: Text, person_id: Text, estimate: Estimate }
+// Any answers and note that someone might have given in place of their real ones. If
+// `estimate` differs from the real one only in its note, `real_note` is what that was.
+pub data Swap { round_id: Text, person_id: Text, estimate: Estimate, real_note: Note }
 
 pub type Proved = ProofOnly<Bool>
 
@@ -190,7 +192,7 @@ pub fn record_days(
 
 // ## Running a call twice
 
-// The same data with the swap made, if that's in an open round and isn't the viewer's own. This
+// The same data with the swap made, if all that it changes should be hidden from the viewer. This
 // doesn't ask access.stet, or a mistake there would change the rule along with the code.
 fn swapped(db: State, viewer_id: Str, swap: Swap) -> State {
   claim every id: Text {
@@ -199,10 +201,13 @@ fn swapped(db: State, viewer_id: Str, swap: Swap) -> State {
     same_entrants(result, db, id)
   }
 
-  Swap { round_id, person_id, estimate } = swap
+  Swap { round_id, person_id, estimate, real_note } = swap
   var other = copy db
-  is_hidden = person_id != viewer_id and db.rounds.get(round_id)?.stage is some(:open(_))
-  if is_hidden and db.entries.get((round_id, person_id)) is some(entry) {
+  entry = db.entries.get((round_id, person_id)) else return other
+  is_open = db.rounds.get(round_id)?.stage is some(:open(_))
+  only_note_differs =
+    entry.estimate.value == Private(person_id, Estimate { ..estimate, note: real_note })
+  if person_id != viewer_id and (is_open or (only_note_differs and not entry.is_done)) {
     other.entries.put((round_id, person_id), Entry {
       estimate: Frozen.of(Private(person_id, estimate)),
       is_done: entry.is_done,

@@ -39,6 +39,13 @@ export query of_round(user: User, db: State, round_id: Text) -> List<Revealed>? 
     every person in people { is_as_saved(db, user, round_id, person) }
   }
 
+  // Only those who are done have a note, whoever is looking.
+  claim if succeeds and result is some(people) {
+    every person in people {
+      person.note == "" or db.entries.row((round_id, person.id))?.is_done == true
+    }
+  }
+
   if access.round(db, round_id).stage is :open(_) { return none }
   revealed(db, user, round_id).sorted_by(person => order_of(person.range))
 }

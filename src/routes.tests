@@ -31,6 +31,10 @@ type Steps = List<(Slot, Step)> where it.size <= 24
 
 data Part { said: List<(Days, Verdict)> = [], progress: Progress = :not_started, note: Text = "" }
 
+fn Part.revealed_note(self) -> Text {
+  if @progress is :done { @note } else { "" }
+}
+
 data PlainRound {
   id: Text,
   shelf: List<Days>,                            // shortest first
@@ -160,7 +164,7 @@ fn PlainRound.compare(self, client: TestClient, who: Who) {
   answered = [Who.ann, :bo, :lee].filter(it => not @parts[Int(it)].said.is_empty())
   listed = (people else panic("it has closed")).sorted_by(it => it.name[..])
   expect listed.map(it => (it.name, it.range, it.is_complete, it.note)) == answered.map(
-    it => (Text(it.name), @standing(it).1, @standing(it).0 is none, @parts[Int(it)].note)
+    it => (Text(it.name), @standing(it).1, @standing(it).0 is none, @parts[Int(it)].revealed_note())
   )
   expect past.map(it => (it.found.total, it.took))
     == [(answered.count(it => @standing(it).1 != Range {}), @took)]
