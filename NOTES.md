@@ -1,7 +1,6 @@
 # Notes
 
 ## Open questions
-- **Should a redo withdraw the note too?** We keep it, so that it needn't be typed again. If the round closes mid-redo, a note about the old range is revealed beside the new one, and its writer can't see or clear it until they finish comparing.
 - **Must names differ?** We say no. So anyone can take a teammate's name, and the results then don't show whose range is whose. Refusing a name that's in use would stop most of that.
 
 ## Rules that always hold
@@ -13,6 +12,7 @@ Who may do what:
 
 Rounds:
 - Nobody sees another person's range, answers or note until the round closes. That includes leads and admins.
+- Nobody is sent another person's note unless the round has closed with that person done, however long ago it closed.
 - Once a round has closed, everyone sees every range, and where they agree. A range still counts if its owner has been disabled, before the close or after.
 - Once a round has closed, no answer is added, changed or taken back, and the round never opens again.
 - Nobody gives, changes or removes someone else's answer. A lead can only delete a whole round, open or closed.
@@ -39,6 +39,7 @@ Ranges:
 - A comparison doesn't show the finished task's days until it's answered. They aren't a secret, since anyone can open the shelf.
 - Redoing an answer also takes back the later ones.
 - While a round is open, everyone sees who hasn't started, who is comparing and who has said "I'm done", as it happens, since a lead needs that before closing. Being done takes a finished range, and a redo withdraws it. A range counts either way.
+- A redo also withdraws the note. While the round is open, its text is back in the box when its writer finishes comparing, and "I'm done" hands in whatever the box then holds. The results leave out a withdrawn note even for its writer, who sees what the team sees.
 - A round waits for everyone who can sign in, but a lead can close it at any time, after being told who isn't done. If anyone else is comparing by the time that they confirm, it stays open, and they're told who.
 - The agreed range is the stretch of days that the most ranges cover. A tie is shown as a split, or as "No agreement" if no two ranges overlap. Someone who only skipped is listed, but not counted. Someone who took every answer back isn't listed, and nor is their note.
 - "Where people differ" lists only the finished tasks that were judged both ways. After a skip, two ranges can differ with nothing listed.

@@ -21,15 +21,16 @@ Open http://127.0.0.1:8080 and sign in with those. Stock the shelf, post a task,
 Which of two middle tasks is shown, and that a valid "I'm done" is accepted with the note as typed, are only tested.
 
 **Secrecy** (src/access.stet and src/privacy.stet)
-- Only one function can look inside someone's saved answers and note. It does so only for that person, or once the round has closed, and gives just what they saved in that round.
+- Only one function can look inside someone's saved answers and note. It does so only for that person, or once the round has closed, and gives just what they saved in that round. If it closed when they weren't done, the note is left out, and nothing else is.
 - While a round is open, putting any other answers and note in place of someone's changes nothing that anyone else is sent, even a refusal. Others can still see whether they've begun, and whether they've said that they're done.
+- The same goes for the note of someone who isn't done, even once the round has closed.
 
-That second proof covers the calls listed in src/privacy.stet: every query about the shelf, the rounds, progress and results, and every call that answers in a round, runs one or records its days. The calls about accounts, those that stock the shelf, the line that fetches the accounts for the progress list, and any calls that are added later are only tested. That test plays a round twice beside a closed one, varying an answer, a skip, a redo, a note or whether the range is finished, and compares what the others are sent.
+The proof of those last two covers the calls listed in src/privacy.stet: every query about the shelf, the rounds, progress and results, and every call that answers in a round, runs one or records its days. The calls about accounts, those that stock the shelf, the line that fetches the accounts for the progress list, and any calls that are added later are only tested. That test plays a round twice beside a closed one, varying an answer, a skip, a redo, a note or whether the range is finished, and compares what the others are sent.
 
 Nothing is proved about timing. It's tested that an engineer's queries don't copy someone else's hidden answers, which would make them slower for some answers than for others. The team does see who is comparing and who is done as it happens, and on a tiny shelf that timing can hint at a range: with two tasks, "bigger" takes one answer and "smaller" takes two.
 
 **Results** (src/results.stet and share/agreement.stet)
-- A closed round lists everyone who has an answer in it, once each, with their own name, range and note. That includes someone who has since been disabled.
+- A closed round lists everyone who has an answer in it, once each, with their own name and range, and with their note just if they were done. That includes someone who has since been disabled.
 - The agreed range has all the lengths of time that the most ranges allow, and no others. So do the sides of a split, between them, and they don't overlap.
 - The number said to agree is the number whose ranges cover the agreed range, or each side of the split. The total counts every range that has an end.
 - It's "No agreement" just when there are several ranges and no two overlap, and "No ranges" just when there are none.

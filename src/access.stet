@@ -39,6 +39,7 @@ pub fn open_shelf(db: State, round_id: Str) -> List<Reference> {
 }
 
 // The only way to look inside an estimate. It's none if there's none that `user` may see.
+// A withdrawn note stays saved so that its writer can hand it in again, but only until the close.
 pub fn estimate(db: State, user: User, round_id: Str, person_id: Str) -> Estimate? {
   claim if result is not none {
     person_id == user.id or db.rounds.row(round_id)?.stage is some(:closed(_))
@@ -71,7 +72,12 @@ pub fn estimate(db: State, user: User, round_id: Str, person_id: Str) -> Estimat
   is_revealed = db.rounds.get(round_id)?.stage is some(:closed(_))
   if person_id != user.id and not is_revealed { return none }
   entry = try db.entries.get((round_id, person_id))
-  entry.estimate.value.read(private_rows.read_as(person_id))
+  found = try entry.estimate.value.read(private_rows.read_as(person_id))
+  if is_revealed and not entry.is_done {
+    return Estimate { answers: found.answers, is_complete: found.is_complete }
+  }
+
+  found
 }
 
 spec fn closed_before_done(db: State, round_id: Str, person_id: Str) -> Bool {

@@ -65,6 +65,7 @@ pub fn of_round(db: State, user: User, swap: Swap, id: Text) -> Proved fails not
   claim result
 
   other = swapped(db, user.id, swap)
+  proof same_estimates(db, user, swap)
   proof results.same_results(db, other, user)
   reads_alike(db, other, it => results.of_round(user, it, id))
 }
@@ -73,6 +74,7 @@ pub fn latest(db: State, user: User, swap: Swap) -> Proved fails nothing {
   claim result
 
   other = swapped(db, user.id, swap)
+  proof same_estimates(db, user, swap)
   proof results.same_results(db, other, user)
   reads_alike(db, other, it => results.latest(user, it))
 }
@@ -81,6 +83,7 @@ pub fn history(db: State, user: User, swap: Swap) -> Proved fails nothing {
   claim result
 
   other = swapped(db, user.id, swap)
+  proof same_estimates(db, user, swap)
   proof results.same_results(db, other, user)
   reads_alike(db, other, it => results.history(user, it))
 }
@@ -275,4 +278,13 @@ proof fn same_entrants(first: State, second: State, round_id: Text) {
     access.ids_under(second, round_id),
     (a, b) => a < b,
   )
+}
+
+proof fn same_estimates(db: State, user: User, swap: Swap) {
+  spec other = swapped(db, user.id, swap)
+  claim every id: Text {
+    every person: Text {
+      identical(access.estimate(db, user, id, person), access.estimate(other, user, id, person))
+    }
+  }
 }

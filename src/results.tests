@@ -287,6 +287,7 @@ fn think_again(person: TestClient, round_id: Str) -> BrowserTab {
   give_answers(person, round_id, [:smaller, :smaller, :bigger])
   tab = person.open_tab("/rounds/{round_id}")
   expect tab.texts(css(".big-range")) == ["1–2 days"]
+  expect tab.is_visible("Optional. It's shared only if you're done when the round closes.")
   tab.type(css("textarea"), first_note)
   for button in ["I'm done", "Redo from Webhooks", "Bigger"] { tab.click(button) }
   tab

@@ -24,7 +24,7 @@ pub view HandIn(round_id: Text, estimate: MyEstimate) {
     >
       <LongField
         label="Anything the team should know?"
-        hint="Optional. It's revealed with your range."
+        hint="Optional. It's shared only if you're done when the round closes."
         value={edit @draft}
       />
       <div class="row">
