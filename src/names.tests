@@ -1,0 +1,123 @@
+import calls { Edit }
+import tasks
+import test_tabs { css }
+import server/scenarios { Reply, TestClient, anonymous, checkpoint, start, wait }
+import ./account { UserName, joined, mailed_code, signed_in }
+import ./main { play }
+import ./people { invited }
+import ./reset
+
+const in_use = "That name is in use. Please choose another."
+
+fn my_name(person: TestClient) -> Text { person.send(Server.account.my_name()) }
+
+fn rename(person: TestClient, name: UserName) -> Reply {
+  person.post_call(Server.account.rename(Edit.of(my_name(person), name)))
+}
+
+fn invite(lead: TestClient, name: UserName, mailbox: Str) -> Reply {
+  lead.post_call(Server.people.invite(name, "{mailbox}@example.com", :engineer))
+}
+
+fn listed_names(lead: TestClient) -> List<Text> {
+  lead.send(Server.people.list()).map(person => person.name)
+}
+
+test "a rename to someone else's name is refused, and stays in the form" with scenarios, test_tabs {
+  play(() => {
+    (_, ann) = (invited("lee", :lead), joined("ann"))
+    tab = ann.open_tab("/account")
+    for typed in ["Lee", "lee", " Lee "] {
+      tab.type("Your name", typed)
+      tab.click("Change name")
+      expect tab.texts(css(".field-error")) == [in_use]
+      expect tab.value("Your name") == typed and my_name(ann) == "ann"
+    }
+
+    tab.type("Your name", "ANN")
+    tab.click("Change name")
+    expect my_name(ann) == "ANN" and not tab.screen().contains(in_use)
+  })
+}
+
+test "a rename holds the new name however it's spaced, and frees the old one" with scenarios {
+  play(() => {
+    (ann, bo) = (joined("ann"), joined("bo"))
+    expect rename(bo, "Zoë Li").status() == 200
+    expect rename(ann, "ZOË  LI").contains(in_use)
+    expect rename(ann, "Bo").status() == 200
+    expect listed_names(signed_in("admin")) == ["Admin", "Bo", "Zoë Li"]
+  })
+}
+
+test "an invitation holds its name until it's withdrawn" with scenarios, test_tabs {
+  play(() => {
+    (lee, _) = invited("lee", :lead)
+    for _ in 0..2 { expect invite(lee, "Cy", "cy").status() == 200 }
+    wait(1m)
+
+    (tab, since) = (lee.open_tab("/people"), checkpoint())
+    tab.type("Their name", "cy")
+    tab.type("Their email", "cy2@example.com")
+    tab.click("Invite")
+    expect tab.texts(css(".field-error")) == [in_use]
+    expect tab.value("Their name") == "cy" and tab.value("Their email") == "cy2@example.com"
+    wait(1m)
+    expect since.outgoing_calls("MAIL").is_empty() and listed_names(lee) == ["Admin", "lee", "Cy"]
+
+    tab.click("Delete cy@example.com")
+    tab.click("Invite")
+    _ = mailed_code("cy2", since)
+    expect tab.texts(css(".list strong")) == ["Admin", "lee", "cy"]
+  })
+}
+
+test "someone who is disabled still holds their name" with scenarios {
+  play(() => {
+    ((lee, _), (_, bo_id)) = (invited("lee", :lead), invited("bo"))
+    lee.send(Server.people.set_disabled(bo_id, true))
+    expect invite(lee, "Bo", "bo2").contains(in_use) and rename(lee, "Bo").contains(in_use)
+  })
+}
+
+test "inviting someone again under a name that's in use leaves their first link working"
+    with scenarios {
+  play(() => {
+    (admin, since) = (signed_in("admin"), checkpoint())
+    expect invite(admin, "Cy", "cy").status() == 200
+    code = mailed_code("cy", since)
+    expect invite(admin, "Admin", "cy").contains(in_use)
+    anonymous().send(Server.reset.set_password(code, "a-password"))
+    expect my_name(signed_in("cy")) == "Cy"
+  })
+}
+
+test "an admin whom the settings add gets the first free name" with scenarios {
+  play(() => {
+    expect invite(signed_in("admin"), " admin  3", "cy").status() == 200
+    for mailbox in ["second", "second", "third"] { start(["ADMIN_EMAIL={mailbox}@example.com"]) }
+    expect listed_names(signed_in("third")) == ["Admin", " admin  3", "Admin 2", "Admin 4"]
+
+    expect rename(signed_in("admin"), "Priya").status() == 200
+    start(["ADMIN_EMAIL=fourth@example.com"])
+    expect my_name(signed_in("fourth")) == "Admin"
+  })
+}
+
+test "of two renames and an invitation that race for a name, just one gets it" with scenarios {
+  play(() => {
+    (admin, team) = (signed_in("admin"), [joined("ann"), joined("bo")])
+    simulate(only: [], () => {
+      replies = tasks.map_index(3, i => if i == 2 {
+        invite(admin, "cy", "cy")
+      } else {
+        rename(team[i], "Cy")
+      })
+
+      expect replies.count(reply => reply.status() == 200) == 1
+      expect replies.count(reply => reply.contains(in_use)) == 2
+    })
+
+    expect listed_names(admin).count(name => name.lower_ascii() == "cy") == 1
+  })
+}
