@@ -4,7 +4,7 @@ import test_tabs { css }
 import server/scenarios { Reply, TestClient, anonymous, checkpoint, start, wait }
 import ./account { UserName, joined, mailed_code, signed_in }
 import ./main { play }
-import ./people { invited }
+import ./people { id_of, invited }
 import ./reset
 
 const in_use = "That name is in use. Please choose another."
@@ -120,4 +120,70 @@ test "of two renames and an invitation that race for a name, just one gets it" w
 
     expect listed_names(admin).count(name => name.lower_ascii() == "cy") == 1
   })
+}
+
+// ## A plain model
+
+// The model knows which name is meant, however it's typed, so it needn't compare any text.
+type Name = admin | second_admin | ann | zoe
+type Typing = plain | capitals | spaced
+
+table typed(name: Name, typing: Typing) -> UserName {
+  :admin        | :plain    => "Admin"
+  :admin        | _         => "aDMIN "
+  :second_admin | :plain    => "Admin 2"
+  :second_admin | _         => "admin   2"
+  :ann          | :plain    => "ann"
+  :ann          | _         => " ANN"
+  :zoe          | :plain    => "Zoë Li"
+  :zoe          | :capitals => "ZOË LI"
+  :zoe          | :spaced   => "  Zoë  Li "
+}
+
+type Invitee = cy | di
+
+type Step = rename(is_admin: Bool, Name, Typing) | invite(Invitee, Name, Typing) | withdraw(Invitee)
+
+type Steps = List<Step> where 10 <= it.size <= 40
+
+test "a name is refused just when someone else has it" (steps: Steps) with scenarios {
+  set_time_limit(2m)
+  play(() => {
+    (admin, ann) = (signed_in("admin"), joined("ann"))
+    var held = Map<Text, (Name, Typing)>()  // by mailbox
+    held["admin"] = (:admin, :plain)
+    held["ann"] = (:ann, :plain)
+    for step in steps {
+      match step {
+        :rename(is_admin, name, typing) => {
+          reply = rename(if is_admin { admin } else { ann }, typed(name, typing))
+          follow(edit held, if is_admin { "admin" } else { "ann" }, name, typing, reply)
+        }
+        :invite(who, name, typing) =>
+          follow(edit held, who.name, name, typing, invite(admin, typed(name, typing), who.name))
+        :withdraw(who) => if held.swap_remove(who.name) is not none {
+          admin.send(Server.people.withdraw(id_of(admin, who.name)))
+        }
+      }
+
+      expect admin.send(Server.people.list()).map(it => (it.email, it.name)).sorted()
+        == held.map((who, it) => (Text("{who}@example.com"), Text(typed(it.0, it.1)))).sorted()
+    }
+  })
+}
+
+// Checks the reply to someone's asking for a name, and gives it to them if it was free.
+fn follow(
+  edit held: Map<Text, (Name, Typing)>,
+  who: Str,
+  name: Name,
+  typing: Typing,
+  reply: Reply,
+) {
+  if held.any((other, theirs) => other != who and theirs.0 == name) {
+    expect reply.contains(in_use)
+  } else {
+    expect reply.status() == 200
+    held[who] = (name, typing)
+  }
 }

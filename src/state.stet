@@ -1,5 +1,6 @@
 // What the server saves, and the rules that it follows. Rows are held in memory, and each change is
 // synced to a log on disk before the reply is sent.
+import unicode
 import server/members
 import server/private_rows { Private }
 import server/saved_state
@@ -16,6 +17,16 @@ pub type Title = Text
   where not it.is_blank() and it.char_count() <= 120, "Name the task in up to 120 characters."
 
 pub type Note = Text where it.char_count() <= 2_000, "Keep this to 2,000 characters."
+
+// Two names are the same if they have the same key, which ignores capitals and extra spaces.
+pub fn name_key(name: Str) -> Text { unicode.name_key(unicode.words(name).join(" ")) }
+
+pub data NameIndexes { by_key: store.Index<Text> }
+
+// This isn't a unique index, since older data may have people who share a name.
+pub NameIndexes is store.Indexes<Text, UserName> {
+  fn add_keys(edit self, _id: Text, name: UserName) { @by_key.add(name_key(name)) }
+}
 
 pub data FinishedTask { title: Title, days: Days, note: Note = "" }
 
@@ -64,7 +75,7 @@ pub EntryV1 is store.Row
 
 pub type State {
   // By user id. Show these to others, and not email addresses.
-  pub names: store.Table<Text, UserName> = store.Table(),
+  pub names: store.Table<Text, UserName, store.InMemory, NameIndexes> = store.Table(),
   pub shelf: store.Table<Text, FinishedTask> = store.Table(),  // by id
   pub rounds: store.Table<Text, Round, store.InMemory, RoundIndexes> = store.Table(),  // by id
   pub entries: store.Table<(Text, Text), Entry> = store.Table(),  // by round and person
@@ -98,6 +109,15 @@ pub State is saved_state.Stored {
 
     only_own_name = names.all_changes(before.names, (member_id, _, _) => member_id == tx.user_id)
     tx.guard_rule("only a lead can set someone else's name", is_lead or only_own_name)
+
+    are_unshared = names.all_new_values(
+      before.names,
+      name => name_key(name),
+      key => names.count_by(it => it.by_key, key) == 1,
+    )
+
+    kept_names = tx.keeps_rule("nobody is given a name that someone else has", are_unshared)
+    proved require kept_names
 
     is_same_shelf = shelf.all_changes(before.shelf, (_, _, _) => false)
     kept_shelf = tx.keeps_rule("only a lead changes the shelf", is_lead or is_same_shelf)

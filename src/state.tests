@@ -17,8 +17,11 @@ fn entry_of(person_id: Str, verdict: comparing.Verdict) -> Entry {
 }
 
 // There's one task on the shelf, an open round and a closed one. Ann has answered in both.
+// Two people share a name, as they can in older data.
 fn sample_state() -> State {
   var sample = State {}
+  sample.names.insert("lee", "Lee")
+  for id in ["bo", "bo2"] { sample.names.insert(id, "Bo") }
   sample.shelf.insert("login", FinishedTask { title: "Login", days: 3 })
   sample.rounds.insert("open", round_at(:open([login])))
   sample.rounds.insert("closed", round_at(:closed(Moment.epoch())))
@@ -39,6 +42,29 @@ test "only a lead can set someone else's name" {
   expect is_allowed("ann", current => current.names.put("ann", "Ann"))
   expect not is_allowed("bo", current => current.names.put("ann", "Ann"))
   expect is_allowed("bo", lead, current => current.names.put("ann", "Ann"))
+}
+
+test "nobody is given a name that someone else has" {
+  expect not is_allowed("lee", lead, current => current.names.put("cy", "lee"))
+  expect not is_allowed("bo", current => current.names.put("bo", " LEE"))
+  expect not is_allowed("lee", current => current.names.put("lee", "Bo"))
+  expect not is_allowed("lee", lead, current => {
+    for id in ["cy", "cy2"] { current.names.put(id, "Cy") }
+  })
+
+  expect is_allowed("bo", current => current.names.put("bo", "BO"))
+  expect is_allowed("bo", current => current.names.put("bo", "Bo K"))
+}
+
+test "names are the same if they differ only in capitals or in extra spaces" {
+  for same in ["ZOË LI", "  Zoë   Li ", "Zoë\tLi", "\u{a0}Zoë\u{a0}Li", "Zoe\u{308} Li"] {
+    expect name_key(same) == name_key("Zoë Li")
+  }
+
+  // The last two have a Cyrillic o, and an invisible character.
+  for other in ["Zoe Li", "ZoëLi", "Zo ë Li", "Li Zoë", "Z\u{43e}ë Li", "Zoë\u{200b} Li"] {
+    expect name_key(other) != name_key("Zoë Li")
+  }
 }
 
 test "only a lead changes the shelf" {
