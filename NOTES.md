@@ -1,7 +1,7 @@
 # Notes
 
 ## Open questions
-- **Must names differ?** We say no. So anyone can take a teammate's name, and the results then don't show whose range is whose. Refusing a name that's in use would stop most of that.
+- **Should Turkish capitals count as the same name?** We follow Unicode's default, which pairs I with i. So "IŞIK" and "Işık" can both be taken. Pairing I with ı as well would refuse "Sıla" beside "Sila".
 
 ## Rules that always hold
 Who may do what:
@@ -9,6 +9,9 @@ Who may do what:
 - An engineer sees the shelf, the rounds and the results, and answers for themselves.
 - A lead does that too. Only a lead changes the shelf, or posts, rewords, closes or deletes a round. A lead can invite engineers, and may enable any engineer, whoever disabled them.
 - An admin is a lead who also gives out roles.
+
+Names:
+- No rename, invitation or added admin makes two people share a name who didn't before. Names are the same if they differ only in capitals, in spaces at either end, or in the number of spaces between words.
 
 Rounds:
 - Nobody sees another person's range, answers or note until the round closes. That includes leads and admins.
@@ -31,6 +34,10 @@ Ranges:
 
 ## Other rules
 - A task takes more than 0 days and at most 1,000, to two decimal places. A title has up to 120 characters, and a description or a note up to 2,000.
+- A rename or an invitation is refused if someone else has the name, even if they're invited or disabled. The form says that it's in use and keeps what was typed, and nothing is saved or mailed. A rename or a withdrawn invitation frees a name.
+- Nobody clashes with their own name, so they can change its capitals, or be invited again under it. That includes people who already share a name, who keep it until one of them takes another.
+- A name is saved as it was typed. In comparing names, a tab or a no-break space is a space, and an accented letter is the same whether it's typed as one character or two.
+- An admin whom the server's settings add gets the first free name of "Admin", "Admin 2", "Admin 3" and so on.
 - A pasted list is added whole or not at all. Pasting it again adds its tasks again. A line is refused if its last comma could be inside a number, as in "Fix typo, 0,5" or "Python 3,5".
 - Cancel or Escape discards a form that opens over the screen. A click beside it does nothing.
 - No task can be posted while the shelf is empty.

@@ -37,6 +37,12 @@ Nothing is proved about timing. It's tested that an engineer's queries don't cop
 
 It's only tested that the history lists every closed round with that same result and scores it rightly, that a split has no more sides than it needs, and what's under "All ranges together" and "Where people differ".
 
+**Names** (src/state.stet and src/account.stet)
+- No change gives anyone a name that someone else has, unless it was already theirs. That covers renames, invitations and admins whom the settings add.
+- The function that sets a name in a rename or an invitation refuses it just when it's someone else's and not already that person's own.
+
+Which spellings are the same name, and that an added admin gets the first free one, are only tested. Capitals and extra spaces are ignored, but **names that merely look alike are allowed,** such as "Bo" with a Cyrillic "о" or with an invisible character in it.
+
 **Saved data** (src/state.stet and src/rounds.stet)
 - No change adds, alters or removes an answer after its round has closed, or for another person, except by deleting the whole round. A deleted round leaves no answers behind.
 - Only a lead or an admin changes the shelf or a round. A round keeps its copy of the shelf until it closes, never reopens, and isn't reworded once anyone has answered.
@@ -61,5 +67,5 @@ For a hosting service, run `stet release --verify --target x86_64-linux-gnu` and
 - HOST=0.0.0.0 serves other machines, and PORT is 8080 by default. HOSTS lists the names that people call it by, separated by commas, such as notes.example.com or a router's nas.lan or nas.fritz.box. The server refuses any other, apart from an address or a local name such as localhost.
 - STET_BEHIND_PROXY=https says that a proxy in front of it handles TLS. With no proxy, as on a local network, set it to `none`. Passwords and cookies then travel unencrypted.
 - DATA is the folder that it saves in, which has to be on a disk that lasts. After the first start, set DATA_THERE=1, so that it won't start empty if that disk is missing. Back it up with `out/backup --from FOLDER --to NEW_FOLDER`, and never with cp. Do that before each update too, since an older build may refuse the data afterwards.
-- ADMIN_EMAIL and ADMIN_PASSWORD add an admin. Use an address that's yours, since its mail can reset the password. If no admin can sign in, a new address adds another.
+- ADMIN_EMAIL and ADMIN_PASSWORD add an admin. Use an address that's yours, since its mail can reset the password. If no admin can sign in, a new address adds another, who is called "Admin 2" or the like if "Admin" is taken.
 - SMTP is the mail relay's HOST:PORT, and SMTP_LOGIN is user:password@HOST if it needs a login. MAIL_FROM is the sender's address, and SITE_URL is where a mail's links lead.

@@ -1,20 +1,47 @@
 // Joining, signing in, and a user's own account.
 import calls { Edit }
+import error
 import server/backend { Password, Session, User }
 import ../share/joining { anyone_may_join }
 import ./account_mail
 import ./roles { Role }
-import ./state { database, State }
+import ./state { database, name_key, State }
 
 pub type UserName = state.UserName
 
 pub fn name_of(db: State, user_id: Str) -> Text { db.names.get(user_id) else "" }
 
+pub fn is_in_use(db: State, name: Str) -> Bool {
+  claim result == any id: Text { has_name(db, id, name) }
+
+  db.names.count_by(it => it.by_key, name_key(name)) > 0
+}
+
+// People never clash with their own name, even if older data has them sharing it.
+pub fn set_name(edit db: State, user_id: Str, name: UserName) {
+  claim succeeds == (has_name(old db, user_id, name) or not is_in_use(old db, name))
+  claim if succeeds {
+    db.names.row(user_id) == name and db.names.differs_only_at(old db.names, user_id)
+  }
+
+  is_own = db.names.get(user_id) is some(current) and name_key(current) == name_key(name)
+  if not is_own and is_in_use(db, name) {
+    // This isn't a `calls.invalid`, since joining can only fail with an Error.
+    fail error.with_sentence(error.bad_request(), "That name is in use. Please choose another.")
+  }
+
+  db.names.put(user_id, name)
+}
+
+spec fn has_name(db: State, user_id: Str, name: Str) -> Bool {
+  db.names.row(user_id) is some(held) and name_key(held) == name_key(name)
+}
+
 export query my_name(user: User, db: State) -> Text { name_of(db, user.id) }
 
 export mutation rename(user: User, edit db: State, change: Edit<UserName>) -> UserName {
   name = change.over(db.names.get(user.id) else panic("every account has a name"))
-  db.names.put(user.id, name)
+  set_name(edit db, user.id, name)
   name
 }
 
@@ -37,7 +64,7 @@ export mutation join(
   if not anyone_may_join { fail calls.forbidden("You need an invitation to join.") }
   account_mail.check_can_send()
   backend.sign_up_with_code(edit session, email, password, code, database, (draft, user) => {
-    draft.state.names.insert(user.id, name)
+    set_name(edit draft.state, user.id, name)
   })
 }
 

@@ -1,11 +1,18 @@
 import calls { Edit }
 import tasks
 import test_tabs { css }
+import server/members
+import server/rules
+import server/saved_state
 import server/scenarios { Reply, TestClient, anonymous, checkpoint, start, wait }
+import server/store
 import ./account { UserName, joined, mailed_code, signed_in }
-import ./main { play }
+import ./helpers { close_round, give_answers, lead_with_shelf, post_round }
+import ./main { play, scene_settings }
 import ./people { id_of, invited }
 import ./reset
+import ./results
+import ./state
 
 const in_use = "That name is in use. Please choose another."
 
@@ -30,7 +37,7 @@ test "a rename to someone else's name is refused, and stays in the form" with sc
     for typed in ["Lee", "lee", " Lee "] {
       tab.type("Your name", typed)
       tab.click("Change name")
-      expect tab.texts(css(".field-error")) == [in_use]
+      expect tab.texts(css(".form-error")) == [in_use]
       expect tab.value("Your name") == typed and my_name(ann) == "ann"
     }
 
@@ -60,7 +67,7 @@ test "an invitation holds its name until it's withdrawn" with scenarios, test_ta
     tab.type("Their name", "cy")
     tab.type("Their email", "cy2@example.com")
     tab.click("Invite")
-    expect tab.texts(css(".field-error")) == [in_use]
+    expect tab.texts(css(".form-error")) == [in_use]
     expect tab.value("Their name") == "cy" and tab.value("Their email") == "cy2@example.com"
     wait(1m)
     expect since.outgoing_calls("MAIL").is_empty() and listed_names(lee) == ["Admin", "lee", "Cy"]
@@ -186,4 +193,55 @@ fn follow(
     expect reply.status() == 200
     held[who] = (name, typing)
   }
+}
+
+// ## Older data
+
+// The names as they were saved before they had an index, or a rule against sharing.
+type OldState { names: store.Table<Text, UserName> = store.Table() }
+
+OldState is store.Tables
+
+OldState is saved_state.Stored {
+  keeps_members = true
+
+  fn rules(_before: OldState, _after: OldState, edit _tx: saved_state.Tx) {}
+}
+
+// Saves two leads who are both called Bo.
+fn save_old_data() {
+  database = saved_state.Database<OldState>.new()
+  variables: [Literal] = ["FIRST_BO", "SECOND_BO"]
+  with saved_state.Store = database.open(state.store_options) {
+    for variable in variables {
+      members.add_admin_from_env_with(variable, "ADMIN_PASSWORD", database, (draft, bo) => {
+        draft.state.names.insert(bo.id, "Bo")
+      })
+    }
+  }
+}
+
+fn main_on_old_data() -> u8 {
+  save_old_data() catch _ { panic("the old data wasn't saved") }
+  main.main()
+}
+
+test "two people who already share a name work as before, until one of them renames"
+    with scenarios {
+  settings = scene_settings() + ["FIRST_BO=bo@example.com", "SECOND_BO=bo2@example.com"]
+  scenarios.run(main_on_old_data, settings: settings, () => {
+    (lee, first, second) = (lead_with_shelf(), signed_in("bo"), signed_in("bo2"))
+    id = post_round(lee, "SSO")
+    give_answers(first, id, [:smaller])
+    give_answers(second, id, [:bigger])
+    close_round(lee, id)
+    expect (lee.send(Server.results.of_round(id)) else []).map(it => (it.name, it.range.words()))
+      == [("Bo", "Under 5 days"), ("Bo", "Over 5 days")]
+
+    expect rename(lee, "Bo").contains(in_use)
+    expect rename(second, "BO").status() == 200
+    expect rename(second, "Bo K").status() == 200
+    expect rename(second, "Bo").contains(in_use)
+    expect listed_names(lee) == ["Bo", "Bo K", "Admin", "lee"]
+  })
 }
