@@ -136,3 +136,27 @@ test "nobody is done while they have a comparison to make" with scenarios, test_
       and e.message == "You still have a comparison to make."
   })
 }
+
+test "on a phone, the question before closing has room for the longest name"
+    with scenarios, test_tabs {
+  play(() => {
+    (lee, bo, name) = (lead_with_shelf(), joined("bo"), "W".repeat(100))
+    id = post_round(lee, "SSO")
+    _ = bo.send(Server.account.rename(Edit.of("bo", name)))
+    give_answers(bo, id, [:bigger])
+    tab = lee.open_tab("/rounds/{id}")
+    tab.resize(390, 700)
+    tab.click("Close the round")
+    expect tab.has_text(css("dialog"), name)
+    expect not tab.overflows_horizontally(css("dialog, dialog *"))
+    boxes = tab.bounding_boxes(css("dialog, dialog button"))
+    expect boxes.size == 3
+    for box in boxes {
+      expect box.x >= 0.0 and box.x + box.width <= 390.0
+      expect box.y >= 0.0 and box.y + box.height <= 700.0
+    }
+
+    tab.click("Close and reveal")
+    expect lee.send(Server.rounds.one(id)).closed_at is not none
+  })
+}
