@@ -1,0 +1,61 @@
+import calls { Edit }
+import test_tabs { BrowserTab, css }
+import server/scenarios
+import ./account { joined, signed_in }
+import ./estimates
+import ./helpers { close_round, give_answers }
+import ./main { play }
+import ./rounds { Brief }
+import ./shelf { Task }
+
+fn expect_to_fit(tab: BrowserTab) {
+  expect not tab.overflows_horizontally(
+    css("html, dialog, #notices, .card, .titled, h1, h2, li, p")
+  )
+}
+
+test "the longest names, titles and notes wrap on every screen, even with no spaces"
+    with scenarios, test_tabs {
+  set_time_limit(2m)
+  play(() => {
+    (lee, bo) = (signed_in("admin"), joined("bo"))
+    (title, note) = ("T".repeat(120), "N".repeat(2_000))
+    _ = lee.send(Server.account.rename(Edit.of("Admin", "M".repeat(100))))
+    _ = bo.send(Server.account.rename(Edit.of("bo", "W".repeat(100))))
+    lee.send(Server.shelf.add(Task { title, days: 5, note }))
+    id = lee.send(Server.rounds.post(Brief { title, details: note }))
+
+    tab = lee.open_tab("/shelf")
+    tab.resize(each(390, 1_000), 700)
+    tab.click("Change {title}")
+    tab.click("Take off the shelf")
+    expect_to_fit(tab)
+    visit_every_screen(tab, id)
+
+    // Lee isn't warned of Bo, so the close is refused with a notice that names him.
+    give_answers(bo, id, [:bigger])
+    _ = bo.send(Server.estimates.hand_in(id, Edit.of("", note)))
+    tab.click("Close the round")
+    expect_to_fit(tab)
+    bo.send(Server.estimates.take_back(id, lee.send(Server.shelf.list())[0].id))
+    tab.click("Close and reveal")
+    expect tab.has_text(css("#notices"), "is now comparing")
+    expect_to_fit(tab)
+
+    give_answers(lee, id, [:smaller])
+    give_answers(bo, id, [:bigger])
+    _ = bo.send(Server.estimates.hand_in(id, Edit.of(note, note)))
+    visit_every_screen(tab, id)
+    close_round(lee, id)
+    visit_every_screen(tab, id)
+  })
+}
+
+// Ends at the round's own screen.
+fn visit_every_screen(tab: BrowserTab, round_id: Str) {
+  addresses: List<Text> = ["/", "/history", "/shelf", "/people", "/account", "/rounds/{round_id}"]
+  for address in addresses {
+    tab.visit(address)
+    expect_to_fit(tab)
+  }
+}
