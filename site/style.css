@@ -14,9 +14,9 @@
 .form-dialog { width: 34rem }
 .took { display: inline-block; min-width: 5rem; text-align: end }
 
-/* People's own words keep their line breaks, and a long link can't widen the page. */
+/* People's own words keep their line breaks, and a long link or name can't widen the page. */
 .written { white-space: pre-line; overflow-wrap: anywhere }
-h1, h2, h3 { overflow-wrap: anywhere }
+h1, h2, h3, hgroup, dialog, #notices { overflow-wrap: anywhere }
 
 .sign-in { width: 100%; max-width: 24rem; margin-inline: auto }
 .signed-out { visibility: hidden }

@@ -14,7 +14,7 @@ fn expect_to_fit(tab: BrowserTab) {
   )
 }
 
-test "the longest names, titles and notes wrap on every screen, even with no spaces"
+test "the longest names, titles and notes fit on every screen, even with no spaces"
     with scenarios, test_tabs {
   set_time_limit(2m)
   play(() => {

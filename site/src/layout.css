@@ -1,4 +1,5 @@
 .account { display: flex; align-items: center; gap: 0.5rem; color: inherit; text-decoration: none }
+.account > .wide-only { max-width: 14rem; overflow: hidden; text-overflow: ellipsis; white-space: nowrap }
 
 .entrance {
   display: grid;
