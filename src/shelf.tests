@@ -1,5 +1,5 @@
 import test_tabs { css }
-import server/scenarios { TestClient, anonymous }
+import server/scenarios { TestClient, anonymous, becomes_true }
 import ./account { joined, signed_in }
 import ./helpers { close_round, give_answers, lead_with_shelf, post_round }
 import ./main { play }
@@ -169,5 +169,29 @@ test "a round's days follow an edit on the shelf, and outlast its removal" with 
     expect lee.send(Server.rounds.one(id)).took == 7
     _ = lee.send(Server.shelf.record_days(id, Edit.of(7, 8)))
     expect find_shelved(lee, "SSO") is none
+  })
+}
+
+// Returns the id of a round called SSO, whose task is on the shelf at 9 days.
+fn finish_round(lead: TestClient) -> Text {
+  id = post_round(lead, "SSO")
+  close_round(lead, id)
+  _ = lead.send(Server.shelf.record_days(id, Edit.of(none, 9)))
+  id
+}
+
+test "an edit form stays shut when its task leaves the shelf and comes back"
+    with scenarios, test_tabs {
+  play(() => {
+    (lee, admin) = (lead_with_shelf(), signed_in("admin"))
+    id = finish_round(lee)
+    tab = lee.open_tab("/shelf")
+    tab.click("Change SSO")
+    tab.click("Edit")
+    _ = admin.send(Server.shelf.record_days(id, Edit.of(9, none)))
+    expect becomes_true(15s, () => tab.count(css("dialog")) == 0)
+    _ = admin.send(Server.shelf.record_days(id, Edit.of(none, 9)))
+    expect becomes_true(15s, () => tab.texts(css("td strong")).has("SSO"))
+    expect tab.count(css("dialog")) == 0
   })
 }
