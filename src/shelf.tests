@@ -1,5 +1,5 @@
 import test_tabs { css }
-import server/scenarios { TestClient, anonymous, becomes_true }
+import server/scenarios { TestClient, anonymous, becomes_true, wait }
 import ./account { joined, signed_in }
 import ./helpers { close_round, give_answers, lead_with_shelf, post_round }
 import ./main { play }
@@ -193,5 +193,47 @@ test "an edit form stays shut when its task leaves the shelf and comes back"
     _ = admin.send(Server.shelf.record_days(id, Edit.of(none, 9)))
     expect becomes_true(15s, () => tab.texts(css("td strong")).has("SSO"))
     expect tab.count(css("dialog")) == 0
+  })
+}
+
+type Opening = edit_sso | edit_login | remove_sso
+type Step = open(Opening) | escape | clear_days | record_days(is_longer: Bool)
+type Steps = List<Step> where it.size <= 16
+
+test "a form or a question is open just from a lead's press until they cancel or its task goes" (
+  first: Opening,
+  steps: Steps,
+) with scenarios, test_tabs {
+  set_time_limit(2m)
+  play(() => {
+    (lee, admin) = (lead_with_shelf(), signed_in("admin"))
+    id = finish_round(lee)
+    tab = lee.open_tab("/shelf")
+    var opened: Opening? = none, took: Days? = 9
+    for step in [Step.open(first)] + steps + [:clear_days, :record_days(false)] {
+      match step {
+        :open(opening) => if opened is none and (took is not none or opening is :edit_login) {
+          tab.click(if opening is :edit_login { "Change Login" } else { "Change SSO" })
+          tab.click(if opening is :remove_sso { "Take off the shelf" } else { "Edit" })
+          opened = opening
+        }
+        :escape => {
+          tab.press("escape")
+          opened = none
+        }
+        :clear_days => {
+          took = admin.send(Server.shelf.record_days(id, Edit.of(took, none)))
+          if opened != :edit_login { opened = none }
+        }
+        :record_days(is_longer) => {
+          days: Days = if is_longer { 10 } else { 9 }
+          took = admin.send(Server.shelf.record_days(id, Edit.of(took, days)))
+        }
+      }
+
+      wait(5s)
+      expect tab.texts(css("td strong")).has("SSO") == (took is not none)
+      expect tab.count(css("dialog")) == if opened is none { 0 } else { 1 }
+    }
   })
 }
