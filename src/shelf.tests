@@ -200,7 +200,7 @@ type Opening = edit_sso | edit_login | remove_sso
 type Step = open(Opening) | escape | clear_days | record_days(is_longer: Bool)
 type Steps = List<Step> where it.size <= 16
 
-test "a form or a question is open just from a lead's press until they cancel or its task goes" (
+test "only a lead's press opens a dialog, and an edit form goes with its task" (
   first: Opening,
   steps: Steps,
 ) with scenarios, test_tabs {
@@ -223,7 +223,9 @@ test "a form or a question is open just from a lead's press until they cancel or
         }
         :clear_days => {
           took = admin.send(Server.shelf.record_days(id, Edit.of(took, none)))
-          if opened != :edit_login { opened = none }
+
+          // The question about removing it stays, and the server refuses a late yes.
+          if opened == :edit_sso { opened = none }
         }
         :record_days(is_longer) => {
           days: Days = if is_longer { 10 } else { 9 }

@@ -17,6 +17,14 @@ view ShelfScreen() at "/shelf" in Shell {
   var is_adding = false
   var is_pasting = false
   var editing_id: Text? = none
+  live edited = @tasks.first_where(it => it.id == @editing_id)
+
+  // A round's task can come back under the same id, which would open its form again.
+  task forget_missing_task {
+    run while @editing_id is not none and @edited is none
+
+    @editing_id = none
+  }
 
   <title>"The shelf"</title>
   <header>
@@ -51,7 +59,7 @@ view ShelfScreen() at "/shelf" in Shell {
 
   if @is_adding { <NewTaskDialog on.close={@is_adding = false}/> }
   if @is_pasting { <PasteDialog on.close={@is_pasting = false}/> }
-  if @tasks.first_where(it => it.id == @editing_id) is some(shelved) {
+  if @edited is some(shelved) {
     <EditTaskDialog shelved={shelved} on.close={@editing_id = none}/>
   }
 }
