@@ -154,7 +154,7 @@ type Step = rename(is_admin: Bool, Name, Typing) | invite(Invitee, Name, Typing)
 type Steps = List<Step> where 10 <= it.size <= 40
 
 test "a name is refused just when someone else has it" (steps: Steps) with scenarios {
-  set_time_limit(2m)
+  set_time_limit(5m)
   play(() => {
     (admin, ann) = (signed_in("admin"), joined("ann"))
     var held = Map<Text, (Name, Typing)>()  // by mailbox

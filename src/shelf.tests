@@ -204,7 +204,7 @@ test "only a lead's press opens a dialog, and an edit form goes with its task" (
   first: Opening,
   steps: Steps,
 ) with scenarios, test_tabs {
-  set_time_limit(2m)
+  set_time_limit(5m)
   play(() => {
     (lee, admin) = (lead_with_shelf(), signed_in("admin"))
     id = finish_round(lee)

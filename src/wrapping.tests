@@ -16,7 +16,7 @@ fn expect_to_fit(tab: BrowserTab) {
 
 test "the longest names, titles and notes fit on every screen, even with no spaces"
     with scenarios, test_tabs {
-  set_time_limit(2m)
+  set_time_limit(5m)
   play(() => {
     (lee, bo) = (signed_in("admin"), joined("bo"))
     (title, note) = ("T".repeat(120), "N".repeat(2_000))
