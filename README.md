@@ -25,7 +25,7 @@ Which of two middle tasks is shown, and that a valid "I'm done" is accepted with
 - While a round is open, putting any other answers and note in place of someone's changes nothing that anyone else is sent, even a refusal. Others can still see whether they've begun, and whether they've said that they're done.
 - The same goes for the note of someone who isn't done, even once the round has closed.
 
-The proof of those last two covers the calls listed in src/privacy.stet: every query about the shelf, the rounds, progress and results, and every call that answers in a round, runs one or records its days. The calls about accounts, those that stock the shelf, the line that fetches the accounts for the progress list, and any calls that are added later are only tested. That test plays a round twice beside a closed one, varying an answer, a skip, a redo, a note or whether the range is finished, and compares what the others are sent.
+The proof of those last two covers the calls listed in src/privacy.stet: every query about the shelf, the rounds, progress and results, and every call that answers in a round, runs one or records its days. The calls about accounts, those that stock the shelf, the line that fetches the accounts for the progress list, and any calls that are added later are only tested. That test plays a round twice beside a closed one, varying an answer, a skip, a redo, a note or whether the range is finished, and compares what the others are sent. Another varies a withdrawn note, and closes the round.
 
 Nothing is proved about timing. It's tested that an engineer's queries don't copy someone else's hidden answers, which would make them slower for some answers than for others. The team does see who is comparing and who is done as it happens, and on a tiny shelf that timing can hint at a range: with two tasks, "bigger" takes one answer and "smaller" takes two.
 
@@ -41,7 +41,7 @@ It's only tested that the history lists every closed round with that same result
 - No change gives anyone a name that someone else has, unless it was already theirs. That covers renames, invitations and admins whom the settings add.
 - The function that sets a name in a rename or an invitation refuses it just when it's someone else's and not already that person's own.
 
-Which spellings are the same name, and that an added admin gets the first free one, are only tested. Capitals and extra spaces are ignored, but **names that merely look alike are allowed,** such as "Bo" with a Cyrillic "о" or with an invisible character in it.
+Which spellings are the same name, that a refusal saves and mails nothing, and that an added admin gets the first free one, are only tested. Capitals and extra spaces are ignored, but **names that merely look alike are allowed,** such as "Bo" with a Cyrillic "о" or with an invisible character in it.
 
 **Saved data** (src/state.stet and src/rounds.stet)
 - No change adds, alters or removes an answer after its round has closed, or for another person, except by deleting the whole round. A deleted round leaves no answers behind.

@@ -104,6 +104,27 @@ test "nobody else can tell the range or the note of someone who is done" with sc
   )
 }
 
+test "nobody else can tell what a withdrawn note said, even once the round has closed"
+    with scenarios {
+  set_time_limit(5m)
+  two_worlds.run(play, worlds => {
+    (lee, ann, bo, admin) = (lead_with_shelf(), joined("ann"), joined("bo"), signed_in("admin"))
+    id = post_round(lee, "SSO")
+    give_answers(ann, id, [:smaller, :smaller, :bigger])
+    _ = worlds.secretly_either(
+      owner: ann,
+      outsiders: [copy bo, copy lee, copy admin, anonymous()],
+      () => make_moves(ann, id, [:hand_in("Just a config flag"), :redo, :say(:bigger)]),
+      () => make_moves(ann, id, [:hand_in(""), :redo, :say(:bigger)]),
+    )
+
+    // The test needs Ann to see her secret, which she can only do before the close.
+    _ = estimate_of(ann, id)
+    close_round(lee, id)
+    set_up_rounds(admin, bo, "bo")
+  })
+}
+
 // A reply that copies someone's answers takes longer if they're longer, which hints at their range.
 // Time is too noisy to test, so this counts bytes. A large table stores its rows differently.
 test "finding out whether someone is done takes the same work whatever they answered" {
