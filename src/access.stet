@@ -39,7 +39,7 @@ pub fn open_shelf(db: State, round_id: Str) -> List<Reference> {
 }
 
 // The only way to look inside an estimate. It's none if there's none that `user` may see.
-// A withdrawn note stays saved so that its writer can hand it in again, but only until the close.
+// A withdrawn note stays saved, for its writer to hand in again. After the close nobody gets it.
 pub fn estimate(db: State, user: User, round_id: Str, person_id: Str) -> Estimate? {
   claim if result is not none {
     person_id == user.id or db.rounds.row(round_id)?.stage is some(:closed(_))
