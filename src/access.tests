@@ -109,7 +109,7 @@ test "nobody else can tell what a withdrawn note said, even once the round has c
   set_time_limit(5m)
   two_worlds.run(play, worlds => {
     (lee, ann, bo, admin) = (lead_with_shelf(), joined("ann"), joined("bo"), signed_in("admin"))
-    id = post_round(lee, "SSO")
+    (id, next) = (post_round(lee, "SSO"), post_round(lee, "Audit log"))
     give_answers(ann, id, [:smaller, :smaller, :bigger])
     _ = worlds.secretly_either(
       owner: ann,
@@ -121,7 +121,10 @@ test "nobody else can tell what a withdrawn note said, even once the round has c
     // The test needs Ann to see her secret, which she can only do before the close.
     _ = estimate_of(ann, id)
     close_round(lee, id)
-    set_up_rounds(admin, bo, "bo")
+    _ = lee.send(Server.shelf.record_days(id, Edit.of(none, 8)))
+    _ = make_moves(bo, next, [
+      :say(:bigger), :redo, :say(:bigger), :say(:bigger), :say(:bigger), :hand_in(""),
+    ])
   })
 }
 
