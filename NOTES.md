@@ -1,17 +1,18 @@
 # Notes
 
 ## Open questions
-- **Should Turkish capitals count as the same name?** We follow Unicode's default, which pairs I with i. So "IŞIK" and "Işık" can both be taken. Pairing I with ı as well would refuse "Sıla" beside "Sila".
+None.
 
 ## Rules that always hold
 Who may do what:
 - A visitor sees nothing of the team's work. People join by invitation only.
-- An engineer sees the shelf, the rounds and the results, and answers for themselves.
-- A lead does that too. Only a lead changes the shelf, or posts, rewords, closes or deletes a round. A lead can invite engineers, and may enable any engineer, whoever disabled them.
+- An engineer sees the shelf, the rounds, the results and the plans, and answers for themselves.
+- A lead does that too. Only a lead changes the shelf or a plan, or posts, rewords, closes or deletes a round. A lead can invite engineers, and may enable any engineer, whoever disabled them.
 - An admin is a lead who also gives out roles.
 
 Names:
 - No rename, invitation or added admin makes two people share a name who didn't before. Names are the same if they differ only in capitals, in spaces at either end, or in the number of spaces between words.
+- Capitals follow Unicode's default, which pairs I with i and not with ı. So the Turkish "IŞIK" and "Işık" are different names, as are "Sıla" and "Sila".
 
 Rounds:
 - Nobody sees another person's range, answers or note until the round closes. That includes leads and admins.
@@ -32,8 +33,13 @@ Ranges:
 - An unfinished range counts. Whatever someone has answered when the round closes is their range, and it's marked as unfinished.
 - Ranges that only touch, such as 3–5 days and 5–8 days, don't agree. If all the ranges meet at one number, the result says so.
 
+Plans:
+- A plan never says "Fits" unless its tasks would fit with every one at the top of what it counts for.
+- A plan gives away nothing about anyone's answers in an open round.
+- No task is in two plans or twice in one, and no deleted round is in any, even when leads act at once.
+
 ## Other rules
-- A task takes more than 0 days and at most 1,000, to two decimal places. A title has up to 120 characters, and a description or a note up to 2,000.
+- A task takes more than 0 days and at most 1,000, to two decimal places. A title has up to 120 characters, and a description or a note up to 2,000. A plan's days available and its name have the limits of a task's days and title.
 - A rename or an invitation is refused if someone else has the name, even if they're invited or disabled. The form says that it's in use and keeps what was typed, and nothing is saved or mailed. A rename or a withdrawn invitation frees a name.
 - Nobody clashes with their own name, so they can change its capitals, or be invited again under it. That includes people who already share a name, who keep it until one of them takes another.
 - A name is saved as it was typed. In comparing names, a tab or a no-break space is a space, and an accented letter is the same whether it's typed as one character or two.
@@ -52,4 +58,11 @@ Ranges:
 - The agreed range is the stretch of days that the most ranges cover. A tie is shown as a split, or as "No agreement" if no two ranges overlap. Someone who only skipped is listed, but not counted. Someone who took every answer back isn't listed, and nor is their note.
 - "Where people differ" lists only the finished tasks that were judged both ways. After a skip, two ranges can differ with nothing listed.
 - Recording a closed round's days puts its task on the shelf, and clearing them takes it off. Removing the task from the shelf leaves the round's days, and deleting the round leaves the task.
-- The history scores only finished tasks that had one agreed range, even if that was one person's. Landing exactly on an end counts as in range.
+- The history has two scores for finished tasks. One is for those that had one agreed range, even if that was one person's. The other is for those whose planning range has an end. Landing exactly on an end counts as in range.
+- A closed round's planning range comes from the ranges that have an end, finished or not, and there's none without any. For every full five, the lowest low end and the highest high end are set aside, an open end being the most extreme. It runs from the lowest low end that's left to the highest high end that's left, and either or both may be open.
+- Plans are listed newest first, and two may have the same name. Deleting one asks first, and leaves its rounds.
+- A plan's tasks are rounds, open or closed, in the order that leads give them. One is added at the end. Adding it to another plan moves it, once the lead has been shown which plan it will leave. If it has gone into some other plan by then, it stays there, and they're told which.
+- A lead whose screen is out of date is refused if they add a task that's already in the plan, remove or move one that has left it, or move one to just above a task that has left it.
+- A task counts for its recorded days, even once it's off the shelf, or else for its planning range, with an open low end as 0. If its round is open or has no ranges, it's "Not estimated" for everyone, and counts from 0 with an open high end. A planning range that's open at both ends counts the same, but reads "Unknown", and isn't among those that the plan says are not estimated.
+- Each row of a plan has the total down to it, and the plan has its last row's, or "0 days". A total adds the low ends and the high ends exactly, and one open high end makes its own open. It reads "16–26 days", "12 days", "At least 16 days", "Up to 5 days" or "Unknown".
+- A total "Fits" if its high end is at most the days available, and "Doesn't fit" if its low end is more than those. Otherwise it "Might fit".
