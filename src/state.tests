@@ -67,6 +67,11 @@ test "names are the same if they differ only in capitals or in extra spaces" {
   }
 }
 
+test "capitals follow Unicode's default, and not Turkish" {
+  expect name_key("IŞIK") != name_key("Işık") and name_key("IŞIK") == name_key("işik")
+  expect name_key("Sıla") != name_key("Sila")
+}
+
 test "only a lead changes the shelf" {
   task = FinishedTask { title: "Search", days: 8 }
   id = each("login", "search")
