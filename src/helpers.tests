@@ -43,6 +43,20 @@ pub fn give_answers(person: TestClient, round_id: Str, verdicts: [Verdict]) {
   }
 }
 
+// The answers that lead to each range on the usual shelf. "over 5" is unfinished.
+pub table verdicts_for(range: Str) -> List<Verdict> {
+  "under 1" => [:smaller, :smaller, :smaller]
+  "2–3"     => [:smaller, :bigger, :smaller]
+  "3–5"     => [:smaller, :bigger, :bigger]
+  "5–8"     => [:bigger, :smaller, :smaller]
+  "8–13"    => [:bigger, :smaller, :bigger]
+  "13–21"   => [:bigger, :bigger, :smaller]
+  "over 21" => [:bigger, :bigger, :bigger]
+  "over 5"  => [:bigger]
+  "skipped" => [:skipped]
+  else      => panic("the usual shelf has no such range")
+}
+
 // The ids of those whom a lead would be warned of, before closing the round.
 pub fn not_done(lead: TestClient, id: Str) -> List<Text> {
   lead.send(Server.team.progress(id)).filter(it => it.progress is not :done).map(it => it.id)

@@ -5,7 +5,9 @@ import server/scenarios { TestClient, becomes_true, kill, start, wait }
 import ./account { joined, signed_in }
 import ./comparing { Verdict }
 import ./estimates
-import ./helpers { close_round, give_answers, lead_with_shelf, not_done, post_round, question_for }
+import ./helpers {
+  close_round, give_answers, lead_with_shelf, not_done, post_round, question_for, verdicts_for,
+}
 import ./main { play }
 import ./people { invited }
 import ./rounds
@@ -274,6 +276,40 @@ test "the history scores a task that took less, but not a split or a round with 
       == ["Over 5 days", "Under 5 days or Over 5 days", "No agreement"]
     expect tab.texts(css("td .badge")) == ["Took less"]
     expect tab.texts(css(".stats dd")) == ["3", "0 of 1", "0", "1"]
+  })
+}
+
+// ## The planning range
+
+test "a round with no agreement still has a planning range" with scenarios, test_tabs {
+  play(() => {
+    (last, expected) = each(("13–21", "3–13 days"), ("skipped", "2–13 days"))
+    tab = results_of(["2–3", "3–5", "5–8", "8–13", last].map(verdicts_for))
+    expect tab.texts(css(".agreed .big-range")) == ["No agreement"]
+    expect tab.texts(css(".planning .figure")) == [expected]
+    expect tab.has_text(css(".planning"), "for every full five ranges")
+  })
+}
+
+test "a round where everyone only skipped has no planning range" with scenarios, test_tabs {
+  play(() => {
+    tab = results_of([[:skipped], [:skipped]])
+    expect tab.is_visible("No ranges") and not tab.is_visible("Planning range")
+  })
+}
+
+test "the planning range sets open ends aside first, and may be left with some"
+    with scenarios, test_tabs {
+  play(() => {
+    cases: List<(List<Text>, Text, Text)> = [
+      (["under 1", "3–5", "3–5", "5–8", "over 21"], "3–5 days", "3–8 days"),
+      (["under 1", "3–5", "3–5", "over 5", "over 21"], "3–5 days or Over 21 days", "Over 3 days"),
+      (["under 1", "over 21"], "No agreement", "Open at both ends"),
+    ]
+    (given, agreed, to_plan_on) = cases[each(0..3)]
+    tab = results_of(given.map(range => verdicts_for(range)))
+    expect tab.texts(css(".agreed .big-range")) == [agreed]
+    expect tab.texts(css(".planning .figure")) == [to_plan_on]
   })
 }
 

@@ -1,6 +1,6 @@
 // How a round's outcome is worded, wherever it's shown.
 import ../../share/agreement { Agreement }
-import ../../share/ranges { Landing }
+import ../../share/ranges { Landing, Range }
 
 pub fn headline(found: Agreement) -> Text {
   match found.outcome {
@@ -21,6 +21,12 @@ pub fn backing(found: Agreement) -> Text {
     :split(_) => "A split, with {found.support} of {found.total} ranges for each"
     :apart => "No two ranges overlap"
   }
+}
+
+// Words a range that's made from several people's, and so may have lost both of its ends.
+pub fn span_words(span: Range?) -> Text {
+  range = span else return "None"
+  if range.has_an_end() { range.words() } else { "Open at both ends" }
 }
 
 pub view LandingBadge(landing: Landing?) {

@@ -2,10 +2,11 @@
 import avatar { Avatar }
 import ../../share/agreement { Agreement }
 import ../../share/days { Days, in_days }
+import ../../share/planning
 import ../../share/ranges { Range }
 import ../../src/results { Revealed }
 import ./disputes { Disputes }
-import ./outcome_words { LandingBadge, backing, headline }
+import ./outcome_words { LandingBadge, backing, headline, span_words }
 import ./range_chart { RangeChart }
 
 pub view RoundResults(people: List<Revealed>, took: Days?) {
@@ -21,6 +22,7 @@ pub view RoundResults(people: List<Revealed>, took: Days?) {
 view Summary(ranges: List<Range>, took: Days?) {
   live found = Agreement(ranges)
   live spread = agreement.spread_of(ranges)
+  live planning_range = planning.range_of(ranges)
 
   <div class="card summary">
     <div class="agreed">
@@ -28,12 +30,19 @@ view Summary(ranges: List<Range>, took: Days?) {
       <p class="big-range">{headline(@found)}</p>
       <p>{backing(@found)}</p>
     </div>
+    if @planning_range is some(range) {
+      <div class="planning">
+        <h2 class="eyebrow">"Planning range"</h2>
+        <p class="figure">{span_words(range)}</p>
+        <small class="muted">
+          "From the lowest low end to the highest high end, after setting aside one of each for every full five ranges."
+        </small>
+      </div>
+    }
     if @found.total > 1 {
       <div class="spread">
         <h2 class="eyebrow">"All ranges together"</h2>
-        <p class="figure">
-          if @spread.has_an_end() { {@spread.words()} } else { "Open at both ends" }
-        </p>
+        <p class="figure">{span_words(@spread)}</p>
         if agreement.meeting_point(ranges) is some(point) {
           <p>"They all touch at {in_days(point)}"</p>
         }
