@@ -1,5 +1,6 @@
 // The range to plan on, which a closed round has even if its people don't agree.
-import ./ranges { Range }
+import ./days { Days }
+import ./ranges { Landing, Range }
 
 // Spans everyone's ranges, less the most extreme low end and high end for every full five.
 // It's none if no range has an end.
@@ -77,6 +78,12 @@ fn first_after(ranges: [Range], set_aside: Size, rank: pure fn(Range) -> Int) ->
   prove in_order[set_aside..].count(range => rank(range) < rank(found)) == 0
   prove in_order[..set_aside + 1].count(range => rank(range) <= rank(found)) == set_aside + 1
   found
+}
+
+// It's none unless the task is finished, and its planning range has an end to judge it by.
+pub fn landing(planning_range: Range?, took: Days?) -> Landing? {
+  range = try planning_range
+  if range.has_an_end() { range.landing(try took) } else { none }
 }
 
 // A range's ends in hundredths of a day. An open one lies beyond any number of days.

@@ -1,5 +1,3 @@
-import ./days { Days }
-
 fn between(low: Days, high: Days) -> Range { Range { low, high } }
 
 test "with five ranges, the lowest low end and the highest high end are set aside" {

@@ -3,6 +3,7 @@ import fields
 import server/backend { User }
 import ../share/agreement { Agreement }
 import ../share/days { Days }
+import ../share/planning
 import ../share/ranges { Range }
 import ./access
 import ./account
@@ -50,7 +51,14 @@ export query of_round(user: User, db: State, round_id: Text) -> List<Revealed>? 
   revealed(db, user, round_id).sorted_by(person => order_of(person.range))
 }
 
-pub data ClosedRound { key id: Text, title: Text, closed_at: Moment, found: Agreement, took: Days? }
+pub data ClosedRound {
+  key id: Text,
+  title: Text,
+  closed_at: Moment,
+  found: Agreement,
+  planning_range: Range?,
+  took: Days?,
+}
 
 pub ClosedRound is fields.Fields
 
@@ -63,8 +71,9 @@ export query history(user: User, db: State) -> List<ClosedRound> {
 fn summaries(db: State, user: User, limit: Size) -> List<ClosedRound> {
   access.closed_rounds(db, user, limit).map(((id, round)) => {
     :closed(closed_at) = round.stage else panic("the index only has closed rounds")
-    found = Agreement(revealed(db, user, id).map(person => person.range))
-    ClosedRound { id, title: round.title, closed_at, found, took: round.took }
+    ranges = revealed(db, user, id).map(person => person.range)
+    (found, planning_range) = (Agreement(ranges), planning.range_of(ranges))
+    ClosedRound { id, title: round.title, closed_at, found, planning_range, took: round.took }
   })
 }
 

@@ -244,9 +244,10 @@ test "the history lists closed rounds, latest first, and scores the agreed ones"
     tab.reload()
     expect tab.texts(css("td a")) == ["A", "B", "C", "D", "E", "F"]
     expect tab.texts(css("td strong"))[4..] == ["5–13 days", "No ranges"]
+    expect tab.texts(css("td .planning"))[4..] == ["5–13 days", "None"]
     expect tab.texts(css(".took")) == ["6 days", "13 days", "20 days", "8 days", "1 day"]
     expect tab.texts(css("td .badge")) == ["In range", "In range", "Took longer", "In range"]
-    expect tab.texts(css(".stats dd")) == ["6", "3 of 4", "1", "0"]
+    expect tab.texts(css(".stats dd")) == ["6", "3 of 4", "1", "0", "3 of 4"]
 
     tab.click("Rounds")
     expect tab.texts(css(".latest a")) == ["A", "B", "C", "D", "E"]
@@ -275,7 +276,7 @@ test "the history scores a task that took less, but not a split or a round with 
     expect tab.texts(css("td strong"))
       == ["Over 5 days", "Under 5 days or Over 5 days", "No agreement"]
     expect tab.texts(css("td .badge")) == ["Took less"]
-    expect tab.texts(css(".stats dd")) == ["3", "0 of 1", "0", "1"]
+    expect tab.texts(css(".stats dd")) == ["3", "0 of 1", "0", "1", "0 of 1"]
   })
 }
 
@@ -310,6 +311,38 @@ test "the planning range sets open ends aside first, and may be left with some"
     tab = results_of(given.map(range => verdicts_for(range)))
     expect tab.texts(css(".agreed .big-range")) == [agreed]
     expect tab.texts(css(".planning .figure")) == [to_plan_on]
+  })
+}
+
+// Closes a round in which the team gave these ranges, and records its days.
+fn finish_round(team: [TestClient], ranges: [Str], took: Days?) {
+  id = post_round(team[0], "SSO")
+  for i, range in ranges { give_answers(team[i], id, verdicts_for(range)) }
+  close_round(team[0], id)
+  _ = team[0].send(Server.shelf.record_days(id, Edit.of(none, took)))
+
+  // Later rounds need the usual shelf.
+  for task in team[0].send(Server.shelf.list()) {
+    if task.id == id { team[0].send(Server.shelf.remove(Seen.of(task))) }
+  }
+
+  wait(1s)
+}
+
+test "the history scores planning ranges apart from agreed ones, unless they're open at both ends"
+    with scenarios, test_tabs {
+  play(() => {
+    team = [lead_with_shelf(), joined("ann"), joined("bo"), joined("cy"), joined("di")]
+    finish_round(team, ["2–3", "3–5", "5–8", "8–13", "13–21"], 13)
+    tab = team[1].open_tab("/history")
+    expect tab.texts(css(".stats div > *"))
+      == ["Rounds closed", "1", "In the planning range", "1 of 1"]
+
+    finish_round(team, ["under 1", "3–5", "3–5", "5–8", "over 21"], 9)
+    finish_round(team, ["under 1", "over 21"], 4)
+    tab.reload()
+    expect tab.texts(css("td .planning")) == ["Open at both ends", "3–8 days", "3–13 days"]
+    expect tab.texts(css(".stats dd")) == ["3", "0 of 1", "1", "0", "1 of 2"]
   })
 }
 

@@ -4,6 +4,7 @@ import calls { Edit, Seen }
 import server/scenarios { Reply, TestClient, kill, start }
 import ../share/agreement { Agreement }
 import ../share/days { Days }
+import ../share/planning
 import ../share/ranges { Range }
 import ./access { Progress }
 import ./account { joined }
@@ -169,6 +170,7 @@ fn PlainRound.compare(self, client: TestClient, who: Who) {
   expect past.map(it => (it.found.total, it.took))
     == [(answered.count(it => @standing(it).1 != Range {}), @took)]
   expect past[0].found == Agreement(listed.map(it => it.range))  // as the round's own page has it
+  expect past[0].planning_range == planning.range_of(listed.map(it => it.range))
   expect mine is none and cards.is_empty()
 }
 

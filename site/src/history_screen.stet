@@ -3,9 +3,10 @@ import icons { Icon }
 import locale
 import extra/data_table { DataTable }
 import ../../share/days { in_days }
+import ../../share/planning
 import ../../src/results { ClosedRound }
 import ./layout { Shell }
-import ./outcome_words { LandingBadge, backing, headline }
+import ./outcome_words { LandingBadge, backing, headline, span_words }
 
 view HistoryScreen() at "/history" in Shell {
   live closed = await Server.results.history()
@@ -31,6 +32,7 @@ view HistoryScreen() at "/history" in Shell {
 
 view TrackRecord(closed: List<ClosedRound>) {
   live landings = closed.filter_map(round => round.found.landing(round.took))
+  live planning_landings = closed.filter_map(round => planning.landing(round.planning_range, round.took))
 
   <dl class="stats">
     <div><dt>"Rounds closed"</dt><dd>"{closed.size}"</dd></div>
@@ -42,6 +44,12 @@ view TrackRecord(closed: List<ClosedRound>) {
       <div><dt>"Took longer"</dt><dd>"{@landings.count(it => it is :longer)}"</dd></div>
       <div><dt>"Took less"</dt><dd>"{@landings.count(it => it is :shorter)}"</dd></div>
     }
+    if not @planning_landings.is_empty() {
+      <div>
+        <dt>"In the planning range"</dt>
+        <dd>"{@planning_landings.count(it => it is :within)} of {@planning_landings.size}"</dd>
+      </div>
+    }
   </dl>
 }
 
@@ -49,6 +57,7 @@ view HistoryTable(closed: List<ClosedRound>) {
   live columns = [
     data_table.column("title", "Task", cell_class: "wrap"),
     data_table.column("outcome", "Estimate", cell_class: "wrap", has_data: false),
+    data_table.column("planning", "Planning range", has_data: false),
     data_table.column("closed_at", "Closed"),
     data_table.column("took", "Took"),
   ]
@@ -64,6 +73,7 @@ view HistoryCell(round: ClosedRound, field: Text) {
       <strong>{headline(round.found)}</strong>
       <small>{backing(round.found)}</small>
     </div>
+    "planning" => <span class="planning">{span_words(round.planning_range)}</span>
     "closed_at" => if locale.local_date(round.closed_at) is some(day) { {locale.date(day)} }
     else => if round.took is some(days) {
       <LandingBadge landing={round.found.landing(days)}/>
