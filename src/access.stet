@@ -5,7 +5,7 @@ import calls
 import server/backend { Staff, User }
 import server/private_rows { Private }
 import ./comparing { Reference }
-import ./state { Estimate, FinishedTask, Note, Round, State }
+import ./state { Estimate, FinishedTask, Note, Plan, Round, State }
 
 // Everyone on the team may see the whole shelf.
 pub fn finished_tasks(db: State, _user: User) -> List<(Text, FinishedTask)> {
@@ -30,6 +30,14 @@ pub fn open_rounds(db: State, _user: User) -> List<(Text, Round)> {
 pub fn closed_rounds(db: State, _user: User, limit: Size) -> List<(Text, Round)> {
   db.rounds.all_by(it => it.closed).reversed().limit(limit).to_list()
 }
+
+// Everyone on the team may see every plan.
+pub fn plan(db: State, id: Str) -> Plan {
+  db.plans.get(id) else fail calls.not_found("There's no such plan. It may have been deleted.")
+}
+
+// Gives the newest first.
+pub fn plans(db: State, _user: User) -> List<(Text, Plan)> { db.plans.all().to_list().reversed() }
 
 // The tasks to compare with. Whatever changes an answer begins here, so a late one is refused.
 pub fn open_shelf(db: State, round_id: Str) -> List<Reference> {

@@ -8,10 +8,11 @@ import ./account { joined, signed_in }
 import ./comparing { Answer, Verdict }
 import ./estimates
 import ./helpers {
-  close_round, estimate_of, give_answers, lead_with_shelf, post_round, question_for,
+  close_round, create_plan, estimate_of, give_answers, lead_with_shelf, post_round, question_for,
 }
 import ./main { play }
 import ./people { invited }
+import ./plans
 import ./rounds
 import ./shelf { Task }
 import ./state { Entry, Note }
@@ -29,6 +30,8 @@ test "each route keeps users apart" with scenarios {
     :shared("/_calls/rounds/list_open"),
     :shared("/_calls/rounds/one"),
     :shared("/_calls/results/*"),
+    :shared("/_calls/plans/list"),
+    :shared("/_calls/plans/one"),
     :shared("/_calls/team/progress"),
     // Everyone answers in the same rounds, and may be asked the same questions.
     :shared_input("/_calls/estimates/*", "round_id"),
@@ -44,6 +47,7 @@ test "a visitor sees nothing of the team's work, even once a round has closed" w
     id = post_round(lee, "SSO")
     give_answers(lee, id, [:bigger])
     if each(false, true) { close_round(lee, id) }
+    plan_id = create_plan(lee, "Sprint 12", 20)
     replies = [
       visitor.post_call(Server.shelf.list()),
       visitor.post_call(Server.rounds.list_open()),
@@ -53,6 +57,8 @@ test "a visitor sees nothing of the team's work, even once a round has closed" w
       visitor.post_call(Server.results.of_round(id)),
       visitor.post_call(Server.results.latest()),
       visitor.post_call(Server.results.history()),
+      visitor.post_call(Server.plans.list()),
+      visitor.post_call(Server.plans.one(plan_id)),
     ]
     for reply in replies { expect reply.status() == 401 }
   })
@@ -241,6 +247,7 @@ fn set_up_users(name: Str) -> Customer {
     staff: [copy admin, copy lead],  // They may see every user's data.
     staff_only: [
       "/_calls/people/*",
+      "/_calls/plans/* except /_calls/plans/list /_calls/plans/one",
       "/_calls/rounds/* except /_calls/rounds/list_open /_calls/rounds/one",
       "/_calls/shelf/* except /_calls/shelf/list",
     ],

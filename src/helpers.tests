@@ -5,6 +5,7 @@ import ../share/days { Days }
 import ./comparing { Verdict }
 import ./estimates { MyEstimate, Question }
 import ./people { invited }
+import ./plans { Details }
 import ./rounds { Brief }
 import ./shelf { Task }
 import ./team
@@ -64,4 +65,9 @@ pub fn not_done(lead: TestClient, id: Str) -> List<Text> {
 
 pub fn close_round(lead: TestClient, id: Str) {
   lead.send(Server.rounds.close(Seen.of(lead.send(Server.rounds.one(id))), not_done(lead, id)))
+}
+
+// Returns the new plan's id.
+pub fn create_plan(lead: TestClient, name: Str, available: Days) -> Text {
+  lead.send(Server.plans.create(Details { name, available }))
 }

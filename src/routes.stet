@@ -5,6 +5,7 @@ import ./account
 import ./account_mail
 import ./estimates
 import ./people
+import ./plans
 import ./reset
 import ./results
 import ./rounds
@@ -24,6 +25,7 @@ pub fn add(edit router: backend.Router) {
   account.add_routes(edit router)
   estimates.add_routes(edit router)
   people.add_routes(edit router)
+  plans.add_routes(edit router)
   reset.add_routes(edit router)
   results.add_routes(edit router)
   rounds.add_routes(edit router)

@@ -16,6 +16,9 @@ pub type UserName = Text
 pub type Title = Text
   where not it.is_blank() and it.char_count() <= 120, "Name the task in up to 120 characters."
 
+pub type PlanName = Text
+  where not it.is_blank() and it.char_count() <= 120, "Name the plan in up to 120 characters."
+
 pub type Note = Text where it.char_count() <= 2_000, "Keep this to 2,000 characters."
 
 // Two names are the same if they have the same key, which ignores capitals and extra spaces.
@@ -73,12 +76,15 @@ pub Entry is store.Row {
 data EntryV1 { estimate: Private<Estimate>, is_done: Bool = false }
 pub EntryV1 is store.Row
 
+pub data Plan { name: PlanName, available: Days }
+
 pub type State {
   // By user id. Show these to others, and not email addresses.
   pub names: store.Table<Text, UserName, store.InMemory, NameIndexes> = store.Table(),
   pub shelf: store.Table<Text, FinishedTask> = store.Table(),  // by id
   pub rounds: store.Table<Text, Round, store.InMemory, RoundIndexes> = store.Table(),  // by id
   pub entries: store.Table<(Text, Text), Entry> = store.Table(),  // by round and person
+  pub plans: store.Table<Text, Plan> = store.Table(),  // by id, so the oldest is first
 }
 
 pub State is store.Tables
@@ -104,7 +110,7 @@ pub State is saved_state.Stored {
   // nothing is saved. state.tests breaks each one on purpose.
   fn rules(before: State, after: State, edit tx: saved_state.Tx) {
     // A new table won't compile until it's listed here. Give it a rule, or write `name: _`.
-    State { names, shelf, rounds, entries } = after
+    State { names, shelf, rounds, entries, plans } = after
     is_lead = tx.role >= Role.lead.rank()
 
     only_own_name = names.all_changes(before.names, (member_id, _, _) => member_id == tx.user_id)
@@ -126,6 +132,10 @@ pub State is saved_state.Stored {
     are_same_rounds = rounds.all_changes(before.rounds, (_, _, _) => false)
     kept_rounds = tx.keeps_rule("only a lead runs a round", is_lead or are_same_rounds)
     proved require kept_rounds
+
+    are_same_plans = plans.all_changes(before.plans, (_, _, _) => false)
+    kept_plans = tx.keeps_rule("only a lead changes a plan", is_lead or are_same_plans)
+    proved require kept_plans
 
     only_closes = rounds.all_changes(before.rounds, (_, old_round, new_round) => {
       (some(was), some(now)) = (old_round, new_round) else return true

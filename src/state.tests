@@ -17,7 +17,7 @@ fn entry_of(person_id: Str, verdict: comparing.Verdict) -> Entry {
 }
 
 // There's one task on the shelf, an open round and a closed one. Ann has answered in both.
-// Two people share a name, as they can in older data.
+// Two people share a name, as they can in older data. There's one plan.
 fn sample_state() -> State {
   var sample = State {}
   sample.names.insert("lee", "Lee")
@@ -26,6 +26,7 @@ fn sample_state() -> State {
   sample.rounds.insert("open", round_at(:open([login])))
   sample.rounds.insert("closed", round_at(:closed(Moment.epoch())))
   for id in ["open", "closed"] { sample.entries.insert((id, "ann"), entry_of("ann", :bigger)) }
+  sample.plans.insert("sprint", Plan { name: "Sprint 12", available: 20 })
   sample
 }
 
@@ -84,6 +85,13 @@ test "only a lead runs a round" {
   (id, closed) = (each("open", "new"), round_at(:closed(Moment.epoch())))
   expect is_allowed("lee", lead, current => current.rounds.put(id, closed))
   expect not is_allowed("ann", current => current.rounds.put(id, closed))
+}
+
+test "only a lead changes a plan" {
+  (id, plan) = (each("sprint", "new"), Plan { name: "Sprint 13", available: 20 })
+  expect is_allowed("lee", lead, current => current.plans.put(id, plan))
+  expect not is_allowed("ann", current => current.plans.put(id, plan))
+  expect not is_allowed("ann", current => current.plans.remove("sprint"))
 }
 
 test "a round keeps its shelf until it closes, and never reopens" {

@@ -6,6 +6,8 @@ import ./layout { Entrance, Layout }
 import ./account_screen
 import ./history_screen
 import ./people_screen
+import ./plan_screen
+import ./plans_screen
 import ./reset_screens
 import ./round_screen
 import ./rounds_screen

@@ -31,6 +31,7 @@ pub view Shell(children: view()) in Layout {
       <a class="brand" href="/"><Icon name={icons.scale}/>"Bigger or Smaller"</a>
       <nav>
         <NavLink href="/" section="rounds"><Icon name={icons.arrow_left_right}/>"Rounds"</NavLink>
+        <NavLink href="/plans" section="plans"><Icon name={icons.list_ordered}/>"Plans"</NavLink>
         <NavLink href="/history" section="history"><Icon name={icons.target}/>"History"</NavLink>
         <NavLink href="/shelf" section="shelf"><Icon name={icons.library}/>"Shelf"</NavLink>
         if @is_lead {
