@@ -5,7 +5,7 @@ import calls
 import server/backend { Staff, User }
 import server/private_rows { Private }
 import ./comparing { Reference }
-import ./state { Estimate, FinishedTask, Note, Plan, Round, State }
+import ./state { Estimate, FinishedTask, Note, Placement, Plan, Round, State }
 
 // Everyone on the team may see the whole shelf.
 pub fn finished_tasks(db: State, _user: User) -> List<(Text, FinishedTask)> {
@@ -38,6 +38,14 @@ pub fn plan(db: State, id: Str) -> Plan {
 
 // Gives the newest first.
 pub fn plans(db: State, _user: User) -> List<(Text, Plan)> { db.plans.all().to_list().reversed() }
+
+// A plan's tasks, by their rounds' ids, from the top down.
+pub fn placements(db: State, plan_id: Str) -> List<(Text, Placement)> {
+  db.placements
+    .all_with_key(it => it.by_plan, plan_id)
+    .to_list()
+    .sorted_by(((_, it)) => it.position)
+}
 
 // The tasks to compare with. Whatever changes an answer begins here, so a late one is refused.
 pub fn open_shelf(db: State, round_id: Str) -> List<Reference> {

@@ -71,3 +71,26 @@ pub fn close_round(lead: TestClient, id: Str) {
 pub fn create_plan(lead: TestClient, name: Str, available: Days) -> Text {
   lead.send(Server.plans.create(Details { name, available }))
 }
+
+// Returns the id of a closed round whose only range is the lead's, and so is its planning range.
+pub fn estimated_round(lead: TestClient, title: Str, range: Str) -> Text {
+  id = post_round(lead, title)
+  give_answers(lead, id, verdicts_for(range))
+  close_round(lead, id)
+  id
+}
+
+pub fn delete_round(lead: TestClient, id: Str) {
+  lead.send(Server.rounds.delete(Seen.of(lead.send(Server.rounds.one(id)))))
+}
+
+// The ids of a plan and of its tasks.
+pub data Sprint { id: Text, a: Text, b: Text, c: Text, d: Text }
+
+// It has 20 days available, and holds A, B, C and D, at 3–5, 5–8, 8–13 and 5–8 days.
+pub fn sprint_12(lead: TestClient) -> Sprint {
+  id = create_plan(lead, "Sprint 12", 20)
+  tasks = [("A", "3–5"), ("B", "5–8"), ("C", "8–13"), ("D", "5–8")].map(((title, range)) => estimated_round(lead, title, range))
+  for task in tasks { lead.send(Server.plans.add_task(id, task, none)) }
+  Sprint { id, a: tasks[0], b: tasks[1], c: tasks[2], d: tasks[3] }
+}

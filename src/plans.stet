@@ -2,8 +2,10 @@
 import calls { Edit, Seen }
 import server/backend { Staff, Tx, User }
 import ../share/days { Days }
+import ../share/totals { Effort, Total, Verdict }
 import ./access
-import ./state { Plan, PlanName, State }
+import ./results
+import ./state { Placement, Plan, PlanName, State }
 
 // What a lead writes about a plan.
 pub data Details { name: PlanName, available: Days }
@@ -12,16 +14,46 @@ fn Details.new(plan: Plan) -> Details { Details { name: plan.name, available: pl
 
 fn Details.saved(self) -> Plan { Plan { name: @name, available: @available } }
 
-pub data ShownPlan { key id: Text, details: Details }
+// A task's id is its round's.
+pub data PlannedTask { key id: Text, title: Text, effort: Effort }
 
-fn shown(id: Str, plan: Plan) -> ShownPlan { ShownPlan { id, details: Details(plan) } }
+pub data ShownPlan {
+  key id: Text,
+  details: Details,
+  tasks: List<PlannedTask>,
+  total: Total,
+  verdict: Verdict,
+}
+
+fn planned_task(db: State, user: User, id: Str) -> PlannedTask {
+  round = db.rounds.get(id) else panic("no deleted round is in a plan")
+  effort: Effort = if round.stage is :open(_) {
+    :not_estimated
+  } else if round.took is some(days) {
+    :took(days)
+  } else if results.planning_range(db, user, id) is some(range) {
+    :estimated(range)
+  } else {
+    :not_estimated
+  }
+
+  PlannedTask { id, title: round.title, effort }
+}
+
+fn shown(db: State, user: User, id: Str, plan: Plan) -> ShownPlan {
+  tasks = access.placements(db, id).map(((round_id, _)) => planned_task(db, user, round_id))
+  total = totals.total_of(tasks.map(task => task.effort))
+  ShownPlan { id, details: Details(plan), tasks, total, verdict: total.verdict(plan.available) }
+}
 
 // Gives the newest first.
 export query list(user: User, db: State) -> List<ShownPlan> {
-  access.plans(db, user).map(((id, plan)) => shown(id, plan))
+  access.plans(db, user).map(((id, plan)) => shown(db, user, id, plan))
 }
 
-export query one(_: User, db: State, id: Text) -> ShownPlan { shown(id, access.plan(db, id)) }
+export query one(user: User, db: State, id: Text) -> ShownPlan {
+  shown(db, user, id, access.plan(db, id))
+}
 
 // Returns the plan's id.
 export mutation create(_: Staff, edit db: State, edit tx: Tx, details: Details) -> Text {
@@ -36,8 +68,47 @@ export mutation update(_: Staff, edit db: State, id: Text, change: Edit<Details>
   details
 }
 
-export mutation delete(_: Staff, edit db: State, seen: Seen<ShownPlan>) {
+export mutation delete(lead: Staff, edit db: State, seen: Seen<ShownPlan>) {
   id = seen.value.id
-  seen.check_unchanged(shown(id, access.plan(db, id)))
+  seen.check_unchanged(shown(db, User.of_staff(lead), id, access.plan(db, id)))
+  for round_id in db.placements.all_with_key(it => it.by_plan, id).keys() {
+    db.placements.remove(round_id)
+  }
+
   db.plans.remove(id)
+}
+
+// Puts a task at the end of a plan. `leaving` is the plan that the lead was shown it would leave.
+export mutation add_task(_: Staff, edit db: State, id: Text, round_id: Text, leaving: Text?) {
+  _ = (access.plan(db, id), access.round(db, round_id))
+  if db.placements.get(round_id)?.plan_id is some(current) {
+    if current == id { fail calls.invalid("That task is already in this plan.") }
+    if current != leaving {
+      name = access.plan(db, current).name
+      fail calls.invalid(
+        "That task is now in “{name}”, so it wasn't moved. Add it again if you want it here."
+      )
+    }
+  }
+
+  db.placements.put(round_id, Placement { plan_id: id, position: end_of(db, id) })
+}
+
+export mutation remove_task(_: Staff, edit db: State, id: Text, round_id: Text) {
+  if position_in(db, id, round_id) is none {
+    fail calls.invalid("That task is no longer in this plan.")
+  }
+
+  db.placements.remove(round_id)
+}
+
+// It's none unless the task is in that plan.
+fn position_in(db: State, plan_id: Str, round_id: Str) -> Int? {
+  placement = try db.placements.get(round_id)
+  if placement.plan_id == plan_id { placement.position } else { none }
+}
+
+// A position below all of a plan's tasks.
+fn end_of(db: State, plan_id: Str) -> Int {
+  access.placements(db, plan_id).map(((_, it)) => it.position + 1).max() else 0
 }

@@ -1,9 +1,11 @@
+import tasks
 import test_tabs { css }
-import server/scenarios { anonymous, becomes_true, kill, start }
+import server/scenarios { TestClient, anonymous, becomes_true, kill, start }
 import ./account { joined, signed_in }
-import ./helpers { create_plan }
+import ./helpers { Sprint, create_plan, delete_round, estimated_round, lead_with_shelf, sprint_12 }
 import ./main { play }
 import ./people { invited }
+import ./rounds
 
 test "a plan that a lead starts appears for the team, until it's deleted"
     with scenarios, test_tabs {
@@ -102,18 +104,117 @@ test "a lead can't save over or delete a plan that has changed since they saw it
 
 test "an engineer or a visitor is refused every change to a plan" with scenarios {
   play(() => {
-    admin = signed_in("admin")
-    id = create_plan(admin, "Sprint 12", 20)
-    (plan, mine) = (admin.send(Server.plans.one(id)), Details { name: "Mine", available: 5 })
+    lee = lead_with_shelf()
+    (Sprint { id, a, .. }, e) = (sprint_12(lee), estimated_round(lee, "E", "2–3"))
+    (plan, mine) = (lee.send(Server.plans.one(id)), Details { name: "Mine", available: 5 })
     for (person, status) in [(joined("ann"), 403), (anonymous(), 401)] {
       replies = [
         person.post_call(Server.plans.create(mine)),
         person.post_call(Server.plans.update(id, Edit.of(plan.details, mine))),
         person.post_call(Server.plans.delete(Seen.of(plan))),
+        person.post_call(Server.plans.add_task(id, e, none)),
+        person.post_call(Server.plans.remove_task(id, a)),
       ]
       for reply in replies { expect reply.status() == status }
     }
 
-    expect admin.send(Server.plans.list()) == [plan]
+    expect lee.send(Server.plans.list()) == [plan]
+  })
+}
+
+// ## Tasks
+
+// Each plan's tasks and total, newest first.
+fn contents(person: TestClient) -> List<Text> {
+  person.send(Server.plans.list()).map(plan => {
+    "{plan.tasks.map(task => task.title).join("")}: {plan.total.words()} ({plan.verdict.label})"
+  })
+}
+
+test "a task leaves its plan when it's added to another, removed or deleted" with scenarios {
+  play(() => {
+    lee = lead_with_shelf()
+    (Sprint { id, a, b, c, .. }, next) = (sprint_12(lee), create_plan(lee, "Sprint 13", 5))
+    lee.send(Server.plans.add_task(next, b, id))
+    expect contents(lee) == ["B: 5–8 days (Might fit)", "ACD: 16–26 days (Might fit)"]
+    delete_round(lee, c)
+    expect contents(lee) == ["B: 5–8 days (Might fit)", "AD: 8–13 days (Fits)"]
+
+    revealed = lee.send(Server.results.of_round(b))
+    lee.send(Server.plans.delete(Seen.of(lee.send(Server.plans.one(next)))))
+    expect lee.send(Server.results.of_round(b)) == revealed
+    lee.send(Server.plans.remove_task(id, a))
+    for task in [b, a] { lee.send(Server.plans.add_task(id, task, none)) }
+    expect contents(lee) == ["DBA: 13–21 days (Might fit)"]
+  })
+}
+
+test "a lead whose screen is out of date can't take a task from a plan unawares" with scenarios {
+  play(() => {
+    lee = lead_with_shelf()
+    Sprint { id, b, .. } = sprint_12(lee)
+    (next, later) = (create_plan(lee, "Sprint 13", 20), create_plan(lee, "Sprint 14", 20))
+    seen = Seen.of(lee.send(Server.plans.one(next)))
+    signed_in("admin").send(Server.plans.add_task(next, b, id))
+    before = contents(lee)
+
+    leaving: Text? = each(none, some(id))
+    expect lee.send(Server.plans.add_task(later, b, leaving)) fails e
+      and e.message.contains("now in “Sprint 13”")
+    expect lee.send(Server.plans.add_task(next, b, leaving)) fails e
+      and e.message.contains("already in this plan")
+    expect lee.send(Server.plans.remove_task(id, b)) fails e
+      and e.message.contains("no longer in this plan")
+    expect lee.send(Server.plans.delete(seen)) fails e and e.code == "changed_elsewhere"
+    expect contents(lee) == before
+  })
+}
+
+test "a task that two leads add at once ends up in one plan, once" with scenarios {
+  play(() => {
+    leads = [lead_with_shelf(), signed_in("admin")]
+    b = estimated_round(leads[0], "B", "5–8")
+    ids = ["Sprint 12", "Sprint 13"].map(name => create_plan(leads[0], name, 20))
+    targets = if each(true, false) { ids } else { [ids[0], ids[0]] }
+    simulate(only: [], () => {
+      replies =
+        tasks.map_index(2, i => leads[i].post_call(Server.plans.add_task(targets[i], b, none)))
+      winner = if replies[0].status() == 200 { 0 } else { 1 }
+      expect replies[winner].status() == 200
+      expect replies[1 - winner].contains(
+        if targets == ids { "That task is now in" } else { "already in this plan" }
+      )
+      for plan in leads[0].send(Server.plans.list()) {
+        expect plan.tasks.size == Int(plan.id == targets[winner])
+      }
+    })
+  })
+}
+
+test "adding a task as its round or its plan is deleted leaves nothing dangling" with scenarios {
+  play(() => {
+    (lee, admin) = (lead_with_shelf(), signed_in("admin"))
+    (id, b) = (create_plan(lee, "Sprint 12", 20), estimated_round(lee, "B", "5–8"))
+    (round, plan) = (lee.send(Server.rounds.one(b)), lee.send(Server.plans.one(id)))
+    deletes_round = each(true, false)
+    simulate(only: [], () => {
+      replies = tasks.map_index(2, i => if i == 0 {
+        lee.post_call(Server.plans.add_task(id, b, none))
+      } else if deletes_round {
+        admin.post_call(Server.rounds.delete(Seen.of(round)))
+      } else {
+        admin.post_call(Server.plans.delete(Seen.of(plan)))
+      })
+
+      was_added = replies[0].status() == 200
+      expect was_added or replies[0].contains("It may have been deleted.")
+      if deletes_round {
+        expect replies[1].status() == 200 and contents(lee) == [": 0 days (Fits)"]
+      } else if was_added {
+        expect replies[1].contains("changed_elsewhere") and contents(lee) == ["B: 5–8 days (Fits)"]
+      } else {
+        expect replies[1].status() == 200 and contents(lee).is_empty()
+      }
+    })
   })
 }

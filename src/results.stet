@@ -72,9 +72,15 @@ fn summaries(db: State, user: User, limit: Size) -> List<ClosedRound> {
   access.closed_rounds(db, user, limit).map(((id, round)) => {
     :closed(closed_at) = round.stage else panic("the index only has closed rounds")
     ranges = revealed(db, user, id).map(person => person.range)
-    (found, planning_range) = (Agreement(ranges), planning.range_of(ranges))
-    ClosedRound { id, title: round.title, closed_at, found, planning_range, took: round.took }
+    ClosedRound { id, title: round.title, closed_at, found: Agreement(ranges), planning_range: planning.range_of(ranges), took: round.took }
   })
+}
+
+// Only ask this of a closed round. In an open one, it would be made of the user's own range.
+pub fn planning_range(db: State, user: User, round_id: Str) -> Range? {
+  proved require db.rounds.row(round_id)?.stage is some(:closed(_))
+
+  planning.range_of(revealed(db, user, round_id).map(person => person.range))
 }
 
 fn revealed(db: State, user: User, round_id: Str) -> List<Revealed> {

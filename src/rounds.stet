@@ -152,6 +152,12 @@ export mutation delete(_: Staff, edit db: State, seen: Seen<PostedRound>) {
     }
   }
 
+  // It leaves its plan, and no other task does.
+  claim if succeeds {
+    db.placements.row(seen.value.id) is none
+      and db.placements.differs_only_at(old db.placements, seen.value.id)
+  }
+
   id = seen.value.id
   seen.check_unchanged(shown(db, id, access.round(db, id)))
   keys = db.entries.keys_in(:under(id))
@@ -167,5 +173,6 @@ export mutation delete(_: Staff, edit db: State, seen: Seen<PostedRound>) {
     db.entries.remove(key)
   }
 
+  db.placements.remove(id)
   db.rounds.remove(id)
 }

@@ -78,6 +78,15 @@ pub EntryV1 is store.Row
 
 pub data Plan { name: PlanName, available: Days }
 
+// Where a round is in a plan. The lowest position comes first, and there may be gaps.
+pub data Placement { plan_id: Text, position: Int }
+
+pub data PlacementIndexes { by_plan: store.Index<Text> }
+
+pub PlacementIndexes is store.Indexes<Text, Placement> {
+  fn add_keys(edit self, _round_id: Text, placement: Placement) { @by_plan.add(placement.plan_id) }
+}
+
 pub type State {
   // By user id. Show these to others, and not email addresses.
   pub names: store.Table<Text, UserName, store.InMemory, NameIndexes> = store.Table(),
@@ -85,6 +94,9 @@ pub type State {
   pub rounds: store.Table<Text, Round, store.InMemory, RoundIndexes> = store.Table(),  // by id
   pub entries: store.Table<(Text, Text), Entry> = store.Table(),  // by round and person
   pub plans: store.Table<Text, Plan> = store.Table(),  // by id, so the oldest is first
+
+  // By round, so no task can be in two plans, or twice in one.
+  pub placements: store.Table<Text, Placement, store.InMemory, PlacementIndexes> = store.Table(),
 }
 
 pub State is store.Tables
@@ -110,7 +122,7 @@ pub State is saved_state.Stored {
   // nothing is saved. state.tests breaks each one on purpose.
   fn rules(before: State, after: State, edit tx: saved_state.Tx) {
     // A new table won't compile until it's listed here. Give it a rule, or write `name: _`.
-    State { names, shelf, rounds, entries, plans } = after
+    State { names, shelf, rounds, entries, plans, placements } = after
     is_lead = tx.role >= Role.lead.rank()
 
     only_own_name = names.all_changes(before.names, (member_id, _, _) => member_id == tx.user_id)
@@ -134,6 +146,7 @@ pub State is saved_state.Stored {
     proved require kept_rounds
 
     are_same_plans = plans.all_changes(before.plans, (_, _, _) => false)
+      and placements.all_changes(before.placements, (_, _, _) => false)
     kept_plans = tx.keeps_rule("only a lead changes a plan", is_lead or are_same_plans)
     proved require kept_plans
 
@@ -176,7 +189,7 @@ pub State is saved_state.Stored {
 
   // These are true of all the rows, and are tested after every change.
   fn invariants(before: State, after: State, edit checks: saved_state.Checks) {
-    State { shelf, rounds, entries, .. } = after
+    State { shelf, rounds, entries, plans, placements, .. } = after
 
     // This one is only checked, since a proof doesn't know that a new id is in neither table.
     days_match = shelf.all_changes(before.shelf, (id, _, _) => after.has_same_days(id))
@@ -189,6 +202,24 @@ pub State is saved_state.Stored {
     )
     kept_none_left = checks.keeps_rule("a deleted round leaves no answers behind", none_left)
     proved require kept_none_left
+
+    rounds_exist = rounds.all_changes(
+      before.rounds,
+      (id, _, round) => round is not none or not placements.has(id),
+    )
+      and placements.all_changes(
+        before.placements,
+        (id, was, _) => was is not none or rounds.has(id),
+      )
+    kept_rounds_exist = checks.keeps_rule("no deleted round is in a plan", rounds_exist)
+    proved require kept_rounds_exist
+
+    plans_exist = plans.all_changes(
+      before.plans,
+      (id, _, plan) => plan is not none or placements.count_by(it => it.by_plan, id) == 0,
+    ) and placements.all_new_values(before.placements, it => it.plan_id, id => plans.has(id))
+    kept_plans_exist = checks.keeps_rule("no task is in a deleted plan", plans_exist)
+    proved require kept_plans_exist
   }
 }
 

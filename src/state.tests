@@ -16,8 +16,10 @@ fn entry_of(person_id: Str, verdict: comparing.Verdict) -> Entry {
   }
 }
 
+fn last_in(plan_id: Str) -> Placement { Placement { plan_id, position: 9 } }
+
 // There's one task on the shelf, an open round and a closed one. Ann has answered in both.
-// Two people share a name, as they can in older data. There's one plan.
+// Two people share a name, as they can in older data. A third round is in the one plan.
 fn sample_state() -> State {
   var sample = State {}
   sample.names.insert("lee", "Lee")
@@ -27,6 +29,8 @@ fn sample_state() -> State {
   sample.rounds.insert("closed", round_at(:closed(Moment.epoch())))
   for id in ["open", "closed"] { sample.entries.insert((id, "ann"), entry_of("ann", :bigger)) }
   sample.plans.insert("sprint", Plan { name: "Sprint 12", available: 20 })
+  sample.rounds.insert("planned", round_at(:open([login])))
+  sample.placements.insert("planned", last_in("sprint"))
   sample
 }
 
@@ -91,7 +95,36 @@ test "only a lead changes a plan" {
   (id, plan) = (each("sprint", "new"), Plan { name: "Sprint 13", available: 20 })
   expect is_allowed("lee", lead, current => current.plans.put(id, plan))
   expect not is_allowed("ann", current => current.plans.put(id, plan))
-  expect not is_allowed("ann", current => current.plans.remove("sprint"))
+  expect not is_allowed("ann", current => {
+    current.placements.remove("planned")
+    current.plans.remove("sprint")
+  })
+}
+
+test "only a lead changes a plan's tasks" {
+  (id, first) = (each("planned", "open"), Placement { plan_id: "sprint", position: 0 })
+  expect is_allowed("lee", lead, current => current.placements.put(id, first))
+  expect not is_allowed("ann", current => current.placements.put(id, first))
+  expect not is_allowed("ann", current => current.placements.remove("planned"))
+}
+
+test "no deleted round is in a plan" {
+  expect not is_allowed("lee", lead, current => current.rounds.remove("planned"))
+  expect not is_allowed("lee", lead, current => current.placements.put("gone", last_in("sprint")))
+  expect is_allowed("lee", lead, current => {
+    current.placements.remove("planned")
+    current.rounds.remove("planned")
+  })
+}
+
+test "no task is in a deleted plan" {
+  id = each("planned", "open")
+  expect not is_allowed("lee", lead, current => current.plans.remove("sprint"))
+  expect not is_allowed("lee", lead, current => current.placements.put(id, last_in("gone")))
+  expect is_allowed("lee", lead, current => {
+    current.placements.remove("planned")
+    current.plans.remove("sprint")
+  })
 }
 
 test "a round keeps its shelf until it closes, and never reopens" {
