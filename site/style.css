@@ -39,6 +39,10 @@ fieldset[name=code] { display: contents }
   font-weight: normal;
 }
 
+/* A plan or one of its tasks, beside its total. On a phone, the total goes underneath. */
+.plan-row { display: grid; flex: 1; align-items: center; gap: 0.375rem 2rem; min-width: 0 }
+@media (width >= 40rem) { .plan-row { grid-template-columns: 1fr 1fr } }
+
 .eyebrow {
   color: var(--muted-foreground);
   font-size: 0.75rem;

@@ -1,11 +1,16 @@
 import tasks
-import test_tabs { css }
+import test_tabs { BrowserTab, css }
 import server/scenarios { TestClient, anonymous, becomes_true, kill, start }
 import ./account { joined, signed_in }
-import ./helpers { Sprint, create_plan, delete_round, estimated_round, lead_with_shelf, sprint_12 }
+import ./estimates
+import ./helpers {
+  Sprint, close_round, create_plan, delete_round, estimated_round, give_answers, lead_with_shelf,
+  post_round, sprint_12, verdicts_for,
+}
 import ./main { play }
 import ./people { invited }
 import ./rounds
+import ./shelf { Task }
 
 test "a plan that a lead starts appears for the team, until it's deleted"
     with scenarios, test_tabs {
@@ -216,5 +221,121 @@ test "adding a task as its round or its plan is deleted leaves nothing dangling"
         expect replies[1].status() == 200 and contents(lee).is_empty()
       }
     })
+  })
+}
+
+// ## Totals on the screen
+
+// The running total and the verdict of each row.
+fn rows(tab: BrowserTab) -> List<Text> {
+  tab.texts(css(".tally > *")).chunks(2).map(pair => "{pair[0]} ({pair[1]})")
+}
+
+fn total(tab: BrowserTab) -> Text {
+  parts = tab.texts(css(".plan-total .row > *"))
+  "{parts[0]} ({parts[1]})"
+}
+
+fn efforts(tab: BrowserTab) -> List<Text> { tab.texts(css(".plan-row .titled small")) }
+
+test "each row has what its task counts for and the total down to it, and the plan has the last"
+    with scenarios, test_tabs {
+  play(() => {
+    (sprint, tab) = (sprint_12(lead_with_shelf()), joined("ann").open_tab("/plans"))
+    expect rows(tab) == ["21–34 days (Doesn't fit)"]
+      and tab.is_visible("20 days available · 4 tasks")
+    tab.click("Sprint 12")
+    expect efforts(tab) == ["3–5 days", "5–8 days", "8–13 days", "5–8 days"]
+    expect rows(tab) == [
+      "3–5 days (Fits)",
+      "8–13 days (Fits)",
+      "16–26 days (Might fit)",
+      "21–34 days (Doesn't fit)",
+    ]
+    expect total(tab) == "21–34 days (Doesn't fit)"
+    tab.click("C")
+    expect tab.address() == "/rounds/{sprint.c}"
+  })
+}
+
+test "a task counts for its recorded days, even once it's off the shelf" with scenarios, test_tabs {
+  play(() => {
+    lee = lead_with_shelf()
+    Sprint { id, a, .. } = sprint_12(lee)
+    tab = joined("bo").open_tab("/plans/{id}")
+    _ = lee.send(Server.shelf.record_days(a, Edit.of(none, 2.5)))
+    expect becomes_true(15s, () => total(tab) == "20.5–31.5 days (Doesn't fit)")
+    expect efforts(tab)[0] == "Took 2.5 days" and rows(tab)[0] == "2.5 days (Fits)"
+
+    corrected = Task { title: "A", days: 2 }
+    _ = lee.send(Server.shelf.update(a, Edit.of(Task { title: "A", days: 2.5 }, corrected)))
+    expect becomes_true(15s, () => total(tab) == "20–31 days (Might fit)")
+    lee.send(Server.shelf.remove(Seen.of(shelf.Shelved { id: a, task: corrected })))
+    tab.reload()
+    expect total(tab) == "20–31 days (Might fit)"
+
+    _ = lee.send(Server.shelf.record_days(a, Edit.of(2, none)))
+    expect becomes_true(15s, () => total(tab) == "21–34 days (Doesn't fit)")
+  })
+}
+
+test "an open round isn't estimated, even for someone who is done, until it closes"
+    with scenarios, test_tabs {
+  play(() => {
+    (lee, ann) = (lead_with_shelf(), joined("ann"))
+    (a, e) = (estimated_round(lee, "A", "3–5"), post_round(lee, "E"))
+    give_answers(ann, e, verdicts_for("13–21"))
+    _ = ann.send(Server.estimates.hand_in(e, Edit.of("", "")))
+    id = create_plan(lee, "Sprint 13", 20)
+    tabs = [copy lee, ann, joined("bo")].map(person => person.open_tab("/plans/{id}"))
+    expect total(tabs[0]) == "0 days (Fits)" and tabs[0].is_visible("No tasks yet")
+
+    lee.send(Server.plans.add_task(id, e, none))
+    expect becomes_true(15s, () => total(tabs[0]) == "Unknown (Might fit)")
+    lee.send(Server.plans.add_task(id, a, none))
+    for tab in tabs {
+      expect becomes_true(15s, () => total(tab) == "At least 3 days (Might fit)")
+      expect efforts(tab) == ["Not estimated", "3–5 days"]
+        and tab.is_visible("2 tasks, 1 not estimated")
+    }
+
+    close_round(lee, e)
+    expect becomes_true(15s, () => total(tabs[2]) == "16–26 days (Might fit)")
+    expect tabs[2].is_visible("2 tasks")
+  })
+}
+
+test "a round with no ranges isn't estimated, but one that's open at both ends is"
+    with scenarios, test_tabs {
+  play(() => {
+    lee = lead_with_shelf()
+    (id, wide) = (create_plan(lee, "Sprint 13", 20), post_round(lee, "Wide"))
+    give_answers(lee, wide, verdicts_for("under 1"))
+    give_answers(joined("ann"), wide, verdicts_for("over 21"))
+    close_round(lee, wide)
+    (skipped, long) =
+      (estimated_round(lee, "Skipped", "skipped"), estimated_round(lee, "Long", "over 21"))
+    for task in [wide, skipped, long] { lee.send(Server.plans.add_task(id, task, none)) }
+    tab = lee.open_tab("/plans/{id}")
+    expect efforts(tab) == ["Unknown", "Not estimated", "At least 21 days"]
+    expect total(tab) == "At least 21 days (Doesn't fit)"
+      and tab.is_visible("3 tasks, 1 not estimated")
+  })
+}
+
+test "a total can start from 0, or pass 1,000 days" with scenarios, test_tabs {
+  play(() => {
+    lee = lead_with_shelf()
+    (small, large) = (create_plan(lee, "Small", 1), create_plan(lee, "Large", 1_000))
+    lee.send(Server.plans.add_task(small, estimated_round(lee, "Typo", "under 1"), none))
+    lengths: List<Days> = [1_000, 999.99]
+    for days in lengths {
+      task = post_round(lee, "Rewrite")
+      close_round(lee, task)
+      _ = lee.send(Server.shelf.record_days(task, Edit.of(none, days)))
+      lee.send(Server.plans.add_task(large, task, none))
+    }
+
+    expect rows(lee.open_tab("/plans")) == ["1,999.99 days (Doesn't fit)", "Up to 1 day (Fits)"]
   })
 }

@@ -9,6 +9,8 @@ import ../../src/account
 import ../../src/plans { ShownPlan }
 import ./layout { Shell }
 import ./plan_forms { EditPlanDialog }
+import ./plan_tasks { PlanTasks }
+import ./plan_totals { VerdictBadge, task_count }
 
 view PlanScreen(id: Text) at "/plans/{id}" in Shell {
   live plan = await Server.plans.one(id)
@@ -22,6 +24,32 @@ view PlanScreen(id: Text) at "/plans/{id}" in Shell {
     </hgroup>
     if @is_lead { <PlanButtons plan={@plan}/> }
   </header>
+  <div class="card plan-total">
+    <h2 class="eyebrow">"Total"</h2>
+    <div class="row">
+      <p class="big-range">{@plan.total.words()}</p>
+      <VerdictBadge verdict={@plan.verdict}/>
+    </div>
+    <p class="muted">{task_count(@plan)}</p>
+  </div>
+  if @plan.tasks.is_empty() {
+    <div class="empty">
+      <Icon name={icons.list_ordered}/>
+      <h2>"No tasks yet"</h2>
+      <p>
+        if @is_lead {
+          "Add the most important first, and see where the days run out."
+        } else {
+          "When a lead adds a task, it will appear here."
+        }
+      </p>
+    </div>
+  } else {
+    <section>
+      <header><h2>"Tasks"</h2><p class="muted">"Each row has the total down to it."</p></header>
+      <PlanTasks plan={@plan}/>
+    </section>
+  }
 }
 
 view PlanButtons(plan: ShownPlan) {

@@ -5,6 +5,7 @@ import ../../src/account
 import ../../src/plans { ShownPlan }
 import ./layout { Shell }
 import ./plan_forms { NewPlanDialog }
+import ./plan_totals { Tally, task_count }
 
 view PlansScreen() at "/plans" in Shell {
   live all_plans = await Server.plans.list()
@@ -37,7 +38,7 @@ view PlansScreen() at "/plans" in Shell {
     </div>
   } else {
     <ul class="list plans">
-      for plan in @all_plans { <PlanRow plan={plan}/> }
+      for plan in @all_plans { <li><PlanRow plan={plan}/></li> }
     </ul>
   }
 
@@ -45,10 +46,11 @@ view PlansScreen() at "/plans" in Shell {
 }
 
 view PlanRow(plan: ShownPlan) {
-  <li>
+  <div class="plan-row">
     <div class="titled">
       <a href="/plans/{plan.id}">{plan.details.name}</a>
-      <small>"{in_days(plan.details.available)} available"</small>
+      <small>"{in_days(plan.details.available)} available · {task_count(plan)}"</small>
     </div>
-  </li>
+    <Tally total={plan.total} available={plan.details.available}/>
+  </div>
 }
