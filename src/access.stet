@@ -21,6 +21,9 @@ pub fn round(db: State, id: Str) -> Round {
   db.rounds.get(id) else fail calls.not_found("There's no such round. It may have been deleted.")
 }
 
+// Gives the latest to be posted first.
+pub fn round_ids(db: State, _user: User) -> List<Text> { db.rounds.all().keys().reversed() }
+
 // Gives the one that has waited longest first.
 pub fn open_rounds(db: State, _user: User) -> List<(Text, Round)> {
   db.rounds.all_by(it => it.open).to_list()

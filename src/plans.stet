@@ -55,6 +55,26 @@ export query one(user: User, db: State, id: Text) -> ShownPlan {
   shown(db, user, id, access.plan(db, id))
 }
 
+pub data PlanLink { id: Text, name: Text }
+
+fn plan_of(db: State, round_id: Str) -> PlanLink? {
+  id = try db.placements.get(round_id)?.plan_id
+  PlanLink { id, name: db.plans.get(id)?.name else panic("no task is in a deleted plan") }
+}
+
+// A task that could be added to a plan, and the one that it would leave.
+pub data Candidate { task: PlannedTask, leaving: PlanLink? }
+
+// Gives every round that isn't in this plan, the latest to be posted first.
+export query candidates(lead: Staff, db: State, id: Text) -> List<Candidate> {
+  user = User.of_staff(lead)
+  others = access.round_ids(db, user).filter(round_id => position_in(db, id, round_id) is none)
+  others.map(round_id => Candidate {
+    task: planned_task(db, user, round_id),
+    leaving: plan_of(db, round_id),
+  })
+}
+
 // Returns the plan's id.
 export mutation create(_: Staff, edit db: State, edit tx: Tx, details: Details) -> Text {
   id = tx.new_id()

@@ -1,6 +1,6 @@
 import tasks
 import test_tabs { BrowserTab, css }
-import server/scenarios { TestClient, anonymous, becomes_true, kill, start }
+import server/scenarios { TestClient, anonymous, becomes_true, kill, start, wait }
 import ./account { joined, signed_in }
 import ./estimates
 import ./helpers {
@@ -119,6 +119,7 @@ test "an engineer or a visitor is refused every change to a plan" with scenarios
         person.post_call(Server.plans.delete(Seen.of(plan))),
         person.post_call(Server.plans.add_task(id, e, none)),
         person.post_call(Server.plans.remove_task(id, a)),
+        person.post_call(Server.plans.candidates(id)),
       ]
       for reply in replies { expect reply.status() == status }
     }
@@ -337,5 +338,80 @@ test "a total can start from 0, or pass 1,000 days" with scenarios, test_tabs {
     }
 
     expect rows(lee.open_tab("/plans")) == ["1,999.99 days (Doesn't fit)", "Up to 1 day (Fits)"]
+  })
+}
+
+// ## Changing the tasks on the screen
+
+fn titles(tab: BrowserTab) -> List<Text> { tab.texts(css(".plan-row a")) }
+
+fn option(title: Str) -> Text { css("[role=option] strong", text: title) }
+
+test "a lead adds a task at the end and removes one, by keyboard too" with scenarios, test_tabs {
+  play(() => {
+    lee = lead_with_shelf()
+    id = sprint_12(lee).id
+    _ = (estimated_round(lee, "Export", "2–3"), post_round(lee, "Search"))
+    (tab, anns) = (lee.open_tab("/plans/{id}"), joined("ann").open_tab("/plans/{id}"))
+    expect not anns.is_visible("Add a task") and not anns.is_visible("Remove A")
+    tab.click("Add a task")
+    expect tab.texts(css("[role=option] .titled > *"))
+      == ["Search", "Not estimated", "Export", "2–3 days"]
+    tab.type("Find a task", "exp")
+    tab.press("enter")
+    expect tab.is_focused("Add a task")
+    tab.press("enter")
+    tab.click(option("Search"))
+    expect titles(tab) == ["A", "B", "C", "D", "Export", "Search"]
+
+    tab.press_in("Remove B", "enter")
+    expect tab.is_focused(css("section"))
+    wait(2s)
+    tab.double_click("Remove C")
+    expect becomes_true(15s, () => titles(anns) == ["A", "D", "Export", "Search"])
+  })
+}
+
+test "a lead is shown which plan a task will leave, before it's moved" with scenarios, test_tabs {
+  play(() => {
+    lee = lead_with_shelf()
+    (sprint, next) = (sprint_12(lee), create_plan(lee, "Sprint 13", 20))
+    tab = lee.open_tab("/plans/{next}")
+    tab.click("Add a task")
+    expect tab.texts(css("[role=option] small"))[2] == "5–8 days · In Sprint 12"
+    tab.click(option("B"))
+    expect tab.is_visible("It will leave “Sprint 12”.")
+    tab.press("escape")
+    expect titles(tab).is_empty()
+
+    // The admin takes it elsewhere while Lee is being asked.
+    tab.click(option("B"))
+    admin = signed_in("admin")
+    admin.send(Server.plans.add_task(create_plan(admin, "Hotfixes", 5), sprint.b, sprint.id))
+    wait(15s)
+    tab.click("Move it")
+    expect tab.screen().contains("That task is now in “Hotfixes”") and titles(tab).is_empty()
+
+    tab.click(option("B"))
+    expect tab.is_visible("It will leave “Hotfixes”.")
+    tab.click("Move it")
+    expect titles(tab) == ["B"]
+    tab.click("Plans")
+    expect rows(tab) == ["0 days (Fits)", "5–8 days (Fits)", "16–26 days (Might fit)"]
+  })
+}
+
+test "a task that's too far down to be listed can be searched for" with scenarios, test_tabs {
+  play(() => {
+    lee = lead_with_shelf()
+    _ = post_round(lee, "Oldest")
+    for i in 0..100 { _ = post_round(lee, "Task {i}") }
+    tab = lee.open_tab("/plans/{create_plan(lee, "Sprint 12", 20)}")
+    tab.click("Add a task")
+    expect tab.count(css("[role=option]")) == 100
+      and tab.screen().contains("Type a title to find another.")
+    tab.type("Find a task", "old")
+    tab.click(option("Oldest"))
+    expect titles(tab) == ["Oldest"]
   })
 }

@@ -11,6 +11,7 @@ import ./layout { Shell }
 import ./plan_forms { EditPlanDialog }
 import ./plan_tasks { PlanTasks }
 import ./plan_totals { VerdictBadge, task_count }
+import ./task_picker { TaskPicker }
 
 view PlanScreen(id: Text) at "/plans/{id}" in Shell {
   live plan = await Server.plans.one(id)
@@ -32,28 +33,35 @@ view PlanScreen(id: Text) at "/plans/{id}" in Shell {
     </div>
     <p class="muted">{task_count(@plan)}</p>
   </div>
-  if @plan.tasks.is_empty() {
-    <div class="empty">
-      <Icon name={icons.list_ordered}/>
-      <h2>"No tasks yet"</h2>
-      <p>
-        if @is_lead {
-          "Add the most important first, and see where the days run out."
-        } else {
-          "When a lead adds a task, it will appear here."
-        }
-      </p>
-    </div>
-  } else {
-    <section>
+
+  // This takes the focus when the row that had it is removed.
+  <section aria-label="Tasks" tabindex="-1">
+    if @plan.tasks.is_empty() {
+      <NoTasks is_lead={@is_lead}/>
+    } else {
       <header><h2>"Tasks"</h2><p class="muted">"Each row has the total down to it."</p></header>
-      <PlanTasks plan={@plan}/>
-    </section>
-  }
+      <PlanTasks plan={@plan} is_lead={@is_lead}/>
+    }
+  </section>
+}
+
+view NoTasks(is_lead: Bool) {
+  <div class="empty">
+    <Icon name={icons.list_ordered}/>
+    <h2>"No tasks yet"</h2>
+    <p>
+      if is_lead {
+        "Add the most important first, and see where the days run out."
+      } else {
+        "When a lead adds a task, it will appear here."
+      }
+    </p>
+  </div>
 }
 
 view PlanButtons(plan: ShownPlan) {
   live decision = calls.deciding_on(plan)
+  var is_adding = false
   var is_editing = false
 
   action delete() {
@@ -66,11 +74,13 @@ view PlanButtons(plan: ShownPlan) {
     }
   }
 
+  <button class="primary" on.click={@is_adding = true}><Icon name={icons.plus}/>"Add a task"</button>
   <button on.click={@is_editing = true}><Icon name={icons.pencil}/>"Edit"</button>
   <menus.Menu class="ghost icon" aria-label="More">
     view label() { <Icon name={icons.ellipsis}/> }
     <menus.MenuItem on.click={delete()}>"Delete the plan"</menus.MenuItem>
   </menus.Menu>
 
+  if @is_adding { <TaskPicker plan_id={plan.id} on.close={@is_adding = false}/> }
   if @is_editing { <EditPlanDialog plan={plan} on.close={@is_editing = false}/> }
 }
