@@ -90,7 +90,9 @@ pub data Sprint { id: Text, a: Text, b: Text, c: Text, d: Text }
 // It has 20 days available, and holds A, B, C and D, at 3–5, 5–8, 8–13 and 5–8 days.
 pub fn sprint_12(lead: TestClient) -> Sprint {
   id = create_plan(lead, "Sprint 12", 20)
-  tasks = [("A", "3–5"), ("B", "5–8"), ("C", "8–13"), ("D", "5–8")].map(((title, range)) => estimated_round(lead, title, range))
+  tasks = [("A", "3–5"), ("B", "5–8"), ("C", "8–13"), ("D", "5–8")].map(
+    ((title, range)) => estimated_round(lead, title, range)
+  )
   for task in tasks { lead.send(Server.plans.add_task(id, task, none)) }
   Sprint { id, a: tasks[0], b: tasks[1], c: tasks[2], d: tasks[3] }
 }

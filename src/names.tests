@@ -2,7 +2,6 @@ import calls { Edit }
 import tasks
 import test_tabs { css }
 import server/members
-import server/rules
 import server/saved_state
 import server/scenarios { Reply, TestClient, anonymous, checkpoint, start, wait }
 import server/store

@@ -114,12 +114,30 @@ export mutation add_task(_: Staff, edit db: State, id: Text, round_id: Text, lea
   db.placements.put(round_id, Placement { plan_id: id, position: end_of(db, id) })
 }
 
+const has_left = "That task is no longer in this plan."
+
 export mutation remove_task(_: Staff, edit db: State, id: Text, round_id: Text) {
-  if position_in(db, id, round_id) is none {
-    fail calls.invalid("That task is no longer in this plan.")
+  if position_in(db, id, round_id) is none { fail calls.invalid(has_left) }
+  db.placements.remove(round_id)
+}
+
+// Puts a task just above another, or else at the end. That still makes sense if another lead has
+// changed the rest of the plan meanwhile.
+export mutation move_task(_: Staff, edit db: State, id: Text, round_id: Text, above: Text?) {
+  if position_in(db, id, round_id) is none { fail calls.invalid(has_left) }
+  position = match above {
+    none => end_of(db, id)
+    some(next) => position_in(db, id, next)
+      else fail calls.invalid("The task that you put it above is no longer in this plan.")
   }
 
-  db.placements.remove(round_id)
+  for (other, placement) in access.placements(db, id) {
+    if placement.position >= position {
+      db.placements.put(other, Placement { ..placement, position: placement.position + 1 })
+    }
+  }
+
+  db.placements.put(round_id, Placement { plan_id: id, position })
 }
 
 // It's none unless the task is in that plan.

@@ -119,6 +119,7 @@ test "an engineer or a visitor is refused every change to a plan" with scenarios
         person.post_call(Server.plans.delete(Seen.of(plan))),
         person.post_call(Server.plans.add_task(id, e, none)),
         person.post_call(Server.plans.remove_task(id, a)),
+        person.post_call(Server.plans.move_task(id, a, none)),
         person.post_call(Server.plans.candidates(id)),
       ]
       for reply in replies { expect reply.status() == status }
@@ -413,5 +414,96 @@ test "a task that's too far down to be listed can be searched for" with scenario
     tab.type("Find a task", "old")
     tab.click(option("Oldest"))
     expect titles(tab) == ["Oldest"]
+  })
+}
+
+// ## Reordering
+
+const with_d_first: List<Text> = [
+  "5–8 days (Fits)",
+  "8–13 days (Fits)",
+  "13–21 days (Might fit)",
+  "21–34 days (Doesn't fit)",
+]
+
+test "the rows follow a move and the days available, and are the same after a restart"
+    with scenarios, test_tabs {
+  play(() => {
+    lee = lead_with_shelf()
+    id = sprint_12(lee).id
+    (tab, bos) = (lee.open_tab("/plans/{id}"), joined("bo").open_tab("/plans/{id}"))
+    expect not bos.is_visible("Move D")
+    tab.press_in("Move D", "space")
+    for _ in 0..3 { tab.press("up") }
+
+    // Until it's dropped, the rows only look as if they've moved.
+    expect titles(tab) == ["A", "B", "C", "D"]
+      and rows(tab) == with_d_first[1..] + with_d_first[..1]
+    tab.press("space")
+    expect becomes_true(15s, () => rows(bos) == with_d_first)
+
+    tab.click("Edit")
+    tab.type("Days available", "21")
+    tab.click("Save")
+    kill()
+    start([])
+    tab.reload()
+    expect titles(tab) == ["D", "A", "B", "C"] and total(tab) == "21–34 days (Might fit)"
+    expect rows(tab)[2..] == ["13–21 days (Fits)", "21–34 days (Might fit)"]
+  })
+}
+
+test "a task is moved on a phone by tapping its handle and then its new place"
+    with scenarios, test_tabs {
+  play(() => {
+    lee = lead_with_shelf()
+    tab = lee.open_tab("/plans/{sprint_12(lee).id}")
+    tab.resize(390, 900)
+    tab.tap("Move D")
+    tab.tap("Move A")
+    wait(5s)
+    tab.reload()
+    expect rows(tab) == with_d_first
+  })
+}
+
+test "moves show at once and are saved in order, whatever the network does"
+    with scenarios, test_tabs {
+  set_time_limit(5m)
+  play(() => {
+    lee = lead_with_shelf()
+    tab = lee.open_tab("/plans/{sprint_12(lee).id}")
+    tab.set_network(each(:late_request(5s), :lost_request(1), :lost_reply(1), :repeat(5s)))
+    for key in ["space", "down", "down", "down", "space"] { tab.press_in("Move A", key) }
+    for key in ["space", "down", "down", "down", "space"] { tab.press_in("Move B", key) }
+    expect titles(tab) == ["C", "D", "A", "B"] and rows(tab)[1] == "13–21 days (Might fit)"
+    tab.set_network(:ok)
+    wait(45s)
+    tab.reload()
+    expect titles(tab) == ["C", "D", "A", "B"]
+  })
+}
+
+test "a move is refused if either task has left the plan" with scenarios {
+  play(() => {
+    lee = lead_with_shelf()
+    (Sprint { id, a, b, .. }, next) = (sprint_12(lee), create_plan(lee, "Sprint 13", 20))
+    lee.send(Server.plans.add_task(next, b, id))
+    (moved, above) = each((a, b), (b, a))
+    expect lee.send(Server.plans.move_task(id, moved, above)) fails e
+      and e.message.contains("no longer in this plan")
+    expect contents(lee) == ["B: 5–8 days (Fits)", "ACD: 16–26 days (Might fit)"]
+  })
+}
+
+test "two leads who reorder a plan at once both get their way" with scenarios {
+  play(() => {
+    leads = [lead_with_shelf(), signed_in("admin")]
+    Sprint { id, a, b, c, d } = sprint_12(leads[0])
+    moves = [Server.plans.move_task(id, b, a), Server.plans.move_task(id, d, c)]
+    simulate(only: [], () => {
+      expect tasks.map_index(2, i => leads[i].post_call(moves[i]).status()) == [200, 200]
+      expect contents(leads[0]) == ["BADC: 21–34 days (Doesn't fit)"]
+    })
   })
 }

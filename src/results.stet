@@ -72,7 +72,14 @@ fn summaries(db: State, user: User, limit: Size) -> List<ClosedRound> {
   access.closed_rounds(db, user, limit).map(((id, round)) => {
     :closed(closed_at) = round.stage else panic("the index only has closed rounds")
     ranges = revealed(db, user, id).map(person => person.range)
-    ClosedRound { id, title: round.title, closed_at, found: Agreement(ranges), planning_range: planning.range_of(ranges), took: round.took }
+    ClosedRound {
+      id,
+      title: round.title,
+      closed_at,
+      found: Agreement(ranges),
+      planning_range: planning.range_of(ranges),
+      took: round.took,
+    }
   })
 }
 

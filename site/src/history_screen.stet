@@ -32,7 +32,8 @@ view HistoryScreen() at "/history" in Shell {
 
 view TrackRecord(closed: List<ClosedRound>) {
   live landings = closed.filter_map(round => round.found.landing(round.took))
-  live planning_landings = closed.filter_map(round => planning.landing(round.planning_range, round.took))
+  live planning_landings =
+    closed.filter_map(round => planning.landing(round.planning_range, round.took))
 
   <dl class="stats">
     <div><dt>"Rounds closed"</dt><dd>"{closed.size}"</dd></div>

@@ -9,7 +9,7 @@ import ../../src/account
 import ../../src/plans { ShownPlan }
 import ./layout { Shell }
 import ./plan_forms { EditPlanDialog }
-import ./plan_tasks { PlanTasks }
+import ./plan_tasks { EditableTasks, PlanTasks }
 import ./plan_totals { VerdictBadge, task_count }
 import ./task_picker { TaskPicker }
 
@@ -40,7 +40,7 @@ view PlanScreen(id: Text) at "/plans/{id}" in Shell {
       <NoTasks is_lead={@is_lead}/>
     } else {
       <header><h2>"Tasks"</h2><p class="muted">"Each row has the total down to it."</p></header>
-      <PlanTasks plan={@plan} is_lead={@is_lead}/>
+      if @is_lead { <EditableTasks plan={@plan}/> } else { <PlanTasks plan={@plan}/> }
     }
   </section>
 }
@@ -68,19 +68,30 @@ view PlanButtons(plan: ShownPlan) {
     skip if running
 
     detail = "Its rounds and their results stay. This can't be undone."
-    if await dialog.confirm("Delete this plan?", detail: detail, accept: "Delete", is_destructive: true) {
+    if await dialog.confirm(
+      "Delete this plan?",
+      detail: detail,
+      accept: "Delete",
+      is_destructive: true,
+    ) {
       await Server.plans.delete(@decision.seen)
       router.push("/plans")
     }
   }
 
-  <button class="primary" on.click={@is_adding = true}><Icon name={icons.plus}/>"Add a task"</button>
+  <button class="primary" on.click={@is_adding = true}>
+    <Icon name={icons.plus}/>"Add a task"
+  </button>
   <button on.click={@is_editing = true}><Icon name={icons.pencil}/>"Edit"</button>
   <menus.Menu class="ghost icon" aria-label="More">
     view label() { <Icon name={icons.ellipsis}/> }
     <menus.MenuItem on.click={delete()}>"Delete the plan"</menus.MenuItem>
   </menus.Menu>
 
-  if @is_adding { <TaskPicker plan_id={plan.id} on.close={@is_adding = false}/> }
-  if @is_editing { <EditPlanDialog plan={plan} on.close={@is_editing = false}/> }
+  if @is_adding {
+    <TaskPicker plan_id={plan.id} on.close={@is_adding = false}/>
+  }
+  if @is_editing {
+    <EditPlanDialog plan={plan} on.close={@is_editing = false}/>
+  }
 }

@@ -19,7 +19,11 @@ pub view TaskPicker(plan_id: Text, on.close) {
 
     if picked.leaving is some(plan) {
       question: Text = "Move “{picked.task.title}” to this plan?"
-      if not await dialog.confirm(question, detail: "It will leave “{plan.name}”.", accept: "Move it") {
+      if not await dialog.confirm(
+        question,
+        detail: "It will leave “{plan.name}”.",
+        accept: "Move it",
+      ) {
         return
       }
     }
@@ -44,7 +48,9 @@ pub view TaskPicker(plan_id: Text, on.close) {
         view row(candidate) { <CandidateRow candidate={candidate}/> }
       </combobox.Combobox>
       if @matches.size > most_listed {
-        <small class="muted">"These are the latest {most_listed}. Type a title to find another."</small>
+        <small class="muted">
+          "These are the latest {most_listed}. Type a title to find another."
+        </small>
       }
     </div>
     <footer><button type="button" on.click={on.close()}>"Cancel"</button></footer>
