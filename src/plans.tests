@@ -507,3 +507,34 @@ test "two leads who reorder a plan at once both get their way" with scenarios {
     })
   })
 }
+
+// ## The drawing
+
+// How many days along each row's bar this part of it ends, if the line is at 20.
+fn drawn_ends(tab: BrowserTab, part: Str) -> List<F64> {
+  (track, line) = (tab.bounding_boxes(css("li .track"))[0], tab.bounding_boxes(css("li .limit"))[0])
+  day = (line.x + line.width / 2.0 - track.x) / 20.0
+  tab.bounding_boxes(css("li {part}")).map(box => ((box.x + box.width - track.x) / day).round())
+}
+
+test "each total is drawn to scale against the days available" with scenarios, test_tabs {
+  set_time_limit(5m)
+  play(() => {
+    lee = lead_with_shelf()
+    id = sprint_12(lee).id
+    for task in [post_round(lee, "E"), estimated_round(lee, "F", "over 21")] {
+      lee.send(Server.plans.add_task(id, task, none))
+    }
+
+    tab = lee.open_tab("/plans/{id}")
+    tab.resize(each(390, 1_000), 1_200)
+
+    // The bar has room for 40 days.
+    expect drawn_ends(tab, ".least") == [3.0, 8.0, 16.0, 21.0, 21.0, 40.0]
+    expect drawn_ends(tab, ".most")[..5] == [5.0, 13.0, 26.0, 34.0, 40.0]
+    expect tab.count(css("li .most.open")) == 2
+    expect [2, 3, 4].map(
+      row => tab.attribute(css("li:nth-child({row}) .gauge"), "data-verdict") else ""
+    ) == ["fits", "might_fit", "doesnt_fit"]
+  })
+}

@@ -10,7 +10,7 @@ import ../../src/plans { ShownPlan }
 import ./layout { Shell }
 import ./plan_forms { EditPlanDialog }
 import ./plan_tasks { EditableTasks, PlanTasks }
-import ./plan_totals { VerdictBadge, task_count }
+import ./plan_totals { Gauge, VerdictBadge, task_count }
 import ./task_picker { TaskPicker }
 
 view PlanScreen(id: Text) at "/plans/{id}" in Shell {
@@ -32,6 +32,8 @@ view PlanScreen(id: Text) at "/plans/{id}" in Shell {
       <VerdictBadge verdict={@plan.verdict}/>
     </div>
     <p class="muted">{task_count(@plan)}</p>
+    <Gauge total={@plan.total} available={@plan.details.available}/>
+    <small class="limit-label" aria-hidden="true">{in_days(@plan.details.available)}</small>
   </div>
 
   // This takes the focus when the row that had it is removed.
@@ -39,7 +41,10 @@ view PlanScreen(id: Text) at "/plans/{id}" in Shell {
     if @plan.tasks.is_empty() {
       <NoTasks is_lead={@is_lead}/>
     } else {
-      <header><h2>"Tasks"</h2><p class="muted">"Each row has the total down to it."</p></header>
+      <header>
+        <h2>"Tasks"</h2>
+        <p class="muted">"Each row has the total down to it. The line marks the days available."</p>
+      </header>
       if @is_lead { <EditableTasks plan={@plan}/> } else { <PlanTasks plan={@plan}/> }
     }
   </section>
