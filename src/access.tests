@@ -32,6 +32,7 @@ test "each route keeps users apart" with scenarios {
     :shared("/_calls/results/*"),
     :shared("/_calls/plans/list"),
     :shared("/_calls/plans/one"),
+    :shared("/_calls/plans/of_round"),
     :shared("/_calls/team/progress"),
     // Everyone answers in the same rounds, and may be asked the same questions.
     :shared_input("/_calls/estimates/*", "round_id"),
@@ -59,6 +60,7 @@ test "a visitor sees nothing of the team's work, even once a round has closed" w
       visitor.post_call(Server.results.history()),
       visitor.post_call(Server.plans.list()),
       visitor.post_call(Server.plans.one(plan_id)),
+      visitor.post_call(Server.plans.of_round(id)),
     ]
     for reply in replies { expect reply.status() == 401 }
   })
@@ -247,7 +249,7 @@ fn set_up_users(name: Str) -> Customer {
     staff: [copy admin, copy lead],  // They may see every user's data.
     staff_only: [
       "/_calls/people/*",
-      "/_calls/plans/* except /_calls/plans/list /_calls/plans/one",
+      "/_calls/plans/* except /_calls/plans/list /_calls/plans/one /_calls/plans/of_round",
       "/_calls/rounds/* except /_calls/rounds/list_open /_calls/rounds/one",
       "/_calls/shelf/* except /_calls/shelf/list",
     ],
@@ -260,7 +262,8 @@ fn set_up_rounds(lead: TestClient, engineer: TestClient, name: Str) {
   // The test adds tasks of its own. These outnumber them and none can be longer, so one "bigger"
   // always completes an estimate.
   lead.send(Server.shelf.add_all(List.filled(20, Task { title: "Rewrite", days: 1_000 })))
-  change_mind(engineer, post_round(lead, "SSO"))
+  sso = post_round(lead, "SSO")
+  change_mind(engineer, sso)
   audit = post_round(lead, "Audit log")
   give_answers(engineer, audit, [:bigger])
   _ = engineer.send(Server.estimates.hand_in(audit, Edit.of("", "A note from {name}")))
@@ -269,6 +272,9 @@ fn set_up_rounds(lead: TestClient, engineer: TestClient, name: Str) {
   lead.send(Server.rounds.close(Seen.of(lead.send(Server.rounds.one(audit))), []))
   _ = lead.send(Server.shelf.record_days(audit, Edit.of(none, 8)))
   mistake = post_round(lead, "A mistake for {name}")
+  plan = create_plan(lead, "A sprint for {name}", 20)
+  for task in [sso, audit, mistake] { lead.send(Server.plans.add_task(plan, task, none)) }
+  lead.send(Server.plans.move_task(plan, audit, sso))
   lead.send(Server.rounds.delete(Seen.of(lead.send(Server.rounds.one(mistake)))))
 }
 

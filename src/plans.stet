@@ -62,6 +62,12 @@ fn plan_of(db: State, round_id: Str) -> PlanLink? {
   PlanLink { id, name: db.plans.get(id)?.name else panic("no task is in a deleted plan") }
 }
 
+// It's none if the round is in no plan.
+export query of_round(_: User, db: State, round_id: Text) -> PlanLink? {
+  _ = access.round(db, round_id)
+  plan_of(db, round_id)
+}
+
 // A task that could be added to a plan, and the one that it would leave.
 pub data Candidate { task: PlannedTask, leaving: PlanLink? }
 

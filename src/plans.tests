@@ -417,6 +417,33 @@ test "a task that's too far down to be listed can be searched for" with scenario
   })
 }
 
+test "a round's page links to its plan, for as long as it's in one" with scenarios, test_tabs {
+  play(() => {
+    lee = lead_with_shelf()
+    (sprint, next) = (sprint_12(lee), create_plan(lee, "Sprint 13", 20))
+    tab = joined("ann").open_tab("/rounds/{sprint.b}")
+    tab.click("Sprint 12")
+    expect tab.address() == "/plans/{sprint.id}"
+    tab.back()
+
+    lee.send(Server.plans.add_task(next, sprint.b, sprint.id))
+    expect becomes_true(15s, () => tab.texts(css("hgroup a")) == ["Sprint 13"])
+    lee.send(Server.plans.delete(Seen.of(lee.send(Server.plans.one(next)))))
+    expect becomes_true(15s, () => tab.count(css("hgroup a")) == 0)
+    expect tab.texts(css(".planning .figure")) == ["5–8 days"]
+  })
+}
+
+test "planning a round doesn't stop a lead who is about to close it" with scenarios {
+  play(() => {
+    lee = lead_with_shelf()
+    id = post_round(lee, "SSO")
+    seen = Seen.of(lee.send(Server.rounds.one(id)))
+    lee.send(Server.plans.add_task(create_plan(lee, "Sprint 12", 20), id, none))
+    expect lee.send(Server.rounds.close(seen, [])) succeeds
+  })
+}
+
 // ## Reordering
 
 const with_d_first: List<Text> = [

@@ -2,6 +2,7 @@
 import widgets/relative_time { RelativeTime }
 import ../../src/account
 import ../../src/estimates
+import ../../src/plans
 import ../../src/results
 import ../../src/rounds { PostedRound }
 import ./comparisons { Comparisons }
@@ -14,6 +15,7 @@ view RoundScreen(id: Text) at "/rounds/{id}" in Shell {
   live round = await Server.rounds.one(id)
   live estimate = await Server.estimates.mine(id)
   live revealed = await Server.results.of_round(id)
+  live plan = await Server.plans.of_round(id)
   live is_lead = await Server.account.is_lead()
 
   <title>{@round.brief.title}</title>
@@ -23,6 +25,7 @@ view RoundScreen(id: Text) at "/rounds/{id}" in Shell {
       <p>
         "Posted by {@round.posted_by} " <RelativeTime at={@round.posted_at} is_past={true}/>
         if @round.closed_at is some(at) { " · Closed " <RelativeTime at={at} is_past={true}/> }
+        if @plan is some(plan) { " · In " <a href="/plans/{plan.id}">{plan.name}</a> }
       </p>
     </hgroup>
     if @is_lead { <LeadButtons round={@round}/> }
