@@ -1,0 +1,86 @@
+// Runs the server on data that was saved before there were plans or planning ranges.
+import test_tabs { css }
+import server/members
+import server/private_rows { Private }
+import server/saved_state
+import server/scenarios
+import server/store
+import ../share/days { Days }
+import ./account { signed_in }
+import ./comparing { Answer, Reference, Verdict }
+import ./helpers { create_plan }
+import ./main { scene_settings }
+import ./plans
+import ./state { Entry, Estimate, FinishedTask, NameIndexes, Round, RoundIndexes, UserName }
+
+type OldState {
+  names: store.Table<Text, UserName, store.InMemory, NameIndexes> = store.Table(),
+  shelf: store.Table<Text, FinishedTask> = store.Table(),
+  rounds: store.Table<Text, Round, store.InMemory, RoundIndexes> = store.Table(),
+  entries: store.Table<(Text, Text), Entry> = store.Table(),
+}
+
+OldState is store.Tables
+
+OldState is saved_state.Stored {
+  keeps_members = true
+
+  fn rules(_before: OldState, _after: OldState, edit _tx: saved_state.Tx) {}
+}
+
+fn answer_at(end: Days?, verdict: Verdict) -> Answer? {
+  days = try end
+  Answer { task: Reference { id: "{days}", title: "A task", days }, verdict }
+}
+
+fn OldState.add_finished(edit self, id: Str, took: Days, ranges: [(Days?, Days?)]) {
+  at = Moment.epoch() + 1h * @rounds.size()
+  @rounds.insert(id, Round {
+    title: id,
+    details: "",
+    posted_by: "lee",
+    posted_at: at,
+    stage: :closed(at),
+    took,
+  })
+
+  for i, (low, high) in ranges {
+    answers = [answer_at(low, :bigger), answer_at(high, :smaller)].filter_map(it => it)
+    @entries.insert((id, "{i}"), Entry {
+      estimate: Frozen.of(Private("{i}", Estimate { answers })),
+    })
+  }
+}
+
+fn save_old_data() {
+  database = saved_state.Database<OldState>.new()
+  with saved_state.Store = database.open(state.store_options) {
+    members.add_admin_from_env_with("LEE", "ADMIN_PASSWORD", database, (draft, lee) => {
+      draft.state.names.insert(lee.id, "Lee")
+      draft.state.add_finished("Apart", 13, [(2, 3), (3, 5), (5, 8), (8, 13), (13, 21)])
+      draft.state.add_finished("Agreed", 9, [(none, 1), (3, 5), (3, 5), (5, 8), (21, none)])
+      draft.state.add_finished("Wide", 4, [(none, 1), (21, none)])
+    })
+  }
+}
+
+fn main_on_old_data() -> u8 {
+  save_old_data() catch _ { panic("the old data wasn't saved") }
+  main.main()
+}
+
+test "older rounds have planning ranges and can be planned, and there are no plans at first"
+    with scenarios, test_tabs {
+  scenarios.run(main_on_old_data, settings: scene_settings() + ["LEE=lee@example.com"], () => {
+    lee = signed_in("lee")
+    tab = lee.open_tab("/history")
+    expect tab.texts(css("td .planning")) == ["Open at both ends", "3–8 days", "3–13 days"]
+    expect tab.texts(css(".stats dd")) == ["3", "0 of 1", "1", "0", "1 of 2"]
+    tab.click("Plans")
+    expect tab.is_visible("No plans yet")
+
+    id = create_plan(lee, "Sprint 12", 20)
+    lee.send(Server.plans.add_task(id, "Apart", none))
+    expect lee.send(Server.plans.one(id)).total.words() == "13 days"
+  })
+}
