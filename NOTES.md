@@ -43,7 +43,7 @@ Plans:
 - A rename or an invitation is refused if someone else has the name, even if they're invited or disabled. The form says that it's in use and keeps what was typed, and nothing is saved or mailed. A rename or a withdrawn invitation frees a name.
 - Nobody clashes with their own name, so they can change its capitals, or be invited again under it. That includes people who already share a name, who keep it until one of them takes another.
 - A name is saved as it was typed. In comparing names, a tab or a no-break space is a space, and an accented letter is the same whether it's typed as one character or two.
-- A long name wraps, except for someone's own name in the header, which is cut short.
+- A long name wraps, except for someone's own name in the header, which is cut short, or left to its initials on a narrow screen.
 - An admin whom the server's settings add gets the first free name of "Admin", "Admin 2", "Admin 3" and so on.
 - A pasted list is added whole or not at all. Pasting it again adds its tasks again. A line is refused if its last comma could be inside a number, as in "Fix typo, 0,5" or "Python 3,5".
 - Cancel or Escape discards a form that opens over the screen. A click beside it does nothing. A task's edit form shuts if the task leaves the shelf, and stays shut if it comes back.

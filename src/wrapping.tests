@@ -3,14 +3,15 @@ import test_tabs { BrowserTab, css }
 import server/scenarios
 import ./account { joined, signed_in }
 import ./estimates
-import ./helpers { close_round, give_answers }
+import ./helpers { close_round, create_plan, give_answers }
 import ./main { play }
+import ./plans
 import ./rounds { Brief }
 import ./shelf { Task }
 
 fn expect_to_fit(tab: BrowserTab) {
   expect not tab.overflows_horizontally(
-    css("html, dialog, #notices, .card, .titled, h1, h2, li, p")
+    css("html, dialog, #notices, .card, .titled, h1, h2, li, p, [role=listbox]")
   )
 }
 
@@ -25,8 +26,28 @@ test "the longest names, titles and notes fit on every screen, even with no spac
     lee.send(Server.shelf.add(Task { title, days: 5, note }))
     id = lee.send(Server.rounds.post(Brief { title, details: note }))
 
-    tab = lee.open_tab("/shelf")
-    tab.resize(each(390, 1_000), 700)
+    (plan_id, next_plan_id) =
+      (create_plan(lee, "P".repeat(120), 999.99), create_plan(lee, "Next", 1))
+    lee.send(Server.plans.add_task(plan_id, id, none))
+
+    tab = lee.open_tab("/plans/{next_plan_id}")
+    width = each(390, 770, 1_000)
+    tab.resize(width, 700)
+    tab.click("Add a task")
+    expect_to_fit(tab)
+    tab.press("enter")
+    expect tab.is_visible("Move it")
+    expect_to_fit(tab)
+    tab.press("escape")
+    for person in [copy lee, copy bo] {
+      plan_tab = person.open_tab("/plans/{plan_id}")
+      plan_tab.resize(width, 700)
+      expect plan_tab.texts(css("h1")) == ["P".repeat(120)]
+      expect_to_fit(plan_tab)
+      plan_tab.close()
+    }
+
+    tab.visit("/shelf")
     tab.click("Change {title}")
     tab.click("Take off the shelf")
     expect_to_fit(tab)
@@ -53,7 +74,15 @@ test "the longest names, titles and notes fit on every screen, even with no spac
 
 // Ends at the round's own screen.
 fn visit_every_screen(tab: BrowserTab, round_id: Str) {
-  addresses: List<Text> = ["/", "/history", "/shelf", "/people", "/account", "/rounds/{round_id}"]
+  addresses: List<Text> = [
+    "/",
+    "/plans",
+    "/history",
+    "/shelf",
+    "/people",
+    "/account",
+    "/rounds/{round_id}",
+  ]
   for address in addresses {
     tab.visit(address)
     expect_to_fit(tab)

@@ -1,6 +1,11 @@
 .account { display: flex; align-items: center; gap: 0.5rem; color: inherit; text-decoration: none }
 .account > .wide-only { max-width: 14rem; overflow: hidden; text-overflow: ellipsis; white-space: nowrap }
 
+/* On a tablet, the header makes room for a lead's five links. */
+@media (width < 72rem) { .account > .wide-only { max-width: calc(100vw - 58rem) } }
+@media (width < 62rem) { .account > .wide-only { display: none } }
+@media (48rem < width < 56rem) { nav :global(svg) { display: none } }
+
 .entrance {
   display: grid;
   grid-template-columns: repeat(auto-fit, minmax(min(19rem, 100%), 1fr));
