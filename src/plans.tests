@@ -1,6 +1,6 @@
 import tasks
 import test_tabs { BrowserTab, css }
-import server/scenarios { TestClient, anonymous, becomes_true, kill, start, wait }
+import server/scenarios { Reply, TestClient, anonymous, becomes_true, kill, start, wait }
 import ./account { joined, signed_in }
 import ./estimates
 import ./helpers {
@@ -564,4 +564,119 @@ test "each total is drawn to scale against the days available" with scenarios, t
       row => tab.attribute(css("li:nth-child({row}) .gauge"), "data-verdict") else ""
     ) == ["fits", "might_fit", "doesnt_fit"]
   })
+}
+
+// ## A plain model
+
+type Which = Int where 0 <= it <= 1  // of two plans
+type Nth = Int where 0 <= it <= 3    // of four tasks
+
+type Step =
+  | add(Which, Nth)
+  | remove(Which, Nth)
+  | move(Which, Nth, above: Nth?)
+  | replace_round(Nth)
+  | replace_plan(Which)
+  | restart
+
+type Steps = List<Step> where it.size <= 24
+
+const plain_ranges: List<(Int, Int)> = [(3, 5), (5, 8), (8, 13), (5, 8)]
+
+// `lists` has each plan's tasks, in order.
+data PlainPlans { plan_ids: List<Text>, round_ids: List<Text>, lists: List<List<Nth>> }
+
+fn PlainPlans.take_out(edit self, task: Nth) {
+  for edit list in @lists { list.retain(it => it != task) }
+}
+
+fn PlainPlans.take_step(edit self, lee: TestClient, step: Step) {
+  match step {
+    :add(plan, task) => {
+      leaving = @lists.find_where(list => list.has(task)).map(at => copy @plan_ids[at])
+      reply = lee.post_call(Server.plans.add_task(@plan_ids[plan], @round_ids[task], leaving))
+      if is_accepted(reply, not @lists[plan].has(task)) {
+        @take_out(task)
+        @lists[plan].push(task)
+      }
+    }
+    :remove(plan, task) => {
+      reply = lee.post_call(Server.plans.remove_task(@plan_ids[plan], @round_ids[task]))
+      if is_accepted(reply, @lists[plan].has(task)) { @take_out(task) }
+    }
+    :move(plan, task, above) => {
+      above_id = above.map(it => copy @round_ids[it])
+      reply = lee.post_call(Server.plans.move_task(@plan_ids[plan], @round_ids[task], above_id))
+      if is_accepted(reply, @lists[plan].has(task) and @lists[plan].has(above else task))
+          and above != task {
+        @take_out(task)
+        at = @lists[plan].find_where(it => it == above) else @lists[plan].size
+        @lists[plan].insert(at, task)
+      }
+    }
+    :replace_round(task) => {
+      delete_round(lee, @round_ids[task])
+      (low, high) = plain_ranges[task]
+      @round_ids[task] = estimated_round(lee, "Again", "{low}–{high}")
+      @take_out(task)
+    }
+    :replace_plan(plan) => {
+      lee.send(Server.plans.delete(Seen.of(lee.send(Server.plans.one(@plan_ids[plan])))))
+      @plan_ids[plan] = create_plan(lee, "Again", 20)
+      @lists[plan].clear()
+    }
+    :restart => {
+      kill()
+      start([])
+    }
+  }
+}
+
+fn is_accepted(reply: Reply, is_expected: Bool) -> Bool {
+  expect reply.status() == if is_expected { 200 } else { 400 }
+  is_expected
+}
+
+fn PlainPlans.compare(self, lee: TestClient) {
+  for plan, list in @lists {
+    sent = lee.send(Server.plans.one(@plan_ids[plan]))
+    expect sent.tasks.map(task => task.id) == list.map(task => @round_ids[task])
+    (low, high) = (list.sum(task => plain_ranges[task].0), list.sum(task => plain_ranges[task].1))
+    expect sent.total.words() == if list.is_empty() { "0 days" } else { "{low}–{high} days" }
+    expect (sent.verdict is :fits, sent.verdict is :doesnt_fit) == (high <= 20, low > 20)
+  }
+
+  for task, id in @round_ids {
+    holder = @lists.find_where(list => list.any(it => it == task)).map(at => copy @plan_ids[at])
+    expect lee.send(Server.plans.of_round(id))?.id == holder
+  }
+}
+
+fn play_steps(steps: [Step]) {
+  play(() => {
+    lee = lead_with_shelf()
+    Sprint { id, a, b, c, d } = sprint_12(lee)
+    var model = PlainPlans {
+      plan_ids: [id, create_plan(lee, "Sprint 13", 20)],
+      round_ids: [a, b, c, d],
+      lists: [[0, 1, 2, 3], []],
+    }
+
+    for step in steps {
+      model.take_step(lee, step)
+      model.compare(lee)
+    }
+  })
+}
+
+test "the server agrees with a plain model of two plans" (steps: Steps) with scenarios {
+  set_time_limit(5m)
+  play_steps(steps)
+}
+
+// Generated steps seldom make many moves in one plan.
+test "the model agrees through every move of every task" with scenarios {
+  places: List<Nth?> = [0, 1, 2, 3, none]
+  tasks_to_move: List<Nth> = [3, 1, 0, 2]
+  play_steps(tasks_to_move.flat_map(task => places.map(above => Step.move(0, task, above))))
 }

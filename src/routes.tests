@@ -6,11 +6,15 @@ import ../share/agreement { Agreement }
 import ../share/days { Days }
 import ../share/planning
 import ../share/ranges { Range }
+import ../share/totals { Effort }
 import ./access { Progress }
 import ./account { joined }
 import ./comparing { Verdict }
-import ./helpers { close_round, estimate_of, give_answers, lead_with_shelf, post_round }
+import ./helpers {
+  close_round, create_plan, estimate_of, give_answers, lead_with_shelf, post_round,
+}
 import ./main { play }
+import ./plans
 import ./rounds { Brief }
 
 type Who = lee | ann | bo
@@ -128,13 +132,32 @@ fn PlainRound.take_step(edit self, edit shelf_days: List<Days>, clients: [TestCl
     }
     :delete_and_post => {
       lee.send(Server.rounds.delete(Seen.of(lee.send(Server.rounds.one(id)))))
-      self = PlainRound { id: post_round(lee, "SSO"), shelf: shelf_days.sorted() }
+      self = post_and_plan(lee, shelf_days.sorted())
     }
     :restart => {
       kill()
       start([])
     }
   }
+}
+
+// Adds the new round to the only plan.
+fn post_and_plan(lee: TestClient, shelf: List<Days>) -> PlainRound {
+  id = post_round(lee, "SSO")
+  lee.send(Server.plans.add_task(lee.send(Server.plans.list())[0].id, id, none))
+  PlainRound { id, shelf }
+}
+
+// With only three people, no end is set aside.
+fn PlainRound.effort(self) -> Effort {
+  if @took is some(days) { return :took(days) }
+  ranges = Who.all.map(who => @standing(who).1).filter(range => range != Range {})
+  if not @is_closed or ranges.is_empty() { return :not_estimated }
+  (lows, highs) = (ranges.filter_map(it => it.low), ranges.filter_map(it => it.high))
+  :estimated(Range {
+    low: if lows.size == ranges.size { lows.min() } else { none },
+    high: if highs.size == ranges.size { highs.max() } else { none },
+  })
 }
 
 // Expects a refusal that has these words, or success if there are none.
@@ -147,6 +170,9 @@ fn PlainRound.compare(self, client: TestClient, who: Who) {
   // The admin is listed first, and never answers.
   expect client.send(Server.team.progress(@id))[1..].map(it => it.progress)
     == @parts.map(part => part.progress)
+
+  planned = client.send(Server.plans.list())[0].tasks
+  expect planned.size == 2 and planned.first_where(it => it.id == @id)?.effort == @effort()
 
   (mine, people) =
     (client.send(Server.estimates.mine(@id)), client.send(Server.results.of_round(@id)))
@@ -178,8 +204,8 @@ fn play_steps(steps: [(Slot, Step)]) {
   play(() => {
     clients = [lead_with_shelf(), joined("ann"), joined("bo")]
     var shelf_days: List<Days> = [1, 2, 3, 5, 8, 13, 21]
-    var model =
-      Slot.all.map(_ => PlainRound { id: post_round(clients[0], "SSO"), shelf: shelf_days })
+    _ = create_plan(clients[0], "Sprint 12", 20)
+    var model = Slot.all.map(_ => post_and_plan(clients[0], shelf_days))
     for (slot, step) in steps {
       model[Int(slot)].take_step(edit shelf_days, clients, step)
       expect clients[1].send(Server.shelf.list()).map(it => it.task.days) == shelf_days.sorted()
