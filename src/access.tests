@@ -175,7 +175,10 @@ test "no query copies someone else's estimate in an open round" (hidden: Estimat
       is_done,
     })
 
+    db.plans.insert("sprint", Plan { name: "Sprint 12", available: 20 })
+    db.placements.insert("sso", Placement { plan_id: "sprint", position: 0 })
     sim.bytes_allocated(() => {
+      _ = (plans.list(bo, db), plans.one(bo, db, "sprint"), plans.of_round(bo, db, "sso"))
       _ = (rounds.list_open(bo, db), rounds.one(bo, db, "sso"), estimates.mine(bo, db, "sso"))
       _ = (results.of_round(bo, db, "sso"), results.latest(bo, db), results.history(bo, db))
     })
@@ -188,11 +191,14 @@ type Move = say(Verdict) | redo | hand_in(Note)
 
 // Fails if anyone but Ann can tell which of these she did in an open round. She has also answered
 // in a closed one, so that the results and the history have something of hers to show.
+// Both rounds are in a plan.
 fn expect_hidden(first: [Move], second: [Move]) {
   two_worlds.run(play, except: ["POST /_calls/rounds/close"], worlds => {
     (lee, ann, bo, admin) = (lead_with_shelf(), joined("ann"), joined("bo"), signed_in("admin"))
     (id, closed) = (post_round(lee, "SSO"), post_round(lee, "Audit log"))
     give_answers(ann, closed, [:smaller])
+    plan = create_plan(lee, "Sprint 12", 20)
+    for task in [id, closed] { lee.send(Server.plans.add_task(plan, task, none)) }
     _ = worlds.secretly_either(
       owner: ann,
       outsiders: [copy bo, copy lee, copy admin, anonymous()],
