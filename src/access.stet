@@ -22,7 +22,9 @@ pub fn round(db: State, id: Str) -> Round {
 }
 
 // Gives the latest to be posted first.
-pub fn round_ids(db: State, _user: User) -> List<Text> { db.rounds.all().keys().reversed() }
+pub fn rounds(db: State, _user: User) -> List<(Text, Round)> {
+  db.rounds.all().to_list().reversed()
+}
 
 // Gives the one that has waited longest first.
 pub fn open_rounds(db: State, _user: User) -> List<(Text, Round)> {
@@ -44,10 +46,23 @@ pub fn plans(db: State, _user: User) -> List<(Text, Plan)> { db.plans.all().to_l
 
 // A plan's tasks, by their rounds' ids, from the top down.
 pub fn placements(db: State, plan_id: Str) -> List<(Text, Placement)> {
+  claim every id: Text {
+    result.any(it => it.0 == id) == (db.placements.row(id)?.plan_id == plan_id)
+  }
+
+  claim result.all_distinct(it => it.0)
+  claim every (id, placement) in result { db.placements.row(id) == placement }
+  claim every i in 1..result.size { result[i - 1].1.position <= result[i].1.position }
+
   db.placements
     .all_with_key(it => it.by_plan, plan_id)
     .to_list()
     .sorted_by(((_, it)) => it.position)
+}
+
+pub fn planned_rounds(db: State, plan_id: Str) -> List<(Text, Round)> {
+  placements(db, plan_id)
+    .map(((id, _)) => (id, db.rounds.get(id) else panic("no deleted round is in a plan")))
 }
 
 // The tasks to compare with. Whatever changes an answer begins here, so a late one is refused.

@@ -12,6 +12,10 @@ import ./people { invited }
 import ./rounds
 import ./shelf { Task }
 
+fn outline(plan: ShownPlan) -> Seen<Outline> {
+  Seen.of(Outline { id: plan.id, details: plan.details, task_ids: plan.tasks.map(it => it.id) })
+}
+
 test "a plan that a lead starts appears for the team, until it's deleted"
     with scenarios, test_tabs {
   play(() => {
@@ -103,7 +107,7 @@ test "a lead can't save over or delete a plan that has changed since they saw it
 
     renaming = Edit.of(seen.details, Details { ..seen.details, name: "Sprint 13" })
     expect lee.send(Server.plans.update(id, renaming)) fails e and e.code == "changed_elsewhere"
-    expect lee.send(Server.plans.delete(Seen.of(seen))) fails e and e.code == "changed_elsewhere"
+    expect lee.send(Server.plans.delete(outline(seen))) fails e and e.code == "changed_elsewhere"
   })
 }
 
@@ -116,7 +120,7 @@ test "an engineer or a visitor is refused every change to a plan" with scenarios
       replies = [
         person.post_call(Server.plans.create(mine)),
         person.post_call(Server.plans.update(id, Edit.of(plan.details, mine))),
-        person.post_call(Server.plans.delete(Seen.of(plan))),
+        person.post_call(Server.plans.delete(outline(plan))),
         person.post_call(Server.plans.add_task(id, e, none)),
         person.post_call(Server.plans.remove_task(id, a)),
         person.post_call(Server.plans.move_task(id, a, none)),
@@ -148,7 +152,7 @@ test "a task leaves its plan when it's added to another, removed or deleted" wit
     expect contents(lee) == ["B: 5–8 days (Might fit)", "AD: 8–13 days (Fits)"]
 
     revealed = lee.send(Server.results.of_round(b))
-    lee.send(Server.plans.delete(Seen.of(lee.send(Server.plans.one(next)))))
+    lee.send(Server.plans.delete(outline(lee.send(Server.plans.one(next)))))
     expect lee.send(Server.results.of_round(b)) == revealed
     lee.send(Server.plans.remove_task(id, a))
     for task in [b, a] { lee.send(Server.plans.add_task(id, task, none)) }
@@ -161,7 +165,7 @@ test "a lead whose screen is out of date can't take a task from a plan unawares"
     lee = lead_with_shelf()
     Sprint { id, b, .. } = sprint_12(lee)
     (next, later) = (create_plan(lee, "Sprint 13", 20), create_plan(lee, "Sprint 14", 20))
-    seen = Seen.of(lee.send(Server.plans.one(next)))
+    seen = outline(lee.send(Server.plans.one(next)))
     signed_in("admin").send(Server.plans.add_task(next, b, id))
     before = contents(lee)
 
@@ -174,6 +178,18 @@ test "a lead whose screen is out of date can't take a task from a plan unawares"
       and e.message.contains("no longer in this plan")
     expect lee.send(Server.plans.delete(seen)) fails e and e.code == "changed_elsewhere"
     expect contents(lee) == before
+  })
+}
+
+test "a total that changes while a lead decides doesn't stop them deleting the plan"
+    with scenarios {
+  play(() => {
+    lee = lead_with_shelf()
+    Sprint { id, a, .. } = sprint_12(lee)
+    seen = outline(lee.send(Server.plans.one(id)))
+    _ = lee.send(Server.shelf.record_days(a, Edit.of(none, 4)))
+    lee.send(Server.plans.delete(seen))
+    expect contents(lee).is_empty()
   })
 }
 
@@ -210,7 +226,7 @@ test "adding a task as its round or its plan is deleted leaves nothing dangling"
       } else if deletes_round {
         admin.post_call(Server.rounds.delete(Seen.of(round)))
       } else {
-        admin.post_call(Server.plans.delete(Seen.of(plan)))
+        admin.post_call(Server.plans.delete(outline(plan)))
       })
 
       was_added = replies[0].status() == 200
@@ -428,7 +444,7 @@ test "a round's page links to its plan, for as long as it's in one" with scenari
 
     lee.send(Server.plans.add_task(next, sprint.b, sprint.id))
     expect becomes_true(15s, () => tab.texts(css("hgroup a")) == ["Sprint 13"])
-    lee.send(Server.plans.delete(Seen.of(lee.send(Server.plans.one(next)))))
+    lee.send(Server.plans.delete(outline(lee.send(Server.plans.one(next)))))
     expect becomes_true(15s, () => tab.count(css("hgroup a")) == 0)
     expect tab.texts(css(".planning .figure")) == ["5–8 days"]
   })
@@ -621,7 +637,7 @@ fn PlainPlans.take_step(edit self, lee: TestClient, step: Step) {
       @take_out(task)
     }
     :replace_plan(plan) => {
-      lee.send(Server.plans.delete(Seen.of(lee.send(Server.plans.one(@plan_ids[plan])))))
+      lee.send(Server.plans.delete(outline(lee.send(Server.plans.one(@plan_ids[plan])))))
       @plan_ids[plan] = create_plan(lee, "Again", 20)
       @lists[plan].clear()
     }

@@ -10,6 +10,7 @@ import ../share/days { Days }
 import ./access
 import ./comparing { Verdict }
 import ./estimates { Question }
+import ./plans { Outline }
 import ./results
 import ./rounds { Brief, PostedRound }
 import ./shelf
@@ -86,6 +87,40 @@ pub fn history(db: State, user: User, swap: Swap) -> Proved fails nothing {
   proof same_estimates(db, user, swap)
   proof results.same_results(db, other, user)
   reads_alike(db, other, it => results.history(user, it))
+}
+
+pub fn list_plans(db: State, user: User, swap: Swap) -> Proved fails nothing {
+  claim result
+
+  other = swapped(db, user.id, swap)
+  proof same_estimates(db, user, swap)
+  proof plans.same_plans(db, other, user)
+  reads_alike(db, other, it => plans.list(user, it))
+}
+
+pub fn one_plan(db: State, user: User, swap: Swap, id: Text) -> Proved fails nothing {
+  claim result
+
+  other = swapped(db, user.id, swap)
+  proof same_estimates(db, user, swap)
+  proof plans.same_plans(db, other, user)
+  reads_alike(db, other, it => plans.one(user, it, id))
+}
+
+pub fn plan_of_round(db: State, user: User, swap: Swap, id: Text) -> Proved fails nothing {
+  claim result
+
+  reads_alike(db, swapped(db, user.id, swap), it => plans.of_round(user, it, id))
+}
+
+pub fn candidates(db: State, lead: Staff, swap: Swap, id: Text) -> Proved fails nothing {
+  claim result
+
+  user = User.of_staff(lead)
+  other = swapped(db, user.id, swap)
+  proof same_estimates(db, user, swap)
+  proof plans.same_plans(db, other, user)
+  reads_alike(db, other, it => plans.candidates(lead, it, id))
 }
 
 // ## Mutations
@@ -193,6 +228,66 @@ pub fn record_days(
   writes_alike(db, tx, lead.id, swap, (edit it, _) => shelf.record_days(lead, edit it, id, change))
 }
 
+pub fn delete_plan(db: State, tx: Tx, lead: Staff, swap: Swap, seen: Seen<Outline>) -> Proved
+    fails nothing {
+  claim result
+
+  writes_alike(db, tx, lead.id, swap, (edit it, _) => plans.delete(lead, edit it, seen))
+}
+
+pub fn add_task(
+  db: State,
+  tx: Tx,
+  lead: Staff,
+  swap: Swap,
+  id: Text,
+  round_id: Text,
+  leaving: Text?,
+) -> Proved fails nothing {
+  claim result
+
+  writes_alike(
+    db,
+    tx,
+    lead.id,
+    swap,
+    (edit it, _) => plans.add_task(lead, edit it, id, round_id, leaving),
+  )
+}
+
+pub fn remove_task(db: State, tx: Tx, lead: Staff, swap: Swap, id: Text, round_id: Text) -> Proved
+    fails nothing {
+  claim result
+
+  writes_alike(
+    db,
+    tx,
+    lead.id,
+    swap,
+    (edit it, _) => plans.remove_task(lead, edit it, id, round_id),
+  )
+}
+
+pub fn move_task(
+  db: State,
+  tx: Tx,
+  lead: Staff,
+  swap: Swap,
+  id: Text,
+  round_id: Text,
+  above: Text?,
+) -> Proved fails nothing {
+  claim result
+
+  writes_alike(
+    db,
+    tx,
+    lead.id,
+    swap,
+    (edit it, _) => plans.move_task(lead, edit it, id, round_id, above),
+  )
+}
+
 // ## Running a call twice
 
 // The same data with the swap made, if all that it changes should be hidden from the viewer. This
@@ -247,6 +342,8 @@ fn writes_alike<T, E>(
       and identical(real.names, other.names)
       and identical(real.shelf, other.shelf)
       and identical(real.rounds, other.rounds)
+      and identical(real.plans, other.plans)
+      and identical(real.placements, other.placements)
       and every key: (Text, Text) {
         key == (swap.round_id, swap.person_id)
           or identical(real.entries.row(key), other.entries.row(key))

@@ -83,10 +83,9 @@ fn summaries(db: State, user: User, limit: Size) -> List<ClosedRound> {
   })
 }
 
-// Only ask this of a closed round. In an open one, it would be made of the user's own range.
+// It's none while the round is open, when it would be made of the user's own range.
 pub fn planning_range(db: State, user: User, round_id: Str) -> Range? {
-  proved require db.rounds.row(round_id)?.stage is some(:closed(_))
-
+  if db.rounds.get(round_id)?.stage is not some(:closed(_)) { return none }
   planning.range_of(revealed(db, user, round_id).map(person => person.range))
 }
 

@@ -87,6 +87,9 @@ pub PlacementIndexes is store.Indexes<Text, Placement> {
   fn add_keys(edit self, _round_id: Text, placement: Placement) { @by_plan.add(placement.plan_id) }
 }
 
+// By round, so no task can be in two plans, or twice in one.
+pub type Placements = store.Table<Text, Placement, store.InMemory, PlacementIndexes>
+
 pub type State {
   // By user id. Show these to others, and not email addresses.
   pub names: store.Table<Text, UserName, store.InMemory, NameIndexes> = store.Table(),
@@ -94,9 +97,7 @@ pub type State {
   pub rounds: store.Table<Text, Round, store.InMemory, RoundIndexes> = store.Table(),  // by id
   pub entries: store.Table<(Text, Text), Entry> = store.Table(),  // by round and person
   pub plans: store.Table<Text, Plan> = store.Table(),  // by id, so the oldest is first
-
-  // By round, so no task can be in two plans, or twice in one.
-  pub placements: store.Table<Text, Placement, store.InMemory, PlacementIndexes> = store.Table(),
+  pub placements: Placements = store.Table(),
 }
 
 pub State is store.Tables

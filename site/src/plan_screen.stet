@@ -6,7 +6,7 @@ import widgets/dialog
 import widgets/menus
 import ../../share/totals { in_days }
 import ../../src/account
-import ../../src/plans { ShownPlan }
+import ../../src/plans { Outline, ShownPlan }
 import ./layout { Shell }
 import ./plan_forms { EditPlanDialog }
 import ./plan_tasks { EditableTasks, PlanTasks }
@@ -65,7 +65,13 @@ view NoTasks(is_lead: Bool) {
 }
 
 view PlanButtons(plan: ShownPlan) {
-  live decision = calls.deciding_on(plan)
+  live outline = Outline {
+    id: plan.id,
+    details: plan.details,
+    task_ids: plan.tasks.map(it => it.id),
+  }
+
+  live decision = calls.deciding_on(@outline)
   var is_adding = false
   var is_editing = false
 
