@@ -380,6 +380,9 @@ test "a lead adds a task at the end and removes one, by keyboard too" with scena
     tab.press("enter")
     tab.click(option("Search"))
     expect titles(tab) == ["A", "B", "C", "D", "Export", "Search"]
+    tab.click("Add a task")
+    expect tab.is_visible("There's no task to add. Post one from Rounds first.")
+    tab.press("escape")
 
     tab.press_in("Remove B", "enter")
     expect tab.is_focused(css("section"))

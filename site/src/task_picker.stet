@@ -41,13 +41,14 @@ pub view TaskPicker(plan_id: Text, on.close) {
         mode={:always_open}
         text={@search}
         options={@matches[..min(@matches.size, most_listed)]}
-        no_options={if @candidates is none { "Looking…" } else { "No task to add" }}
         on.input={@search = value}
         on.pick={add(value)}
       >
         view row(candidate) { <CandidateRow candidate={candidate}/> }
       </combobox.Combobox>
-      if @matches.size > most_listed {
+      if @candidates?.is_empty() == true {
+        <small class="muted">"There's no task to add. Post one from Rounds first."</small>
+      } else if @matches.size > most_listed {
         <small class="muted">
           "These are the latest {most_listed}. Type a title to find another."
         </small>
