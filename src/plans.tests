@@ -341,6 +341,21 @@ test "a round with no ranges isn't estimated, but one that's open at both ends i
   })
 }
 
+test "a task counts for its planning range, and not the agreed range or all of them together"
+    with scenarios {
+  play(() => {
+    lee = lead_with_shelf()
+    (id, task) = (create_plan(lee, "Sprint 13", 20), post_round(lee, "E"))
+    for i, range in ["under 1", "3–5", "3–5", "5–8", "over 21"] {
+      give_answers(joined("engineer{i}"), task, verdicts_for(range))
+    }
+
+    close_round(lee, task)
+    lee.send(Server.plans.add_task(id, task, none))
+    expect contents(lee) == ["E: 3–8 days (Fits)"]
+  })
+}
+
 test "a total can start from 0, or pass 1,000 days" with scenarios, test_tabs {
   play(() => {
     lee = lead_with_shelf()
@@ -499,14 +514,19 @@ test "the rows follow a move and the days available, and are the same after a re
   })
 }
 
-test "a task is moved on a phone by tapping its handle and then its new place"
+test "a task is moved by dragging, or on a phone by tapping its handle and then its new place"
     with scenarios, test_tabs {
   play(() => {
     lee = lead_with_shelf()
     tab = lee.open_tab("/plans/{sprint_12(lee).id}")
     tab.resize(390, 900)
-    tab.tap("Move D")
-    tab.tap("Move A")
+    if each(true, false) {
+      tab.drag("Move D", "Move A")
+    } else {
+      tab.tap("Move D")
+      tab.tap("Move A")
+    }
+
     wait(5s)
     tab.reload()
     expect rows(tab) == with_d_first
