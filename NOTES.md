@@ -60,9 +60,11 @@ Plans:
 - Recording a closed round's days puts its task on the shelf, and clearing them takes it off. Removing the task from the shelf leaves the round's days, and deleting the round leaves the task.
 - The history has two scores for finished tasks. One is for those that had one agreed range, even if that was one person's. The other is for those whose planning range has an end. Landing exactly on an end counts as in range.
 - A closed round's planning range comes from the ranges that have an end, finished or not, and there's none without any. For every full five, the lowest low end and the highest high end are set aside, an open end being the most extreme. It runs from the lowest low end that's left to the highest high end that's left, and either or both may be open.
-- Plans are listed newest first, and two may have the same name. Deleting one asks first, and leaves its rounds.
+- Plans are listed newest first, and two may have the same name. Deleting one asks first, and leaves its rounds. It's refused if its name, days or tasks have changed since the lead saw them.
 - A plan's tasks are rounds, open or closed, in the order that leads give them. One is added at the end. Adding it to another plan moves it, once the lead has been shown which plan it will leave. If it has gone into some other plan by then, it stays there, and they're told which.
+- Any round can be added, even a finished one. The latest 100 that match the search are offered.
 - A lead whose screen is out of date is refused if they add a task that's already in the plan, remove or move one that has left it, or move one to just above a task that has left it.
 - A task counts for its recorded days, even once it's off the shelf, or else for its planning range, with an open low end as 0. If its round is open or has no ranges, it's "Not estimated" for everyone, and counts from 0 with an open high end. A planning range that's open at both ends counts the same, but reads "Unknown", and isn't among those that the plan says are not estimated.
 - Each row of a plan has the total down to it, and the plan has its last row's, or "0 days". A total adds the low ends and the high ends exactly, and one open high end makes its own open. It reads "16–26 days", "12 days", "At least 16 days", "Up to 5 days" or "Unknown".
 - A total "Fits" if its high end is at most the days available, and "Doesn't fit" if its low end is more than those. Otherwise it "Might fit".
+- A total is drawn as a bar against a line for the days available. The line is always halfway along, so the bar stops at twice those days.

@@ -1,13 +1,13 @@
 # Bigger or Smaller
 
-An estimating tool for one engineering team. A lead keeps a shelf of finished tasks, with the days that each took, and posts new ones. Each engineer says whether a new task is bigger or smaller than a few finished ones, which narrows it to a range. When the lead closes the round, everyone sees where the ranges agree and where people differ. Once the work is done it joins the shelf, and the history shows how the estimates held up.
+An estimating tool for one engineering team. A lead keeps a shelf of finished tasks, with the days that each took, and posts new ones. Each engineer says whether a new task is bigger or smaller than a few finished ones, which narrows it to a range. When the lead closes the round, everyone sees where the ranges agree and where people differ. Once the work is done it joins the shelf, and the history shows how the estimates held up. Each closed round also has a planning range, and a lead lines tasks up in a plan to see how many fit in a sprint.
 
 ## Trying it
     ADMIN_EMAIL=you@example.com ADMIN_PASSWORD=choose-a-password SMTP=log stet run
 
 Open http://127.0.0.1:8080 and sign in with those. Stock the shelf, post a task, and invite the team from People. `SMTP=log` prints each invitation's link in place of mailing it. The server also starts with no settings, but then it has no account to sign in to. Admins give out roles, and can demote or disable each other.
 
-[NOTES.md](NOTES.md) has the rules and the open questions. To read the code, begin with src/comparing.stet and share/agreement.stet, and then src/state.stet and src/access.stet. The page is in site/.
+[NOTES.md](NOTES.md) has the rules and the open questions. To read the code, begin with src/comparing.stet and share/agreement.stet, and then src/state.stet and src/access.stet. Plans are in share/totals.stet and src/plans.stet. The page is in site/.
 
 ## What's proved and what's tested
 `stet prove --thorough` proves the rules in these lists. The proofs trust Stet's store, and its sign-in to say who is calling. They say nothing of a call that panics, or of what the page draws.
@@ -25,17 +25,28 @@ Which of two middle tasks is shown, and that a valid "I'm done" is accepted with
 - While a round is open, putting any other answers and note in place of someone's changes nothing that anyone else is sent, even a refusal. Others can still see whether they've begun, and whether they've said that they're done.
 - The same goes for the note of someone who isn't done, even once the round has closed.
 
-The proof of those last two covers the calls listed in src/privacy.stet: every query about the shelf, the rounds, progress and results, and every call that answers in a round, runs one or records its days. The calls about accounts, those that stock the shelf, the line that fetches the accounts for the progress list, and any calls that are added later are only tested. That test plays a round twice beside a closed one, varying an answer, a skip, a redo, a note or whether the range is finished, and compares what the others are sent. Another varies a withdrawn note, and closes the round.
+The proof of those last two covers the calls listed in src/privacy.stet: every query about the shelf, the rounds, progress, results and plans, every call that answers in a round, runs one or records its days, and every call that changes a plan's tasks or deletes it. The calls about accounts, those that stock the shelf or start or edit a plan, the line that fetches the accounts for the progress list, and any calls that are added later are only tested. That test plays a round twice beside a closed one, with both in a plan, varying an answer, a skip, a redo, a note or whether the range is finished, and compares what the others are sent. Another varies a withdrawn note, and closes the round.
 
 Nothing is proved about timing. It's tested that an engineer's queries don't copy someone else's hidden answers, which would make them slower for some answers than for others. The team does see who is comparing and who is done as it happens, and on a tiny shelf that timing can hint at a range: with two tasks, "bigger" takes one answer and "smaller" takes two.
 
-**Results** (src/results.stet and share/agreement.stet)
+**Results** (src/results.stet, share/agreement.stet and share/planning.stet)
 - A closed round lists everyone who has an answer in it, once each, with their own name and range, and with their note just if they were done. That includes someone who has since been disabled.
 - The agreed range has all the lengths of time that the most ranges allow, and no others. So do the sides of a split, between them, and they don't overlap.
 - The number said to agree is the number whose ranges cover the agreed range, or each side of the split. The total counts every range that has an end.
 - It's "No agreement" just when there are several ranges and no two overlap, and "No ranges" just when there are none.
+- Given a round's ranges, the planning range runs from the lowest low end to the highest high end that are left once one of each is set aside for every full five. It never runs backwards, and there's none just when no range has an end.
 
-It's only tested that the history lists every closed round with that same result and scores it rightly, that a split has no more sides than it needs, and what's under "All ranges together" and "Where people differ".
+It's only tested that the results, the history and a plan all work out the planning range from the same ranges, that the history lists every closed round with that same result and gets both scores right, that a split has no more sides than it needs, and what's under "All ranges together" and "Where people differ".
+
+**Plans** (src/plans.stet and share/totals.stet)
+- A plan is sent with each of its tasks once, in order, and no others. A task counts for its recorded days, or else its planning range. It's "Not estimated" just when it has neither or its round is open, whoever is looking.
+- A total is exactly the sum of the low ends and of the high ends, and is open just when some task's high end is. That goes for each running total too.
+- The verdict follows from the total and the days available. It's never "Fits" unless the tasks would fit with every one at the top of what it counts for, and never "Doesn't fit" if they could fit.
+- A task is added, at the end, just when its round and the plan exist and it's in no plan, or in another that the lead was shown it would leave. The page says which plan it showed, which is only tested.
+- Removing or moving a task is accepted just when it's in that plan, along with any task that it's to go above. A move puts it there, keeps the plan's other tasks in order, and changes no task's plan.
+- Deleting a plan frees its tasks, and changes no round and no other plan.
+
+The page works out each row's running total with those proved functions. That it gives them the rows in the order that it draws them is only tested. So are the wording of a total, the count of tasks that aren't estimated, that plans are listed newest first, and which tasks are offered for adding.
 
 **Names** (src/state.stet and src/account.stet)
 - No change gives anyone a name that someone else has, unless it was already theirs. That covers renames, invitations and admins whom the settings add.
@@ -45,7 +56,8 @@ Which spellings are the same name, that a refusal saves and mails nothing, and t
 
 **Saved data** (src/state.stet and src/rounds.stet)
 - No change adds, alters or removes an answer after its round has closed, or for another person, except by deleting the whole round. A deleted round leaves no answers behind.
-- Only a lead or an admin changes the shelf or a round. A round keeps its copy of the shelf until it closes, never reopens, and isn't reworded once anyone has answered.
+- Only a lead or an admin changes the shelf, a round or a plan. A round keeps its copy of the shelf until it closes, never reopens, and isn't reworded once anyone has answered.
+- No deleted round is in a plan, and no task is in a deleted plan. A task's place is saved under its round's id, so it can't be in two plans or twice in one.
 - A lead can post a task just when the shelf isn't empty, and its round gets every task's title, days and note.
 - A lead can close an open round just when it hasn't changed since they saw it, and they've been warned of everyone who is still comparing. No other round closes with it. The page says whom it warned them of, which is only tested.
 
@@ -53,12 +65,12 @@ Which spellings are the same name, that a refusal saves and mails nothing, and t
 
 **Only tested,** by `stet test --thorough --scripts`, which needs Node 22.15 or later and Chromium:
 - That a visitor is refused, and who may invite people, disable them and give roles.
-- That the calls work together. src/routes.tests compares the server with a plain model after each of a series of generated steps.
+- That the calls work together. src/routes.tests and src/plans.tests compare the server with plain models after each of a series of generated steps.
 - The words, figures and drawings on the screens.
 - Races, lost replies, screens that are out of date, crashes and restarts.
 
 ## Stet's parts
-The page uses the look, data_table, dialog, menus, shortcuts, relative_time, avatar and icons. The range chart and the bookshelf are drawn by hand, since there's no part for charts. People is still the starter's list and not a data_table, as it has no columns to compare. There are no toasts, since each change shows where it's made, no tabs, since each section has an address, and no tooltips, since the chart prints each range.
+The page uses the look, data_table, sortable, combobox, dialog, menus, shortcuts, relative_time, avatar and icons. The range chart, the bookshelf and a plan's bars are drawn by hand, since there's no part for charts. People is still the starter's list and not a data_table, as it has no columns to compare. Plans and their tasks are lists too: their order is fixed or is the lead's, sorting would make nonsense of a running total, and sortable doesn't suit a table. There are no toasts, since each change shows where it's made, no tabs, since each section has an address, and no tooltips, since the chart prints each range.
 
 ## Putting it online
 Stet's pages are experimental, and `stet doc KNOWN.pages` lists their known bugs.
@@ -66,6 +78,6 @@ Stet's pages are experimental, and `stet doc KNOWN.pages` lists their known bugs
 For a hosting service, run `stet release --verify --target x86_64-linux-gnu` and then `stet deploy docker`, which adds a Dockerfile and out/backup. Ship everything in out/, and give it these settings. `stet doc DEPLOY BACKUPS` has the rest.
 - HOST=0.0.0.0 serves other machines, and PORT is 8080 by default. HOSTS lists the names that people call it by, separated by commas, such as notes.example.com or a router's nas.lan or nas.fritz.box. The server refuses any other, apart from an address or a local name such as localhost.
 - STET_BEHIND_PROXY=https says that a proxy in front of it handles TLS. With no proxy, as on a local network, set it to `none`. Passwords and cookies then travel unencrypted.
-- DATA is the folder that it saves in, which has to be on a disk that lasts. After the first start, set DATA_THERE=1, so that it won't start empty if that disk is missing. Back it up with `out/backup --from FOLDER --to NEW_FOLDER`, and never with cp. Do that before each update too, since an older build may refuse the data afterwards.
+- DATA is the folder that it saves in, which has to be on a disk that lasts. After the first start, set DATA_THERE=1, so that it won't start empty if that disk is missing. Back it up with `out/backup --from FOLDER --to NEW_FOLDER`, and never with cp. Do that before each update too, since an older build may refuse the data afterwards. One from before Plans does, once there's a plan.
 - ADMIN_EMAIL and ADMIN_PASSWORD add an admin. Use an address that's yours, since its mail can reset the password. If no admin can sign in, a new address adds another, who is called "Admin 2" or the like if "Admin" is taken.
 - SMTP is the mail relay's HOST:PORT, and SMTP_LOGIN is user:password@HOST if it needs a login. MAIL_FROM is the sender's address, and SITE_URL is where a mail's links lead.
