@@ -8,7 +8,8 @@ import ./account { joined, signed_in }
 import ./comparing { Answer, Verdict }
 import ./estimates
 import ./helpers {
-  close_round, create_plan, estimate_of, give_answers, lead_with_shelf, post_round, question_for,
+  close_round, create_plan, delete_plan, estimate_of, give_answers, lead_with_shelf, post_round,
+  question_for,
 }
 import ./main { play }
 import ./people { invited }
@@ -130,6 +131,7 @@ test "nobody else can tell what a withdrawn note said, even once the round has c
     _ = estimate_of(ann, id)
     close_round(lee, id)
     _ = lee.send(Server.shelf.record_days(id, Edit.of(none, 8)))
+    delete_plan(lee, create_plan(lee, "A false start", 20))
     _ = make_moves(bo, next, [
       :say(:bigger), :redo, :say(:bigger), :say(:bigger), :say(:bigger), :hand_in(""),
     ])
@@ -208,6 +210,7 @@ fn expect_hidden(first: [Move], second: [Move]) {
 
     close_round(lee, closed)
     _ = lee.send(Server.shelf.record_days(closed, Edit.of(none, 8)))
+    delete_plan(lee, create_plan(lee, "A false start", 20))
     for outsider in [copy bo, lee, admin] { change_mind(outsider, id) }
 
     // Bo's estimate then matches Ann's exactly, in the world where she left a note.
@@ -281,6 +284,7 @@ fn set_up_rounds(lead: TestClient, engineer: TestClient, name: Str) {
   plan = create_plan(lead, "A sprint for {name}", 20)
   for task in [sso, audit, mistake] { lead.send(Server.plans.add_task(plan, task, none)) }
   lead.send(Server.plans.move_task(plan, audit, sso))
+  delete_plan(lead, create_plan(lead, "A false start for {name}", 20))
   lead.send(Server.rounds.delete(Seen.of(lead.send(Server.rounds.one(mistake)))))
 }
 

@@ -5,7 +5,7 @@ import ../share/days { Days }
 import ./comparing { Verdict }
 import ./estimates { MyEstimate, Question }
 import ./people { invited }
-import ./plans { Details }
+import ./plans { Details, Outline, ShownPlan }
 import ./rounds { Brief }
 import ./shelf { Task }
 import ./team
@@ -70,6 +70,14 @@ pub fn close_round(lead: TestClient, id: Str) {
 // Returns the new plan's id.
 pub fn create_plan(lead: TestClient, name: Str, available: Days) -> Text {
   lead.send(Server.plans.create(Details { name, available }))
+}
+
+pub fn outline(plan: ShownPlan) -> Seen<Outline> {
+  Seen.of(Outline { id: plan.id, details: plan.details, task_ids: plan.tasks.map(it => it.id) })
+}
+
+pub fn delete_plan(lead: TestClient, id: Str) {
+  lead.send(Server.plans.delete(outline(lead.send(Server.plans.one(id)))))
 }
 
 // Returns the id of a closed round whose only range is the lead's, and so is its planning range.

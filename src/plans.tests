@@ -4,17 +4,13 @@ import server/scenarios { Reply, TestClient, anonymous, becomes_true, kill, star
 import ./account { joined, signed_in }
 import ./estimates
 import ./helpers {
-  Sprint, close_round, create_plan, delete_round, estimated_round, give_answers, lead_with_shelf,
-  post_round, sprint_12, verdicts_for,
+  Sprint, close_round, create_plan, delete_plan, delete_round, estimated_round, give_answers,
+  lead_with_shelf, outline, post_round, sprint_12, verdicts_for,
 }
 import ./main { play }
 import ./people { invited }
 import ./rounds
 import ./shelf { Task }
-
-fn outline(plan: ShownPlan) -> Seen<Outline> {
-  Seen.of(Outline { id: plan.id, details: plan.details, task_ids: plan.tasks.map(it => it.id) })
-}
 
 test "a plan that a lead starts appears for the team, until it's deleted"
     with scenarios, test_tabs {
@@ -152,7 +148,7 @@ test "a task leaves its plan when it's added to another, removed or deleted" wit
     expect contents(lee) == ["B: 5–8 days (Might fit)", "AD: 8–13 days (Fits)"]
 
     revealed = lee.send(Server.results.of_round(b))
-    lee.send(Server.plans.delete(outline(lee.send(Server.plans.one(next)))))
+    delete_plan(lee, next)
     expect lee.send(Server.results.of_round(b)) == revealed
     lee.send(Server.plans.remove_task(id, a))
     for task in [b, a] { lee.send(Server.plans.add_task(id, task, none)) }
@@ -462,7 +458,7 @@ test "a round's page links to its plan, for as long as it's in one" with scenari
 
     lee.send(Server.plans.add_task(next, sprint.b, sprint.id))
     expect becomes_true(15s, () => tab.texts(css("hgroup a")) == ["Sprint 13"])
-    lee.send(Server.plans.delete(outline(lee.send(Server.plans.one(next)))))
+    delete_plan(lee, next)
     expect becomes_true(15s, () => tab.count(css("hgroup a")) == 0)
     expect tab.texts(css(".planning .figure")) == ["5–8 days"]
   })
@@ -660,7 +656,7 @@ fn PlainPlans.take_step(edit self, lee: TestClient, step: Step) {
       @take_out(task)
     }
     :replace_plan(plan) => {
-      lee.send(Server.plans.delete(outline(lee.send(Server.plans.one(@plan_ids[plan])))))
+      delete_plan(lee, @plan_ids[plan])
       @plan_ids[plan] = create_plan(lee, "Again", 20)
       @lists[plan].clear()
     }
