@@ -1,7 +1,7 @@
 # Notes
 
 ## Open questions
-None.
+- The search was asked to find rounds, open or closed, by people's notes. But nobody may see another person's note while its round is open, or once it's withdrawn, and even a match would give its words away. That rule is kept, so those notes aren't searched. Is that what's wanted?
 
 ## Rules that always hold
 Who may do what:
@@ -38,6 +38,11 @@ Plans:
 - A plan gives away nothing about anyone's answers in an open round.
 - No task is in two plans or twice in one, and no deleted round is in any, even when leads act at once.
 
+Searching:
+- A round is listed only if it has the phrase, and never twice.
+- Searching changes nothing that's saved.
+- A note that someone may not see has no effect on what their search lists or counts.
+
 ## Other rules
 - A task takes more than 0 days and at most 1,000, to two decimal places. A title has up to 120 characters, and a description or a note up to 2,000. A plan's days available and its name have the limits of a task's days and title.
 - A rename or an invitation is refused if someone else has the name, even if they're invited or disabled. The form says that it's in use and keeps what was typed, and nothing is saved or mailed. A rename or a withdrawn invitation frees a name.
@@ -58,7 +63,7 @@ Plans:
 - The agreed range is the stretch of days that the most ranges cover. A tie is shown as a split, or as "No agreement" if no two ranges overlap. Someone who only skipped is listed, but not counted. Someone who took every answer back isn't listed, and nor is their note.
 - "Where people differ" lists only the finished tasks that were judged both ways. After a skip, two ranges can differ with nothing listed.
 - Recording a closed round's days puts its task on the shelf, and clearing them takes it off. Removing the task from the shelf leaves the round's days, and deleting the round leaves the task.
-- The history has two scores for finished tasks. One is for those that had one agreed range, even if that was one person's. The other is for those whose planning range has an end. Landing exactly on an end counts as in range.
+- The history has two scores for finished tasks. One is for those that had one agreed range, even if that was one person's. The other is for those whose planning range has an end. Landing exactly on an end counts as in range. Wherever a task is said to have been in range, or to have taken longer or less, the words name the range.
 - A closed round's planning range comes from the ranges that have an end, finished or not, and there's none without any. For every full five, the lowest low end and the highest high end are set aside, an open end being the most extreme. It runs from the lowest low end that's left to the highest high end that's left, and either or both may be open.
 - Plans are listed newest first, and two may have the same name. Deleting one asks first, and leaves its rounds. It's refused if its name, days or tasks have changed since the lead saw them.
 - A plan's tasks are rounds, open or closed, in the order that leads give them. One is added at the end. Adding it to another plan moves it, once the lead has been shown which plan it will leave. If it has gone into some other plan by then, it stays there, and they're told which.
@@ -68,3 +73,9 @@ Plans:
 - Each row of a plan has the total down to it, and the plan has its last row's, or "0 days". A total adds the low ends and the high ends exactly, and one open high end makes its own open. It reads "16–26 days", "12 days", "At least 16 days", "Up to 5 days" or "Unknown".
 - A total "Fits" if its high end is at most the days available, and "Doesn't fit" if its low end is more than those. Otherwise it "Might fit".
 - A total is drawn as a bar against a line for the days available. The line is always halfway along, so the bar stops at twice those days.
+- Anyone on the team can search on the Rounds screen. It finds rounds, open or closed, by their title, their description or a note. It doesn't search the shelf, people's names or plans' names.
+- The notes that are searched are those of people who are done, even if they've since been disabled. In an open round that's only the searcher's own, which says that only they can see it. A withdrawn note is found by nobody, not even its writer.
+- What's typed is one phrase, matched anywhere within one text, and no character is special. Capitals, accents and spaces at either end are ignored, but the spaces between words count, and a line break isn't one. As in the history's search, "ss" finds "ß", and a straight quote finds a curly one.
+- While the box is blank, or has only what's ignored, the screen has the open rounds and the latest results. Otherwise the matches take their place, and follow changes as they happen. The search is in the address, so Back and a reload keep it.
+- The screen says how many rounds match, or "No round matches". It lists the latest to be posted first, and if there are more than 50, it lists the latest 50 and says so.
+- Each match links to its round, and says whether that's open or closed. Under its title are its description if that matched, and then the notes that matched, in order of their writers' present names. They're shown whole, with the phrase marked wherever it matched. Of two matches that overlap, the first is marked.
