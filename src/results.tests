@@ -246,7 +246,12 @@ test "the history lists closed rounds, latest first, and scores the agreed ones"
     expect tab.texts(css("td strong"))[4..] == ["5–13 days", "No ranges"]
     expect tab.texts(css("td .planning"))[4..] == ["5–13 days", "None"]
     expect tab.texts(css(".took")) == ["6 days", "13 days", "20 days", "8 days", "1 day"]
-    expect tab.texts(css("td .badge")) == ["In range", "In range", "Took longer", "In range"]
+    expect tab.texts(css("td .badge")) == [
+      "In the agreed range",
+      "In the agreed range",
+      "Took longer than the agreed range",
+      "In the agreed range",
+    ]
     expect tab.texts(css(".stats dd")) == ["6", "3 of 4", "1", "0", "3 of 4"]
 
     tab.click("Rounds")
@@ -275,7 +280,7 @@ test "the history scores a task that took less, but not a split or a round with 
     tab = team[1].open_tab("/history")
     expect tab.texts(css("td strong"))
       == ["Over 5 days", "Under 5 days or Over 5 days", "No agreement"]
-    expect tab.texts(css("td .badge")) == ["Took less"]
+    expect tab.texts(css("td .badge")) == ["Took less than the agreed range"]
     expect tab.texts(css(".stats dd")) == ["3", "0 of 1", "0", "1", "0 of 1"]
   })
 }
@@ -343,6 +348,31 @@ test "the history scores planning ranges apart from agreed ones, unless they're 
     tab.reload()
     expect tab.texts(css("td .planning")) == ["Open at both ends", "3–8 days", "3–13 days"]
     expect tab.texts(css(".stats dd")) == ["3", "0 of 1", "1", "0", "1 of 2"]
+  })
+}
+
+test "a task that missed the agreed range but not the planning range says which it missed"
+    with scenarios, test_tabs {
+  play(() => {
+    team = [lead_with_shelf(), joined("ann"), joined("bo")]
+    finish_round(team, ["2–3", "2–3", "5–8"], 6)
+    tab = team[1].open_tab("/history")
+    expect tab.texts(css("td .planning, td .took, td .badge"))
+      == ["2–8 days", "6 days", "Took longer than the agreed range"]
+    expect tab.texts(css(".stats dt")) == [
+      "Rounds closed", "Finished in the agreed range", "Took longer than the agreed range",
+      "Took less than the agreed range", "In the planning range",
+    ]
+    expect tab.texts(css(".stats dd")) == ["1", "0 of 1", "1", "0", "1 of 1"]
+    for width in [390, 770] {
+      tab.resize(width, 700)
+      badge = tab.bounding_box(css("td .badge"))
+      expect badge.x + badge.width <= F64(width) - 16.0
+    }
+
+    tab.click("SSO")
+    expect tab.texts(css(".agreed .big-range, .planning .figure, .actual .figure, .actual .badge"))
+      == ["2–3 days", "2–8 days", "6 days", "Took longer than the agreed range"]
   })
 }
 

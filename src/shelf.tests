@@ -125,13 +125,14 @@ test "recording a task's days puts it on the shelf, and they can be corrected or
     tab.click("Record how long it took")
     tab.type("Days it took", "9")
     tab.click("Save")
-    expect tab.texts(css(".actual .figure, .actual .badge")) == ["9 days", "Took longer"]
+    expect tab.texts(css(".actual .figure, .actual .badge"))
+      == ["9 days", "Took longer than the agreed range"]
     expect find_shelved(lee, "SSO")?.task.days == 9
 
     tab.click("Correct the days")
     tab.type("Days it took", "6")
     tab.click("Save")
-    expect tab.texts(css(".actual .figure, .actual .badge")) == ["6 days", "In range"]
+    expect tab.texts(css(".actual .figure, .actual .badge")) == ["6 days", "In the agreed range"]
     expect find_shelved(lee, "SSO")?.task.days == 6
 
     tab.click("Correct the days")

@@ -39,11 +39,11 @@ view TrackRecord(closed: List<ClosedRound>) {
     <div><dt>"Rounds closed"</dt><dd>"{closed.size}"</dd></div>
     if not @landings.is_empty() {
       <div>
-        <dt>"Finished in range"</dt>
+        <dt>"Finished in the agreed range"</dt>
         <dd>"{@landings.count(it => it is :within)} of {@landings.size}"</dd>
       </div>
-      <div><dt>"Took longer"</dt><dd>"{@landings.count(it => it is :longer)}"</dd></div>
-      <div><dt>"Took less"</dt><dd>"{@landings.count(it => it is :shorter)}"</dd></div>
+      <div><dt>"Took longer than the agreed range"</dt><dd>"{@landings.count(it => it is :longer)}"</dd></div>
+      <div><dt>"Took less than the agreed range"</dt><dd>"{@landings.count(it => it is :shorter)}"</dd></div>
     }
     if not @planning_landings.is_empty() {
       <div>
@@ -77,8 +77,10 @@ view HistoryCell(round: ClosedRound, field: Text) {
     "planning" => <span class="planning">{span_words(round.planning_range)}</span>
     "closed_at" => if locale.local_date(round.closed_at) is some(day) { {locale.date(day)} }
     else => if round.took is some(days) {
-      <LandingBadge landing={round.found.landing(days)}/>
-      <span class="took">{in_days(days)}</span>
+      <div class="titled">
+        <span class="took">{in_days(days)}</span>
+        <span><LandingBadge landing={round.found.landing(days)}/></span>
+      </div>
     } else {
       <span class="muted">"Not finished"</span>
     }

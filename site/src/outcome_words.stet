@@ -33,8 +33,8 @@ pub view LandingBadge(landing: Landing?) {
   known = landing else return
 
   match known {
-    :shorter => <span class="badge warning">"Took less"</span>
-    :within => <span class="badge success">"In range"</span>
-    :longer => <span class="badge danger">"Took longer"</span>
+    :shorter => <span class="badge warning">"Took less than the agreed range"</span>
+    :within => <span class="badge success">"In the agreed range"</span>
+    :longer => <span class="badge danger">"Took longer than the agreed range"</span>
   }
 }
