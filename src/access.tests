@@ -15,6 +15,7 @@ import ./main { play }
 import ./people { invited }
 import ./plans
 import ./rounds
+import ./search
 import ./shelf { Task }
 import ./state { Entry, Note }
 import ./team
@@ -31,6 +32,7 @@ test "each route keeps users apart" with scenarios {
     :shared("/_calls/rounds/list_open"),
     :shared("/_calls/rounds/one"),
     :shared("/_calls/results/*"),
+    :shared("/_calls/search/find"),
     :shared("/_calls/plans/list"),
     :shared("/_calls/plans/one"),
     :shared("/_calls/plans/of_round"),
@@ -59,6 +61,8 @@ test "a visitor sees nothing of the team's work, even once a round has closed" w
       visitor.post_call(Server.results.of_round(id)),
       visitor.post_call(Server.results.latest()),
       visitor.post_call(Server.results.history()),
+      visitor.post_call(Server.search.find("SSO")),
+      visitor.post_call(Server.search.find("")),
       visitor.post_call(Server.plans.list()),
       visitor.post_call(Server.plans.one(plan_id)),
       visitor.post_call(Server.plans.of_round(id)),

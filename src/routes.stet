@@ -9,6 +9,7 @@ import ./plans
 import ./reset
 import ./results
 import ./rounds
+import ./search
 import ./shelf
 import ./state { database }
 import ./team
@@ -29,6 +30,7 @@ pub fn add(edit router: backend.Router) {
   reset.add_routes(edit router)
   results.add_routes(edit router)
   rounds.add_routes(edit router)
+  search.add_routes(edit router)
   shelf.add_routes(edit router)
   team.add_routes(edit router)
   backend.add_sign_out(edit router, database)
