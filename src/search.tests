@@ -1,11 +1,14 @@
 import calls { Edit }
+import test_tabs { BrowserTab, becomes_true, css, wait }
 import server/scenarios { TestClient, anonymous }
 import ./account { joined, signed_in }
 import ./estimates
 import ./helpers {
-  close_round, create_plan, estimate_of, give_answers, lead_with_shelf, post_round, verdicts_for,
+  close_round, create_plan, delete_round, estimate_of, give_answers, lead_with_shelf, post_round,
+  verdicts_for,
 }
 import ./main { play }
+import ./people { id_of }
 import ./plans
 import ./rounds { Brief }
 import ./search
@@ -123,5 +126,136 @@ test "nobody finds a withdrawn note, before the close or after" with scenarios {
     give_answers(ann, audit, verdicts_for("5–8"))
     if each(false, true) { close_round(lee, audit) }
     for person in [lee, ann, bo] { expect lines(person, "legal") == [] }
+  })
+}
+
+// ## On the screen
+
+const box = "Search rounds"
+
+fn searching(person: TestClient, typed: Str) -> BrowserTab {
+  tab = person.open_tab("/")
+  tab.type(box, typed)
+  tab
+}
+
+fn titles(tab: BrowserTab) -> List<Text> { tab.texts(css(".found a")) }
+
+fn count_shown(tab: BrowserTab) -> Text { tab.texts(css("hgroup [role=status]")).join("") }
+
+fn expect_three_migrations(tab: BrowserTab) {
+  expect tab.value(box) == " MIGRAT " and count_shown(tab) == "3 rounds match"
+  expect tab.texts(css(".found :is(a, p, strong, small, .badge)")) == [
+    "Audit log", "Keep each migration on record.", "Open",
+    "Schema migration", "Closed",
+    "Export to CSV", "ann", anns_note, "bo", bos_note, "Closed",
+  ]
+  expect tab.count(css(".round-card, .latest")) == 0
+}
+
+test "the screen lists what matched, and still does after going back or reloading"
+    with scenarios, test_tabs {
+  play(() => {
+    team = three_rounds()
+    tab = searching(each(copy team.bo, copy team.lee), " MIGRAT ")
+    expect_three_migrations(tab)
+    expect tab.is_focused(box)
+
+    tab.click("Export to CSV")
+    expect tab.address() == "/rounds/{team.csv}"
+    tab.back()
+    expect_three_migrations(tab)
+    tab.reload()
+    expect_three_migrations(tab)
+  })
+}
+
+test "the screen says when nothing matches, and is as usual while the box is blank"
+    with scenarios, test_tabs {
+  play(() => {
+    tab = three_rounds().bo.open_tab("/")
+    usual = tab.texts(css("h1, .round-card, .latest li"))
+    expect usual.size == 4 and usual[0] == "Open rounds"
+
+    tab.type(box, "50%")
+    expect count_shown(tab) == "1 round matches"
+    expect tab.texts(css(".found :is(a, p)")) == ["Export to CSV", bos_note]
+    for typed in ["needs migration", "CSV Include", ".*", "Ann"] {
+      tab.type(box, typed)
+      expect count_shown(tab) == "No round matches" and titles(tab) == []
+    }
+
+    tab.type(box, "   ")
+    expect tab.texts(css("h1, .round-card, .latest li")) == usual and count_shown(tab) == ""
+
+    tab.type(box, "cafe")
+    tab.click("Rounds")
+    expect tab.value(box) == "" and tab.texts(css("h1, .round-card, .latest li")) == usual
+  })
+}
+
+test "the address keeps a phrase just as it was typed" with scenarios, test_tabs {
+  play(() => {
+    lee = lead_with_shelf()
+    title = "C++ & 50%25 #1? a=b/é"
+    _ = post_round(lee, title)
+    tab = searching(lee, title)
+    tab.reload()
+    expect tab.value(box) == title and titles(tab) == [title]
+  })
+}
+
+test "the list follows deletions, rewordings and renames, and keeps a disabled person's note"
+    with scenarios, test_tabs {
+  play(() => {
+    Team { lee, ann, bo, schema, audit, .. } = three_rounds()
+    tab = searching(bo, "migration")
+    delete_round(lee, schema)
+    brief = lee.send(Server.rounds.one(audit)).brief
+    reworded = Brief { ..brief, details: "Keep every change." }
+    _ = lee.send(Server.rounds.reword(audit, Edit.of(brief, reworded)))
+    expect becomes_true(1s, () => titles(tab) == ["Export to CSV"])
+
+    _ = ann.send(Server.account.rename(Edit.of("ann", "Anna")))
+    lee.send(Server.people.set_disabled(id_of(lee, "ann"), true))
+    wait(1s)
+    expect tab.texts(css(".found .note > *")) == ["Anna", anns_note, "bo", bos_note]
+  })
+}
+
+test "a note in an open round shows for its writer, and for the others as it closes"
+    with scenarios, test_tabs {
+  play(() => {
+    Team { lee, ann, bo, audit, .. } = three_rounds()
+    (anns, bos) = (searching(ann, "legal"), searching(bo, "legal"))
+    be_done(ann, audit, "Ask legal first")
+    wait(1s)
+    expect anns.texts(css(".found .note > *"))
+      == ["ann", "Only you can see this until the round closes.", "Ask legal first"]
+    expect count_shown(bos) == "No round matches" and not bos.received_text().contains("Ask legal")
+
+    close_round(lee, audit)
+    wait(1s)
+    for tab in [anns, bos] {
+      expect tab.texts(css(".found :is(.note > *, .badge)")) == ["ann", "Ask legal first", "Closed"]
+    }
+  })
+}
+
+test "only the latest 50 are listed, and the screen says so" with scenarios, test_tabs {
+  play(() => {
+    Team { lee, bo, .. } = three_rounds()
+    tab = searching(bo, "task")
+    for number in 1..=60 {
+      _ = post_round(lee, "Task {number}")
+      if number == 50 {
+        expect becomes_true(1s, () => count_shown(tab) == "50 rounds match")
+      }
+    }
+
+    expect becomes_true(1s, () => count_shown(tab) == "60 rounds match. These are the latest 50.")
+    expect titles(tab) == List.filled_by(50, i => "Task {60 - i}")
+    tab.type(box, "task 6")
+    expect count_shown(tab) == "2 rounds match" and titles(tab) == ["Task 60", "Task 6"]
   })
 }

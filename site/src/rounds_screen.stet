@@ -1,15 +1,18 @@
-// The first screen, which has the open rounds and the latest results.
+// The first screen, which has the open rounds and the latest results, or what a search finds.
 import icons { Icon }
 import widgets/relative_time { RelativeTime }
 import ../../src/account
 import ../../src/results { ClosedRound }
 import ../../src/rounds { OpenRound }
+import ../../src/search
 import ../../src/shelf
 import ./layout { Shell }
 import ./outcome_words { backing, headline }
 import ./round_forms { NewRoundDialog }
+import ./round_search { FoundRounds, SearchBox, count_words }
 
-view RoundsScreen() at "/" in Shell {
+view RoundsScreen(edit q: Text = "") at "/" in Shell {
+  live found = await Server.search.find(@q)
   live open = await Server.rounds.list_open()
   live latest = await Server.results.latest()
   live tasks = await Server.shelf.list()
@@ -17,10 +20,16 @@ view RoundsScreen() at "/" in Shell {
   var is_posting = false
 
   <title>"Rounds"</title>
+  <SearchBox typed={edit @q}/>
   <header>
     <hgroup>
-      <h1>"Open rounds"</h1>
-      <p>"Each takes a few comparisons. Nobody sees your range until the round closes."</p>
+      if @found is some(found) {
+        <h1>"Search results"</h1>
+        <p role="status">{count_words(found)}</p>
+      } else {
+        <h1>"Open rounds"</h1>
+        <p>"Each takes a few comparisons. Nobody sees your range until the round closes."</p>
+      }
     </hgroup>
     if @is_lead and not @tasks.is_empty() {
       <button class="primary" on.click={@is_posting = true}>
@@ -28,14 +37,16 @@ view RoundsScreen() at "/" in Shell {
       </button>
     }
   </header>
-  if @open.is_empty() {
+  if @found is some(found) {
+    <FoundRounds found={found}/>
+  } else if @open.is_empty() {
     <NoRounds is_lead={@is_lead} has_shelf={not @tasks.is_empty()}/>
   } else {
     <div class="round-cards">
       for listed in @open key listed.round.id { <RoundCard listed={listed}/> }
     </div>
   }
-  if not @latest.is_empty() { <LatestResults closed={@latest}/> }
+  if @found is none and not @latest.is_empty() { <LatestResults closed={@latest}/> }
 
   if @is_posting { <NewRoundDialog on.close={@is_posting = false}/> }
 }
