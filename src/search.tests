@@ -259,3 +259,37 @@ test "only the latest 50 are listed, and the screen says so" with scenarios, tes
     expect count_shown(tab) == "2 rounds match" and titles(tab) == ["Task 60", "Task 6"]
   })
 }
+
+test "the phrase is marked in titles, descriptions and notes, but not in names"
+    with scenarios, test_tabs {
+  play(() => {
+    Team { ann, bo, .. } = three_rounds()
+    _ = ann.send(Server.account.rename(Edit.of("ann", "Ann Migrat")))
+    tab = searching(bo, " MIGRAT ")
+    expect tab.texts(css("mark")) == ["migrat", "migrat", "migrat", "Migrat"]
+    expect tab.texts(css("a mark")) == ["migrat"]
+    tab.type(box, "cafe")
+    expect tab.texts(css("mark")) == ["café"]
+    expect tab.texts(css(".found :is(a, p)")) == ["Export to CSV", "Include the café orders."]
+  })
+}
+
+test "a note's markup is shown as typed, and the longest fits a phone" with scenarios, test_tabs {
+  set_time_limit(2m)
+  play(() => {
+    Team { lee, ann, bo, .. } = three_rounds()
+    (id, note) = (post_round(lee, "SSO"), "<b>" + "x".repeat(1_997))
+    be_done(ann, id, note)
+    close_round(lee, id)
+    tab = searching(bo, "<b>")
+    tab.resize(390, 700)
+    expect titles(tab) == ["SSO"] and tab.texts(css(".found p")) == [note]
+    expect tab.texts(css("mark")) == ["<b>"] and tab.count(css(".found b")) == 0
+    expect not tab.overflows_horizontally(css("html, .found, .found li, .found p"))
+
+    tab.type(box, "")
+    tab.paste(box, note)
+    expect tab.texts(css("mark")) == [note]
+    expect not tab.overflows_horizontally(css("html, .found, .found li, .found p"))
+  })
+}

@@ -76,6 +76,8 @@ test "the longest names, titles and notes fit on every screen, even with no spac
 fn visit_every_screen(tab: BrowserTab, round_id: Str) {
   addresses: List<Text> = [
     "/",
+    "/?q=ttt",
+    "/?q=nnn",
     "/plans",
     "/history",
     "/shelf",

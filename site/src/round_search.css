@@ -1,4 +1,4 @@
-[role=search] { max-width: 28rem }
+input { width: 100%; max-width: 28rem }
 .found > li { flex-wrap: nowrap; align-items: start }
 .titled { flex: 1; gap: 0.5rem; min-width: 0 }
 .written { margin: 0 }

@@ -1,10 +1,9 @@
 // The search box on the first screen, and the rounds that it finds.
-import icons { Icon }
 import ../../src/search { Found, FoundRound }
+import ./marked { Marked }
 
 pub view SearchBox(edit typed: Text) {
-  <div class="input" role="search">
-    <Icon name={icons.search}/>
+  <div role="search">
     <input
       type="search"
       aria-label="Search rounds"
@@ -26,20 +25,22 @@ pub fn count_words(found: Found) -> Text {
 pub view FoundRounds(found: Found) {
   if found.rounds.is_empty() { return }
   <ul class="list found">
-    for round in found.rounds { <FoundRow round={round}/> }
+    for round in found.rounds { <FoundRow round={round} phrase={found.phrase}/> }
   </ul>
 }
 
-view FoundRow(round: FoundRound) {
+view FoundRow(round: FoundRound, phrase: Str) {
   <li>
     <div class="titled">
-      <a href="/rounds/{round.id}">{round.title}</a>
-      if round.details is some(details) { <p class="written details">{details}</p> }
+      <a href="/rounds/{round.id}"><Marked text={round.title} phrase={phrase}/></a>
+      if round.details is some(details) {
+        <p class="written"><Marked text={details} phrase={phrase}/></p>
+      }
       for note in round.notes {
         <div class="note">
           <strong>{note.name}</strong>
           if round.is_open { <small class="muted">"Only you can see this until the round closes."</small> }
-          <p class="written">{note.text}</p>
+          <p class="written"><Marked text={note.text} phrase={phrase}/></p>
         </div>
       }
     </div>
