@@ -133,9 +133,14 @@ test "nobody finds a withdrawn note, before the close or after" with scenarios {
 
 const box = "Search rounds"
 
+fn search_for(tab: BrowserTab, typed: Str) {
+  tab.type(box, typed)
+  wait(300ms)
+}
+
 fn searching(person: TestClient, typed: Str) -> BrowserTab {
   tab = person.open_tab("/")
-  tab.type(box, typed)
+  search_for(tab, typed)
   tab
 }
 
@@ -177,18 +182,18 @@ test "the screen says when nothing matches, and is as usual while the box is bla
     usual = tab.texts(css("h1, .round-card, .latest li"))
     expect usual.size == 4 and usual[0] == "Open rounds"
 
-    tab.type(box, "50%")
+    search_for(tab, "50%")
     expect count_shown(tab) == "1 round matches"
     expect tab.texts(css(".found :is(a, p)")) == ["Export to CSV", bos_note]
     for typed in ["needs migration", "CSV Include", ".*", "Ann"] {
-      tab.type(box, typed)
+      search_for(tab, typed)
       expect count_shown(tab) == "No round matches" and titles(tab) == []
     }
 
-    tab.type(box, "   ")
+    search_for(tab, "   ")
     expect tab.texts(css("h1, .round-card, .latest li")) == usual and count_shown(tab) == ""
 
-    tab.type(box, "cafe")
+    search_for(tab, "cafe")
     tab.click("Rounds")
     expect tab.value(box) == "" and tab.texts(css("h1, .round-card, .latest li")) == usual
   })
@@ -255,7 +260,7 @@ test "only the latest 50 are listed, and the screen says so" with scenarios, tes
 
     expect becomes_true(1s, () => count_shown(tab) == "60 rounds match. These are the latest 50.")
     expect titles(tab) == List.filled_by(50, i => "Task {60 - i}")
-    tab.type(box, "task 6")
+    search_for(tab, "task 6")
     expect count_shown(tab) == "2 rounds match" and titles(tab) == ["Task 60", "Task 6"]
   })
 }
@@ -268,7 +273,7 @@ test "the phrase is marked in titles, descriptions and notes, but not in names"
     tab = searching(bo, " MIGRAT ")
     expect tab.texts(css("mark")) == ["migrat", "migrat", "migrat", "Migrat"]
     expect tab.texts(css("a mark")) == ["migrat"]
-    tab.type(box, "cafe")
+    search_for(tab, "cafe")
     expect tab.texts(css("mark")) == ["café"]
     expect tab.texts(css(".found :is(a, p)")) == ["Export to CSV", "Include the café orders."]
   })
@@ -287,9 +292,35 @@ test "a note's markup is shown as typed, and the longest fits a phone" with scen
     expect tab.texts(css("mark")) == ["<b>"] and tab.count(css(".found b")) == 0
     expect not tab.overflows_horizontally(css("html, .found, .found li, .found p"))
 
-    tab.type(box, "")
+    search_for(tab, "")
     tab.paste(box, note)
+    wait(300ms)
     expect tab.texts(css("mark")) == [note]
     expect not tab.overflows_horizontally(css("html, .found, .found li, .found p"))
+  })
+}
+
+test "the search waits for a pause in the typing, and a slow reply loses no keys"
+    with scenarios, test_tabs {
+  play(() => {
+    tab = searching(three_rounds().bo, "cafe")
+    expect tab.received_text().contains(`"phrase":"cafe"`)
+    expect not tab.received_text().contains(`"phrase":"c"`)
+
+    tab.set_network(:late_reply(2s), only: "/_calls/search/find")
+    search_for(tab, "eas")
+    expect tab.address() == "/?q=eas" and tab.texts(css("mark")) == ["café"]
+    tab.press("y")
+    wait(3s)
+    expect tab.value(box) == "easy" and tab.texts(css("mark")) == ["Easy"]
+  })
+}
+
+test "clearing the box brings the usual screen back, even in an outage" with scenarios, test_tabs {
+  play(() => {
+    tab = searching(three_rounds().bo, "cafe")
+    tab.set_network(:offline)
+    tab.type(box, "")
+    expect tab.texts(css("h1, .round-card h2")) == ["Open rounds", "Audit log"]
   })
 }

@@ -2,7 +2,24 @@
 import ../../src/search { Found, FoundRound }
 import ./marked { Marked }
 
-pub view SearchBox(edit typed: Text) {
+pub view SearchBox(edit phrase: Text) {
+  var typed = @phrase
+
+  // This waits for a pause, since a first letter would match nearly everything, many times over.
+  task search_for_typed {
+    restart on @typed
+
+    if not @typed.is_blank() { await sleep(200ms) }
+    @phrase = @typed
+  }
+
+  // A link or Back can change the phrase too.
+  task show_phrase {
+    restart on @phrase
+
+    @typed = @phrase
+  }
+
   <div role="search">
     <input
       type="search"

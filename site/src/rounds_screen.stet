@@ -12,7 +12,8 @@ import ./round_forms { NewRoundDialog }
 import ./round_search { FoundRounds, SearchBox, count_words }
 
 view RoundsScreen(edit q: Text = "") at "/" in Shell {
-  live found = await Server.search.find(@q)
+  live last_found = await Server.search.find(@q)
+  live found = if @q.is_blank() { none } else { @last_found }  // even if the server is out of reach
   live open = await Server.rounds.list_open()
   live latest = await Server.results.latest()
   live tasks = await Server.shelf.list()
@@ -20,7 +21,7 @@ view RoundsScreen(edit q: Text = "") at "/" in Shell {
   var is_posting = false
 
   <title>"Rounds"</title>
-  <SearchBox typed={edit @q}/>
+  <SearchBox phrase={edit @q}/>
   <header>
     <hgroup>
       if @found is some(found) {
