@@ -76,6 +76,6 @@ Searching:
 - Anyone on the team can search on the Rounds screen. It finds rounds, open or closed, by their title, their description or a note. It doesn't search the shelf, people's names or plans' names.
 - The notes that are searched are those of people who are done, even if they've since been disabled. In an open round that's only the searcher's own, which says that only they can see it. A withdrawn note is found by nobody, not even its writer.
 - What's typed is one phrase, matched anywhere within one text, and no character is special. Capitals, accents and spaces at either end are ignored, but the spaces between words count, and a line break isn't one. As in the history's search, "ss" finds "ß", and a straight quote finds a curly one.
-- While the box is blank, or has only what's ignored, the screen has the open rounds and the latest results. Otherwise the matches take their place, after a short pause in the typing, and follow changes as they happen. The search is in the address, so Back and a reload keep it.
+- While the box is blank, or has only what's ignored, the screen has the open rounds and the latest results. Otherwise the matches take their place, after a short pause in the typing, and follow changes as they happen. The search is in the address, so Back and a reload keep it. So does "Back to the rounds" in a round that was opened from it.
 - The screen says how many rounds match, or "No round matches". It lists the latest to be posted first, and if there are more than 50, it lists the latest 50 and says so.
 - Each match links to its round, and says whether that's open or closed. Under its title are its description if that matched, and then the notes that matched, in order of their writers' present names. They're shown whole, with the phrase marked wherever it matched. Of two matches that overlap, the first is marked.

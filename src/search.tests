@@ -175,6 +175,22 @@ test "the screen lists what matched, and still does after going back or reloadin
   })
 }
 
+test "a round's own way back returns to the search, if that's where it was opened"
+    with scenarios, test_tabs {
+  play(() => {
+    Team { bo, audit, .. } = three_rounds()
+    be_done(bo, audit, "")
+    tab = searching(bo, " MIGRAT ")
+    tab.click("Audit log")
+    tab.click("Back to the rounds")
+    expect_three_migrations(tab)
+
+    direct = bo.open_tab("/rounds/{audit}")
+    direct.click("Back to the rounds")
+    expect direct.address() == "/" and direct.is_visible("Open rounds")
+  })
+}
+
 test "the screen says when nothing matches, and is as usual while the box is blank"
     with scenarios, test_tabs {
   play(() => {

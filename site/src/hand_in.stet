@@ -1,6 +1,7 @@
 // The end of someone's comparisons: their range, a note, and telling the team that they're done.
 import editing { Draft }
 import icons { Icon }
+import router
 import ../../src/estimates { MyEstimate }
 import ../../src/rounds
 import ./layout { LongField }
@@ -51,6 +52,9 @@ view NextRound() {
       "Next task"<Icon name={icons.arrow_right}/>
     </a>
   } else {
-    <a class="button" href="/">"Back to the rounds"</a>
+    // If they came from a search, this goes back to it.
+    <a class="button" href="/" on.click={event.prevent_default(); router.return_to("/")}>
+      "Back to the rounds"
+    </a>
   }
 }
