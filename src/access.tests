@@ -134,6 +134,7 @@ test "nobody else can tell what a withdrawn note said, even once the round has c
     // The test needs Ann to see her secret, which she can only do before the close.
     _ = estimate_of(ann, id)
     close_round(lee, id)
+    search_for([copy bo, copy lee, copy admin], "config flag")
     _ = lee.send(Server.shelf.record_days(id, Edit.of(none, 8)))
     delete_plan(lee, create_plan(lee, "A false start", 20))
     _ = make_moves(bo, next, [
@@ -187,6 +188,7 @@ test "no query copies someone else's estimate in an open round" (hidden: Estimat
       _ = (plans.list(bo, db), plans.one(bo, db, "sprint"), plans.of_round(bo, db, "sso"))
       _ = (rounds.list_open(bo, db), rounds.one(bo, db, "sso"), estimates.mine(bo, db, "sso"))
       _ = (results.of_round(bo, db, "sso"), results.latest(bo, db), results.history(bo, db))
+      _ = (search.find(bo, db, "sso"), search.find(bo, db, "a"))
     })
   })
 
@@ -213,6 +215,7 @@ fn expect_hidden(first: [Move], second: [Move]) {
     )
 
     close_round(lee, closed)
+    search_for([copy bo, copy lee, copy admin], "audit")
     _ = lee.send(Server.shelf.record_days(closed, Edit.of(none, 8)))
     delete_plan(lee, create_plan(lee, "A false start", 20))
     for outsider in [copy bo, lee, admin] { change_mind(outsider, id) }
@@ -222,6 +225,11 @@ fn expect_hidden(first: [Move], second: [Move]) {
       :redo, :say(:bigger), :say(:bigger), :say(:bigger), :hand_in("It needs an audit"),
     ])
   })
+}
+
+// The test wouldn't guess a secret note's words by itself.
+fn search_for(outsiders: [TestClient], words: Str) {
+  for outsider in outsiders { _ = outsider.send(Server.search.find(words)) }
 }
 
 // Returns the reply to the last move. A redo goes back to the first question.

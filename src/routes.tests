@@ -16,6 +16,7 @@ import ./helpers {
 import ./main { play }
 import ./plans
 import ./rounds { Brief }
+import ./search
 
 type Who = lee | ann | bo
 type Slot = first | second  // Two rounds run side by side.
@@ -166,7 +167,22 @@ fn is_accepted(reply: Reply, refusal: Str) -> Bool {
   refusal.is_empty()
 }
 
+// Every note has "From" in it, and no title does.
+fn PlainRound.compare_search(self, client: TestClient, who: Who) {
+  notes = [Who.ann, :bo, :lee]
+    .filter(it => @parts[Int(it)].progress is :done and (@is_closed or it == who))
+    .map(it => (Text(it.name), @parts[Int(it)].note))
+  found = client.send(Server.search.find("from")) else panic("the phrase isn't blank")
+  listed = found.rounds.filter(it => it.id == @id)
+  expect found.count == found.rounds.size and listed.size == min(notes.size, 1)
+  for round in listed {
+    expect round.is_open != @is_closed and round.notes.map(it => (it.name, it.text)) == notes
+  }
+}
+
 fn PlainRound.compare(self, client: TestClient, who: Who) {
+  @compare_search(client, who)
+
   // The admin is listed first, and never answers.
   expect client.send(Server.team.progress(@id))[1..].map(it => it.progress)
     == @parts.map(part => part.progress)

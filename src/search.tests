@@ -1,6 +1,7 @@
-import calls { Edit }
+import calls { Edit, Seen }
+import tasks
 import test_tabs { BrowserTab, becomes_true, css, wait }
-import server/scenarios { TestClient, anonymous }
+import server/scenarios { stored_rows, TestClient, anonymous }
 import ./account { joined, signed_in }
 import ./estimates
 import ./helpers {
@@ -126,6 +127,29 @@ test "nobody finds a withdrawn note, before the close or after" with scenarios {
     give_answers(ann, audit, verdicts_for("5–8"))
     if each(false, true) { close_round(lee, audit) }
     for person in [lee, ann, bo] { expect lines(person, "legal") == [] }
+  })
+}
+
+test "a search that races with a redo and the close never finds a note that's withdrawn"
+    with scenarios {
+  play(() => {
+    Team { lee, ann, bo, audit, .. } = three_rounds()
+    be_done(ann, audit, "Ask legal")
+    first = estimate_of(ann, audit).answers[0].task.id
+    closing = Server.rounds.close(Seen.of(lee.send(Server.rounds.one(audit))), [id_of(lee, "ann")])
+    simulate(only: [], () => {
+      replies = tasks.map([0, 1, 2], turn => match turn {
+        0 => ann.post_call(Server.estimates.take_back(audit, first))
+        1 => lee.post_call(closing)
+        else => bo.post_call(Server.search.find("legal"))
+      })
+
+      // Bo gets the note only if the round closed before Ann could withdraw it.
+      is_shared = replies[0].status() != 200
+      expect replies[1].status() == 200 and replies[2].status() == 200
+      expect is_shared or replies[2].int_at("count") == 0
+      expect lines(bo, "legal").size == Int(is_shared)
+    })
   })
 }
 
@@ -338,5 +362,16 @@ test "clearing the box brings the usual screen back, even in an outage" with sce
     tab.set_network(:offline)
     tab.type(box, "")
     expect tab.texts(css("h1, .round-card h2")) == ["Open rounds", "Audit log"]
+  })
+}
+
+test "searching changes nothing that's saved" with scenarios, test_tabs {
+  play(() => {
+    Team { bo, audit, .. } = three_rounds()
+    be_done(bo, audit, "Another migration")
+    (tab, before) = (bo.open_tab("/"), stored_rows())
+    for typed in ["migration", "nothing like it", " "] { search_for(tab, typed) }
+    wait(5s)
+    expect not before.is_empty() and stored_rows() == before
   })
 }
