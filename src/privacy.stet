@@ -13,6 +13,7 @@ import ./estimates { Question }
 import ./plans { Outline }
 import ./results
 import ./rounds { Brief, PostedRound }
+import ./search
 import ./shelf
 import ./state { Entry, Estimate, Note, State }
 import ./team
@@ -87,6 +88,15 @@ pub fn history(db: State, user: User, swap: Swap) -> Proved fails nothing {
   proof same_estimates(db, user, swap)
   proof results.same_results(db, other, user)
   reads_alike(db, other, it => results.history(user, it))
+}
+
+pub fn find(db: State, user: User, swap: Swap, typed: Text) -> Proved fails nothing {
+  claim result
+
+  other = swapped(db, user.id, swap)
+  proof same_estimates(db, user, swap)
+  proof search.same_search(db, other, user, typed)
+  reads_alike(db, other, it => search.find(user, it, typed))
 }
 
 pub fn list_plans(db: State, user: User, swap: Swap) -> Proved fails nothing {

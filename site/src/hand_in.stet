@@ -53,7 +53,14 @@ view NextRound() {
     </a>
   } else {
     // If they came from a search, this goes back to it.
-    <a class="button" href="/" on.click={event.prevent_default(); router.return_to("/")}>
+    <a
+      class="button"
+      href="/"
+      on.click={
+        event.prevent_default()
+        router.return_to("/")
+      }
+    >
       "Back to the rounds"
     </a>
   }

@@ -42,8 +42,13 @@ view TrackRecord(closed: List<ClosedRound>) {
         <dt>"Finished in the agreed range"</dt>
         <dd>"{@landings.count(it => it is :within)} of {@landings.size}"</dd>
       </div>
-      <div><dt>"Took longer than the agreed range"</dt><dd>"{@landings.count(it => it is :longer)}"</dd></div>
-      <div><dt>"Took less than the agreed range"</dt><dd>"{@landings.count(it => it is :shorter)}"</dd></div>
+      <div>
+        <dt>"Took longer than the agreed range"</dt>
+        <dd>"{@landings.count(it => it is :longer)}"</dd>
+      </div>
+      <div>
+        <dt>"Took less than the agreed range"</dt><dd>"{@landings.count(it => it is :shorter)}"</dd>
+      </div>
     }
     if not @planning_landings.is_empty() {
       <div>

@@ -56,7 +56,9 @@ view FoundRow(round: FoundRound, phrase: Str) {
       for note in round.notes {
         <div class="note">
           <strong>{note.name}</strong>
-          if round.is_open { <small class="muted">"Only you can see this until the round closes."</small> }
+          if round.is_open {
+            <small class="muted">"Only you can see this until the round closes."</small>
+          }
           <p class="written"><Marked text={note.text} phrase={phrase}/></p>
         </div>
       }
