@@ -1,13 +1,13 @@
 # Bigger or Smaller
 
-An estimating tool for one engineering team. A lead keeps a shelf of finished tasks, with the days that each took, and posts new ones. Each engineer says whether a new task is bigger or smaller than a few finished ones, which narrows it to a range. When the lead closes the round, everyone sees where the ranges agree and where people differ. Once the work is done it joins the shelf, and the history shows how the estimates held up. Each closed round also has a planning range, and a lead lines tasks up in a plan to see how many fit in a sprint.
+An estimating tool for one engineering team. A lead keeps a shelf of finished tasks, with the days that each took, and posts new ones. Each engineer says whether a new task is bigger or smaller than a few finished ones, which narrows it to a range. When the lead closes the round, everyone sees where the ranges agree and where people differ. Once the work is done it joins the shelf, and the history shows how the estimates held up. Each closed round also has a planning range, and a lead lines tasks up in a plan to see how many fit in a sprint. Anyone on the team can search the rounds by their titles, descriptions and notes.
 
 ## Trying it
     ADMIN_EMAIL=you@example.com ADMIN_PASSWORD=choose-a-password SMTP=log stet run
 
 Open http://127.0.0.1:8080 and sign in with those. Stock the shelf, post a task, and invite the team from People. `SMTP=log` prints each invitation's link in place of mailing it. The server also starts with no settings, but then it has no account to sign in to. Admins give out roles, and can demote or disable each other.
 
-[NOTES.md](NOTES.md) has the rules and the open questions. To read the code, begin with src/comparing.stet and share/agreement.stet, and then src/state.stet and src/access.stet. Plans are in share/totals.stet and src/plans.stet. The page is in site/.
+[NOTES.md](NOTES.md) has the rules and the open questions. To read the code, begin with src/comparing.stet and share/agreement.stet, and then src/state.stet and src/access.stet. Plans are in share/totals.stet and src/plans.stet, and searching is in src/search.stet. The page is in site/.
 
 ## What's proved and what's tested
 `stet prove --thorough` proves the rules in these lists. The proofs trust Stet's store, and its sign-in to say who is calling. They say nothing of a call that panics, or of what the page draws.
@@ -25,7 +25,7 @@ Which of two middle tasks is shown, and that a valid "I'm done" is accepted with
 - While a round is open, putting any other answers and note in place of someone's changes nothing that anyone else is sent, even a refusal. Others can still see whether they've begun, and whether they've said that they're done.
 - The same goes for the note of someone who isn't done, even once the round has closed.
 
-The proof of those last two covers the calls listed in src/privacy.stet: every query about the shelf, the rounds, progress, results and plans, every call that answers in a round, runs one or records its days, and every call that changes a plan's tasks or deletes it. The calls about accounts, those that stock the shelf or start or edit a plan, the line that fetches the accounts for the progress list, and any calls that are added later are only tested. That test plays a round twice beside a closed one, with both in a plan, varying an answer, a skip, a redo, a note or whether the range is finished, and compares what the others are sent. Another varies a withdrawn note, and closes the round.
+The proof of those last two covers the calls listed in src/privacy.stet: every query about the shelf, the rounds, progress, results and plans, the search, every call that answers in a round, runs one or records its days, and every call that changes a plan's tasks or deletes it. The calls about accounts, those that stock the shelf or start or edit a plan, the line that fetches the accounts for the progress list, and any calls that are added later are only tested. That test plays a round twice beside a closed one, with both in a plan, varying an answer, a skip, a redo, a note or whether the range is finished, and compares what the others are sent. Another varies a withdrawn note, and closes the round. In both, the others search for the note's words.
 
 Nothing is proved about timing. It's tested that an engineer's queries don't copy someone else's hidden answers, which would make them slower for some answers than for others. The team does see who is comparing and who is done as it happens, and on a tiny shelf that timing can hint at a range: with two tasks, "bigger" takes one answer and "smaller" takes two.
 
@@ -47,6 +47,14 @@ It's only tested that the results, the history and a plan all work out the plann
 - Deleting a plan frees its tasks, and changes no round and no other plan.
 
 The page works out each row's running total with those proved functions. That it gives them the rows in the order that it draws them is only tested. So are the wording of a total, the count of tasks that aren't estimated, that plans are listed newest first, and which tasks are offered for adding.
+
+**Searching** (src/search.stet)
+- A round is listed only if it has the phrase, and never twice. The phrase has to be within its title, its description or one note that the searcher may see.
+- Every such round is counted, and the 50 with the highest ids are listed, highest first. Stet gives a later round a higher id.
+- Each is sent with its title, whether it's open, its description just if that matched, and just the notes that matched, once each and under their writers' names.
+- Nobody is sent a withdrawn note, or another person's from an open round. By the proof under Secrecy, such a note can't change what others' searches list or count either.
+
+Searching changes nothing that's saved, since it's a query, which the compiler doesn't let edit the data. What counts as a match is left to Stet's text_search, so it's only tested that capitals, accents and outer spaces are ignored and that no character is special. So are the order of a round's notes, the marks, following changes and going back.
 
 **Names** (src/state.stet and src/account.stet)
 - No change gives anyone a name that someone else has, unless it was already theirs. That covers renames, invitations and admins whom the settings add.
@@ -70,7 +78,7 @@ Which spellings are the same name, that a refusal saves and mails nothing, and t
 - Races, lost replies, screens that are out of date, crashes and restarts.
 
 ## Stet's parts
-The page uses the look, data_table, sortable, combobox, dialog, menus, shortcuts, relative_time, avatar and icons. The range chart, the bookshelf and a plan's bars are drawn by hand, since there's no part for charts. People is still the starter's list and not a data_table, as it has no columns to compare. Plans and their tasks are lists too: their order is fixed or is the lead's, sorting would make nonsense of a running total, and sortable doesn't suit a table. There are no toasts, since each change shows where it's made, no tabs, since each section has an address, and no tooltips, since the chart prints each range.
+The page uses the look, data_table, sortable, combobox, dialog, menus, shortcuts, relative_time, avatar and icons. The range chart, the bookshelf and a plan's bars are drawn by hand, since there's no part for charts. People is still the starter's list and not a data_table, as it has no columns to compare. A search's matches are a list, since their order is fixed and each has whole notes under it, and its box is a plain field, since a combobox only picks an option. Plans and their tasks are lists too: their order is fixed or is the lead's, sorting would make nonsense of a running total, and sortable doesn't suit a table. There are no toasts, since each change shows where it's made, no tabs, since each section has an address, and no tooltips, since the chart prints each range.
 
 ## Putting it online
 Stet's pages are experimental, and `stet doc KNOWN.pages` lists their known bugs.
