@@ -7,7 +7,7 @@ An estimating tool for one engineering team. A lead keeps a shelf of finished ta
 
 Open http://127.0.0.1:8080 and sign in with those. Stock the shelf, post a task, and invite the team from People. `SMTP=log` prints each invitation's link in place of mailing it. The server also starts with no settings, but then it has no account to sign in to. Admins give out roles, and can demote or disable each other.
 
-[NOTES.md](NOTES.md) has the rules and the open questions. To read the code, begin with src/comparing.stet and share/agreement.stet, and then src/state.stet and src/access.stet. Plans are in share/totals.stet and src/plans.stet, and searching is in src/search.stet. The page is in site/.
+[NOTES.md](NOTES.md) has the rules and the open questions, and [REVIEWS.md](REVIEWS.md) has what reviewers found. To read the code, begin with src/comparing.stet and share/agreement.stet, and then src/state.stet and src/access.stet. Plans are in share/totals.stet and src/plans.stet, and searching is in src/search.stet. The page is in site/.
 
 ## What's proved and what's tested
 `stet prove --thorough` proves the rules in these lists. The proofs trust Stet's store, and its sign-in to say who is calling. They say nothing of a call that panics, or of what the page draws.
@@ -16,43 +16,46 @@ Open http://127.0.0.1:8080 and sign in with those. Stock the shelf, post a task,
 - A range runs from the longest task called smaller to the shortest called bigger, and is open just where there's no such task.
 - The next task is from the middle of those that the answers leave unsettled, and there is one as long as any is unsettled. No answer about it can contradict an earlier one.
 - An open round's page is sent that person's own saved answers, their range and their next task.
-- An answer is accepted just when its round is open and it's about that question, and is saved as it was given. A redo drops that answer and the later ones. "I'm done" changes no answer, and answering never marks anyone as done.
+- An answer is accepted just when its round is open and it's about that person's next task. It's saved as it was given.
+- Redoing an answer drops it and the later ones. "I'm done" changes no answer, and answering never marks anyone as done.
 
 Which of two middle tasks is shown, and that a valid "I'm done" is accepted with the note as typed, are only tested.
 
 **Secrecy** (src/access.stet and src/privacy.stet)
-- Only one function can look inside someone's saved answers and note. It does so only for that person, or once the round has closed, and gives just what they saved in that round. If it closed when they weren't done, the note is left out, and nothing else is.
-- While a round is open, putting any other answers and note in place of someone's changes nothing that anyone else is sent, even a refusal. Others can still see whether they've begun, and whether they've said that they're done.
+- Only one function can look inside someone's saved answers and note. It gives them only to that person until the round closes, and then to the whole team. It leaves out the note of someone who wasn't done at the close, and changes nothing else.
+- While a round is open, nothing that anyone else is sent depends on a person's answers or note, not even a refusal. Others can still see whether they've begun, and whether they've said that they're done.
 - The same goes for the note of someone who isn't done, even once the round has closed.
 
-The proof of those last two covers the calls listed in src/privacy.stet: every query about the shelf, the rounds, progress, results and plans, the search, every call that answers in a round, runs one or records its days, and every call that changes a plan's tasks or deletes it. The calls about accounts, those that stock the shelf or start or edit a plan, the line that fetches the accounts for the progress list, and any calls that are added later are only tested. That test plays a round twice beside a closed one, with both in a plan, varying an answer, a skip, a redo, a note or whether the range is finished, and compares what the others are sent. Another varies a withdrawn note, and closes the round. In both, the others search for the note's words.
+Those last two are proved one call at a time, in src/privacy.stet. That leaves out the calls about accounts, those that change the shelf directly or start or edit a plan, fetching the accounts for the progress list, and any call that's added later. Those are only tested, by playing a round twice with different answers or notes, and comparing what the others are sent.
+
+**Nothing is hidden from whoever runs the server.** They can read its data folder, and its log has a line for each answer, with who gave it.
 
 Nothing is proved about timing. It's tested that an engineer's queries don't copy someone else's hidden answers, which would make them slower for some answers than for others. The team does see who is comparing and who is done as it happens, and on a tiny shelf that timing can hint at a range: with two tasks, "bigger" takes one answer and "smaller" takes two.
 
 **Results** (src/results.stet, share/agreement.stet and share/planning.stet)
 - A closed round lists everyone who has an answer in it, once each, with their own name and range, and with their note just if they were done. That includes someone who has since been disabled.
-- The agreed range has all the lengths of time that the most ranges allow, and no others. So do the sides of a split, between them, and they don't overlap.
+- The agreed range is exactly the days that the most ranges cover. In a split, the sides make up those days between them, and don't overlap.
 - The number said to agree is the number whose ranges cover the agreed range, or each side of the split. The total counts every range that has an end.
 - It's "No agreement" just when there are several ranges and no two overlap, and "No ranges" just when there are none.
-- Given a round's ranges, the planning range runs from the lowest low end to the highest high end that are left once one of each is set aside for every full five. It never runs backwards, and there's none just when no range has an end.
+- The planning range runs from the lowest low end to the highest high end, after one of each is set aside for every full five ranges. It never runs backwards, and there's none just when no range has an end.
 
-It's only tested that the results, the history and a plan all work out the planning range from the same ranges, that the history lists every closed round with that same result and gets both scores right, that a split has no more sides than it needs, and what's under "All ranges together" and "Where people differ".
+The last four rules are proved of whatever ranges the code is given. **That the results, the history and a plan each start from all of the round's ranges is only tested.** So are the history's list and scores, whether a task finished in range, that a split has no more sides than it needs, and what's under "All ranges together" and "Where people differ".
 
 **Plans** (src/plans.stet and share/totals.stet)
 - A plan is sent with each of its tasks once, in order, and no others. A task counts for its recorded days, or else its planning range. It's "Not estimated" just when it has neither or its round is open, whoever is looking.
 - A total is exactly the sum of the low ends and of the high ends, and is open just when some task's high end is. That goes for each running total too.
-- The verdict follows from the total and the days available. It's never "Fits" unless the tasks would fit with every one at the top of what it counts for, and never "Doesn't fit" if they could fit.
-- A task is added, at the end, just when its round and the plan exist and it's in no plan, or in another that the lead was shown it would leave. The page says which plan it showed, which is only tested.
-- Removing or moving a task is accepted just when it's in that plan, along with any task that it's to go above. A move puts it there, keeps the plan's other tasks in order, and changes no task's plan.
+- A total "Fits" just when the tasks would fit with every one at its high end. Otherwise it "Doesn't fit" just when they wouldn't even at their low ends.
+- A lead can add any task that's in no plan, and it goes at the end. One that's in another plan is moved just if the lead was shown that it would leave that plan.
+- A task can be removed or reordered just when it's still in the plan, and so is any task that it's to go above. A move puts it where the lead asked, keeps the plan's other tasks in order, and changes no task's plan.
 - Deleting a plan frees its tasks, and changes no round and no other plan.
 
-The page works out each row's running total with those proved functions. That it gives them the rows in the order that it draws them is only tested. So are the wording of a total, the count of tasks that aren't estimated, that plans are listed newest first, and which tasks are offered for adding.
+The page works out each row's running total with those proved functions. That it gives them the rows in the order that it draws them is only tested. So are the page's report of which plan it showed the lead, when deleting a plan is accepted, the wording of a total, the count of tasks that aren't estimated, that plans are listed newest first, and which tasks are offered for adding.
 
 **Searching** (src/search.stet)
 - A round is listed only if it has the phrase, and never twice. The phrase has to be within its title, its description or one note that the searcher may see.
-- Every such round is counted, and the 50 with the highest ids are listed, highest first. Stet gives a later round a higher id.
+- Every such round is counted, and the latest 50 are listed, latest first. That order trusts Stet to give a later round a higher id.
 - Each is sent with its title, whether it's open, its description just if that matched, and just the notes that matched, once each and under their writers' names.
-- Nobody is sent a withdrawn note, or another person's from an open round. By the proof under Secrecy, such a note can't change what others' searches list or count either.
+- A search never shows a note that its writer withdrew by a redo, or another person's from an open round. By the proof under Secrecy, such a note can't change what others' searches list or count either.
 
 Searching changes nothing that's saved, since it's a query, which the compiler doesn't let edit the data. What counts as a match is left to Stet's text_search, so it's only tested that capitals, accents and outer spaces are ignored and that no character is special. So are the order of a round's notes, the marks, following changes and going back.
 
@@ -67,12 +70,13 @@ Which spellings are the same name, that a refusal saves and mails nothing, and t
 - Only a lead or an admin changes the shelf, a round or a plan. A round keeps its copy of the shelf until it closes, never reopens, and isn't reworded once anyone has answered.
 - No deleted round is in a plan, and no task is in a deleted plan. A task's place is saved under its round's id, so it can't be in two plans or twice in one.
 - A lead can post a task just when the shelf isn't empty, and its round gets every task's title, days and note.
-- A lead can close an open round just when it hasn't changed since they saw it, and they've been warned of everyone who is still comparing. No other round closes with it. The page says whom it warned them of, which is only tested.
+- A lead can close an open round just when they've been warned of everyone who is still comparing, and its title, description and poster's name are as they saw them. Answers may have changed meanwhile. No other round closes with it. That the page reports rightly whom it warned them of is only tested.
 
 **Checked as the server runs,** and not proved: a round shows the same days as its task on the shelf.
 
 **Only tested,** by `stet test --thorough --scripts`, which needs Node 22.15 or later and Chromium:
 - That a visitor is refused, and who may invite people, disable them and give roles.
+- That titles, descriptions, shelf tasks and days are saved as a lead typed them, and how a pasted list is read.
 - That the calls work together. src/routes.tests and src/plans.tests compare the server with plain models after each of a series of generated steps.
 - The words, figures and drawings on the screens.
 - Races, lost replies, screens that are out of date, crashes and restarts.
