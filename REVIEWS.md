@@ -24,3 +24,29 @@ None of these is counted as a bug. The likeliest to hurt is first.
 7. **A one-letter search can hold up the page.** "e" took 10 s with 50 rounds listed, each with a description and eight notes of 2,000 characters. "migration" took 1.6 s.
 
 The timing hint that README.md names was tried on a shelf of two tasks. "Bigger" ends after one answer and "smaller" doesn't, but the team sees "Comparing" for both until the person says that they're done.
+
+## 2027-01-08, at 88042bc: no bug found
+
+This one looked where the review above didn't.
+
+### What was tried
+All of it was on the built server, through Chromium or by direct calls.
+- **Accounts:** links that were used, withdrawn, or sent before a disabling or a new password. Odd and repeated addresses, two admins demoting each other at once 30 times, a demotion and a disabling with the page open, and restarts with other admin settings.
+- **A shared browser:** signing out with a second tab open, going Back, and someone else signing in after a session had ended. None of them showed the first person's range or unsent note.
+- **Mail:** a relay that was down across a kill and a restart, and then refused two addresses among good ones. Each good invitation came once and worked, and a withdrawn one never came.
+- **Saved data:** a journal that was cut short, altered or missing, and a second server on the same folder. Each start was refused or had all the data. An upgrade from 776b6a7, with an old tab still open, kept the answers and hid a withdrawn note.
+- **Size:** 1,500 closed rounds of eight people, with 400 of them in a plan. The history, the plan, the shelf and a round each opened within half a second. Posting worked with 2,000 tasks on the shelf, each with the longest note.
+- **Changes under someone's hands:** a note edited on two devices or while it was being saved, a shelf task edited by two leads, a round posted while a task was being picked, a plan's row removed while another was being moved, and Back during the question before a close or a deletion.
+- **The page:** double clicks on roles, "Disable" and a plan's "Remove", keys with Ctrl, Alt, Shift or Meta held, days typed in four locales, another time zone, sorting the history, a chart of 12 ranges on a phone, and ten tabs at once.
+
+Backups weren't tried.
+
+### For the owner to decide
+None of these is counted as a bug, and NOTES.md has the rules behind all but 4 and 7. The likeliest to hurt is first.
+1. **One unfinished range can undo a round's planning range.** Three people finished at 8–13 days, and a fourth left after one answer, at "Over 5 days". The results said "All 4 ranges agree" on 8–13 days, but the planning range was "Over 5 days". A plan of 100 days with only that task got "Might fit", and no number of days would make it fit. Should an unfinished range count towards the planning range?
+2. **Correcting the shelf doesn't reach an open round, and the form doesn't say so.** A task was saved as 50 days in place of 5, and corrected after a round was posted but before anyone had answered. That round still gave the range "21–50 days". Taking a task off the shelf does warn of this.
+3. **A lead can let someone back in whom an admin disabled.** Lee enabled Ann, and she signed in with her old password. Leads can invite engineers anyway, but an admin may expect a disabling to last.
+4. **Nobody is told that an invitation couldn't be delivered.** The relay refused the address, and the server gave up. The person stayed listed as invited, like anyone else, and only the log said why.
+5. **One skip can hide the widest disagreement from "Where people differ".** Ann skipped the first task and ended at "Under 1 day", and Bo ended at "Over 21 days". The section was left out, though the chart showed both ranges.
+6. **A title that's corrected on the shelf isn't found under its new spelling.** The finished round "Imoprt users" was renamed "Import users" there, and a search of the rounds for "import" found nothing. The round itself can't be reworded once anyone has answered.
+7. **The tables' searches miss words that their rows show.** "2.5 days" found nothing in the history or on the shelf, where a row read just that. Nor did "No agreement" or "Not finished" in the history, though "2.5" worked there.
