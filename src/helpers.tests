@@ -44,18 +44,21 @@ pub fn give_answers(person: TestClient, round_id: Str, verdicts: [Verdict]) {
   }
 }
 
-// The answers that lead to each range on the usual shelf. "over 5" is unfinished.
+// The answers that lead to each range on the usual shelf. "under 5", "over 5" and "skipped" are
+// unfinished.
 pub table verdicts_for(range: Str) -> List<Verdict> {
-  "under 1" => [:smaller, :smaller, :smaller]
-  "2–3"     => [:smaller, :bigger, :smaller]
-  "3–5"     => [:smaller, :bigger, :bigger]
-  "5–8"     => [:bigger, :smaller, :smaller]
-  "8–13"    => [:bigger, :smaller, :bigger]
-  "13–21"   => [:bigger, :bigger, :smaller]
-  "over 21" => [:bigger, :bigger, :bigger]
-  "over 5"  => [:bigger]
-  "skipped" => [:skipped]
-  else      => panic("the usual shelf has no such range")
+  "under 1"     => [:smaller, :smaller, :smaller]
+  "2–3"         => [:smaller, :bigger, :smaller]
+  "3–5"         => [:smaller, :bigger, :bigger]
+  "5–8"         => [:bigger, :smaller, :smaller]
+  "8–13"        => [:bigger, :smaller, :bigger]
+  "13–21"       => [:bigger, :bigger, :smaller]
+  "over 21"     => [:bigger, :bigger, :bigger]
+  "under 5"     => [:smaller]
+  "over 5"      => [:bigger]
+  "skipped"     => [:skipped]
+  "skipped all" => List.filled(7, Verdict.skipped)
+  else          => panic("the usual shelf has no such range")
 }
 
 // The ids of those whom a lead would be warned of, before closing the round.

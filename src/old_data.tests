@@ -33,7 +33,14 @@ fn answer_at(end: Days?, verdict: Verdict) -> Answer? {
   Answer { task: Reference { id: "{days}", title: "A task", days }, verdict }
 }
 
-fn OldState.add_finished(edit self, id: Str, took: Days, ranges: [(Days?, Days?)]) {
+// The first `finished` of the ranges were finished, and the rest weren't.
+fn OldState.add_closed(
+  edit self,
+  id: Str,
+  took: Days,
+  ranges: [(Days?, Days?)],
+  finished: Int = 0,
+) {
   at = Moment.epoch() + 1h * @rounds.size()
   @rounds.insert(id, Round {
     title: id,
@@ -47,31 +54,39 @@ fn OldState.add_finished(edit self, id: Str, took: Days, ranges: [(Days?, Days?)
   for i, (low, high) in ranges {
     answers = [answer_at(low, :bigger), answer_at(high, :smaller)].filter_map(it => it)
     @entries.insert((id, "{i}"), Entry {
-      estimate: Frozen.of(Private("{i}", Estimate { answers })),
+      estimate: Frozen.of(Private("{i}", Estimate { answers, is_complete: i < finished })),
     })
   }
 }
 
-fn save_old_data() {
+fn main_on_old_data(fill: fn(edit OldState)) -> u8 {
+  save_old_data(fill) catch _ { panic("the old data wasn't saved") }
+  main.main()
+}
+
+fn save_old_data(fill: fn(edit OldState)) {
   database = saved_state.Database<OldState>.new()
   with saved_state.Store = database.open(state.store_options) {
     members.add_admin_from_env_with("LEE", "ADMIN_PASSWORD", database, (draft, lee) => {
       draft.state.names.insert(lee.id, "Lee")
-      draft.state.add_finished("Apart", 13, [(2, 3), (3, 5), (5, 8), (8, 13), (13, 21)])
-      draft.state.add_finished("Agreed", 9, [(none, 1), (3, 5), (3, 5), (5, 8), (21, none)])
-      draft.state.add_finished("Wide", 4, [(none, 1), (21, none)])
+      fill(edit draft.state)
     })
   }
 }
 
-fn main_on_old_data() -> u8 {
-  save_old_data() catch _ { panic("the old data wasn't saved") }
-  main.main()
+fn old_settings() -> List<Text> { scene_settings() + ["LEE=lee@example.com"] }
+
+fn main_on_three_rounds() -> u8 {
+  main_on_old_data(saved => {
+    saved.add_closed("Apart", 13, [(2, 3), (3, 5), (5, 8), (8, 13), (13, 21)])
+    saved.add_closed("Agreed", 9, [(none, 1), (3, 5), (3, 5), (5, 8), (21, none)])
+    saved.add_closed("Wide", 4, [(none, 1), (21, none)])
+  })
 }
 
 test "older rounds have planning ranges and can be planned, and there are no plans at first"
     with scenarios, test_tabs {
-  scenarios.run(main_on_old_data, settings: scene_settings() + ["LEE=lee@example.com"], () => {
+  scenarios.run(main_on_three_rounds, settings: old_settings(), () => {
     lee = signed_in("lee")
     tab = lee.open_tab("/history")
     expect tab.texts(css("td .planning")) == ["Open at both ends", "3–8 days", "3–13 days"]
@@ -82,5 +97,21 @@ test "older rounds have planning ranges and can be planned, and there are no pla
     id = create_plan(lee, "Sprint 12", 20)
     lee.send(Server.plans.add_task(id, "Apart", none))
     expect lee.send(Server.plans.one(id)).total.words() == "13 days"
+  })
+}
+
+fn main_on_an_unfinished_range() -> u8 {
+  main_on_old_data(saved => {
+    saved.add_closed("SSO", 6, [(8, 13), (8, 13), (8, 13), (5, none)], finished: 3)
+  })
+}
+
+test "an older round's unfinished range is cut down too" with scenarios, test_tabs {
+  scenarios.run(main_on_an_unfinished_range, settings: old_settings(), () => {
+    tab = signed_in("lee").open_tab("/history")
+    expect tab.texts(css("td .planning")) == ["8–13 days"]
+    expect tab.texts(css(".stats div:last-child > *")) == ["In the planning range", "0 of 1"]
+    tab.click("SSO")
+    expect tab.texts(css(".planning .figure")) == ["8–13 days"]
   })
 }

@@ -6,10 +6,12 @@ import ./account { joined, signed_in }
 import ./comparing { Verdict }
 import ./estimates
 import ./helpers {
-  close_round, give_answers, lead_with_shelf, not_done, post_round, question_for, verdicts_for,
+  close_round, create_plan, give_answers, lead_with_shelf, not_done, post_round, question_for,
+  verdicts_for,
 }
 import ./main { play }
 import ./people { invited }
+import ./plans
 import ./rounds
 import ./shelf
 
@@ -316,6 +318,64 @@ test "the planning range sets open ends aside first, and may be left with some"
     tab = results_of(given.map(range => verdicts_for(range)))
     expect tab.texts(css(".agreed .big-range")) == [agreed]
     expect tab.texts(css(".planning .figure")) == [to_plan_on]
+  })
+}
+
+test "one unfinished range doesn't keep a plan from fitting" with scenarios, test_tabs {
+  play(() => {
+    (lee, ann, bo, cy) = (lead_with_shelf(), joined("ann"), joined("bo"), joined("cy"))
+    id = post_round(lee, "SSO")
+    for person in [copy lee, ann, bo] { give_answers(person, id, verdicts_for("8–13")) }
+    give_answers(cy, id, [:bigger])
+    close_round(lee, id)
+    tab = lee.open_tab("/rounds/{id}")
+    expect tab.texts(css(".who .titled > *"))[..2] == ["cy", "Over 5 days (unfinished)"]
+    expect tab.texts(css(".agreed p")) == ["8–13 days", "All 4 ranges agree"]
+    expect tab.texts(css(".planning .figure, .spread .figure")) == ["8–13 days", "Over 5 days"]
+
+    plan = create_plan(lee, "Sprint 12", 13)
+    lee.send(Server.plans.add_task(plan, id, none))
+    tab.visit("/plans/{plan}")
+    expect tab.texts(css(".plan-total .row > *")) == ["8–13 days", "Fits"]
+
+    _ = lee.send(Server.shelf.record_days(id, Edit.of(none, 6)))
+    tab.click("History")
+    expect tab.texts(css("td .planning")) == ["8–13 days"]
+    expect tab.texts(css(".stats div:last-child > *")) == ["In the planning range", "0 of 1"]
+  })
+}
+
+fn expect_planning_range(given: [Text], expected: Str) {
+  tab = results_of(given.map(range => verdicts_for(range)))
+  expect tab.texts(css(".planning .figure")) == [expected]
+  tab.click("History")
+  expect tab.texts(css("td .planning")) == [expected]
+}
+
+test "an unfinished range is cut down to the finished ones, before any end is set aside"
+    with scenarios, test_tabs {
+  play(() => {
+    cases: List<(List<Text>, Text)> = [
+      (["3–5", "8–13", "under 5"], "3–13 days"),
+      (["2–3", "5–8", "8–13", "over 5", "over 5"], "5–13 days"),
+      (["8–13", "skipped all", "over 5"], "8–13 days"),
+      (["8–13", "over 21", "over 5"], "Over 8 days"),
+    ]
+    (given, expected) = cases[each(0..4)]
+    expect_planning_range(given, expected)
+  })
+}
+
+test "an unfinished range stays whole if it overlaps no finished stretch, and skips don't count"
+    with scenarios, test_tabs {
+  play(() => {
+    cases: List<(List<Text>, Text)> = [
+      (["3–5", "3–5", "3–5", "over 5"], "Over 3 days"),
+      (["over 5"], "Over 5 days"),
+      (["2–3", "5–8", "8–13", "13–21", "skipped"], "2–21 days"),
+    ]
+    (given, expected) = cases[each(0..3)]
+    expect_planning_range(given, expected)
   })
 }
 
