@@ -2,9 +2,35 @@
 import ./days { Days }
 import ./ranges { Landing, Range }
 
-// Spans everyone's ranges, less the most extreme low end and high end for every full five.
+// One person's range, and whether they made every comparison.
+pub data Given { range: Range, is_finished: Bool }
+
 // It's none if no range has an end.
-pub fn range_of(ranges: [Range]) -> Range? {
+pub fn range_of(given: [Given]) -> Range? {
+  spec if_whole = span_of(given.map(it => it.range))
+  claim (result is none) == given.all(it => it.range == Range {})
+
+  // It's never wider than the whole ranges would make it, and is the same if all are finished.
+  claim if result is some(found) { if_whole is some(widest) and widest.covers(found) }
+  claim if given.all(it => it.is_finished) { result == if_whole }
+
+  // Those who left early can't take it beyond those who finished, as long as they overlap them.
+  claim if result is some(found)
+      and given.all(it => it.is_finished or overlaps_finished(it, given)) {
+    given.any(it => has_finished(it) and start_of(it.range) <= start_of(found))
+      and given.any(it => has_finished(it) and stop_of(it.range) >= stop_of(found))
+  }
+
+  claim if result is some(found) and given.all(it => it.range.runs_forward()) {
+    found.runs_forward()
+  }
+
+  span_of(given.map(it => it.range))
+}
+
+// Spans the ranges that have an end, less the most extreme low end and high end for every full
+// five.
+fn span_of(ranges: [Range]) -> Range? {
   spec counted = ranges.filter(range => range != Range {})
   claim (result is none) == counted.is_empty()
 
@@ -84,6 +110,18 @@ fn first_after(ranges: [Range], set_aside: Size, rank: pure fn(Range) -> Int) ->
 pub fn landing(planning_range: Range?, took: Days?) -> Landing? {
   range = try planning_range
   if range.has_an_end() { range.landing(try took) } else { none }
+}
+
+// ## The terms that the claims use
+
+// Someone who only skipped has no range, even if they skipped to the end.
+spec fn has_finished(one: Given) -> Bool { one.is_finished and one.range != Range {} }
+
+// Whether it overlaps the stretch from the finished ranges' lowest low end to their highest high
+// end.
+spec fn overlaps_finished(one: Given, given: [Given]) -> Bool {
+  given.any(it => has_finished(it) and start_of(it.range) < stop_of(one.range))
+    and given.any(it => has_finished(it) and stop_of(it.range) > start_of(one.range))
 }
 
 // A range's ends in hundredths of a day. An open one lies beyond any number of days.

@@ -3,7 +3,7 @@ import fields
 import server/backend { User }
 import ../share/agreement { Agreement }
 import ../share/days { Days }
-import ../share/planning
+import ../share/planning { Given }
 import ../share/ranges { Range }
 import ./access
 import ./account
@@ -71,13 +71,13 @@ export query history(user: User, db: State) -> List<ClosedRound> {
 fn summaries(db: State, user: User, limit: Size) -> List<ClosedRound> {
   access.closed_rounds(db, user, limit).map(((id, round)) => {
     :closed(closed_at) = round.stage else panic("the index only has closed rounds")
-    ranges = revealed(db, user, id).map(person => person.range)
+    people = revealed(db, user, id)
     ClosedRound {
       id,
       title: round.title,
       closed_at,
-      found: Agreement(ranges),
-      planning_range: planning.range_of(ranges),
+      found: Agreement(people.map(person => person.range)),
+      planning_range: planning_range_of(people),
       took: round.took,
     }
   })
@@ -86,7 +86,11 @@ fn summaries(db: State, user: User, limit: Size) -> List<ClosedRound> {
 // It's none while the round is open, when it would be made of the user's own range.
 pub fn planning_range(db: State, user: User, round_id: Str) -> Range? {
   if db.rounds.get(round_id)?.stage is not some(:closed(_)) { return none }
-  planning.range_of(revealed(db, user, round_id).map(person => person.range))
+  planning_range_of(revealed(db, user, round_id))
+}
+
+fn planning_range_of(people: [Revealed]) -> Range? {
+  planning.range_of(people.map(it => Given { range: it.range, is_finished: it.is_complete }))
 }
 
 fn revealed(db: State, user: User, round_id: Str) -> List<Revealed> {

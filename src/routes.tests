@@ -4,7 +4,6 @@ import calls { Edit, Seen }
 import server/scenarios { Reply, TestClient, kill, start }
 import ../share/agreement { Agreement }
 import ../share/days { Days }
-import ../share/planning
 import ../share/ranges { Range }
 import ../share/totals { Effort }
 import ./access { Progress }
@@ -149,16 +148,32 @@ fn post_and_plan(lee: TestClient, shelf: List<Days>) -> PlainRound {
   PlainRound { id, shelf }
 }
 
-// With only three people, no end is set aside.
 fn PlainRound.effort(self) -> Effort {
   if @took is some(days) { return :took(days) }
-  ranges = Who.all.map(who => @standing(who).1).filter(range => range != Range {})
-  if not @is_closed or ranges.is_empty() { return :not_estimated }
+  if @is_closed and @planning_range() is some(range) { :estimated(range) } else { :not_estimated }
+}
+
+// With only three people, no end is set aside. So an unfinished range that's cut down to the
+// finished ones adds nothing to them, and only one that stays whole matters.
+fn PlainRound.planning_range(self) -> Range? {
+  counted = Who.all.map(who => @standing(who)).filter(((_, range)) => range != Range {})
+  ranges = counted.map(it => it.1)
+  finished = plain_span(counted.filter(it => it.0 is none).map(it => it.1))
+    else return plain_span(ranges)
+  plain_span([finished] + ranges.filter(it => is_below(it, finished) or is_below(finished, it)))
+}
+
+fn is_below(lower: Range, upper: Range) -> Bool {
+  lower.high is some(high) and upper.low is some(low) and high <= low
+}
+
+fn plain_span(ranges: [Range]) -> Range? {
+  if ranges.is_empty() { return none }
   (lows, highs) = (ranges.filter_map(it => it.low), ranges.filter_map(it => it.high))
-  :estimated(Range {
+  Range {
     low: if lows.size == ranges.size { lows.min() } else { none },
     high: if highs.size == ranges.size { highs.max() } else { none },
-  })
+  }
 }
 
 // Expects a refusal that has these words, or success if there are none.
@@ -212,7 +227,7 @@ fn PlainRound.compare(self, client: TestClient, who: Who) {
   expect past.map(it => (it.found.total, it.took))
     == [(answered.count(it => @standing(it).1 != Range {}), @took)]
   expect past[0].found == Agreement(listed.map(it => it.range))  // as the round's own page has it
-  expect past[0].planning_range == planning.range_of(listed.map(it => it.range))
+  expect past[0].planning_range == @planning_range()
   expect mine is none and cards.is_empty()
 }
 

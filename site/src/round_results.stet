@@ -2,7 +2,7 @@
 import avatar { Avatar }
 import ../../share/agreement { Agreement }
 import ../../share/days { Days, in_days }
-import ../../share/planning
+import ../../share/planning { Given }
 import ../../share/ranges { Range }
 import ../../src/results { Revealed }
 import ./disputes { Disputes }
@@ -11,18 +11,18 @@ import ./range_chart { RangeChart }
 
 pub view RoundResults(people: List<Revealed>, took: Days?) {
   live ranges = people.map(person => person.range)
+  live given = people.map(it => Given { range: it.range, is_finished: it.is_complete })
 
-  <Summary ranges={@ranges} took={took}/>
+  <Summary ranges={@ranges} planning_range={planning.range_of(@given)} took={took}/>
   if not people.is_empty() {
     <RangeChart people={people} best={Agreement(@ranges).best()}/>
   }
   <div class="columns"><Disputes people={people}/><Notes people={people}/></div>
 }
 
-view Summary(ranges: List<Range>, took: Days?) {
+view Summary(ranges: List<Range>, planning_range: Range?, took: Days?) {
   live found = Agreement(ranges)
   live spread = agreement.spread_of(ranges)
-  live planning_range = planning.range_of(ranges)
 
   <div class="card summary">
     <div class="agreed">
@@ -30,7 +30,7 @@ view Summary(ranges: List<Range>, took: Days?) {
       <p class="big-range">{headline(@found)}</p>
       <p>{backing(@found)}</p>
     </div>
-    if @planning_range is some(range) {
+    if planning_range is some(range) {
       <div class="planning">
         <h2 class="eyebrow">"Planning range"</h2>
         <p class="figure">{span_words(range)}</p>
