@@ -32,6 +32,7 @@ Ranges:
 - Nobody is asked something that their answers already settle, so no range runs backwards.
 - An unfinished range counts. Whatever someone has answered when the round closes is their range, and it's marked as unfinished.
 - Ranges that only touch, such as 3–5 days and 5–8 days, don't agree. If all the ranges meet at one number, the result says so.
+- Cutting down unfinished ranges never widens a planning range, and changes none whose ranges are all finished.
 
 Plans:
 - A plan never says "Fits" unless its tasks would fit with every one at the top of what it counts for.
@@ -64,7 +65,7 @@ Searching:
 - "Where people differ" lists only the finished tasks that were judged both ways. After a skip, two ranges can differ with nothing listed.
 - Recording a closed round's days puts its task on the shelf, and clearing them takes it off. Removing the task from the shelf leaves the round's days, and deleting the round leaves the task.
 - The history has two scores for finished tasks. One is for those that had one agreed range, even if that was one person's. The other is for those whose planning range has an end. Landing exactly on an end counts as in range. Wherever a task is said to have been in range, or to have taken longer or less, the words name the range.
-- A closed round's planning range comes from the ranges that have an end, finished or not, and there's none without any. For every full five, the lowest low end and the highest high end are set aside, an open end being the most extreme. It runs from the lowest low end that's left to the highest high end that's left, and either or both may be open.
+- A closed round's planning range comes from the ranges that have an end, finished or not, and there's none without any. Each unfinished one is first cut down to its part between the finished ones' lowest low end and highest high end, which may be open. It stays whole if it only touches that stretch or misses it, or if none of them is finished. Then for every full five, the lowest low end and the highest high end are set aside, an open end being the most extreme. It runs from the lowest low end that's left to the highest high end that's left, and either or both may be open. Everywhere else, an unfinished range is shown and counted whole.
 - Plans are listed newest first, and two may have the same name. Deleting one asks first, and leaves its rounds. It's refused if its name, days or tasks have changed since the lead saw them.
 - A plan's tasks are rounds, open or closed, in the order that leads give them. One is added at the end. Adding it to another plan moves it, once the lead has been shown which plan it will leave. If it has gone into some other plan by then, it stays there, and they're told which.
 - Any round can be added, even a finished one. The latest 100 that match the search are offered.

@@ -2,6 +2,8 @@
 
 An estimating tool for one engineering team. A lead keeps a shelf of finished tasks, with the days that each took, and posts new ones. Each engineer says whether a new task is bigger or smaller than a few finished ones, which narrows it to a range. When the lead closes the round, everyone sees where the ranges agree and where people differ. Once the work is done it joins the shelf, and the history shows how the estimates held up. Each closed round also has a planning range, and a lead lines tasks up in a plan to see how many fit in a sprint. Anyone on the team can search the rounds by their titles, descriptions and notes.
 
+**The planning range guesses at unfinished ranges.** Nobody knows where someone who left early would have ended, so their range is cut down to the stretch that the finished ones span. That can be too hopeful: beside a finished 8–13 days, "Over 5 days" counts as 8–13, and a plan of 13 days "Fits", though that person might have gone on to "Over 21 days". And a range that doesn't overlap the stretch stays whole, as does any in a round with no finished range: beside 3–5 days, "Over 5 days" still leaves the planning range open, and its plan can't say "Fits".
+
 ## Trying it
     ADMIN_EMAIL=you@example.com ADMIN_PASSWORD=choose-a-password SMTP=log stet run
 
@@ -37,9 +39,10 @@ Nothing is proved about timing. It's tested that an engineer's queries don't cop
 - The agreed range is exactly the days that the most ranges cover. In a split, the sides make up those days between them, and don't overlap.
 - The number said to agree is the number whose ranges cover the agreed range, or each side of the split. The total counts every range that has an end.
 - It's "No agreement" just when there are several ranges and no two overlap, and "No ranges" just when there are none.
-- The planning range runs from the lowest low end to the highest high end, after one of each is set aside for every full five ranges. It never runs backwards, and there's none just when no range has an end.
+- For the planning range, an unfinished range is cut down to its part in the stretch that the finished ones span, if it overlaps that, and every other range stays whole. It then runs from the lowest low end to the highest high end, after one of each is set aside for every full five ranges. It never runs backwards, and there's none just when no range has an end.
+- Cutting never widens the planning range, and changes nothing if every range is finished. If every unfinished range overlaps that stretch, the planning range lies within it.
 
-The last four rules are proved of whatever ranges the code is given. **That the results, the history and a plan each start from all of the round's ranges is only tested.** So are the history's list and scores, whether a task finished in range, that a split has no more sides than it needs, and what's under "All ranges together" and "Where people differ".
+The last five rules are proved of whatever ranges the code is given. **That the results, the history and a plan each start from all of the round's ranges, and from which of them are finished, is only tested.** So are the history's list and scores, whether a task finished in range, that a split has no more sides than it needs, and what's under "All ranges together" and "Where people differ".
 
 **Plans** (src/plans.stet and share/totals.stet)
 - A plan is sent with each of its tasks once, in order, and no others. A task counts for its recorded days, or else its planning range. It's "Not estimated" just when it has neither or its round is open, whoever is looking.

@@ -198,14 +198,21 @@ pub fn Agreement.landing(self, took: Days?) -> Landing? {
   range.landing(try took)
 }
 
-// The narrowest range that covers everyone's.
+// The narrowest range that covers everyone's. It's open at both ends if no range has an end.
 pub fn spread_of(ranges: [Range]) -> Range {
   claim every range in counted(ranges) { result.covers(range) }
+  claim if counted(ranges).is_empty() {
+    result == Range {}
+  } else {
+    counted(ranges).any(range => range.low == result.low)
+      and counted(ranges).any(range => range.high == result.high)
+  }
 
-  (ends, voiced) = (ends_of(ranges), counted(ranges))
+  voiced = counted(ranges)
+  (lows, highs) = (voiced.filter_map(range => range.low), voiced.filter_map(range => range.high))
   Range {
-    low: if voiced.any(range => range.low is none) { none } else { ends.first() },
-    high: if voiced.any(range => range.high is none) { none } else { ends.last() },
+    low: if voiced.any(range => range.low is none) { none } else { lows.min() },
+    high: if voiced.any(range => range.high is none) { none } else { highs.max() },
   }
 }
 

@@ -1,14 +1,17 @@
 // The range to plan on, which a closed round has even if its people don't agree.
+import ./agreement
 import ./days { Days }
 import ./ranges { Landing, Range }
 
 // One person's range, and whether they made every comparison.
 pub data Given { range: Range, is_finished: Bool }
 
-// It's none if no range has an end.
+// Nobody knows where an unfinished range would have ended, so it's taken to be among the finished
+// ones if it could be. It's none if no range has an end.
 pub fn range_of(given: [Given]) -> Range? {
   spec if_whole = span_of(given.map(it => it.range))
   claim (result is none) == given.all(it => it.range == Range {})
+  claim result == span_of(given.map(it => it.cut_to(finished_stretch(given))))
 
   // It's never wider than the whole ranges would make it, and is the same if all are finished.
   claim if result is some(found) { if_whole is some(widest) and widest.covers(found) }
@@ -25,7 +28,63 @@ pub fn range_of(given: [Given]) -> Range? {
     found.runs_forward()
   }
 
-  span_of(given.map(it => it.range))
+  stretch = finished_stretch(given)
+  cut = given.map(it => it.cut_to(stretch))
+  proof narrower_ranges_span_less(given.map(it => it.range), cut)
+  prove if given.all(it => it.is_finished) { identical(cut, given.map(it => it.range)) }
+  prove if given.all(it => it.is_finished or overlaps_finished(it, given)) {
+    every range in cut { range == Range {} or stretch.covers(range) }
+  }
+
+  span_of(cut)
+}
+
+// With no finished range it's open at both ends, and so cuts nothing.
+fn finished_stretch(given: [Given]) -> Range {
+  claim every it in given {
+    if has_finished(it) { result.covers(it.range) }
+  }
+
+  claim if given.any(it => has_finished(it)) {
+    given.any(it => has_finished(it) and it.range.low == result.low)
+      and given.any(it => has_finished(it) and it.range.high == result.high)
+  } else {
+    result == Range {}
+  }
+
+  claim if given.all(it => it.range.runs_forward()) { result.runs_forward() }
+
+  finished = given.filter(it => it.is_finished).map(it => it.range)
+  prove every it in given {
+    if it.is_finished { finished.has(it.range) }
+  }
+
+  prove every range in finished { given.any(it => it.is_finished and it.range == range) }
+  agreement.spread_of(finished)
+}
+
+// An unfinished range keeps only its part in `stretch`, if it has one. Any other stays whole.
+fn Given.cut_to(self, stretch: Range) -> Range {
+  spec overlaps = start_of(@range) < stop_of(stretch) and start_of(stretch) < stop_of(@range)
+  claim if not @is_finished and @range != Range {} and overlaps {
+    start_of(result) == max(start_of(@range), start_of(stretch))
+      and stop_of(result) == min(stop_of(@range), stop_of(stretch))
+  } else {
+    result == @range
+  }
+
+  claim if @range.runs_forward() and stretch.runs_forward() { result.runs_forward() }
+
+  if @is_finished or not @range.has_an_end() { return @range }
+  if is_below(@range, stretch) or is_below(stretch, @range) { return @range }
+  Range {
+    low: if low_rank(@range) < low_rank(stretch) { stretch.low } else { @range.low },
+    high: if high_rank(@range) < high_rank(stretch) { stretch.high } else { @range.high },
+  }
+}
+
+fn is_below(lower: Range, upper: Range) -> Bool {
+  lower.high is some(high) and upper.low is some(low) and high <= low
 }
 
 // Spans the ranges that have an end, less the most extreme low end and high end for every full
@@ -43,6 +102,11 @@ fn span_of(ranges: [Range]) -> Range? {
   claim if result is some(found) {
     counted.count(range => stop_of(range) > stop_of(found)) <= counted.size / 5
       and counted.count(range => stop_of(range) >= stop_of(found)) > counted.size / 5
+  }
+
+  claim if result is some(found) {
+    ranges.any(range => range != Range {} and range.low == found.low)
+      and ranges.any(range => range != Range {} and range.high == found.high)
   }
 
   // Setting ends aside never leaves it running backwards.
@@ -112,7 +176,45 @@ pub fn landing(planning_range: Range?, took: Days?) -> Landing? {
   if range.has_an_end() { range.landing(try took) } else { none }
 }
 
+proof fn narrower_ranges_span_less(whole: [Range], cut: [Range]) {
+  require are_narrowed(whole, cut)
+  claim if span_of(cut) is some(found) { span_of(whole) is some(widest) and widest.covers(found) }
+
+  if span_of(cut) is some(found) and span_of(whole) is some(widest) {
+    fewer_reach(whole, cut, found, widest)
+  }
+}
+
+// If `found` reaches beyond `widest`, each cut range that reaches as far was beyond it when whole.
+proof fn fewer_reach(whole: [Range], cut: [Range], found: Range, widest: Range) {
+  require are_narrowed(whole, cut)
+
+  spec before = whole.filter(range => range != Range {})
+  spec after = cut.filter(range => range != Range {})
+  claim before.size == after.size
+  claim if start_of(found) < start_of(widest) {
+    after.count(it => start_of(it) <= start_of(found))
+      <= before.count(it => start_of(it) < start_of(widest))
+  }
+
+  claim if stop_of(found) > stop_of(widest) {
+    after.count(it => stop_of(it) >= stop_of(found))
+      <= before.count(it => stop_of(it) > stop_of(widest))
+  }
+
+  if whole.size > 0 {
+    fewer_reach(whole[..whole.size - 1], cut[..cut.size - 1], found, widest)
+  }
+}
+
 // ## The terms that the claims use
+
+// Whether each range lies within what it was, and has an end just if it had one.
+spec fn are_narrowed(whole: [Range], cut: [Range]) -> Bool {
+  whole.size == cut.size and every i in 0..whole.size {
+    whole[i].covers(cut[i]) and (whole[i] == Range {}) == (cut[i] == Range {})
+  }
+}
 
 // Someone who only skipped has no range, even if they skipped to the end.
 spec fn has_finished(one: Given) -> Bool { one.is_finished and one.range != Range {} }

@@ -332,6 +332,7 @@ test "one unfinished range doesn't keep a plan from fitting" with scenarios, tes
     expect tab.texts(css(".who .titled > *"))[..2] == ["cy", "Over 5 days (unfinished)"]
     expect tab.texts(css(".agreed p")) == ["8–13 days", "All 4 ranges agree"]
     expect tab.texts(css(".planning .figure, .spread .figure")) == ["8–13 days", "Over 5 days"]
+    expect tab.has_text(css(".planning"), "An unfinished range is first cut down")
 
     plan = create_plan(lee, "Sprint 12", 13)
     lee.send(Server.plans.add_task(plan, id, none))

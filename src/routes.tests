@@ -158,8 +158,8 @@ fn PlainRound.effort(self) -> Effort {
 fn PlainRound.planning_range(self) -> Range? {
   counted = Who.all.map(who => @standing(who)).filter(((_, range)) => range != Range {})
   ranges = counted.map(it => it.1)
-  finished = plain_span(counted.filter(it => it.0 is none).map(it => it.1))
-    else return plain_span(ranges)
+  finished =
+    plain_span(counted.filter(it => it.0 is none).map(it => it.1)) else return plain_span(ranges)
   plain_span([finished] + ranges.filter(it => is_below(it, finished) or is_below(finished, it)))
 }
 

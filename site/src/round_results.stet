@@ -3,7 +3,6 @@ import avatar { Avatar }
 import ../../share/agreement { Agreement }
 import ../../share/days { Days, in_days }
 import ../../share/planning { Given }
-import ../../share/ranges { Range }
 import ../../src/results { Revealed }
 import ./disputes { Disputes }
 import ./outcome_words { LandingBadge, backing, headline, span_words }
@@ -11,18 +10,20 @@ import ./range_chart { RangeChart }
 
 pub view RoundResults(people: List<Revealed>, took: Days?) {
   live ranges = people.map(person => person.range)
-  live given = people.map(it => Given { range: it.range, is_finished: it.is_complete })
 
-  <Summary ranges={@ranges} planning_range={planning.range_of(@given)} took={took}/>
+  <Summary people={people} took={took}/>
   if not people.is_empty() {
     <RangeChart people={people} best={Agreement(@ranges).best()}/>
   }
   <div class="columns"><Disputes people={people}/><Notes people={people}/></div>
 }
 
-view Summary(ranges: List<Range>, planning_range: Range?, took: Days?) {
-  live found = Agreement(ranges)
-  live spread = agreement.spread_of(ranges)
+view Summary(people: List<Revealed>, took: Days?) {
+  live ranges = people.map(person => person.range)
+  live given = people.map(it => Given { range: it.range, is_finished: it.is_complete })
+  live found = Agreement(@ranges)
+  live spread = agreement.spread_of(@ranges)
+  live planning_range = planning.range_of(@given)
 
   <div class="card summary">
     <div class="agreed">
@@ -30,12 +31,15 @@ view Summary(ranges: List<Range>, planning_range: Range?, took: Days?) {
       <p class="big-range">{headline(@found)}</p>
       <p>{backing(@found)}</p>
     </div>
-    if planning_range is some(range) {
+    if @planning_range is some(range) {
       <div class="planning">
         <h2 class="eyebrow">"Planning range"</h2>
         <p class="figure">{span_words(range)}</p>
         <small class="muted">
           "From the lowest low end to the highest high end, after setting aside one of each for every full five ranges."
+          if people.any(person => not person.is_complete) {
+            " An unfinished range is first cut down to the stretch that the finished ones span, if it overlaps that."
+          }
         </small>
       </div>
     }
@@ -43,7 +47,7 @@ view Summary(ranges: List<Range>, planning_range: Range?, took: Days?) {
       <div class="spread">
         <h2 class="eyebrow">"All ranges together"</h2>
         <p class="figure">{span_words(@spread)}</p>
-        if agreement.meeting_point(ranges) is some(point) {
+        if agreement.meeting_point(@ranges) is some(point) {
           <p>"They all touch at {in_days(point)}"</p>
         }
       </div>
