@@ -2,9 +2,13 @@ import tasks
 import test_tabs { BrowserTab, css }
 import server/scenarios { TestClient, kill, start, wait }
 import ./account { joined, signed_in }
-import ./helpers { estimate_of, give_answers, lead_with_shelf, post_round, question_for }
+import ./helpers {
+  close_round, estimate_of, verdicts_for, give_answers, lead_with_shelf, post_round, question_for,
+}
 import ./main { play }
+import ./results
 import ./shelf { Task }
+import ./team
 
 test "each person has their own range in each round, which outlasts a restart" with scenarios {
   play(() => {
@@ -170,5 +174,81 @@ test "a press answers one question, however often it's made or sent" with scenar
     tab.double_click("Bigger")
     wait(45s)
     expect tab.texts(css(".answers p")) == ["Bigger than Webhooks (5 days)"]
+  })
+}
+
+// ## Being done on a screen that's out of date
+
+const range_changed = "Your range has changed"
+
+// Returns the phone of someone at 1–2 days, on which they've pressed "I'm done" while it's offline.
+fn done_offline(person: TestClient, round_id: Str) -> BrowserTab {
+  give_answers(person, round_id, verdicts_for("1–2"))
+  phone = person.open_tab("/rounds/{round_id}")
+  phone.set_network(:offline)
+  phone.type(css("textarea"), "Trivial")
+  phone.click("I'm done")
+  phone
+}
+
+fn start_again(person: TestClient, round_id: Str, range: Str) {
+  first = estimate_of(person, round_id).answers[0].task.id
+  person.send(Server.estimates.take_back(round_id, first))
+  give_answers(person, round_id, verdicts_for(range))
+}
+
+fn reconnect(tab: BrowserTab) {
+  tab.set_network(:ok)
+  wait(15s)
+}
+
+// Closes the round, and gives each range that it reveals, with its note.
+fn reveal_notes(lead: TestClient, round_id: Str) -> List<(Text, Text)> {
+  close_round(lead, round_id)
+  (lead.send(Server.results.of_round(round_id)) else []).map(it => (it.range.words(), it.note))
+}
+
+test "a late “I'm done” is refused if the range has changed" with scenarios, test_tabs {
+  play(() => {
+    (lee, ann) = (lead_with_shelf(), joined("ann"))
+    id = post_round(lee, "SSO")
+    phone = done_offline(ann, id)
+    start_again(ann, id, each("13–21", "over 5"))
+    range = estimate_of(ann, id).range.words()
+    reconnect(phone)
+    expect phone.texts(css(".team .status")).last() == "Comparing"
+    expect phone.screen().contains(range_changed) and estimate_of(ann, id).note == ""
+    expect reveal_notes(lee, id) == [(range, "")]
+  })
+}
+
+test "a late “I'm done” is accepted if a redo came back to the same range"
+    with scenarios, test_tabs {
+  play(() => {
+    (lee, ann) = (lead_with_shelf(), joined("ann"))
+    id = post_round(lee, "SSO")
+    phone = done_offline(ann, id)
+    start_again(ann, id, "1–2")
+    reconnect(phone)
+    expect phone.is_visible("The team knows you're done")
+    expect not phone.screen().contains(range_changed)
+    expect reveal_notes(lee, id) == [("1–2 days", "Trivial")]
+  })
+}
+
+test "a late note doesn't replace the one that was handed in with the new range"
+    with scenarios, test_tabs {
+  play(() => {
+    (lee, ann) = (lead_with_shelf(), joined("ann"))
+    id = post_round(lee, "SSO")
+    phone = done_offline(ann, id)
+    start_again(ann, id, "13–21")
+    note = each("Needs a migration", "")
+    laptop = ann.open_tab("/rounds/{id}", browser: "laptop")
+    laptop.type(css("textarea"), note)
+    laptop.click("I'm done")
+    reconnect(phone)
+    expect phone.screen().contains(range_changed)
+    expect reveal_notes(lee, id) == [("13–21 days", note)]
   })
 }

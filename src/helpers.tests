@@ -48,6 +48,7 @@ pub fn give_answers(person: TestClient, round_id: Str, verdicts: [Verdict]) {
 // unfinished.
 pub table verdicts_for(range: Str) -> List<Verdict> {
   "under 1"     => [:smaller, :smaller, :smaller]
+  "1–2" => [:smaller, :smaller, :bigger]
   "2–3"         => [:smaller, :bigger, :smaller]
   "3–5"         => [:smaller, :bigger, :bigger]
   "5–8"         => [:bigger, :smaller, :smaller]
