@@ -9,7 +9,7 @@ import ./comparing { Answer, Verdict }
 import ./estimates
 import ./helpers {
   close_round, create_plan, delete_plan, estimate_of, give_answers, lead_with_shelf, post_round,
-  question_for,
+  question_for, range_for, say_done,
 }
 import ./main { play }
 import ./people { invited }
@@ -242,7 +242,9 @@ fn make_moves(person: TestClient, round_id: Str, moves: [Move]) -> Reply {
       :redo => person.post_call(
         Server.estimates.take_back(round_id, estimate_of(person, round_id).answers[0].task.id)
       )
-      :hand_in(note) => person.post_call(Server.estimates.hand_in(round_id, Edit.of("", note)))
+      :hand_in(note) => person.post_call(
+        Server.estimates.hand_in(round_id, range_for(person, round_id), Edit.of("", note))
+      )
     }
 
     expect reply.status() == 200
@@ -287,7 +289,7 @@ fn set_up_rounds(lead: TestClient, engineer: TestClient, name: Str) {
   change_mind(engineer, sso)
   audit = post_round(lead, "Audit log")
   give_answers(engineer, audit, [:bigger])
-  _ = engineer.send(Server.estimates.hand_in(audit, Edit.of("", "A note from {name}")))
+  say_done(engineer, audit, "A note from {name}")
 
   // `close_round` lists the whole team, and the test needs the same requests for both users.
   lead.send(Server.rounds.close(Seen.of(lead.send(Server.rounds.one(audit))), []))

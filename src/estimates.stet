@@ -139,9 +139,17 @@ export mutation hand_in(
   edit db: State,
   edit tx: Tx,
   round_id: Text,
+  seen: Seen<Range>,
   note: Edit<Note>,
 ) -> Note {
   spec was = access.own_estimate(old db, user, round_id)
+
+  // Nobody is done, or has a note saved, for a range other than the one that they were shown.
+  claim if succeeds and tx.user_id == user.id {
+    comparing.range_of(access.own_estimate(db, user, round_id).answers) == seen.value
+  }
+
+  claim if fails { identical(db, old db) }
 
   // It takes a finished range, and leaves that as it is.
   claim if succeeds { is_open(old db, round_id) and was.is_complete }

@@ -4,11 +4,11 @@ import server/scenarios { TestClient, kill, start, wait }
 import ./account { joined, signed_in }
 import ./helpers {
   close_round, estimate_of, verdicts_for, give_answers, lead_with_shelf, post_round, question_for,
+  range_for, say_done,
 }
 import ./main { play }
 import ./results
 import ./shelf { Task }
-import ./team
 
 test "each person has their own range in each round, which outlasts a restart" with scenarios {
   play(() => {
@@ -250,5 +250,64 @@ test "a late note doesn't replace the one that was handed in with the new range"
     reconnect(phone)
     expect phone.screen().contains(range_changed)
     expect reveal_notes(lee, id) == [("13–21 days", note)]
+  })
+}
+
+// Answers until the verdicts or the questions run out.
+fn answer_up_to(person: TestClient, round_id: Str, verdicts: [Verdict]) {
+  for verdict in verdicts {
+    if estimate_of(person, round_id).question is none { return }
+    give_answers(person, round_id, [verdict])
+  }
+}
+
+test "whatever happens after a press, it's taken just if the range is finished and is as it was" (
+  first: List<Verdict>,
+  was_done: Bool,
+  redone: u8,
+  second: List<Verdict>,
+  finishes: Bool,
+) with scenarios {
+  set_time_limit(5m)
+  play(() => {
+    (id, ann) = (post_round(lead_with_shelf(), "SSO"), joined("ann"))
+    rest = List.filled(7, Verdict.bigger)
+    answer_up_to(ann, id, first + rest)
+    if was_done { say_done(ann, id, "") }
+    shown = estimate_of(ann, id)
+    press = Server.estimates.hand_in(id, Seen.of(shown.range), Edit.of("", "Trivial"))
+
+    ann.send(Server.estimates.take_back(id, shown.answers[redone % shown.answers.size].task.id))
+    answer_up_to(ann, id, second)
+    if finishes { answer_up_to(ann, id, rest) }
+    before = estimate_of(ann, id)
+    reply = ann.post_call(press)
+    expect reply.contains(range_changed) == (before.range != shown.range)
+    if before.range == shown.range and before.question is none {
+      expect estimate_of(ann, id) == MyEstimate { ..before, note: "Trivial", is_done: true }
+    } else {
+      expect reply.status() != 200 and estimate_of(ann, id) == before
+    }
+  })
+}
+
+test "an “I'm done” that races with a redo never counts for the new range" with scenarios {
+  play(() => {
+    (id, ann) = (post_round(lead_with_shelf(), "SSO"), joined("ann"))
+    give_answers(ann, id, [:smaller, :smaller])
+    last = question_for(ann, id)
+    give_answers(ann, id, [:bigger])
+    press = Server.estimates.hand_in(id, range_for(ann, id), Edit.of("", "Trivial"))
+    simulate(only: [], () => {
+      _ = tasks.map_index(2, i => if i == 0 {
+        _ = ann.post_call(press)
+      } else {
+        ann.send(Server.estimates.take_back(id, last.value.finished_task.id))
+        ann.send(Server.estimates.answer(last, :smaller))
+      })
+
+      now = estimate_of(ann, id)
+      expect now.range == Range { high: 1 } and not now.is_done
+    })
   })
 }

@@ -1,7 +1,8 @@
 // What the scenes share.
-import calls { Seen }
+import calls { Edit, Seen }
 import server/scenarios { TestClient }
 import ../share/days { Days }
+import ../share/ranges { Range }
 import ./comparing { Verdict }
 import ./estimates { MyEstimate, Question }
 import ./people { invited }
@@ -37,6 +38,18 @@ pub fn question_for(person: TestClient, round_id: Str) -> Seen<Question> {
   )
 }
 
+pub fn range_for(person: TestClient, round_id: Str) -> Seen<Range> {
+  Seen.of(estimate_of(person, round_id).range)
+}
+
+// Presses "I'm done" or "Save the note", on a screen that's up to date.
+pub fn say_done(person: TestClient, round_id: Str, note: Str) {
+  shown = estimate_of(person, round_id)
+  _ = person.send(
+    Server.estimates.hand_in(round_id, Seen.of(shown.range), Edit.of(shown.note, note))
+  )
+}
+
 // Gives each verdict in turn. The usual shelf first offers the task of 5 days, and then 2 or 13.
 pub fn give_answers(person: TestClient, round_id: Str, verdicts: [Verdict]) {
   for verdict in verdicts {
@@ -48,7 +61,7 @@ pub fn give_answers(person: TestClient, round_id: Str, verdicts: [Verdict]) {
 // unfinished.
 pub table verdicts_for(range: Str) -> List<Verdict> {
   "under 1"     => [:smaller, :smaller, :smaller]
-  "1–2" => [:smaller, :smaller, :bigger]
+  "1–2"         => [:smaller, :smaller, :bigger]
   "2–3"         => [:smaller, :bigger, :smaller]
   "3–5"         => [:smaller, :bigger, :bigger]
   "5–8"         => [:bigger, :smaller, :smaller]

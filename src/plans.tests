@@ -2,10 +2,9 @@ import tasks
 import test_tabs { BrowserTab, css }
 import server/scenarios { Reply, TestClient, anonymous, becomes_true, kill, start, wait }
 import ./account { joined, signed_in }
-import ./estimates
 import ./helpers {
   Sprint, close_round, create_plan, delete_plan, delete_round, estimated_round, give_answers,
-  lead_with_shelf, outline, post_round, sprint_12, verdicts_for,
+  lead_with_shelf, outline, post_round, say_done, sprint_12, verdicts_for,
 }
 import ./main { play }
 import ./people { invited }
@@ -299,7 +298,7 @@ test "an open round isn't estimated, even for someone who is done, until it clos
     (lee, ann) = (lead_with_shelf(), joined("ann"))
     (a, e) = (estimated_round(lee, "A", "3–5"), post_round(lee, "E"))
     give_answers(ann, e, verdicts_for("13–21"))
-    _ = ann.send(Server.estimates.hand_in(e, Edit.of("", "")))
+    say_done(ann, e, "")
     id = create_plan(lee, "Sprint 13", 20)
     tabs = [copy lee, ann, joined("bo")].map(person => person.open_tab("/plans/{id}"))
     expect total(tabs[0]) == "0 days (Fits)" and tabs[0].is_visible("No tasks yet")

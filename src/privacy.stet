@@ -7,6 +7,7 @@ import server/backend { Staff, Tx, User }
 import server/members { Member }
 import server/private_rows { Private }
 import ../share/days { Days }
+import ../share/ranges { Range }
 import ./access
 import ./comparing { Verdict }
 import ./estimates { Question }
@@ -167,8 +168,15 @@ pub fn take_back(db: State, tx: Tx, user: User, swap: Swap, id: Text, task_id: T
   )
 }
 
-pub fn hand_in(db: State, tx: Tx, user: User, swap: Swap, id: Text, note: Edit<Note>) -> Proved
-    fails nothing {
+pub fn hand_in(
+  db: State,
+  tx: Tx,
+  user: User,
+  swap: Swap,
+  id: Text,
+  seen: Seen<Range>,
+  note: Edit<Note>,
+) -> Proved fails nothing {
   claim result
 
   writes_alike(
@@ -176,7 +184,7 @@ pub fn hand_in(db: State, tx: Tx, user: User, swap: Swap, id: Text, note: Edit<N
     tx,
     user.id,
     swap,
-    (edit it, edit its_tx) => estimates.hand_in(user, edit it, edit its_tx, id, note),
+    (edit it, edit its_tx) => estimates.hand_in(user, edit it, edit its_tx, id, seen, note),
   )
 }
 

@@ -7,7 +7,7 @@ import ./comparing { Verdict }
 import ./estimates
 import ./helpers {
   close_round, create_plan, give_answers, lead_with_shelf, not_done, post_round, question_for,
-  verdicts_for,
+  say_done, verdicts_for,
 }
 import ./main { play }
 import ./people { invited }
@@ -118,7 +118,7 @@ test "someone who has left is still shown and counted, whether they left before 
     (lee, (ann, ann_id), bo) = (lead_with_shelf(), invited("ann"), joined("bo"))
     id = post_round(lee, "SSO")
     give_answers(ann, id, [:bigger, :smaller, :bigger])
-    _ = ann.send(Server.estimates.hand_in(id, Edit.of("", "It needs an audit")))
+    say_done(ann, id, "It needs an audit")
     give_answers(bo, id, [:bigger])
 
     leaves_first = each(true, false)

@@ -98,10 +98,11 @@ fn PlainRound.take_step(edit self, edit shelf_days: List<Days>, clients: [TestCl
         ""
       }
 
+      seen = Seen.of(@standing(who).1)
       edit part = @parts[Int(who)]
       note = "{part.note} From {who.name}."
       if is_accepted(
-        clients[Int(who)].post_call(Server.estimates.hand_in(id, Edit.of(part.note, note))),
+        clients[Int(who)].post_call(Server.estimates.hand_in(id, seen, Edit.of(part.note, note))),
         refusal,
       ) {
         part = Part { ..part, progress: :done, note }

@@ -6,7 +6,7 @@ import ./account { joined, signed_in }
 import ./estimates
 import ./helpers {
   close_round, create_plan, delete_round, estimate_of, give_answers, lead_with_shelf, post_round,
-  verdicts_for,
+  say_done, verdicts_for,
 }
 import ./main { play }
 import ./people { id_of }
@@ -16,7 +16,7 @@ import ./search
 
 fn be_done(person: TestClient, round_id: Str, note: Str) {
   give_answers(person, round_id, verdicts_for("3–5"))
-  _ = person.send(Server.estimates.hand_in(round_id, Edit.of("", note)))
+  say_done(person, round_id, note)
 }
 
 fn redo(person: TestClient, round_id: Str) {

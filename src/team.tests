@@ -4,7 +4,10 @@ import test_tabs { css }
 import server/scenarios { becomes_true, wait }
 import ./account { joined, signed_in }
 import ./estimates
-import ./helpers { close_round, estimate_of, give_answers, lead_with_shelf, not_done, post_round }
+import ./helpers {
+  close_round, estimate_of, give_answers, lead_with_shelf, not_done, post_round, range_for,
+  say_done,
+}
 import ./main { play }
 import ./people { invited }
 import ./rounds
@@ -16,7 +19,7 @@ test "the team sees who is done, and their note once the round closes" with scen
     id = post_round(lee, "SSO")
     give_answers(ann, id, [:bigger, :bigger, :bigger])
     give_answers(bo, id, [:bigger, :bigger, :bigger])
-    anns = ann.open_tab("/rounds/{id}")
+    (anns, bos_range) = (ann.open_tab("/rounds/{id}"), range_for(bo, id))
     anns.type(css("textarea"), "It needs a security review")
     anns.click("I'm done")
     anns.type(css("textarea"), "It needs an audit")
@@ -35,7 +38,7 @@ test "the team sees who is done, and their note once the round closes" with scen
       15s,
       () => tab.texts(css(".note .titled > *")) == ["ann", "It needs an audit"],
     )
-    expect bo.send(Server.estimates.hand_in(id, Edit.of("", "Me too"))) fails e
+    expect bo.send(Server.estimates.hand_in(id, bos_range, Edit.of("", "Me too"))) fails e
       and e.message.contains("has closed")
   })
 }
@@ -47,7 +50,7 @@ test "a lead who was told that everyone is done doesn't cut off someone who has 
     id = post_round(lee, "SSO")
     for person in [copy lee, copy admin] {
       give_answers(person, id, [:bigger, :bigger, :bigger])
-      _ = person.send(Server.estimates.hand_in(id, Edit.of("", "")))
+      say_done(person, id, "")
     }
 
     tab = lee.open_tab("/rounds/{id}")
@@ -74,7 +77,7 @@ test "of a redo and a close that counts on that person being done, just one is t
     (lee, ann) = (lead_with_shelf(), joined("ann"))
     id = post_round(lee, "SSO")
     give_answers(ann, id, [:bigger, :bigger, :bigger])
-    _ = ann.send(Server.estimates.hand_in(id, Edit.of("", "")))
+    say_done(ann, id, "")
     redoing = Server.estimates.take_back(id, estimate_of(ann, id).answers[0].task.id)
     closing = Server.rounds.close(Seen.of(lee.send(Server.rounds.one(id))), not_done(lee, id))
     simulate(only: [], () => {
@@ -132,7 +135,7 @@ test "nobody is done while they have a comparison to make" with scenarios, test_
     tab.click("I'm done")
     tab.click("Redo from Search")
     expect tab.texts(css(".team .status")).last() == "Comparing"
-    expect ann.send(Server.estimates.hand_in(id, Edit.of("", ""))) fails e
+    expect ann.send(Server.estimates.hand_in(id, range_for(ann, id), Edit.of("", ""))) fails e
       and e.message == "You still have a comparison to make."
   })
 }

@@ -3,7 +3,7 @@ import test_tabs { BrowserTab, css }
 import server/scenarios
 import ./account { joined, signed_in }
 import ./estimates
-import ./helpers { close_round, create_plan, give_answers }
+import ./helpers { close_round, create_plan, give_answers, say_done }
 import ./main { play }
 import ./plans
 import ./rounds { Brief }
@@ -55,7 +55,7 @@ test "the longest names, titles and notes fit on every screen, even with no spac
 
     // Lee isn't warned of Bo, so the close is refused with a notice that names him.
     give_answers(bo, id, [:bigger])
-    _ = bo.send(Server.estimates.hand_in(id, Edit.of("", note)))
+    say_done(bo, id, note)
     tab.click("Close the round")
     expect_to_fit(tab)
     bo.send(Server.estimates.take_back(id, lee.send(Server.shelf.list())[0].id))
@@ -65,7 +65,7 @@ test "the longest names, titles and notes fit on every screen, even with no spac
 
     give_answers(lee, id, [:smaller])
     give_answers(bo, id, [:bigger])
-    _ = bo.send(Server.estimates.hand_in(id, Edit.of(note, note)))
+    say_done(bo, id, note)
     visit_every_screen(tab, id)
     close_round(lee, id)
     visit_every_screen(tab, id)

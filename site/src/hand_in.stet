@@ -1,4 +1,5 @@
 // The end of someone's comparisons: their range, a note, and telling the team that they're done.
+import calls { Seen }
 import editing { Draft }
 import icons { Icon }
 import router
@@ -21,7 +22,10 @@ pub view HandIn(round_id: Text, estimate: MyEstimate) {
     <form
       edits={edit @draft}
       key={round_id}
-      on.submit={await Server.estimates.hand_in(round_id, form)}
+      on.submit={
+        // allow(unchecked-edit): only they change their range, and it's in large type just above.
+        await Server.estimates.hand_in(round_id, Seen.of(estimate.range), form)
+      }
     >
       <LongField
         label="Anything the team should know?"
