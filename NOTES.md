@@ -20,6 +20,7 @@ Rounds:
 - Once a round has closed, everyone sees every range, and where they agree. A range still counts if its owner has been disabled, before the close or after.
 - Once a round has closed, no answer is added, changed or taken back, and the round never opens again.
 - Nobody gives, changes or removes someone else's answer. A lead can only delete a whole round, open or closed.
+- Nobody's "I'm done" or note is accepted for a range other than the one that they were shown.
 - Everyone in a round compares with the same finished tasks: the shelf as it was when the round was posted.
 - A new task isn't reworded once anyone has answered, even if they take that answer back.
 - A deleted round leaves no answers behind.
@@ -59,6 +60,7 @@ Searching:
 - A comparison doesn't show the finished task's days until it's answered. They aren't a secret, since anyone can open the shelf.
 - Redoing an answer also takes back the later ones.
 - While a round is open, everyone sees who hasn't started, who is comparing and who has said "I'm done", as it happens, since a lead needs that before closing. Being done takes a finished range, and a redo withdraws it. A range counts either way.
+- "I'm done" and "Save the note" are refused if the person's range is no longer the one that was on their screen when they pressed. Nothing is saved, and they're told that their range has changed. Only the range counts, so a redo that ends at the same one doesn't stop them.
 - A redo also withdraws the note. While the round is open, its text is back in the box when its writer finishes comparing, and "I'm done" hands in whatever the box then holds. The results leave out a withdrawn note even for its writer, who sees what the team sees.
 - A round waits for everyone who can sign in, but a lead can close it at any time, after being told who isn't done. If anyone else is comparing by the time that they confirm, it stays open, and they're told who.
 - The agreed range is the stretch of days that the most ranges cover. A tie is shown as a split, or as "No agreement" if no two ranges overlap. Someone who only skipped is listed, but not counted. Someone who took every answer back isn't listed, and nor is their note.

@@ -20,8 +20,9 @@ Open http://127.0.0.1:8080 and sign in with those. Stock the shelf, post a task,
 - An open round's page is sent that person's own saved answers, their range and their next task.
 - An answer is accepted just when its round is open and it's about that person's next task. It's saved as it was given.
 - Redoing an answer drops it and the later ones. "I'm done" changes no answer, and answering never marks anyone as done.
+- "I'm done", or saving the note, is accepted only for the finished range that the page says it showed. If it's refused, nothing changes.
 
-Which of two middle tasks is shown, and that a valid "I'm done" is accepted with the note as typed, are only tested.
+Which of two middle tasks is shown, that the page sends the range that was on the screen at the press, and that a valid "I'm done" is accepted with the note as typed, are only tested.
 
 **Secrecy** (src/access.stet and src/privacy.stet)
 - Only one function can look inside someone's saved answers and note. It gives them only to that person until the round closes, and then to the whole team. It leaves out the note of someone who wasn't done at the close, and changes nothing else.

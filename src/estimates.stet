@@ -134,6 +134,7 @@ export mutation take_back(user: User, edit db: State, edit tx: Tx, round_id: Tex
 }
 
 // Tells the team that this person is done. Their range counts whether they do this or not.
+// `seen` is the range that was on their screen, since they may have redone it on another device.
 export mutation hand_in(
   user: User,
   edit db: State,
@@ -165,6 +166,11 @@ export mutation hand_in(
 
   _ = access.open_shelf(db, round_id)
   var estimate = access.own_estimate(db, user, round_id)
+  seen.check_unchanged(
+    comparing.range_of(estimate.answers),
+    message: "Your range has changed since you saw it, so nothing was saved. Please look again.",
+  )
+
   if not estimate.is_complete { fail calls.invalid("You still have a comparison to make.") }
   estimate.note = note.over(estimate.note)
   save(edit db, tx, round_id, estimate, is_done: true)
