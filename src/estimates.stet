@@ -3,7 +3,7 @@ import calls { Edit, Seen }
 import server/backend { Tx, User }
 import server/private_rows { Private }
 import ../share/days { Days }
-import ../share/ranges { Range }
+import ../share/ranges { Range, range_changed }
 import ./access
 import ./comparing { Answer, Reference, Verdict }
 import ./rounds { Brief }
@@ -166,11 +166,7 @@ export mutation hand_in(
 
   _ = access.open_shelf(db, round_id)
   var estimate = access.own_estimate(db, user, round_id)
-  seen.check_unchanged(
-    comparing.range_of(estimate.answers),
-    message: "Your range has changed since you saw it, so nothing was saved. Please look again.",
-  )
-
+  seen.check_unchanged(comparing.range_of(estimate.answers), message: range_changed)
   if not estimate.is_complete { fail calls.invalid("You still have a comparison to make.") }
   estimate.note = note.over(estimate.note)
   save(edit db, tx, round_id, estimate, is_done: true)

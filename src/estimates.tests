@@ -179,7 +179,7 @@ test "a press answers one question, however often it's made or sent" with scenar
 
 // ## Being done on a screen that's out of date
 
-const range_changed = "Your range has changed"
+const has_changed = "Your range has changed"
 
 // Returns the phone of someone at 1–2 days, on which they've pressed "I'm done" while it's offline.
 fn done_offline(person: TestClient, round_id: Str) -> BrowserTab {
@@ -217,7 +217,7 @@ test "a late “I'm done” is refused if the range has changed" with scenarios,
     range = estimate_of(ann, id).range.words()
     reconnect(phone)
     expect phone.texts(css(".team .status")).last() == "Comparing"
-    expect phone.screen().contains(range_changed) and estimate_of(ann, id).note == ""
+    expect phone.screen().contains(has_changed) and estimate_of(ann, id).note == ""
     expect reveal_notes(lee, id) == [(range, "")]
   })
 }
@@ -231,7 +231,7 @@ test "a late “I'm done” is accepted if a redo came back to the same range"
     start_again(ann, id, "1–2")
     reconnect(phone)
     expect phone.is_visible("The team knows you're done")
-    expect not phone.screen().contains(range_changed)
+    expect not phone.screen().contains(has_changed)
     expect reveal_notes(lee, id) == [("1–2 days", "Trivial")]
   })
 }
@@ -248,8 +248,29 @@ test "a late note doesn't replace the one that was handed in with the new range"
     laptop.type(css("textarea"), note)
     laptop.click("I'm done")
     reconnect(phone)
-    expect phone.screen().contains(range_changed)
+    expect phone.screen().contains(has_changed)
     expect reveal_notes(lee, id) == [("13–21 days", note)]
+  })
+}
+
+test "however long the outage, they're told of the change, and can then press for the new range"
+    with scenarios, test_tabs {
+  play(() => {
+    (lee, ann) = (lead_with_shelf(), joined("ann"))
+    id = post_round(lee, "SSO")
+    phone = done_offline(ann, id)
+    start_again(ann, id, "13–21")
+    wait(each(5s, 5m))
+    expect not phone.screen().contains(has_changed)
+    reconnect(phone)
+    expect phone.texts(css(".form-error")).count(it => it.contains(has_changed)) == 1
+    expect phone.texts(css(".big-range")) == ["13–21 days"] and not estimate_of(ann, id).is_done
+
+    expect phone.value(css("textarea")) == "Trivial"
+    phone.type(css("textarea"), "Not so trivial")
+    phone.click("I'm done")
+    expect phone.count(css(".form-error")) == 0
+    expect reveal_notes(lee, id) == [("13–21 days", "Not so trivial")]
   })
 }
 
@@ -282,7 +303,7 @@ test "whatever happens after a press, it's taken just if the range is finished a
     if finishes { answer_up_to(ann, id, rest) }
     before = estimate_of(ann, id)
     reply = ann.post_call(press)
-    expect reply.contains(range_changed) == (before.range != shown.range)
+    expect reply.contains(has_changed) == (before.range != shown.range)
     if before.range == shown.range and before.question is none {
       expect estimate_of(ann, id) == MyEstimate { ..before, note: "Trivial", is_done: true }
     } else {

@@ -3,12 +3,16 @@ import calls { Seen }
 import editing { Draft }
 import icons { Icon }
 import router
+import ../../share/ranges { Range, range_changed }
 import ../../src/estimates { MyEstimate }
 import ../../src/rounds
 import ./layout { LongField }
 
 pub view HandIn(round_id: Text, estimate: MyEstimate) {
   var draft = Draft.of(estimate.note)
+
+  // The range of a press that never reached the server, which so couldn't say that it has changed.
+  var unsent_for: Range? = none
 
   // This takes the focus from the buttons that it replaces.
   <div class="card hand-in" tabindex="-1" autofocus>
@@ -23,8 +27,14 @@ pub view HandIn(round_id: Text, estimate: MyEstimate) {
       edits={edit @draft}
       key={round_id}
       on.submit={
+        shown = copy estimate.range
+        @unsent_for = none
+
         // allow(unchecked-edit): only they change their range, and it's in large type just above.
-        await Server.estimates.hand_in(round_id, Seen.of(estimate.range), form)
+        await Server.estimates.hand_in(round_id, Seen.of(shown), form) catch e {
+          if e.kind is :unreachable { @unsent_for = shown }
+          fail e
+        }
       }
     >
       <LongField
@@ -32,6 +42,9 @@ pub view HandIn(round_id: Text, estimate: MyEstimate) {
         hint="Optional. It's shared only if you're done when the round closes."
         value={edit @draft}
       />
+      if @unsent_for is some(range) and range != estimate.range {
+        <p class="form-error" role="alert">{range_changed}</p>
+      }
       <div class="row">
         if not estimate.is_done {
           <button class="primary"><Icon name={icons.check}/>"I'm done"</button>
