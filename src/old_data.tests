@@ -1,4 +1,5 @@
 // Runs the server on data that was saved before there were plans or planning ranges.
+import calls { Edit }
 import test_tabs { css }
 import server/members
 import server/private_rows { Private }
@@ -11,12 +12,22 @@ import ./comparing { Answer, Reference, Verdict }
 import ./helpers { create_plan }
 import ./main { scene_settings }
 import ./plans
-import ./state { Entry, Estimate, FinishedTask, NameIndexes, Round, RoundIndexes, UserName }
+import ./shelf { Task }
+import ./state { Entry, Estimate, FinishedTask, NameIndexes, Note, Stage, Title, UserName }
+
+data OldRound {
+  title: Title,
+  details: Note,
+  posted_by: Text,
+  posted_at: Moment,
+  stage: Stage,
+  took: Days? = none,
+}
 
 type OldState {
   names: store.Table<Text, UserName, store.InMemory, NameIndexes> = store.Table(),
   shelf: store.Table<Text, FinishedTask> = store.Table(),
-  rounds: store.Table<Text, Round, store.InMemory, RoundIndexes> = store.Table(),
+  rounds: store.Table<Text, OldRound> = store.Table(),
   entries: store.Table<(Text, Text), Entry> = store.Table(),
 }
 
@@ -42,7 +53,7 @@ fn OldState.add_closed(
   finished: Int = 0,
 ) {
   at = Moment.epoch() + 1h * @rounds.size()
-  @rounds.insert(id, Round {
+  @rounds.insert(id, OldRound {
     title: id,
     details: "",
     posted_by: "lee",
@@ -113,5 +124,33 @@ test "an older round's unfinished range is cut down too" with scenarios, test_ta
     expect tab.texts(css(".stats div:last-child > *")) == ["In the planning range", "0 of 1"]
     tab.click("SSO")
     expect tab.texts(css(".planning .figure")) == ["8–13 days"]
+  })
+}
+
+// A lead has reworded one task on the shelf, and has taken the other off.
+fn main_on_an_edited_shelf() -> u8 {
+  main_on_old_data(saved => {
+    for id in ["Imoprt users", "Removed"] { saved.add_closed(id, 4, []) }
+    saved.shelf.insert("Imoprt users", FinishedTask {
+      title: "Import users",
+      days: 4,
+      note: "Duplicates",
+    })
+  })
+}
+
+test "an older edit on the shelf outlasts clearing the days, unless the task had already left"
+    with scenarios {
+  scenarios.run(main_on_an_edited_shelf, settings: old_settings(), () => {
+    lee = signed_in("lee")
+    for id in ["Imoprt users", "Removed"] {
+      _ = lee.send(Server.shelf.record_days(id, Edit.of(4, none)))
+      _ = lee.send(Server.shelf.record_days(id, Edit.of(none, 6)))
+    }
+
+    expect lee.send(Server.shelf.list()).map(it => it.task) == [
+      Task { title: "Import users", days: 6, note: "Duplicates" },
+      Task { title: "Removed", days: 6 },
+    ]
   })
 }

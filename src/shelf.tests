@@ -1,7 +1,7 @@
 import test_tabs { css }
-import server/scenarios { TestClient, anonymous, becomes_true, wait }
+import server/scenarios { TestClient, anonymous, becomes_true, kill, start, wait }
 import ./account { joined, signed_in }
-import ./helpers { close_round, give_answers, lead_with_shelf, post_round }
+import ./helpers { close_round, give_answers, lead_with_shelf, post_round, question_for }
 import ./main { play }
 import ./rounds
 
@@ -238,5 +238,45 @@ test "only a lead's press opens a dialog, and an edit form goes with its task" (
       expect tab.texts(css("td strong")).has("SSO") == (took is not none)
       expect tab.count(css("dialog")) == if opened is none { 0 } else { 1 }
     }
+  })
+}
+
+// ## A round's task that leaves the shelf and comes back
+
+test "a task comes back with the title and note that it had on the shelf"
+    with scenarios, test_tabs {
+  play(() => {
+    lee = lead_with_shelf()
+    id = lee.send(Server.rounds.post(rounds.Brief {
+      title: "Imoprt users",
+      details: "From a CSV file",
+    }))
+
+    close_round(lee, id)
+    _ = lee.send(Server.shelf.record_days(id, Edit.of(none, 4)))
+    tab = lee.open_tab("/shelf")
+    tab.click("Change Imoprt users")
+    tab.click("Edit")
+    expect tab.value(css("textarea")) == "From a CSV file"
+    tab.type("Title", "Import users")
+    tab.type(css("textarea"), "Two days went on duplicates")
+    tab.click("Save")
+    if each(false, true) {
+      for button in ["Change Import users", "Take off the shelf", "Remove"] { tab.click(button) }
+    }
+
+    _ = lee.send(Server.shelf.record_days(id, Edit.of(4, none)))
+    expect lee.send(Server.shelf.list()).all(it => it.id != id)
+    kill()
+    start([])
+    _ = lee.send(Server.shelf.record_days(id, Edit.of(none, 6)))
+    tab.reload()
+    expect tab.texts(css("tbody tr:nth-child(5) :is(.titled > *, .took)"))
+      == ["Import users", "Two days went on duplicates", "6 days"]
+
+    next = question_for(lee, post_round(lee, "SCIM")).value.finished_task
+    expect (next.title, next.days, next.note) == ("Import users", 6, "Two days went on duplicates")
+    expect lee.send(Server.rounds.one(id)).brief
+      == rounds.Brief { title: "Imoprt users", details: "From a CSV file" }
   })
 }
