@@ -1,5 +1,7 @@
+import tasks
 import test_tabs { css }
 import server/scenarios { TestClient, anonymous, becomes_true, kill, start, wait }
+import ../share/days { parse_days }
 import ./account { joined, signed_in }
 import ./helpers { close_round, give_answers, lead_with_shelf, post_round, question_for }
 import ./main { play }
@@ -278,5 +280,108 @@ test "a task comes back with the title and note that it had on the shelf"
     expect (next.title, next.days, next.note) == ("Import users", 6, "Two days went on duplicates")
     expect lee.send(Server.rounds.one(id)).brief
       == rounds.Brief { title: "Imoprt users", details: "From a CSV file" }
+  })
+}
+
+type Move = record | clear | write(is_note_blank: Bool) | take_off | reword_round | restart
+type Moves = List<(Bool, Move)> where it.size <= 16
+
+// `written` is the title and note that its task last had on the shelf, if it has been there.
+data PlainRound {
+  id: Text,
+  brief: rounds.Brief,
+  took: Days? = none,
+  is_shelved: Bool = false,
+  written: (Title, Note)? = none,
+}
+
+fn PlainRound.task(self) -> Task? {
+  (title, note) = try @written
+  if @is_shelved { Task { title, days: try @took, note } } else { none }
+}
+
+// `number` makes what's written differ from all that came before.
+fn PlainRound.make(edit self, lee: TestClient, move: Move, number: Int) {
+  match move {
+    :record => {
+      if @took is none {
+        @is_shelved = true
+        if @written is none { @written = (@brief.title, @brief.details) }
+      }
+
+      @took = lee.send(Server.shelf.record_days(@id, Edit.of(@took, parse_days("{number + 1}"))))
+    }
+    :clear => {
+      @took = lee.send(Server.shelf.record_days(@id, Edit.of(@took, none)))
+      @is_shelved = false
+    }
+    :write(is_note_blank) => if @task() is some(was) {
+      task = Task {
+        title: "Title {number}",
+        days: was.days,
+        note: if is_note_blank { "" } else { "Note {number}" },
+      }
+
+      _ = lee.send(Server.shelf.update(@id, Edit.of(was, task)))
+      @written = (task.title, task.note)
+    }
+    :take_off => if @task() is some(task) {
+      lee.send(Server.shelf.remove(Seen.of(Shelved { id: @id, task })))
+      @is_shelved = false
+    }
+    :reword_round => {
+      brief = rounds.Brief { title: "Round {number}", details: "Details {number}" }
+      @brief = lee.send(Server.rounds.reword(@id, Edit.of(@brief, brief)))
+    }
+    :restart => {
+      kill()
+      start([])
+    }
+  }
+}
+
+test "whatever a lead does, a round's task has the words that it last had on the shelf" (
+  moves: Moves,
+) with scenarios {
+  set_time_limit(5m)
+  play(() => {
+    lee = lead_with_shelf()
+    var model = ["SSO", "SCIM"].map(title => PlainRound {
+      id: post_round(lee, title),
+      brief: rounds.Brief { title },
+    })
+
+    for round in model { close_round(lee, round.id) }
+
+    // So that even a short series has something to lose, and a chance to lose it.
+    opening = [(false, Move.record), (false, Move.write(false))]
+    ending = [(false, Move.clear), (true, Move.clear), (false, Move.record), (true, Move.record)]
+    for number, (is_second, move) in opening + moves + ending {
+      model[Int(is_second)].make(lee, move, number)
+      listed = lee.send(Server.shelf.list())
+      for round in model {
+        expect listed.first_where(it => it.id == round.id)?.task == round.task()
+        expect lee.send(Server.rounds.one(round.id)).brief == round.brief
+      }
+    }
+  })
+}
+
+test "an edit that races with clearing the days is kept if it was accepted" with scenarios {
+  play(() => {
+    (lee, admin) = (lead_with_shelf(), signed_in("admin"))
+    id = finish_round(lee)
+    (was, edited) = (Task { title: "SSO", days: 9 }, Task { title: "SAML", days: 9, note: "Only" })
+    simulate(only: [], () => {
+      replies = tasks.map_index(2, i => if i == 0 {
+        lee.post_call(Server.shelf.update(id, Edit.of(was, edited)))
+      } else {
+        admin.post_call(Server.shelf.record_days(id, Edit.of(9, none)))
+      })
+
+      _ = lee.send(Server.shelf.record_days(id, Edit.of(none, 9)))
+      expect lee.send(Server.shelf.list()).first_where(it => it.id == id)?.task
+        == if replies[0].status() == 200 { edited } else { was }
+    })
   })
 }
