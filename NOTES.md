@@ -25,6 +25,7 @@ Rounds:
 - A new task isn't reworded once anyone has answered, even if they take that answer back.
 - A deleted round leaves no answers behind.
 - A finished round and its task on the shelf show the same days.
+- Clearing a round's days and recording them again loses nothing that a lead wrote on the shelf.
 
 Ranges:
 - A range runs from the longest task called smaller to the shortest task called bigger. It stays open at an end that has no such task.
@@ -66,6 +67,7 @@ Searching:
 - The agreed range is the stretch of days that the most ranges cover. A tie is shown as a split, or as "No agreement" if no two ranges overlap. Someone who only skipped is listed, but not counted. Someone who took every answer back isn't listed, and nor is their note.
 - "Where people differ" lists only the finished tasks that were judged both ways. After a skip, two ranges can differ with nothing listed.
 - Recording a closed round's days puts its task on the shelf, and clearing them takes it off. Removing the task from the shelf leaves the round's days, and deleting the round leaves the task.
+- A round's task comes back with the title and note that it last had on the shelf, even if a lead had taken it off. It takes the round's title and description only the first time, or if it left the shelf under a build that didn't keep them. An edit on the shelf never rewords the round.
 - The history has two scores for finished tasks. One is for those that had one agreed range, even if that was one person's. The other is for those whose planning range has an end. Landing exactly on an end counts as in range. Wherever a task is said to have been in range, or to have taken longer or less, the words name the range.
 - A closed round's planning range comes from the ranges that have an end, finished or not, and there's none without any. Each unfinished one is first cut down to its part between the finished ones' lowest low end and highest high end, which may be open. It stays whole if it only touches that stretch or misses it, or if none of them is finished. Then for every full five, the lowest low end and the highest high end are set aside, an open end being the most extreme. It runs from the lowest low end that's left to the highest high end that's left, and either or both may be open. Everywhere else, an unfinished range is shown and counted whole.
 - Plans are listed newest first, and two may have the same name. Deleting one asks first, and leaves its rounds. It's refused if its name, days or tasks have changed since the lead saw them.

@@ -69,9 +69,10 @@ Searching changes nothing that's saved, since it's a query, which the compiler d
 
 Which spellings are the same name, that a refusal saves and mails nothing, and that an added admin gets the first free one, are only tested. Capitals and extra spaces are ignored, but **names that merely look alike are allowed,** such as "Bo" with a Cyrillic "о" or with an invisible character in it.
 
-**Saved data** (src/state.stet and src/rounds.stet)
+**Saved data** (src/state.stet, src/rounds.stet and src/shelf.stet)
 - No change adds, alters or removes an answer after its round has closed, or for another person, except by deleting the whole round. A deleted round leaves no answers behind.
 - Only a lead or an admin changes the shelf, a round or a plan. A round keeps its copy of the shelf until it closes, never reopens, and isn't reworded once anyone has answered.
+- Whatever takes a round's task off the shelf, the round keeps the title and note that it had there, for as long as it's off. Recording the days again puts it back with those, and correcting them changes neither.
 - No deleted round is in a plan, and no task is in a deleted plan. A task's place is saved under its round's id, so it can't be in two plans or twice in one.
 - A lead can post a task just when the shelf isn't empty, and its round gets every task's title, days and note.
 - A lead can close an open round just when they've been warned of everyone who is still comparing, and its title, description and poster's name are as they saw them. Answers may have changed meanwhile. No other round closes with it. That the page reports rightly whom it warned them of is only tested.

@@ -4,7 +4,7 @@ import fields
 import server/backend { Staff, Tx, User }
 import ../share/days { Days }
 import ./access
-import ./state { FinishedTask, Round, State }
+import ./state { FinishedTask, Round, State, Wording }
 
 pub type Title = state.Title
 pub type Note = state.Note
@@ -46,6 +46,13 @@ export mutation update(lead: Staff, edit db: State, id: Text, change: Edit<Task>
 export mutation remove(lead: Staff, edit db: State, seen: Seen<Shelved>) {
   id = seen.value.id
   seen.check_unchanged(shown(id, access.finished_task(db, lead, id)))
+  take_off(edit db, id)
+}
+
+// If the task came from a round, that keeps its words, since it may come back.
+fn take_off(edit db: State, id: Str) {
+  task = db.shelf.get(id) else return
+  _ = db.rounds.update(id, round => { round.left_shelf_as = task.wording() })
   db.shelf.remove(id)
 }
 
@@ -57,19 +64,36 @@ export mutation record_days(
   round_id: Text,
   change: Edit<Days?>,
 ) -> Days? {
+  spec was = (old db).rounds.row(round_id)
+
+  // A task comes back with the words that it left with, and otherwise has its round's.
+  claim if succeeds and was is some(before) and before.took is none and result is some(days) {
+    db.shelf.row(round_id) == match before.left_shelf_as {
+      some(left) => FinishedTask { title: left.title, days, note: left.note }
+      none => FinishedTask { title: before.title, days, note: before.details }
+    }
+  }
+
+  // Correcting the days changes no words.
+  claim if succeeds and was?.took is not none and result is not none {
+    db.shelf.row(round_id)?.wording() == (old db).shelf.row(round_id)?.wording()
+  }
+
   round = access.round(db, round_id)
   if round.stage is :open(_) {
     fail calls.invalid("Close the round before you say how long it took.")
   }
 
   took = change.over(round.took)
+  db.rounds.put(round_id, Round { ..round, took })
   match took {
-    none => db.shelf.remove(round_id)
-    some(days) if round.took is none =>
-      db.shelf.put(round_id, FinishedTask { title: round.title, days, note: round.details })
+    none => take_off(edit db, round_id)
+    some(days) if round.took is none => {
+      words = round.left_shelf_as else Wording { title: round.title, note: round.details }
+      db.shelf.put(round_id, FinishedTask { title: words.title, days, note: words.note })
+    }
     some(days) => _ = db.shelf.update(round_id, task => { task.days = days })
   }
 
-  db.rounds.put(round_id, Round { ..round, took })
   took
 }

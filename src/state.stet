@@ -33,6 +33,10 @@ pub NameIndexes is store.Indexes<Text, UserName> {
 
 pub data FinishedTask { title: Title, days: Days, note: Note = "" }
 
+pub data Wording { title: Title, note: Note }
+
+pub fn FinishedTask.wording(self) -> Wording { Wording { title: @title, note: @note } }
+
 // An open round has its own copy of the shelf, so that a later edit can't move anyone's range.
 pub type Stage = open(shelf: List<Reference>) | closed(at: Moment)
 
@@ -44,6 +48,7 @@ pub data Round {
   posted_at: Moment,
   stage: Stage,
   took: Days? = none,
+  left_shelf_as: Wording? = none,  // what its task had when it last left the shelf
 }
 
 pub data RoundIndexes { open: store.Index<Moment>, closed: store.Index<Moment> }
@@ -168,6 +173,14 @@ pub State is saved_state.Stored {
     kept_wording = tx.keeps_rule("a task isn't reworded once anyone has answered", keeps_wording)
     proved require kept_wording
 
+    keep_shelf_wording = shelf.all_changes(
+      before.shelf,
+      (id, _, _) => keeps_words(before, after, id),
+    ) and rounds.all_changes(before.rounds, (id, _, _) => keeps_words(before, after, id))
+    kept_shelf_wording =
+      tx.keeps_rule("a round keeps the words that its task left the shelf with", keep_shelf_wording)
+    proved require kept_shelf_wording
+
     // The next two rules let an entry go along with its round.
     only_own_answers = entries.all_changes(before.entries, ((round_id, person_id), _, entry) => {
       match entry {
@@ -228,4 +241,14 @@ pub State is saved_state.Stored {
 fn State.has_same_days(self, id: Str) -> Bool {
   (some(task), some(round)) = (@shelf.get(id), @rounds.get(id)) else return true
   round.took == task.days
+}
+
+// Whether a round whose task is off the shelf has the title and note that it last had there.
+fn keeps_words(before: State, after: State, id: Str) -> Bool {
+  (some(was), some(now)) = (before.rounds.get(id), after.rounds.get(id)) else return true
+  if after.shelf.has(id) { return true }
+  match before.shelf.get(id) {
+    some(task) => now.left_shelf_as == task.wording()
+    none => now.left_shelf_as == was.left_shelf_as
+  }
 }

@@ -176,6 +176,22 @@ test "a round and its task on the shelf took the same days" {
   expect is_saved == (days == 4)
 }
 
+test "a round keeps the words that its task left the shelf with" {
+  var shelved = sample_state()
+  _ = shelved.rounds.update("closed", round => { round.took = 4 })
+  shelved.shelf.put("closed", FinishedTask { title: "SAML", days: 4, note: "No SCIM" })
+  words = Wording { title: "SAML", note: "No SCIM" }
+  var left = copy shelved
+  left.shelf.remove("closed")
+  _ = left.rounds.update("closed", round => { round.left_shelf_as = words })
+
+  kept: Wording? = each(some(words), some(Wording { ..words, note: "" }), none)
+  var after = copy left, tx = saved_state.fake_tx("lee", Moment.epoch(), lead)
+  _ = after.rounds.update("closed", round => { round.left_shelf_as = kept })
+  saved_state.run_rules(if each(false, true) { shelved } else { left }, after, edit tx)
+  expect (tx.broken_rule is none) == (kept == words)
+}
+
 test "a title has up to 120 characters and a note 2,000, however many bytes those take" {
   expect Title.of("é".repeat(120)) is not none and Title.of("e".repeat(121)) is none
   expect Note.of("é".repeat(2_000)) is not none and Note.of("e".repeat(2_001)) is none
