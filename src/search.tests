@@ -375,3 +375,79 @@ test "searching changes nothing that's saved" with scenarios, test_tabs {
     expect not before.is_empty() and stored_rows() == before
   })
 }
+
+// ## Spacing and composed letters
+
+// Returns a lead's "Find a task", in a new plan.
+fn picker_of(lead: TestClient) -> BrowserTab {
+  tab = lead.open_tab("/plans/{create_plan(lead, "Sprint 12", 20)}")
+  tab.click("Add a task")
+  tab
+}
+
+fn offered(picker: BrowserTab, typed: Str) -> List<Text> {
+  picker.type("Find a task", typed)
+  picker.texts(css("[role=option] strong"))
+}
+
+test "any run of spaces or line breaks counts as one space" with scenarios, test_tabs {
+  play(() => {
+    (lee, ann, bo) = (lead_with_shelf(), joined("ann"), joined("bo"))
+    (id, note) = (post_round(lee, "Export to  PDF"), "Migration first,\nthen tests")
+    be_done(ann, id, note)
+    tab = searching(bo, "first, then")
+    expect count_shown(tab) == "No round matches"
+
+    close_round(lee, id)
+    for typed in ["to pdf", "to   pdf"] {
+      search_for(tab, typed)
+      expect titles(tab) == ["Export to PDF"] and tab.texts(css("mark")) == ["to PDF"]
+    }
+
+    for typed in ["topdf", "pdf migration"] {
+      search_for(tab, typed)
+      expect count_shown(tab) == "No round matches"
+    }
+
+    search_for(tab, "first, then")
+    expect tab.texts(css("mark")).map(it => it.words().list().join(" ")) == ["first, then"]
+    (name, shown) = (tab.bounding_box(css(".note strong")), tab.bounding_box(css(".note p")))
+    expect (shown.height / name.height).round() == 2.0
+    expect lines(bo, "first, then") == ["Export to  PDF (closed) | ann: {note}"]
+  })
+}
+
+const hangul = "\u{1112}\u{1161}\u{11ab}\u{1100}\u{1173}\u{11af}"  // 한글, decomposed
+const katakana = "\u{30c6}\u{3099}\u{30fc}\u{30bf}"                // データ, decomposed
+
+test "composed and decomposed text match alike, and the whole word is marked"
+    with scenarios, test_tabs {
+  play(() => {
+    lee = lead_with_shelf()
+    written: List<Text> = ["{hangul} {katakana}", "한글 データ"]
+    for title in reverse written { _ = post_round(lee, title) }
+    tab = lee.open_tab("/")
+    words: List<List<Text>> = [[hangul, "한글"], [katakana, "データ"]]
+    for forms in words {
+      for typed in forms {
+        search_for(tab, typed)
+        expect titles(tab) == written and tab.texts(css("mark")) == forms
+      }
+    }
+
+    expect offered(picker_of(lee), "한글") == written
+  })
+}
+
+test "a plan's search ignores extra spaces too" with scenarios, test_tabs {
+  play(() => {
+    lee = lead_with_shelf()
+    for title in ["Newcomer", "Export to  PDF"] { _ = post_round(lee, title) }
+    picker = picker_of(lee)
+    expect offered(picker, "Newcomer ") == ["Newcomer"]
+    expect offered(picker, "to pdf") == ["Export to PDF"] and offered(picker, "topdf") == []
+    for typed in ["   ", ""] {
+      expect offered(picker, typed) == ["Export to PDF", "Newcomer"]
+    }
+  })
+}
