@@ -1,4 +1,5 @@
 import calls { Edit, Seen }
+import random
 import tasks
 import test_tabs { BrowserTab, becomes_true, css, wait }
 import server/scenarios { stored_rows, TestClient, anonymous }
@@ -448,6 +449,85 @@ test "a plan's search ignores extra spaces too" with scenarios, test_tabs {
     expect offered(picker, "to pdf") == ["Export to PDF"] and offered(picker, "topdf") == []
     for typed in ["   ", ""] {
       expect offered(picker, typed) == ["Export to PDF", "Newcomer"]
+    }
+  })
+}
+
+// What a reader sees. 하 and テ begin the decomposed 한 and デ, but are other letters.
+type Letter = gap | e | ha | han | te | de | ko
+
+table spellings(letter: Letter) -> List<Text> {
+  :gap => [" ", "  ", "\t", "\u{a0} ", "\u{2003}", " \u{200e} ", "\n", " \r\n\r\n"]
+  :e   => ["e", "É", "e\u{301}"]
+  :ha  => ["하", "\u{1112}\u{1161}"]
+  :han => ["한", "\u{1112}\u{1161}\u{11ab}", "하\u{11ab}"]
+  :te  => ["テ"]
+  :de  => ["デ", "テ\u{3099}"]
+  :ko  => ["ক\u{9cb}", "ক\u{9c7}\u{9be}"]
+}
+
+fn draw_letters(edit rng: random.Rng, count: Size) -> List<Letter> {
+  var letters = List<Letter>()
+  while letters.size < count {
+    letter = if rng.below(4) == 0 { Letter.gap } else { Letter.all[rng.below(Letter.all.size)] }
+    if letter is not :gap or letters.last() is not (none | some(:gap)) { letters.push(letter) }
+  }
+
+  letters + [:e]
+}
+
+fn spell(edit rng: random.Rng, letters: [Letter]) -> List<Text> {
+  letters.map(letter => spellings(letter)[rng.below(spellings(letter).size)])
+}
+
+// Where `phrase` begins in `letters`. Of two matches that overlap, it's the first.
+fn plain_starts(letters: [Letter], phrase: [Letter]) -> List<Size> {
+  var starts = List<Size>()
+  for at in 0..letters.size {
+    is_free = starts.all(start => start + phrase.size <= at)
+    if is_free and letters[at..min(at + phrase.size, letters.size)] == phrase { starts.push(at) }
+  }
+
+  starts
+}
+
+fn without_gaps(text: Str) -> Text { unicode.words(text).join("") }
+
+test "both boxes find, and the search marks, just what reads the same however it's spelled" (
+  seed: u32,
+) with scenarios, test_tabs {
+  set_time_limit(5m)
+  play(() => {
+    var rng = random.new(seed)
+    lee = lead_with_shelf()
+    texts = List.filled_by(3, _ => draw_letters(edit rng, 12))
+    spelled = texts.map(letters => spell(edit rng, letters))
+    for title in reverse spelled { _ = post_round(lee, title.join("")) }
+    (tab, picker) = (lee.open_tab("/"), picker_of(lee))
+    for _ in 0..8 {
+      (source, from) = (texts[rng.below(3)], rng.below(9))
+      var phrase = source[from..from + 1 + rng.below(4)].list()
+      if phrase.last() == :gap { phrase.push(:e) }
+      if phrase[0] is :gap { _ = phrase.remove(0) }
+
+      // A line break can't be typed in either box.
+      typed = spell(edit rng, [Letter.gap] + phrase + [:gap])
+        .join("")
+        .replace("\r", " ")
+        .replace("\n", " ")
+      var listed = List<Text>(), marks = List<Text>()
+      for i, title in spelled {
+        starts = plain_starts(texts[i], phrase)
+        if not starts.is_empty() { listed.push(without_gaps(title.join(""))) }
+        for at in starts {
+          marks.push(without_gaps(title[at..at + phrase.size].join("")))
+        }
+      }
+
+      search_for(tab, typed)
+      expect titles(tab).map(it => without_gaps(it)) == listed
+      expect tab.texts(css("mark")).map(it => without_gaps(it)) == marks
+      expect offered(picker, typed).map(it => without_gaps(it)) == listed
     }
   })
 }
