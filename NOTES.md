@@ -1,7 +1,7 @@
 # Notes
 
 ## Open questions
-- The search was asked to find rounds, open or closed, by people's notes. But nobody may see another person's note while its round is open, or once it's withdrawn, and even a match would give its words away. That rule is kept, so those notes aren't searched. Is that what's wanted?
+None.
 
 ## Rules that always hold
 Who may do what:
@@ -72,15 +72,15 @@ Searching:
 - A closed round's planning range comes from the ranges that have an end, finished or not, and there's none without any. Each unfinished one is first cut down to its part between the finished ones' lowest low end and highest high end, which may be open. It stays whole if it only touches that stretch or misses it, or if none of them is finished. Then for every full five, the lowest low end and the highest high end are set aside, an open end being the most extreme. It runs from the lowest low end that's left to the highest high end that's left, and either or both may be open. Everywhere else, an unfinished range is shown and counted whole.
 - Plans are listed newest first, and two may have the same name. Deleting one asks first, and leaves its rounds. It's refused if its name, days or tasks have changed since the lead saw them.
 - A plan's tasks are rounds, open or closed, in the order that leads give them. One is added at the end. Adding it to another plan moves it, once the lead has been shown which plan it will leave. If it has gone into some other plan by then, it stays there, and they're told which.
-- Any round can be added, even a finished one. The latest 100 that match the search are offered.
+- Any round can be added, even a finished one. The latest 100 whose titles match "Find a task" are offered. It matches as the Rounds search does, and a blank box matches them all.
 - A lead whose screen is out of date is refused if they add a task that's already in the plan, remove or move one that has left it, or move one to just above a task that has left it.
 - A task counts for its recorded days, even once it's off the shelf, or else for its planning range, with an open low end as 0. If its round is open or has no ranges, it's "Not estimated" for everyone, and counts from 0 with an open high end. A planning range that's open at both ends counts the same, but reads "Unknown", and isn't among those that the plan says are not estimated.
 - Each row of a plan has the total down to it, and the plan has its last row's, or "0 days". A total adds the low ends and the high ends exactly, and one open high end makes its own open. It reads "16–26 days", "12 days", "At least 16 days", "Up to 5 days" or "Unknown".
 - A total "Fits" if its high end is at most the days available, and "Doesn't fit" if its low end is more than those. Otherwise it "Might fit".
 - A total is drawn as a bar against a line for the days available. The line is always halfway along, so the bar stops at twice those days.
 - Anyone on the team can search on the Rounds screen. It finds rounds, open or closed, by their title, their description or a note. It doesn't search the shelf, people's names or plans' names.
-- The notes that are searched are those of people who are done, even if they've since been disabled. In an open round that's only the searcher's own, which says that only they can see it. A withdrawn note is found by nobody, not even its writer.
-- What's typed is one phrase, matched anywhere within one text, and no character is special. Capitals, accents and spaces at either end are ignored, but the spaces between words count, and a line break isn't one. As in the history's search, "ss" finds "ß", and a straight quote finds a curly one.
+- The notes that are searched are those of people who are done, even if they've since been disabled. In an open round that's only the searcher's own, which says that only they can see it. Another person's isn't searched until the round closes. A withdrawn note is found by nobody, not even its writer.
+- What's typed is one phrase, matched anywhere within one text, and no character is special. Capitals, accents and spaces at either end are ignored. Any run of spaces, tabs or line breaks counts as one space, in the phrase and in the text, and so do other kinds of space, such as a no-break one. Composed and decomposed text match alike, so part of a letter finds neither: "テ" doesn't find "デ". Texts are saved as they were written. As in the history's search, "ss" finds "ß", and a straight quote finds a curly one.
 - While the box is blank, or has only what's ignored, the screen has the open rounds and the latest results. Otherwise the matches take their place, after a short pause in the typing, and follow changes as they happen. The search is in the address, so Back and a reload keep it. So does "Back to the rounds" in a round that was opened from it.
 - The screen says how many rounds match, or "No round matches". It lists the latest to be posted first, and if there are more than 50, it lists the latest 50 and says so.
-- Each match links to its round, and says whether that's open or closed. Under its title are its description if that matched, and then the notes that matched, in order of their writers' present names. They're shown whole, with the phrase marked wherever it matched. Of two matches that overlap, the first is marked.
+- Each match links to its round, and says whether that's open or closed. Under its title are its description if that matched, and then the notes that matched, in order of their writers' present names. They're shown whole, with the phrase marked wherever it matched, in whole letters. Of two matches that overlap, the first is marked.

@@ -9,7 +9,7 @@ An estimating tool for one engineering team. A lead keeps a shelf of finished ta
 
 Open http://127.0.0.1:8080 and sign in with those. Stock the shelf, post a task, and invite the team from People. `SMTP=log` prints each invitation's link in place of mailing it. The server also starts with no settings, but then it has no account to sign in to. Admins give out roles, and can demote or disable each other.
 
-[NOTES.md](NOTES.md) has the rules and the open questions, and [REVIEWS.md](REVIEWS.md) has what reviewers found. To read the code, begin with src/comparing.stet and share/agreement.stet, and then src/state.stet and src/access.stet. Plans are in share/totals.stet and src/plans.stet, and searching is in src/search.stet. The page is in site/.
+[NOTES.md](NOTES.md) has the rules and the open questions, and [REVIEWS.md](REVIEWS.md) has what reviewers found. To read the code, begin with src/comparing.stet and share/agreement.stet, and then src/state.stet and src/access.stet. Plans are in share/totals.stet and src/plans.stet, and searching is in share/phrases.stet and src/search.stet. The page is in site/.
 
 ## What's proved and what's tested
 `stet prove --thorough` proves the rules in these lists. The proofs trust Stet's store, and its sign-in to say who is calling. They say nothing of a call that panics, or of what the page draws.
@@ -61,7 +61,7 @@ The page works out each row's running total with those proved functions. That it
 - Each is sent with its title, whether it's open, its description just if that matched, and just the notes that matched, once each and under their writers' names.
 - A search never shows a note that its writer withdrew by a redo, or another person's from an open round. By the proof under Secrecy, such a note can't change what others' searches list or count either.
 
-Searching changes nothing that's saved, since it's a query, which the compiler doesn't let edit the data. What counts as a match is left to Stet's text_search, so it's only tested that capitals, accents and outer spaces are ignored and that no character is special. So are the order of a round's notes, the marks, following changes and going back.
+Searching changes nothing that's saved, since it's a query, which the compiler doesn't let edit the data. What counts as a match, there and in a plan's "Find a task", is in share/phrases.stet, and is only tested: that capitals, accents and outer spaces are ignored, that a run of spaces or line breaks counts as one space, that composed and decomposed text match alike, and that no character is special. So are the order of a round's notes, the marks, following changes and going back.
 
 **Names** (src/state.stet and src/account.stet)
 - No change gives anyone a name that someone else has, unless it was already theirs. That covers renames, invitations and admins whom the settings add.

@@ -1,7 +1,7 @@
 // Finding rounds by what was written on them.
 import text_search
-import unicode
 import server/backend { User }
+import ../share/phrases { Phrase }
 import ./access
 import ./account
 import ./state { Round, State }
@@ -23,27 +23,10 @@ pub data FoundRound {
 // `count` includes the rounds that are too old to be listed.
 pub data Found { phrase: Text, count: Int, rounds: List<FoundRound> }
 
-// It's folded once for the whole search, since it may be of any length.
-type Phrase { text: Text, folded: Text }
-  claim @folded == text_search.fold(@text)
-
-fn Phrase.new(typed: Str) -> Phrase {
-  claim result.text == unicode.trim(typed)
-
-  text = unicode.trim(typed)
-  Phrase { text, folded: text_search.fold(text) }
-}
-
-fn Phrase.is_in(self, text: Str) -> Bool {
-  claim result == text_search.contains(text, @text)
-
-  text_search.fold(text).contains(@folded)
-}
-
 // Gives the latest to be posted first. It's none if all that was typed is ignored.
 export query find(user: User, db: State, typed: Text) -> Found? {
   spec wanted = Phrase(typed)
-  claim succeeds and (result is none) == wanted.folded.is_blank()
+  claim succeeds and (result is none) == wanted.is_blank()
 
   // It counts every round that has the phrase, and lists the latest 50 of those.
   spec all = rounds_with(db, user, wanted)
@@ -76,7 +59,7 @@ export query find(user: User, db: State, typed: Text) -> Found? {
   }
 
   phrase = Phrase(typed)
-  if phrase.folded.is_blank() { return none }
+  if phrase.is_blank() { return none }
   matching = matching_rounds(db, user, phrase)
   latest = matching[..min(matching.size, most_listed)]
   rounds = latest.map(((id, round)) => with_matches(db, user, id, round, phrase))

@@ -2,6 +2,7 @@ import calls { Edit, Seen }
 import random
 import tasks
 import test_tabs { BrowserTab, becomes_true, css, wait }
+import unicode
 import server/scenarios { stored_rows, TestClient, anonymous }
 import ./account { joined, signed_in }
 import ./estimates
@@ -87,8 +88,9 @@ test "what's typed is one plain phrase, within one text" with scenarios {
       expect lines(bo, typed) == ["Export to CSV (closed) | Include the café orders."]
     }
 
+    expect lines(bo, "to  CSV") == ["Export to CSV (closed)"]
     expect lines(bo, "50%") == ["Export to CSV (closed) | bo: {bos_note}"]
-    for typed in ["needs migration", "CSV Include", "CSVInclude", ".*", "_", "to  CSV", `"Easy"`] {
+    for typed in ["needs migration", "CSV Include", "CSVInclude", ".*", "_", "toCSV", `"Easy"`] {
       expect lines(bo, typed) == []
     }
 

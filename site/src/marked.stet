@@ -1,11 +1,11 @@
 // A text with a phrase marked in it.
-import text_search
+import ../../share/phrases { Phrase }
 
 data Piece { text: Text, is_marked: Bool }
 
 fn pieces(text: Str, phrase: Str) -> List<Piece> {
   var found = List<Piece>(), from: Size = 0
-  for span in text_search.find_all(text, phrase) {
+  for span in Phrase(phrase).spans_in(text) {
     found.push(Piece { text: text[from..span.start], is_marked: false })
     found.push(Piece { text: text[span.start..span.end], is_marked: true })
     from = span.end

@@ -1,7 +1,7 @@
 // Where a lead finds a task to add to a plan.
-import text_search
 import widgets/combobox
 import widgets/dialog
+import ../../share/phrases { Phrase }
 import ../../src/plans { Candidate }
 import ./form_dialog { FormDialog }
 import ./plan_tasks { effort_words }
@@ -12,7 +12,8 @@ const most_listed = 100
 pub view TaskPicker(plan_id: Text, on.close) {
   live candidates = Server.plans.candidates(plan_id)
   var search = ""
-  live matches = (@candidates else []).filter(it => text_search.contains(it.task.title, @search))
+  live phrase = Phrase(@search)
+  live matches = (@candidates else []).filter(it => @phrase.is_in(it.task.title))
 
   action add(picked: Candidate) {
     skip if running
