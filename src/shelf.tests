@@ -3,7 +3,9 @@ import test_tabs { css }
 import server/scenarios { TestClient, anonymous, becomes_true, kill, start, wait }
 import ../share/days { parse_days }
 import ./account { joined, signed_in }
-import ./helpers { close_round, give_answers, lead_with_shelf, post_round, question_for }
+import ./helpers {
+  close_round, estimate_of, give_answers, lead_with_shelf, post_round, question_for,
+}
 import ./main { play }
 import ./rounds
 
@@ -383,5 +385,29 @@ test "an edit that races with clearing the days is kept if it was accepted" with
       expect lee.send(Server.shelf.list()).first_where(it => it.id == id)?.task
         == if replies[0].status() == 200 { edited } else { was }
     })
+  })
+}
+
+// ## What an open round misses
+
+const correction_notice = "Rounds that are already open will still use the task as it was."
+
+test "the edit form says that an open round keeps a task's wrong days" with scenarios, test_tabs {
+  play(() => {
+    (lee, ann) = (lead_with_shelf(), joined("ann"))
+    lee.send(Server.shelf.add(Task { title: "Slip", days: 50 }))
+    id = post_round(lee, "SSO")
+    tab = lee.open_tab("/shelf")
+    tab.click("Change Slip")
+    tab.click("Edit")
+    expect tab.is_visible(correction_notice)
+    tab.type("Days it took", "5")
+    tab.click("Save")
+
+    give_answers(ann, id, [:bigger, :bigger, :smaller])
+    expect estimate_of(ann, id).range.words() == "21–50 days"
+    slip = find_shelved(lee, "Slip")?.id
+    expect estimate_of(ann, post_round(lee, "SCIM")).shelf.first_where(it => it.id == slip)?.days
+      == 5
   })
 }
