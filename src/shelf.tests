@@ -411,3 +411,33 @@ test "the edit form says that an open round keeps a task's wrong days" with scen
       == 5
   })
 }
+
+type Way = edit_on_shelf | take_off_shelf | correct_days | clear_days
+
+test "every way of changing a task that an open round has says that the round won't follow"
+    with scenarios, test_tabs {
+  play(() => {
+    lee = lead_with_shelf()
+    (finished, open) = (finish_round(lee), post_round(lee, "SCIM"))
+    (listed, in_round) = (lee.send(Server.shelf.list()), estimate_of(lee, open).shelf)
+    way = Way.all[each(0..Way.all.size)]
+    (address, presses) = match way {
+      :edit_on_shelf => ("/shelf", ["Change SSO", "Edit"].list())
+      :take_off_shelf => ("/shelf", ["Change SSO", "Take off the shelf"].list())
+      :correct_days | :clear_days => ("/rounds/{finished}", ["Correct the days"].list())
+    }
+
+    tab = lee.open_tab(address)
+    for button in presses { tab.click(button) }
+    expect tab.has_text(css("dialog"), "Rounds that are already open will still use")
+    if way is :take_off_shelf {
+      tab.click("Remove")
+    } else {
+      expect tab.is_visible(correction_notice)
+      tab.type("Days it took", if way is :clear_days { "" } else { "4" })
+      tab.click("Save")
+    }
+
+    expect lee.send(Server.shelf.list()) != listed and estimate_of(lee, open).shelf == in_round
+  })
+}
