@@ -55,6 +55,7 @@ Searching:
 - An admin whom the server's settings add gets the first free name of "Admin", "Admin 2", "Admin 3" and so on.
 - A pasted list is added whole or not at all. Pasting it again adds its tasks again. A line is refused if its last comma could be inside a number, as in "Fix typo, 0,5" or "Python 3,5".
 - Cancel or Escape discards a form that opens over the screen. A click beside it does nothing. A task's edit form shuts if the task leaves the shelf, and stays shut if it comes back.
+- The shelf's edit form and "Correct the days" always say that rounds already open will still use the task as it was, even if none is open just then.
 - No task can be posted while the shelf is empty.
 - The middle is counted in tasks, not days. Of two middle tasks, the longer is shown.
 - One answer settles every task that took the same days. "Can't tell" skips just that task, and moves neither end.

@@ -5,6 +5,7 @@ import ../../src/rounds { Brief, PostedRound }
 import ../../src/shelf
 import ./form_dialog { FormButtons, FormDialog }
 import ./layout { Field, LongField }
+import ./shelf_forms { OpenRoundsNotice }
 
 pub view NewRoundDialog(on.close) {
   var draft = Draft<Brief>.blank()
@@ -71,6 +72,7 @@ pub view RecordDaysDialog(round: PostedRound, on.close) {
           "If it isn't finished after all, clear this, and it comes off the shelf."
         }
       </p>
+      if round.took is not none { <OpenRoundsNotice/> }
       <FormButtons accept="Save" on.cancel={on.close()}/>
     </form>
   </FormDialog>

@@ -35,9 +35,15 @@ pub view EditTaskDialog(shelved: Shelved, on.close) {
       }
     >
       <TaskFields draft={edit @draft}/>
+      <OpenRoundsNotice/>
       <FormButtons accept="Save" on.cancel={on.close()}/>
     </form>
   </FormDialog>
+}
+
+// An open round has its own copy of the shelf.
+pub view OpenRoundsNotice() {
+  <p class="muted">"Rounds that are already open will still use the task as it was."</p>
 }
 
 view TaskFields(edit draft: Draft<Task>) {
