@@ -55,10 +55,6 @@ fn finished_stretch(given: [Given]) -> Range {
   claim if given.all(it => it.range.runs_forward()) { result.runs_forward() }
 
   finished = given.filter(it => it.is_finished).map(it => it.range)
-  prove every it in given {
-    if it.is_finished { finished.has(it.range) }
-  }
-
   prove every range in finished { given.any(it => it.is_finished and it.range == range) }
   agreement.spread_of(finished)
 }

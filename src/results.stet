@@ -94,11 +94,15 @@ fn planning_range_of(people: [Revealed]) -> Range? {
 }
 
 fn revealed(db: State, user: User, round_id: Str) -> List<Revealed> {
+  claim result.all_distinct(person => person.id)
+
   people = access.entrants(db, round_id).map(id => revealed_one(db, user, round_id, id))
   people.filter_map(person => person)
 }
 
 fn revealed_one(db: State, user: User, round_id: Str, id: Str) -> Revealed? {
+  claim if result is some(person) { person.id == id }
+
   Estimate { answers, is_complete, note } = try access.estimate(db, user, round_id, id)
   if answers.is_empty() { return none }
   name = account.name_of(db, id)
