@@ -72,7 +72,7 @@ Which spellings are the same name, that a refusal saves and mails nothing, and t
 **Saved data** (src/state.stet, src/rounds.stet and src/shelf.stet)
 - No change adds, alters or removes an answer after its round has closed, or for another person, except by deleting the whole round. A deleted round leaves no answers behind.
 - Only a lead or an admin changes the shelf, a round or a plan. A round keeps its copy of the shelf until it closes, never reopens, and isn't reworded once anyone has answered.
-- Whatever takes a round's task off the shelf, the round keeps the title and note that it had there, for as long as it's off. Recording the days again puts it back with those, and correcting them changes neither.
+- Whatever takes a round's task off the shelf, the round keeps the title and note that it had there, for as long as it's off. Recording days after they were cleared puts it back with those, and correcting the days changes neither.
 - No deleted round is in a plan, and no task is in a deleted plan. A task's place is saved under its round's id, so it can't be in two plans or twice in one.
 - A lead can post a task just when the shelf isn't empty, and its round gets every task's title, days and note.
 - A lead can close an open round just when they've been warned of everyone who is still comparing, and its title, description and poster's name are as they saw them. Answers may have changed meanwhile. No other round closes with it. That the page reports rightly whom it warned them of is only tested.
@@ -81,7 +81,7 @@ Which spellings are the same name, that a refusal saves and mails nothing, and t
 
 **Only tested,** by `stet test --thorough --scripts`, which needs Node 22.15 or later and Chromium:
 - That a visitor is refused, and who may invite people, disable them and give roles.
-- That titles, descriptions, shelf tasks and days are saved as a lead typed them, and how a pasted list is read.
+- That titles, descriptions, shelf tasks and days are saved as a lead typed them, that clearing a round's days takes its task off the shelf, and how a pasted list is read.
 - That the calls work together. src/routes.tests and src/plans.tests compare the server with plain models after each of a series of generated steps.
 - The words, figures and drawings on the screens.
 - Races, lost replies, screens that are out of date, crashes and restarts.
@@ -95,6 +95,6 @@ Stet's pages are experimental, and `stet doc KNOWN.pages` lists their known bugs
 For a hosting service, run `stet release --verify --target x86_64-linux-gnu` and then `stet deploy docker`, which adds a Dockerfile and out/backup. Ship everything in out/, and give it these settings. `stet doc DEPLOY BACKUPS` has the rest.
 - HOST=0.0.0.0 serves other machines, and PORT is 8080 by default. HOSTS lists the names that people call it by, separated by commas, such as notes.example.com or a router's nas.lan or nas.fritz.box. The server refuses any other, apart from an address or a local name such as localhost.
 - STET_BEHIND_PROXY=https says that a proxy in front of it handles TLS. With no proxy, as on a local network, set it to `none`. Passwords and cookies then travel unencrypted.
-- DATA is the folder that it saves in, which has to be on a disk that lasts. After the first start, set DATA_THERE=1, so that it won't start empty if that disk is missing. Back it up with `out/backup --from FOLDER --to NEW_FOLDER`, and never with cp. Do that before each update too, since an older build may refuse the data afterwards. One from before Plans does, once there's a plan.
+- DATA is the folder that it saves in, which has to be on a disk that lasts. After the first start, set DATA_THERE=1, so that it won't start empty if that disk is missing. Back it up with `out/backup --from FOLDER --to NEW_FOLDER`, and never with cp. Do that before each update too, since an older build may refuse the data afterwards. One from before Plans does, once there's a plan, and so does one that didn't keep a task's words when it left the shelf, once a round has kept some.
 - ADMIN_EMAIL and ADMIN_PASSWORD add an admin. Use an address that's yours, since its mail can reset the password. If no admin can sign in, a new address adds another, who is called "Admin 2" or the like if "Admin" is taken.
 - SMTP is the mail relay's HOST:PORT, and SMTP_LOGIN is user:password@HOST if it needs a login. MAIL_FROM is the sender's address, and SITE_URL is where a mail's links lead.

@@ -1,5 +1,7 @@
 # Reviews
 
+Each review describes the program as it was then. The owner has since had points 2, 4 and 6 of the first changed, and points 1 and 2 of the second. The other points stay as they are.
+
 ## 2027-01-08, at 87caa08: no bug found
 
 ### What was tried
