@@ -8,8 +8,8 @@ import ./account { joined, signed_in }
 import ./comparing { Answer, Verdict }
 import ./estimates
 import ./helpers {
-  close_round, create_plan, delete_plan, estimate_of, give_answers, lead_with_shelf, post_round,
-  question_for, range_for, say_done,
+  Sprint, close_round, create_plan, delete_plan, delete_round, estimate_of, give_answers,
+  lead_with_shelf, post_round, question_for, range_for, record_days, redo, redoing, say_done,
 }
 import ./main { play }
 import ./people { invited }
@@ -134,8 +134,8 @@ test "nobody else can tell what a withdrawn note said, even once the round has c
     // The test needs Ann to see her secret, which she can only do before the close.
     _ = estimate_of(ann, id)
     close_round(lee, id)
-    search_for([copy bo, copy lee, copy admin], "config flag")
-    _ = lee.send(Server.shelf.record_days(id, Edit.of(none, 8)))
+    send_searches([copy bo, copy lee, copy admin], "config flag")
+    record_days(lee, id, 8)
     delete_plan(lee, create_plan(lee, "A false start", 20))
     _ = make_moves(bo, next, [
       :say(:bigger), :redo, :say(:bigger), :say(:bigger), :say(:bigger), :hand_in(""),
@@ -215,8 +215,8 @@ fn expect_hidden(first: [Move], second: [Move]) {
     )
 
     close_round(lee, closed)
-    search_for([copy bo, copy lee, copy admin], "audit")
-    _ = lee.send(Server.shelf.record_days(closed, Edit.of(none, 8)))
+    send_searches([copy bo, copy lee, copy admin], "audit")
+    record_days(lee, closed, 8)
     delete_plan(lee, create_plan(lee, "A false start", 20))
     for outsider in [copy bo, lee, admin] { change_mind(outsider, id) }
 
@@ -228,7 +228,7 @@ fn expect_hidden(first: [Move], second: [Move]) {
 }
 
 // The test wouldn't guess a secret note's words by itself.
-fn search_for(outsiders: [TestClient], words: Str) {
+fn send_searches(outsiders: [TestClient], words: Str) {
   for outsider in outsiders { _ = outsider.send(Server.search.find(words)) }
 }
 
@@ -239,9 +239,7 @@ fn make_moves(person: TestClient, round_id: Str, moves: [Move]) -> Reply {
     reply = match move {
       :say(verdict) =>
         person.post_call(Server.estimates.answer(question_for(person, round_id), verdict))
-      :redo => person.post_call(
-        Server.estimates.take_back(round_id, estimate_of(person, round_id).answers[0].task.id)
-      )
+      :redo => person.post_call(redoing(person, round_id))
       :hand_in(note) => person.post_call(
         Server.estimates.hand_in(round_id, range_for(person, round_id), Edit.of("", note))
       )
@@ -293,19 +291,18 @@ fn set_up_rounds(lead: TestClient, engineer: TestClient, name: Str) {
 
   // `close_round` lists the whole team, and the test needs the same requests for both users.
   lead.send(Server.rounds.close(Seen.of(lead.send(Server.rounds.one(audit))), []))
-  _ = lead.send(Server.shelf.record_days(audit, Edit.of(none, 8)))
+  record_days(lead, audit, 8)
   mistake = post_round(lead, "A mistake for {name}")
   plan = create_plan(lead, "A sprint for {name}", 20)
   for task in [sso, audit, mistake] { lead.send(Server.plans.add_task(plan, task, none)) }
   lead.send(Server.plans.move_task(plan, audit, sso))
   delete_plan(lead, create_plan(lead, "A false start for {name}", 20))
-  lead.send(Server.rounds.delete(Seen.of(lead.send(Server.rounds.one(mistake)))))
+  delete_round(lead, mistake)
 }
 
 // Gives an answer, takes it back, and gives another.
 fn change_mind(person: TestClient, round_id: Str) {
-  task = copy question_for(person, round_id).value.finished_task
   give_answers(person, round_id, [:bigger])
-  person.send(Server.estimates.take_back(round_id, task.id))
+  redo(person, round_id)
   give_answers(person, round_id, [:skipped])
 }

@@ -3,8 +3,8 @@ import test_tabs { BrowserTab, css }
 import server/scenarios { TestClient, kill, start, wait }
 import ./account { joined, signed_in }
 import ./helpers {
-  close_round, estimate_of, verdicts_for, give_answers, lead_with_shelf, post_round, question_for,
-  range_for, say_done,
+  close_round, estimate_of, give_answers, lead_with_shelf, post_round, question_for, range_for,
+  redo, say_done, verdicts_for,
 }
 import ./main { play }
 import ./results
@@ -191,12 +191,6 @@ fn done_offline(person: TestClient, round_id: Str) -> BrowserTab {
   phone
 }
 
-fn start_again(person: TestClient, round_id: Str, range: Str) {
-  first = estimate_of(person, round_id).answers[0].task.id
-  person.send(Server.estimates.take_back(round_id, first))
-  give_answers(person, round_id, verdicts_for(range))
-}
-
 fn reconnect(tab: BrowserTab) {
   tab.set_network(:ok)
   wait(15s)
@@ -213,7 +207,8 @@ test "a late “I'm done” is refused if the range has changed" with scenarios,
     (lee, ann) = (lead_with_shelf(), joined("ann"))
     id = post_round(lee, "SSO")
     phone = done_offline(ann, id)
-    start_again(ann, id, each("13–21", "over 5"))
+    redo(ann, id)
+    give_answers(ann, id, verdicts_for(each("13–21", "over 5")))
     range = estimate_of(ann, id).range.words()
     reconnect(phone)
     expect phone.texts(css(".team .status")).last() == "Comparing"
@@ -228,7 +223,8 @@ test "a late “I'm done” is accepted if a redo came back to the same range"
     (lee, ann) = (lead_with_shelf(), joined("ann"))
     id = post_round(lee, "SSO")
     phone = done_offline(ann, id)
-    start_again(ann, id, "1–2")
+    redo(ann, id)
+    give_answers(ann, id, verdicts_for("1–2"))
     reconnect(phone)
     expect phone.is_visible("The team knows you're done")
     expect not phone.screen().contains(has_changed)
@@ -242,7 +238,8 @@ test "a late note doesn't replace the one that was handed in with the new range"
     (lee, ann) = (lead_with_shelf(), joined("ann"))
     id = post_round(lee, "SSO")
     phone = done_offline(ann, id)
-    start_again(ann, id, "13–21")
+    redo(ann, id)
+    give_answers(ann, id, verdicts_for("13–21"))
     note = each("Needs a migration", "")
     laptop = ann.open_tab("/rounds/{id}", browser: "laptop")
     laptop.type(css("textarea"), note)
@@ -259,7 +256,8 @@ test "however long the outage, they're told of the change, and can then press fo
     (lee, ann) = (lead_with_shelf(), joined("ann"))
     id = post_round(lee, "SSO")
     phone = done_offline(ann, id)
-    start_again(ann, id, "13–21")
+    redo(ann, id)
+    give_answers(ann, id, verdicts_for("13–21"))
     wait(each(5s, 5m))
     expect not phone.screen().contains(has_changed)
     reconnect(phone)

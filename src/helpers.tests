@@ -1,6 +1,7 @@
-// What the scenes share.
-import calls { Edit, Seen }
-import server/scenarios { TestClient }
+// What the scenes share. A helper that's named like `redoing` makes a call without sending it, for
+// a test that races it or reads its reply.
+import calls { Edit, ExportCall, Seen }
+import server/scenarios { Reply, TestClient }
 import ../share/days { Days }
 import ../share/ranges { Range }
 import ./comparing { Verdict }
@@ -75,6 +76,13 @@ pub table verdicts_for(range: Str) -> List<Verdict> {
   else          => panic("the usual shelf has no such range")
 }
 
+// Takes back the first answer, and so all of them.
+pub fn redo(person: TestClient, round_id: Str) { person.send(redoing(person, round_id)) }
+
+pub fn redoing(person: TestClient, round_id: Str) -> ExportCall<()> {
+  Server.estimates.take_back(round_id, estimate_of(person, round_id).answers[0].task.id)
+}
+
 // The ids of those whom a lead would be warned of, before closing the round.
 pub fn not_done(lead: TestClient, id: Str) -> List<Text> {
   lead.send(Server.team.progress(id)).filter(it => it.progress is not :done).map(it => it.id)
@@ -82,6 +90,35 @@ pub fn not_done(lead: TestClient, id: Str) -> List<Text> {
 
 pub fn close_round(lead: TestClient, id: Str) {
   lead.send(Server.rounds.close(Seen.of(lead.send(Server.rounds.one(id))), not_done(lead, id)))
+}
+
+pub fn delete_round(lead: TestClient, id: Str) {
+  lead.send(Server.rounds.delete(Seen.of(lead.send(Server.rounds.one(id)))))
+}
+
+// Records a round's days, or clears them. It's refused unless `was` is what the round has now.
+pub fn record_days(lead: TestClient, id: Str, took: Days?, was: Days? = none) {
+  expect lead.send(recording_days(id, took, was: was)) == took
+}
+
+pub fn recording_days(id: Str, took: Days?, was: Days? = none) -> ExportCall<Days?> {
+  Server.shelf.record_days(id, Edit.of(was, took))
+}
+
+// Returns the id of a closed round whose only range is the lead's, and so is its planning range.
+pub fn estimated_round(lead: TestClient, title: Str, range: Str) -> Text {
+  id = post_round(lead, title)
+  give_answers(lead, id, verdicts_for(range))
+  close_round(lead, id)
+  id
+}
+
+// Returns the id of a round that nobody answered, and whose task is now on the shelf.
+pub fn finished_round(lead: TestClient, title: Str, took: Days) -> Text {
+  id = post_round(lead, title)
+  close_round(lead, id)
+  record_days(lead, id, took)
+  id
 }
 
 // Returns the new plan's id.
@@ -97,18 +134,6 @@ pub fn delete_plan(lead: TestClient, id: Str) {
   lead.send(Server.plans.delete(outline(lead.send(Server.plans.one(id)))))
 }
 
-// Returns the id of a closed round whose only range is the lead's, and so is its planning range.
-pub fn estimated_round(lead: TestClient, title: Str, range: Str) -> Text {
-  id = post_round(lead, title)
-  give_answers(lead, id, verdicts_for(range))
-  close_round(lead, id)
-  id
-}
-
-pub fn delete_round(lead: TestClient, id: Str) {
-  lead.send(Server.rounds.delete(Seen.of(lead.send(Server.rounds.one(id)))))
-}
-
 // The ids of a plan and of its tasks.
 pub data Sprint { id: Text, a: Text, b: Text, c: Text, d: Text }
 
@@ -120,4 +145,14 @@ pub fn sprint_12(lead: TestClient) -> Sprint {
   )
   for task in tasks { lead.send(Server.plans.add_task(id, task, none)) }
   Sprint { id, a: tasks[0], b: tasks[1], c: tasks[2], d: tasks[3] }
+}
+
+// Expects the call to have been refused in the words of `refusal`, or accepted if that's none.
+pub fn is_accepted(reply: Reply, refusal: Str?) -> Bool {
+  match refusal {
+    some(words) => expect reply.status() == 400 and reply.contains(words)
+    none => expect reply.status() == 200
+  }
+
+  refusal is none
 }

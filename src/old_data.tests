@@ -9,7 +9,7 @@ import server/store
 import ../share/days { Days }
 import ./account { signed_in }
 import ./comparing { Answer, Reference, Verdict }
-import ./helpers { create_plan }
+import ./helpers { Sprint, create_plan, record_days }
 import ./main { scene_settings }
 import ./plans
 import ./shelf { Task }
@@ -144,8 +144,8 @@ test "an older edit on the shelf outlasts clearing the days, unless the task had
   scenarios.run(main_on_an_edited_shelf, settings: old_settings(), () => {
     lee = signed_in("lee")
     for id in ["Imoprt users", "Removed"] {
-      _ = lee.send(Server.shelf.record_days(id, Edit.of(4, none)))
-      _ = lee.send(Server.shelf.record_days(id, Edit.of(none, 6)))
+      record_days(lee, id, none, was: 4)
+      record_days(lee, id, 6)
     }
 
     expect lee.send(Server.shelf.list()).map(it => it.task) == [

@@ -3,8 +3,9 @@ import test_tabs { BrowserTab, css }
 import server/scenarios { Reply, TestClient, anonymous, becomes_true, kill, start, wait }
 import ./account { joined, signed_in }
 import ./helpers {
-  Sprint, close_round, create_plan, delete_plan, delete_round, estimated_round, give_answers,
-  lead_with_shelf, outline, post_round, say_done, sprint_12, verdicts_for,
+  Sprint, close_round, create_plan, delete_plan, delete_round, estimated_round, finished_round,
+  give_answers, is_accepted, lead_with_shelf, outline, post_round, record_days, say_done, sprint_12,
+  verdicts_for,
 }
 import ./main { play }
 import ./people { invited }
@@ -182,7 +183,7 @@ test "a total that changes while a lead decides doesn't stop them deleting the p
     lee = lead_with_shelf()
     Sprint { id, a, .. } = sprint_12(lee)
     seen = outline(lee.send(Server.plans.one(id)))
-    _ = lee.send(Server.shelf.record_days(a, Edit.of(none, 4)))
+    record_days(lee, a, 4)
     lee.send(Server.plans.delete(seen))
     expect contents(lee).is_empty()
   })
@@ -276,7 +277,7 @@ test "a task counts for its recorded days, even once it's off the shelf" with sc
     lee = lead_with_shelf()
     Sprint { id, a, .. } = sprint_12(lee)
     tab = joined("bo").open_tab("/plans/{id}")
-    _ = lee.send(Server.shelf.record_days(a, Edit.of(none, 2.5)))
+    record_days(lee, a, 2.5)
     expect becomes_true(15s, () => total(tab) == "20.5–31.5 days (Doesn't fit)")
     expect efforts(tab)[0] == "Took 2.5 days" and rows(tab)[0] == "2.5 days (Fits)"
 
@@ -287,7 +288,7 @@ test "a task counts for its recorded days, even once it's off the shelf" with sc
     tab.reload()
     expect total(tab) == "20–31 days (Might fit)"
 
-    _ = lee.send(Server.shelf.record_days(a, Edit.of(2, none)))
+    record_days(lee, a, none, was: 2)
     expect becomes_true(15s, () => total(tab) == "21–34 days (Doesn't fit)")
   })
 }
@@ -358,10 +359,7 @@ test "a total can start from 0, or pass 1,000 days" with scenarios, test_tabs {
     lee.send(Server.plans.add_task(small, estimated_round(lee, "Typo", "under 1"), none))
     lengths: List<Days> = [1_000, 999.99]
     for days in lengths {
-      task = post_round(lee, "Rewrite")
-      close_round(lee, task)
-      _ = lee.send(Server.shelf.record_days(task, Edit.of(none, days)))
-      lee.send(Server.plans.add_task(large, task, none))
+      lee.send(Server.plans.add_task(large, finished_round(lee, "Rewrite", days), none))
     }
 
     expect rows(lee.open_tab("/plans")) == ["1,999.99 days (Doesn't fit)", "Up to 1 day (Fits)"]
@@ -629,20 +627,19 @@ fn PlainPlans.take_step(edit self, lee: TestClient, step: Step) {
     :add(plan, task) => {
       leaving = @lists.find_where(list => list.has(task)).map(at => copy @plan_ids[at])
       reply = lee.post_call(Server.plans.add_task(@plan_ids[plan], @round_ids[task], leaving))
-      if is_accepted(reply, not @lists[plan].has(task)) {
+      if is_accepted(reply, if @lists[plan].has(task) { "already in this plan" } else { none }) {
         @take_out(task)
         @lists[plan].push(task)
       }
     }
     :remove(plan, task) => {
       reply = lee.post_call(Server.plans.remove_task(@plan_ids[plan], @round_ids[task]))
-      if is_accepted(reply, @lists[plan].has(task)) { @take_out(task) }
+      if is_accepted(reply, @refusal_about(plan, [task])) { @take_out(task) }
     }
     :move(plan, task, above) => {
       above_id = above.map(it => copy @round_ids[it])
       reply = lee.post_call(Server.plans.move_task(@plan_ids[plan], @round_ids[task], above_id))
-      if is_accepted(reply, @lists[plan].has(task) and @lists[plan].has(above else task))
-          and above != task {
+      if is_accepted(reply, @refusal_about(plan, [task, above else task])) and above != task {
         @take_out(task)
         at = @lists[plan].find_where(it => it == above) else @lists[plan].size
         @lists[plan].insert(at, task)
@@ -666,9 +663,9 @@ fn PlainPlans.take_step(edit self, lee: TestClient, step: Step) {
   }
 }
 
-fn is_accepted(reply: Reply, is_expected: Bool) -> Bool {
-  expect reply.status() == if is_expected { 200 } else { 400 }
-  is_expected
+// What a lead is told if they remove or move these tasks.
+fn PlainPlans.refusal_about(self, plan: Which, involved: [Nth]) -> Str? {
+  if involved.all(task => @lists[plan].has(task)) { none } else { "no longer in this plan" }
 }
 
 fn PlainPlans.compare(self, lee: TestClient) {

@@ -6,8 +6,8 @@ import ./account { joined, signed_in }
 import ./comparing { Verdict }
 import ./estimates
 import ./helpers {
-  close_round, create_plan, give_answers, lead_with_shelf, not_done, post_round, question_for,
-  say_done, verdicts_for,
+  Sprint, close_round, create_plan, give_answers, lead_with_shelf, not_done, post_round,
+  question_for, record_days, redo, say_done, verdicts_for,
 }
 import ./main { play }
 import ./people { invited }
@@ -101,9 +101,8 @@ test "everyone can agree, and someone who took every answer back isn't listed"
     lee = lead_with_shelf()
     id = post_round(lee, "SSO")
     for name in ["ann", "bo", "cy"] { give_answers(joined(name), id, [:smaller]) }
-    first = question_for(lee, id)
     give_answers(lee, id, [:bigger])
-    lee.send(Server.estimates.take_back(id, first.value.finished_task.id))
+    redo(lee, id)
     close_round(lee, id)
 
     tab = lee.open_tab("/rounds/{id}")
@@ -240,7 +239,7 @@ test "the history lists closed rounds, latest first, and scores the agreed ones"
     for i, took in reverse lengths {
       wait(1s)
       close_round(lee, ids[i])
-      _ = lee.send(Server.shelf.record_days(ids[i], Edit.of(none, took)))
+      record_days(lee, ids[i], took)
     }
 
     tab.reload()
@@ -275,7 +274,7 @@ test "the history scores a task that took less, but not a split or a round with 
     for round, id in ids {
       for i, verdict in votes[round] { give_answers(team[i], id, [verdict]) }
       close_round(team[0], id)
-      _ = team[0].send(Server.shelf.record_days(id, Edit.of(none, 4)))
+      record_days(team[0], id, 4)
       wait(1s)
     }
 
@@ -339,7 +338,7 @@ test "one unfinished range doesn't keep a plan from fitting" with scenarios, tes
     tab.visit("/plans/{plan}")
     expect tab.texts(css(".plan-total .row > *")) == ["8–13 days", "Fits"]
 
-    _ = lee.send(Server.shelf.record_days(id, Edit.of(none, 6)))
+    record_days(lee, id, 6)
     tab.click("History")
     expect tab.texts(css("td .planning")) == ["8–13 days"]
     expect tab.texts(css(".stats div:last-child > *")) == ["In the planning range", "0 of 1"]
@@ -381,11 +380,11 @@ test "an unfinished range stays whole if it overlaps no finished stretch, and sk
 }
 
 // Closes a round in which the team gave these ranges, and records its days.
-fn finish_round(team: [TestClient], ranges: [Str], took: Days?) {
+fn add_to_history(team: [TestClient], ranges: [Str], took: Days?) {
   id = post_round(team[0], "SSO")
   for i, range in ranges { give_answers(team[i], id, verdicts_for(range)) }
   close_round(team[0], id)
-  _ = team[0].send(Server.shelf.record_days(id, Edit.of(none, took)))
+  record_days(team[0], id, took)
 
   // Later rounds need the usual shelf.
   for task in team[0].send(Server.shelf.list()) {
@@ -399,13 +398,13 @@ test "the history scores planning ranges apart from agreed ones, unless they're 
     with scenarios, test_tabs {
   play(() => {
     team = [lead_with_shelf(), joined("ann"), joined("bo"), joined("cy"), joined("di")]
-    finish_round(team, ["2–3", "3–5", "5–8", "8–13", "13–21"], 13)
+    add_to_history(team, ["2–3", "3–5", "5–8", "8–13", "13–21"], 13)
     tab = team[1].open_tab("/history")
     expect tab.texts(css(".stats div > *"))
       == ["Rounds closed", "1", "In the planning range", "1 of 1"]
 
-    finish_round(team, ["under 1", "3–5", "3–5", "5–8", "over 21"], 9)
-    finish_round(team, ["under 1", "over 21"], 4)
+    add_to_history(team, ["under 1", "3–5", "3–5", "5–8", "over 21"], 9)
+    add_to_history(team, ["under 1", "over 21"], 4)
     tab.reload()
     expect tab.texts(css("td .planning")) == ["Open at both ends", "3–8 days", "3–13 days"]
     expect tab.texts(css(".stats dd")) == ["3", "0 of 1", "1", "0", "1 of 2"]
@@ -416,7 +415,7 @@ test "a task that missed the agreed range but not the planning range says which 
     with scenarios, test_tabs {
   play(() => {
     team = [lead_with_shelf(), joined("ann"), joined("bo")]
-    finish_round(team, ["2–3", "2–3", "5–8"], 6)
+    add_to_history(team, ["2–3", "2–3", "5–8"], 6)
     tab = team[1].open_tab("/history")
     expect tab.texts(css("td .planning, td .took, td .badge"))
       == ["2–8 days", "6 days", "Took longer than the agreed range"]

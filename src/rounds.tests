@@ -4,7 +4,7 @@ import server/scenarios { becomes_true, wait }
 import ./account { joined, signed_in }
 import ./estimates
 import ./helpers {
-  close_round, estimate_of, give_answers, lead_with_shelf, post_round, question_for,
+  close_round, delete_round, estimate_of, give_answers, lead_with_shelf, post_round, question_for,
 }
 import ./main { play }
 
@@ -116,7 +116,7 @@ test "someone who is answering is told when the round is deleted" with scenarios
     id = post_round(lee, "SSO")
     tab = joined("ann").open_tab("/rounds/{id}")
     tab.click("Bigger")
-    lee.send(Server.rounds.delete(Seen.of(lee.send(Server.rounds.one(id)))))
+    delete_round(lee, id)
     expect becomes_true(15s, () => tab.screen().contains("It may have been deleted."))
   })
 }

@@ -10,7 +10,8 @@ import ./access { Progress }
 import ./account { joined }
 import ./comparing { Verdict }
 import ./helpers {
-  close_round, create_plan, estimate_of, give_answers, lead_with_shelf, post_round,
+  Sprint, close_round, create_plan, delete_round, estimate_of, give_answers, is_accepted,
+  lead_with_shelf, post_round, record_days, recording_days, redo,
 }
 import ./main { play }
 import ./plans
@@ -90,12 +91,12 @@ fn PlainRound.take_step(edit self, edit shelf_days: List<Days>, clients: [TestCl
       @parts[Int(who)].progress = :comparing
     }
     :hand_in(who) => {
-      refusal = if @is_closed {
+      refusal: Str? = if @is_closed {
         "has closed"
       } else if @standing(who).0 is not none {
         "still have a comparison"
       } else {
-        ""
+        none
       }
 
       seen = Seen.of(@standing(who).1)
@@ -114,7 +115,7 @@ fn PlainRound.take_step(edit self, edit shelf_days: List<Days>, clients: [TestCl
         lee.post_call(Server.rounds.reword(id, Edit.of(brief, Brief { title: "{brief.title}!" })))
       _ = is_accepted(
         reply,
-        if @parts.any(part => part.progress != :not_started) { "already answered" } else { "" },
+        if @parts.any(part => part.progress != :not_started) { "already answered" } else { none },
       )
     }
     :close => if not @is_closed {
@@ -124,15 +125,15 @@ fn PlainRound.take_step(edit self, edit shelf_days: List<Days>, clients: [TestCl
     :record_days(is_cleared) => {
       // The usual shelf has a task of 5 days, so later rounds have a tie.
       took: Days? = if is_cleared { none } else { 5 }
-      reply = lee.post_call(Server.shelf.record_days(id, Edit.of(@took, took)))
-      if is_accepted(reply, if @is_closed { "" } else { "Close the round before" }) {
+      reply = lee.post_call(recording_days(id, took, was: @took))
+      if is_accepted(reply, if @is_closed { none } else { "Close the round before" }) {
         if @took is not none { _ = shelf_days.pop() }
         if took is some(days) { shelf_days.push(days) }
         @took = took
       }
     }
     :delete_and_post => {
-      lee.send(Server.rounds.delete(Seen.of(lee.send(Server.rounds.one(id)))))
+      delete_round(lee, id)
       self = post_and_plan(lee, shelf_days.sorted())
     }
     :restart => {
@@ -175,12 +176,6 @@ fn plain_span(ranges: [Range]) -> Range? {
     low: if lows.size == ranges.size { lows.min() } else { none },
     high: if highs.size == ranges.size { highs.max() } else { none },
   }
-}
-
-// Expects a refusal that has these words, or success if there are none.
-fn is_accepted(reply: Reply, refusal: Str) -> Bool {
-  expect (reply.status() == 200) == refusal.is_empty() and reply.contains(refusal)
-  refusal.is_empty()
 }
 
 // Every note has "From" in it, and no title does.

@@ -5,10 +5,9 @@ import test_tabs { BrowserTab, becomes_true, css, wait }
 import unicode
 import server/scenarios { stored_rows, TestClient, anonymous }
 import ./account { joined, signed_in }
-import ./estimates
 import ./helpers {
-  close_round, create_plan, delete_round, estimate_of, give_answers, lead_with_shelf, post_round,
-  say_done, verdicts_for,
+  Sprint, close_round, create_plan, delete_round, give_answers, lead_with_shelf, post_round, redo,
+  redoing, say_done, verdicts_for,
 }
 import ./main { play }
 import ./people { id_of }
@@ -19,11 +18,6 @@ import ./search
 fn be_done(person: TestClient, round_id: Str, note: Str) {
   give_answers(person, round_id, verdicts_for("3–5"))
   say_done(person, round_id, note)
-}
-
-fn redo(person: TestClient, round_id: Str) {
-  first = estimate_of(person, round_id).answers[0].task.id
-  person.send(Server.estimates.take_back(round_id, first))
 }
 
 // A team, and the ids of its three rounds.
@@ -138,11 +132,11 @@ test "a search that races with a redo and the close never finds a note that's wi
   play(() => {
     Team { lee, ann, bo, audit, .. } = three_rounds()
     be_done(ann, audit, "Ask legal")
-    first = estimate_of(ann, audit).answers[0].task.id
+    withdrawing = redoing(ann, audit)
     closing = Server.rounds.close(Seen.of(lee.send(Server.rounds.one(audit))), [id_of(lee, "ann")])
     simulate(only: [], () => {
       replies = tasks.map([0, 1, 2], turn => match turn {
-        0 => ann.post_call(Server.estimates.take_back(audit, first))
+        0 => ann.post_call(withdrawing)
         1 => lee.post_call(closing)
         else => bo.post_call(Server.search.find("legal"))
       })
@@ -160,14 +154,14 @@ test "a search that races with a redo and the close never finds a note that's wi
 
 const box = "Search rounds"
 
-fn search_for(tab: BrowserTab, typed: Str) {
+fn type_search(tab: BrowserTab, typed: Str) {
   tab.type(box, typed)
   wait(300ms)
 }
 
 fn searching(person: TestClient, typed: Str) -> BrowserTab {
   tab = person.open_tab("/")
-  search_for(tab, typed)
+  type_search(tab, typed)
   tab
 }
 
@@ -225,18 +219,18 @@ test "the screen says when nothing matches, and is as usual while the box is bla
     usual = tab.texts(css("h1, .round-card, .latest li"))
     expect usual.size == 4 and usual[0] == "Open rounds"
 
-    search_for(tab, "50%")
+    type_search(tab, "50%")
     expect count_shown(tab) == "1 round matches"
     expect tab.texts(css(".found :is(a, p)")) == ["Export to CSV", bos_note]
     for typed in ["needs migration", "CSV Include", ".*", "Ann"] {
-      search_for(tab, typed)
+      type_search(tab, typed)
       expect count_shown(tab) == "No round matches" and titles(tab) == []
     }
 
-    search_for(tab, "   ")
+    type_search(tab, "   ")
     expect tab.texts(css("h1, .round-card, .latest li")) == usual and count_shown(tab) == ""
 
-    search_for(tab, "cafe")
+    type_search(tab, "cafe")
     tab.click("Rounds")
     expect tab.value(box) == "" and tab.texts(css("h1, .round-card, .latest li")) == usual
   })
@@ -303,7 +297,7 @@ test "only the latest 50 are listed, and the screen says so" with scenarios, tes
 
     expect becomes_true(1s, () => count_shown(tab) == "60 rounds match. These are the latest 50.")
     expect titles(tab) == List.filled_by(50, i => "Task {60 - i}")
-    search_for(tab, "task 6")
+    type_search(tab, "task 6")
     expect count_shown(tab) == "2 rounds match" and titles(tab) == ["Task 60", "Task 6"]
   })
 }
@@ -316,7 +310,7 @@ test "the phrase is marked in titles, descriptions and notes, but not in names"
     tab = searching(bo, " MIGRAT ")
     expect tab.texts(css("mark")) == ["migrat", "migrat", "migrat", "Migrat"]
     expect tab.texts(css("a mark")) == ["migrat"]
-    search_for(tab, "cafe")
+    type_search(tab, "cafe")
     expect tab.texts(css("mark")) == ["café"]
     expect tab.texts(css(".found :is(a, p)")) == ["Export to CSV", "Include the café orders."]
   })
@@ -335,7 +329,7 @@ test "a note's markup is shown as typed, and the longest fits a phone" with scen
     expect tab.texts(css("mark")) == ["<b>"] and tab.count(css(".found b")) == 0
     expect not tab.overflows_horizontally(css("html, .found, .found li, .found p"))
 
-    search_for(tab, "")
+    type_search(tab, "")
     tab.paste(box, note)
     wait(300ms)
     expect tab.texts(css("mark")) == [note]
@@ -351,7 +345,7 @@ test "the search waits for a pause in the typing, and a slow reply loses no keys
     expect not tab.received_text().contains(`"phrase":"c"`)
 
     tab.set_network(:late_reply(2s), only: "/_calls/search/find")
-    search_for(tab, "eas")
+    type_search(tab, "eas")
     expect tab.address() == "/?q=eas" and tab.texts(css("mark")) == ["café"]
     tab.press("y")
     wait(3s)
@@ -373,7 +367,7 @@ test "searching changes nothing that's saved" with scenarios, test_tabs {
     Team { bo, audit, .. } = three_rounds()
     be_done(bo, audit, "Another migration")
     (tab, before) = (bo.open_tab("/"), stored_rows())
-    for typed in ["migration", "nothing like it", " "] { search_for(tab, typed) }
+    for typed in ["migration", "nothing like it", " "] { type_search(tab, typed) }
     wait(5s)
     expect not before.is_empty() and stored_rows() == before
   })
@@ -403,16 +397,16 @@ test "any run of spaces or line breaks counts as one space" with scenarios, test
 
     close_round(lee, id)
     for typed in ["to pdf", "to   pdf"] {
-      search_for(tab, typed)
+      type_search(tab, typed)
       expect titles(tab) == ["Export to PDF"] and tab.texts(css("mark")) == ["to PDF"]
     }
 
     for typed in ["topdf", "pdf migration"] {
-      search_for(tab, typed)
+      type_search(tab, typed)
       expect count_shown(tab) == "No round matches"
     }
 
-    search_for(tab, "first, then")
+    type_search(tab, "first, then")
     expect tab.texts(css("mark")).map(it => it.words().list().join(" ")) == ["first, then"]
     (name, shown) = (tab.bounding_box(css(".note strong")), tab.bounding_box(css(".note p")))
     expect (shown.height / name.height).round() == 2.0
@@ -433,7 +427,7 @@ test "composed and decomposed text match alike, and the whole word is marked"
     words: List<List<Text>> = [[hangul, "한글"], [katakana, "データ"]]
     for forms in words {
       for typed in forms {
-        search_for(tab, typed)
+        type_search(tab, typed)
         expect titles(tab) == written and tab.texts(css("mark")) == forms
       }
     }
@@ -526,7 +520,7 @@ test "both boxes find, and the search marks, just what reads the same however it
         }
       }
 
-      search_for(tab, typed)
+      type_search(tab, typed)
       expect titles(tab).map(it => without_gaps(it)) == listed
       expect tab.texts(css("mark")).map(it => without_gaps(it)) == marks
       expect offered(picker, typed).map(it => without_gaps(it)) == listed

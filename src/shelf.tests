@@ -4,7 +4,8 @@ import server/scenarios { TestClient, anonymous, becomes_true, kill, start, wait
 import ../share/days { parse_days }
 import ./account { joined, signed_in }
 import ./helpers {
-  close_round, estimate_of, give_answers, lead_with_shelf, post_round, question_for,
+  close_round, estimate_of, finished_round, give_answers, lead_with_shelf, post_round, question_for,
+  record_days, recording_days,
 }
 import ./main { play }
 import ./rounds
@@ -152,7 +153,7 @@ test "a finished round's description is shown when a later task is compared with
     lee = lead_with_shelf()
     id = lee.send(Server.rounds.post(rounds.Brief { title: "SSO", details: "SAML only" }))
     close_round(lee, id)
-    _ = lee.send(Server.shelf.record_days(id, Edit.of(none, 6)))
+    record_days(lee, id, 6)
     tab = lee.open_tab("/rounds/{post_round(lee, "SCIM")}")
     expect tab.texts(css(".finished h2, .finished .written")) == ["SSO", "SAML only"]
   })
@@ -162,7 +163,7 @@ test "a round's days follow an edit on the shelf, and outlast its removal" with 
   play(() => {
     lee = lead_with_shelf()
     id = post_round(lee, "SSO")
-    recording = Server.shelf.record_days(id, Edit.of(none, 9))
+    recording = recording_days(id, 9)
     expect lee.send(recording) fails e and e.message.contains("Close the round before")
     close_round(lee, id)
     expect joined("ann").send(recording) fails e and e.kind is :forbidden
@@ -172,30 +173,22 @@ test "a round's days follow an edit on the shelf, and outlast its removal" with 
     _ = lee.send(Server.shelf.update(id, Edit.of(Task { title: "SSO", days: 9 }, task)))
     lee.send(Server.shelf.remove(Seen.of(Shelved { id, task })))
     expect lee.send(Server.rounds.one(id)).took == 7
-    _ = lee.send(Server.shelf.record_days(id, Edit.of(7, 8)))
+    record_days(lee, id, 8, was: 7)
     expect find_shelved(lee, "SSO") is none
   })
-}
-
-// Returns the id of a round called SSO, whose task is on the shelf at 9 days.
-fn finish_round(lead: TestClient) -> Text {
-  id = post_round(lead, "SSO")
-  close_round(lead, id)
-  _ = lead.send(Server.shelf.record_days(id, Edit.of(none, 9)))
-  id
 }
 
 test "an edit form stays shut when its task leaves the shelf and comes back"
     with scenarios, test_tabs {
   play(() => {
     (lee, admin) = (lead_with_shelf(), signed_in("admin"))
-    id = finish_round(lee)
+    id = finished_round(lee, "SSO", 9)
     tab = lee.open_tab("/shelf")
     tab.click("Change SSO")
     tab.click("Edit")
-    _ = admin.send(Server.shelf.record_days(id, Edit.of(9, none)))
+    record_days(admin, id, none, was: 9)
     expect becomes_true(15s, () => tab.count(css("dialog")) == 0)
-    _ = admin.send(Server.shelf.record_days(id, Edit.of(none, 9)))
+    record_days(admin, id, 9)
     expect becomes_true(15s, () => tab.texts(css("td strong")).has("SSO"))
     expect tab.count(css("dialog")) == 0
   })
@@ -212,7 +205,7 @@ test "only a lead's press opens a dialog, and an edit form goes with its task" (
   set_time_limit(5m)
   play(() => {
     (lee, admin) = (lead_with_shelf(), signed_in("admin"))
-    id = finish_round(lee)
+    id = finished_round(lee, "SSO", 9)
     tab = lee.open_tab("/shelf")
     var opened: Opening? = none, took: Days? = 9
     for step in [Step.open(first)] + steps + [:clear_days, :record_days(false)] {
@@ -227,14 +220,16 @@ test "only a lead's press opens a dialog, and an edit form goes with its task" (
           opened = none
         }
         :clear_days => {
-          took = admin.send(Server.shelf.record_days(id, Edit.of(took, none)))
+          record_days(admin, id, none, was: took)
+          took = none
 
           // The question about removing it stays, and the server refuses a late yes.
           if opened == :edit_sso { opened = none }
         }
         :record_days(is_longer) => {
           days: Days = if is_longer { 10 } else { 9 }
-          took = admin.send(Server.shelf.record_days(id, Edit.of(took, days)))
+          record_days(admin, id, days, was: took)
+          took = days
         }
       }
 
@@ -257,7 +252,7 @@ test "a task comes back with the title and note that it had on the shelf"
     }))
 
     close_round(lee, id)
-    _ = lee.send(Server.shelf.record_days(id, Edit.of(none, 4)))
+    record_days(lee, id, 4)
     tab = lee.open_tab("/shelf")
     tab.click("Change Imoprt users")
     tab.click("Edit")
@@ -269,11 +264,11 @@ test "a task comes back with the title and note that it had on the shelf"
       for button in ["Change Import users", "Take off the shelf", "Remove"] { tab.click(button) }
     }
 
-    _ = lee.send(Server.shelf.record_days(id, Edit.of(4, none)))
+    record_days(lee, id, none, was: 4)
     expect lee.send(Server.shelf.list()).all(it => it.id != id)
     kill()
     start([])
-    _ = lee.send(Server.shelf.record_days(id, Edit.of(none, 6)))
+    record_days(lee, id, 6)
     tab.reload()
     expect tab.texts(css("tbody tr:nth-child(5) :is(.titled > *, .took)"))
       == ["Import users", "Two days went on duplicates", "6 days"]
@@ -311,10 +306,13 @@ fn PlainRound.make(edit self, lee: TestClient, move: Move, number: Int) {
         if @written is none { @written = (@brief.title, @brief.details) }
       }
 
-      @took = lee.send(Server.shelf.record_days(@id, Edit.of(@took, parse_days("{number + 1}"))))
+      days = parse_days("{number + 1}")
+      record_days(lee, @id, days, was: @took)
+      @took = days
     }
     :clear => {
-      @took = lee.send(Server.shelf.record_days(@id, Edit.of(@took, none)))
+      record_days(lee, @id, none, was: @took)
+      @took = none
       @is_shelved = false
     }
     :write(is_note_blank) => if @task() is some(was) {
@@ -372,16 +370,16 @@ test "whatever a lead does, a round's task has the words that it last had on the
 test "an edit that races with clearing the days is kept if it was accepted" with scenarios {
   play(() => {
     (lee, admin) = (lead_with_shelf(), signed_in("admin"))
-    id = finish_round(lee)
+    id = finished_round(lee, "SSO", 9)
     (was, edited) = (Task { title: "SSO", days: 9 }, Task { title: "SAML", days: 9, note: "Only" })
     simulate(only: [], () => {
       replies = tasks.map_index(2, i => if i == 0 {
         lee.post_call(Server.shelf.update(id, Edit.of(was, edited)))
       } else {
-        admin.post_call(Server.shelf.record_days(id, Edit.of(9, none)))
+        admin.post_call(recording_days(id, none, was: 9))
       })
 
-      _ = lee.send(Server.shelf.record_days(id, Edit.of(none, 9)))
+      record_days(lee, id, 9)
       expect lee.send(Server.shelf.list()).first_where(it => it.id == id)?.task
         == if replies[0].status() == 200 { edited } else { was }
     })
@@ -418,7 +416,7 @@ test "every way of changing a task that an open round has says that the round wo
     with scenarios, test_tabs {
   play(() => {
     lee = lead_with_shelf()
-    (finished, open) = (finish_round(lee), post_round(lee, "SCIM"))
+    (finished, open) = (finished_round(lee, "SSO", 9), post_round(lee, "SCIM"))
     (listed, in_round) = (lee.send(Server.shelf.list()), estimate_of(lee, open).shelf)
     way = Way.all[each(0..Way.all.size)]
     (address, presses) = match way {

@@ -5,8 +5,7 @@ import server/scenarios { becomes_true, wait }
 import ./account { joined, signed_in }
 import ./estimates
 import ./helpers {
-  close_round, estimate_of, give_answers, lead_with_shelf, not_done, post_round, range_for,
-  say_done,
+  close_round, give_answers, lead_with_shelf, not_done, post_round, range_for, redoing, say_done,
 }
 import ./main { play }
 import ./people { invited }
@@ -78,11 +77,11 @@ test "of a redo and a close that counts on that person being done, just one is t
     id = post_round(lee, "SSO")
     give_answers(ann, id, [:bigger, :bigger, :bigger])
     say_done(ann, id, "")
-    redoing = Server.estimates.take_back(id, estimate_of(ann, id).answers[0].task.id)
+    taking_back = redoing(ann, id)
     closing = Server.rounds.close(Seen.of(lee.send(Server.rounds.one(id))), not_done(lee, id))
     simulate(only: [], () => {
       replies = tasks.map_index(2, i => if i == 0 {
-        ann.post_call(redoing)
+        ann.post_call(taking_back)
       } else {
         lee.post_call(closing)
       })

@@ -2,8 +2,7 @@ import calls { Edit }
 import test_tabs { BrowserTab, css }
 import server/scenarios
 import ./account { joined, signed_in }
-import ./estimates
-import ./helpers { close_round, create_plan, give_answers, say_done }
+import ./helpers { close_round, create_plan, give_answers, redo, say_done }
 import ./main { play }
 import ./plans
 import ./rounds { Brief }
@@ -58,7 +57,7 @@ test "the longest names, titles and notes fit on every screen, even with no spac
     say_done(bo, id, note)
     tab.click("Close the round")
     expect_to_fit(tab)
-    bo.send(Server.estimates.take_back(id, lee.send(Server.shelf.list())[0].id))
+    redo(bo, id)
     tab.click("Close and reveal")
     expect tab.has_text(css("#notices"), "is now comparing")
     expect_to_fit(tab)
