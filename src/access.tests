@@ -8,8 +8,9 @@ import ./account { joined, signed_in }
 import ./comparing { Answer, Verdict }
 import ./estimates
 import ./helpers {
-  Sprint, close_round, create_plan, delete_plan, delete_round, estimate_of, give_answers,
+  close_round, create_plan, delete_plan, delete_round, estimate_of, give_answers, give_range,
   lead_with_shelf, post_round, question_for, range_for, record_days, redo, redoing, say_done,
+  verdicts_for,
 }
 import ./main { play }
 import ./people { invited }
@@ -101,19 +102,19 @@ test "nobody else can tell a skip from an answer" with scenarios {
 
 test "nobody else can tell that someone has taken their answers back" with scenarios {
   set_time_limit(5m)
-  expect_hidden([:say(:bigger), :redo], [:say(:bigger), :say(:smaller)])
+  expect_hidden([:say(:bigger), :redo], moves_to("5–13"))
 }
 
 test "nobody else can tell a finished range from an unfinished one" with scenarios {
   set_time_limit(5m)
-  expect_hidden([:say(:bigger), :say(:smaller), :say(:bigger)], [:say(:bigger)])
+  expect_hidden(moves_to("8–13"), moves_to("over 5"))
 }
 
 test "nobody else can tell the range or the note of someone who is done" with scenarios {
   set_time_limit(5m)
   expect_hidden(
-    [:say(:bigger), :say(:bigger), :say(:bigger), :hand_in("It needs an audit")],
-    [:say(:bigger), :say(:bigger), :say(:smaller), :hand_in("")],
+    moves_to("over 21") + [:hand_in("It needs an audit")],
+    moves_to("13–21") + [:hand_in("")],
   )
 }
 
@@ -123,7 +124,7 @@ test "nobody else can tell what a withdrawn note said, even once the round has c
   two_worlds.run(play, worlds => {
     (lee, ann, bo, admin) = (lead_with_shelf(), joined("ann"), joined("bo"), signed_in("admin"))
     (id, next) = (post_round(lee, "SSO"), post_round(lee, "Audit log"))
-    give_answers(ann, id, [:smaller, :smaller, :bigger])
+    give_range(ann, id, "1–2")
     _ = worlds.secretly_either(
       owner: ann,
       outsiders: [copy bo, copy lee, copy admin, anonymous()],
@@ -137,9 +138,7 @@ test "nobody else can tell what a withdrawn note said, even once the round has c
     send_searches([copy bo, copy lee, copy admin], "config flag")
     record_days(lee, id, 8)
     delete_plan(lee, create_plan(lee, "A false start", 20))
-    _ = make_moves(bo, next, [
-      :say(:bigger), :redo, :say(:bigger), :say(:bigger), :say(:bigger), :hand_in(""),
-    ])
+    _ = make_moves(bo, next, [Move.say(:bigger), :redo] + moves_to("over 21") + [:hand_in("")])
   })
 }
 
@@ -197,6 +196,8 @@ test "no query copies someone else's estimate in an open round" (hidden: Estimat
 
 type Move = say(Verdict) | redo | hand_in(Note)
 
+fn moves_to(range: Str) -> List<Move> { verdicts_for(range).map(verdict => Move.say(verdict)) }
+
 // Fails if anyone but Ann can tell which of these she did in an open round. She has also answered
 // in a closed one, so that the results and the history have something of hers to show.
 // Both rounds are in a plan.
@@ -221,9 +222,7 @@ fn expect_hidden(first: [Move], second: [Move]) {
     for outsider in [copy bo, lee, admin] { change_mind(outsider, id) }
 
     // Bo's estimate then matches Ann's exactly, in the world where she left a note.
-    _ = make_moves(bo, id, [
-      :redo, :say(:bigger), :say(:bigger), :say(:bigger), :hand_in("It needs an audit"),
-    ])
+    _ = make_moves(bo, id, [Move.redo] + moves_to("over 21") + [:hand_in("It needs an audit")])
   })
 }
 

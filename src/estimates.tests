@@ -3,8 +3,8 @@ import test_tabs { BrowserTab, css }
 import server/scenarios { TestClient, kill, start, wait }
 import ./account { joined, signed_in }
 import ./helpers {
-  close_round, estimate_of, give_answers, lead_with_shelf, post_round, question_for, range_for,
-  redo, say_done, verdicts_for,
+  close_round, estimate_of, give_answers, give_range, lead_with_shelf, post_round, question_for,
+  range_for, redo, say_done,
 }
 import ./main { play }
 import ./results
@@ -14,8 +14,8 @@ test "each person has their own range in each round, which outlasts a restart" w
   play(() => {
     (lee, ann) = (lead_with_shelf(), joined("ann"))
     (sso, audit) = (post_round(lee, "SSO"), post_round(lee, "Audit log"))
-    give_answers(ann, sso, [:bigger, :smaller, :bigger])
-    give_answers(lee, sso, [:smaller])
+    give_range(ann, sso, "8–13")
+    give_range(lee, sso, "under 5")
     kill()
     start([])
     expect estimate_of(ann, sso).range == Range { low: 8, high: 13 }
@@ -53,7 +53,7 @@ test "an answer is saved once, even if the server crashes or its disk fails" wit
 test "taking an answer back takes the later ones with it" with scenarios {
   play(() => {
     (id, ann) = (post_round(lead_with_shelf(), "SSO"), joined("ann"))
-    give_answers(ann, id, [:bigger, :smaller, :bigger])
+    give_range(ann, id, "8–13")
     taking_back = Server.estimates.take_back(id, estimate_of(ann, id).answers[1].task.id)
     ann.send(taking_back)
     expect estimate_of(ann, id).range == Range { low: 5 }
@@ -66,7 +66,7 @@ test "an open round keeps the shelf that it was posted with" with scenarios {
     (lee, ann) = (lead_with_shelf(), joined("ann"))
     id = post_round(lee, "SSO")
     for shelved in lee.send(Server.shelf.list()) { lee.send(Server.shelf.remove(Seen.of(shelved))) }
-    give_answers(ann, id, [:smaller, :bigger, :bigger])
+    give_range(ann, id, "3–5")
     expect estimate_of(ann, id).range == Range { low: 3, high: 5 }
   })
 }
@@ -183,7 +183,7 @@ const has_changed = "Your range has changed"
 
 // Returns the phone of someone at 1–2 days, on which they've pressed "I'm done" while it's offline.
 fn done_offline(person: TestClient, round_id: Str) -> BrowserTab {
-  give_answers(person, round_id, verdicts_for("1–2"))
+  give_range(person, round_id, "1–2")
   phone = person.open_tab("/rounds/{round_id}")
   phone.set_network(:offline)
   phone.type(css("textarea"), "Trivial")
@@ -208,7 +208,7 @@ test "a late “I'm done” is refused if the range has changed" with scenarios,
     id = post_round(lee, "SSO")
     phone = done_offline(ann, id)
     redo(ann, id)
-    give_answers(ann, id, verdicts_for(each("13–21", "over 5")))
+    give_range(ann, id, each("13–21", "over 5"))
     range = estimate_of(ann, id).range.words()
     reconnect(phone)
     expect phone.texts(css(".team .status")).last() == "Comparing"
@@ -224,7 +224,7 @@ test "a late “I'm done” is accepted if a redo came back to the same range"
     id = post_round(lee, "SSO")
     phone = done_offline(ann, id)
     redo(ann, id)
-    give_answers(ann, id, verdicts_for("1–2"))
+    give_range(ann, id, "1–2")
     reconnect(phone)
     expect phone.is_visible("The team knows you're done")
     expect not phone.screen().contains(has_changed)
@@ -239,7 +239,7 @@ test "a late note doesn't replace the one that was handed in with the new range"
     id = post_round(lee, "SSO")
     phone = done_offline(ann, id)
     redo(ann, id)
-    give_answers(ann, id, verdicts_for("13–21"))
+    give_range(ann, id, "13–21")
     note = each("Needs a migration", "")
     laptop = ann.open_tab("/rounds/{id}", browser: "laptop")
     laptop.type(css("textarea"), note)
@@ -257,7 +257,7 @@ test "however long the outage, they're told of the change, and can then press fo
     id = post_round(lee, "SSO")
     phone = done_offline(ann, id)
     redo(ann, id)
-    give_answers(ann, id, verdicts_for("13–21"))
+    give_range(ann, id, "13–21")
     wait(each(5s, 5m))
     expect not phone.screen().contains(has_changed)
     reconnect(phone)
@@ -313,7 +313,7 @@ test "whatever happens after a press, it's taken just if the range is finished a
 test "an “I'm done” that races with a redo never counts for the new range" with scenarios {
   play(() => {
     (id, ann) = (post_round(lead_with_shelf(), "SSO"), joined("ann"))
-    give_answers(ann, id, [:smaller, :smaller])
+    give_range(ann, id, "under 2")
     last = question_for(ann, id)
     give_answers(ann, id, [:bigger])
     press = Server.estimates.hand_in(id, range_for(ann, id), Edit.of("", "Trivial"))

@@ -58,22 +58,32 @@ pub fn give_answers(person: TestClient, round_id: Str, verdicts: [Verdict]) {
   }
 }
 
-// The answers that lead to each range on the usual shelf. "under 5", "over 5" and "skipped" are
-// unfinished.
+// Answers from the start until the person has this range, such as "8–13".
+pub fn give_range(person: TestClient, round_id: Str, range: Str) {
+  give_answers(person, round_id, verdicts_for(range))
+}
+
+// The answers that lead to each range on the usual shelf.
 pub table verdicts_for(range: Str) -> List<Verdict> {
-  "under 1"     => [:smaller, :smaller, :smaller]
-  "1–2"         => [:smaller, :smaller, :bigger]
-  "2–3"         => [:smaller, :bigger, :smaller]
-  "3–5"         => [:smaller, :bigger, :bigger]
-  "5–8"         => [:bigger, :smaller, :smaller]
-  "8–13"        => [:bigger, :smaller, :bigger]
-  "13–21"       => [:bigger, :bigger, :smaller]
-  "over 21"     => [:bigger, :bigger, :bigger]
-  "under 5"     => [:smaller]
-  "over 5"      => [:bigger]
-  "skipped"     => [:skipped]
-  "skipped all" => List.filled(7, Verdict.skipped)
-  else          => panic("the usual shelf has no such range")
+  "under 1"              => [:smaller, :smaller, :smaller]
+  "1–2"                  => [:smaller, :smaller, :bigger]
+  "2–3"                  => [:smaller, :bigger, :smaller]
+  "3–5"                  => [:smaller, :bigger, :bigger]
+  "5–8"                  => [:bigger, :smaller, :smaller]
+  "8–13"                 => [:bigger, :smaller, :bigger]
+  "13–21"                => [:bigger, :bigger, :smaller]
+  "over 21"              => [:bigger, :bigger, :bigger]
+  "skipped all"          => List.filled(7, Verdict.skipped)
+
+  // These leave a comparison to make.
+  "under 2"              => [:smaller, :smaller]
+  "under 5"              => [:smaller]
+  "2–5"                  => [:smaller, :bigger]
+  "5–13"                 => [:bigger, :smaller]
+  "over 5"               => [:bigger]
+  "over 5, then skipped" => [:bigger, :skipped]
+  "skipped"              => [:skipped]
+  else                   => panic("the usual shelf has no such range")
 }
 
 // Takes back the first answer, and so all of them.
@@ -108,7 +118,7 @@ pub fn recording_days(id: Str, took: Days?, was: Days? = none) -> ExportCall<Day
 // Returns the id of a closed round whose only range is the lead's, and so is its planning range.
 pub fn estimated_round(lead: TestClient, title: Str, range: Str) -> Text {
   id = post_round(lead, title)
-  give_answers(lead, id, verdicts_for(range))
+  give_range(lead, id, range)
   close_round(lead, id)
   id
 }

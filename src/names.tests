@@ -6,7 +6,7 @@ import server/saved_state
 import server/scenarios { Reply, TestClient, anonymous, checkpoint, start, wait }
 import server/store
 import ./account { UserName, joined, mailed_code, signed_in }
-import ./helpers { close_round, give_answers, lead_with_shelf, post_round }
+import ./helpers { close_round, give_range, lead_with_shelf, post_round }
 import ./main { play, scene_settings }
 import ./people { id_of, invited }
 import ./reset
@@ -231,8 +231,8 @@ test "two people who already share a name work as before, until one of them rena
   scenarios.run(main_on_old_data, settings: settings, () => {
     (lee, first, second) = (lead_with_shelf(), signed_in("bo"), signed_in("bo2"))
     id = post_round(lee, "SSO")
-    give_answers(first, id, [:smaller])
-    give_answers(second, id, [:bigger])
+    give_range(first, id, "under 5")
+    give_range(second, id, "over 5")
     close_round(lee, id)
     expect (lee.send(Server.results.of_round(id)) else []).map(it => (it.name, it.range.words()))
       == [("Bo", "Under 5 days"), ("Bo", "Over 5 days")]

@@ -9,7 +9,7 @@ import server/store
 import ../share/days { Days }
 import ./account { signed_in }
 import ./comparing { Answer, Reference, Verdict }
-import ./helpers { Sprint, create_plan, record_days }
+import ./helpers { create_plan, record_days }
 import ./main { scene_settings }
 import ./plans
 import ./shelf { Task }

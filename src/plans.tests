@@ -4,8 +4,7 @@ import server/scenarios { Reply, TestClient, anonymous, becomes_true, kill, star
 import ./account { joined, signed_in }
 import ./helpers {
   Sprint, close_round, create_plan, delete_plan, delete_round, estimated_round, finished_round,
-  give_answers, is_accepted, lead_with_shelf, outline, post_round, record_days, say_done, sprint_12,
-  verdicts_for,
+  give_range, is_accepted, lead_with_shelf, outline, post_round, record_days, say_done, sprint_12,
 }
 import ./main { play }
 import ./people { invited }
@@ -298,7 +297,7 @@ test "an open round isn't estimated, even for someone who is done, until it clos
   play(() => {
     (lee, ann) = (lead_with_shelf(), joined("ann"))
     (a, e) = (estimated_round(lee, "A", "3–5"), post_round(lee, "E"))
-    give_answers(ann, e, verdicts_for("13–21"))
+    give_range(ann, e, "13–21")
     say_done(ann, e, "")
     id = create_plan(lee, "Sprint 13", 20)
     tabs = [copy lee, ann, joined("bo")].map(person => person.open_tab("/plans/{id}"))
@@ -324,8 +323,8 @@ test "a round with no ranges isn't estimated, but one that's open at both ends i
   play(() => {
     lee = lead_with_shelf()
     (id, wide) = (create_plan(lee, "Sprint 13", 20), post_round(lee, "Wide"))
-    give_answers(lee, wide, verdicts_for("under 1"))
-    give_answers(joined("ann"), wide, verdicts_for("over 21"))
+    give_range(lee, wide, "under 1")
+    give_range(joined("ann"), wide, "over 21")
     close_round(lee, wide)
     (skipped, long) =
       (estimated_round(lee, "Skipped", "skipped"), estimated_round(lee, "Long", "over 21"))
@@ -343,7 +342,7 @@ test "a task counts for its planning range, and not the agreed range or all of t
     lee = lead_with_shelf()
     (id, task) = (create_plan(lee, "Sprint 13", 20), post_round(lee, "E"))
     for i, range in ["under 1", "3–5", "3–5", "5–8", "over 21"] {
-      give_answers(joined("engineer{i}"), task, verdicts_for(range))
+      give_range(joined("engineer{i}"), task, range)
     }
 
     close_round(lee, task)

@@ -3,11 +3,10 @@ import tasks
 import test_tabs { BrowserTab, css }
 import server/scenarios { TestClient, becomes_true, kill, start, wait }
 import ./account { joined, signed_in }
-import ./comparing { Verdict }
 import ./estimates
 import ./helpers {
-  Sprint, close_round, create_plan, give_answers, lead_with_shelf, not_done, post_round,
-  question_for, record_days, redo, say_done, verdicts_for,
+  close_round, create_plan, give_range, lead_with_shelf, not_done, post_round, question_for,
+  record_days, redo, say_done,
 }
 import ./main { play }
 import ./people { invited }
@@ -17,11 +16,11 @@ import ./shelf
 
 const too_late = "This round has closed, so answers can no longer be changed."
 
-// Has Ann, Bo and so on give these answers, and returns the lead's page once the round has closed.
-fn results_of(answers: List<List<Verdict>>) -> BrowserTab {
+// Has Ann, Bo and so on give these ranges, and returns the lead's page once the round has closed.
+fn results_of(given: [Text]) -> BrowserTab {
   lee = lead_with_shelf()
   (id, names) = (post_round(lee, "SSO"), ["ann", "bo", "cy", "di", "ed"])
-  for i, verdicts in answers { give_answers(joined(names[i]), id, verdicts) }
+  for i, range in given { give_range(joined(names[i]), id, range) }
   close_round(lee, id)
   lee.open_tab("/rounds/{id}")
 }
@@ -31,8 +30,8 @@ test "everyone's screen reveals the ranges when the lead closes the round"
   play(() => {
     (lee, ann, bo) = (lead_with_shelf(), joined("ann"), joined("bo"))
     id = post_round(lee, "SSO")
-    give_answers(ann, id, [:bigger, :smaller, :bigger])
-    give_answers(bo, id, [:bigger])
+    give_range(ann, id, "8–13")
+    give_range(bo, id, "over 5")
     (leads, bos) = (lee.open_tab("/rounds/{id}"), bo.open_tab("/rounds/{id}"))
     expect lee.send(Server.results.of_round(id)) is none
 
@@ -51,12 +50,7 @@ test "everyone's screen reveals the ranges when the lead closes the round"
 test "the result is where most ranges agree, without anyone who skipped everything"
     with scenarios, test_tabs {
   play(() => {
-    tab = results_of([
-      [:bigger, :smaller, :smaller],
-      [:smaller, :bigger, :smaller],
-      [:bigger],
-      List.filled(7, Verdict.skipped),
-    ])
+    tab = results_of(["5–8", "2–3", "over 5", "skipped all"])
     expect tab.texts(css(".agreed p")) == ["5–8 days", "2 of 3 ranges agree"]
     expect tab.texts(css(".spread p")) == ["Over 2 days"]
     expect tab.texts(css(".who small")).last() == "No range" and tab.count(css(".bar")) == 3
@@ -66,7 +60,7 @@ test "the result is where most ranges agree, without anyone who skipped everythi
 test "the chart draws each range between its ends, and counts the overlaps"
     with scenarios, test_tabs {
   play(() => {
-    tab = results_of([[:bigger, :smaller, :smaller], [:smaller, :smaller, :smaller], [:bigger]])
+    tab = results_of(["5–8", "under 1", "over 5"])
     expect tab.texts(css(".who strong")) == ["bo", "ann", "cy"]
     expect tab.texts(css(".who small")) == ["Under 1 day", "5–8 days", "Over 5 days (unfinished)"]
     expect tab.texts(css(".axis span")) == ["1", "5", "8"]
@@ -89,7 +83,7 @@ fn percent_along(tab: BrowserTab, x: F64) -> F64 {
 test "the tasks that were judged both ways are listed, with who said what"
     with scenarios, test_tabs {
   play(() => {
-    tab = results_of([[:bigger, :smaller], [:smaller, :bigger], [:bigger, :skipped]])
+    tab = results_of(["5–13", "2–5", "over 5, then skipped"])
     expect tab.texts(css(".dispute > *"))
       == ["Compared with Webhooks (5 days)", "Smaller: bo", "Bigger: ann, cy"]
   })
@@ -100,8 +94,8 @@ test "everyone can agree, and someone who took every answer back isn't listed"
   play(() => {
     lee = lead_with_shelf()
     id = post_round(lee, "SSO")
-    for name in ["ann", "bo", "cy"] { give_answers(joined(name), id, [:smaller]) }
-    give_answers(lee, id, [:bigger])
+    for name in ["ann", "bo", "cy"] { give_range(joined(name), id, "under 5") }
+    give_range(lee, id, "over 5")
     redo(lee, id)
     close_round(lee, id)
 
@@ -116,9 +110,9 @@ test "someone who has left is still shown and counted, whether they left before 
   play(() => {
     (lee, (ann, ann_id), bo) = (lead_with_shelf(), invited("ann"), joined("bo"))
     id = post_round(lee, "SSO")
-    give_answers(ann, id, [:bigger, :smaller, :bigger])
+    give_range(ann, id, "8–13")
     say_done(ann, id, "It needs an audit")
-    give_answers(bo, id, [:bigger])
+    give_range(bo, id, "over 5")
 
     leaves_first = each(true, false)
     if not leaves_first { close_round(lee, id) }
@@ -146,12 +140,7 @@ test "someone who has left is still shown and counted, whether they left before 
 
 test "a tie is shown as a split" with scenarios, test_tabs {
   play(() => {
-    tab = results_of([
-      [:bigger, :smaller],
-      [:bigger, :smaller],
-      [:smaller, :bigger],
-      [:smaller, :bigger],
-    ])
+    tab = results_of(["5–13", "5–13", "2–5", "2–5"])
     expect tab.texts(css(".agreed p"))
       == ["2–5 days or 5–13 days", "A split, with 2 of 4 ranges for each"]
     expect tab.texts(css(".spread p")) == ["2–13 days", "They all touch at 5 days"]
@@ -160,13 +149,13 @@ test "a tie is shown as a split" with scenarios, test_tabs {
 
 test "a round says so if it has no ranges, one, or none that overlap" with scenarios, test_tabs {
   play(() => {
-    answers: List<List<Verdict>> = [[:bigger], [:smaller]]
+    given: List<Text> = ["over 5", "under 5"]
     (people, headline, backing) = each(
       (0, "No ranges", "Nobody gave a range"),
       (1, "Over 5 days", "Only one person gave a range"),
       (2, "No agreement", "No two ranges overlap"),
     )
-    expect results_of(answers[..people]).texts(css(".agreed p")) == [headline, backing]
+    expect results_of(given[..people]).texts(css(".agreed p")) == [headline, backing]
   })
 }
 
@@ -175,7 +164,7 @@ test "a closed round refuses every change to an answer, even after a restart" wi
     (lee, ann) = (lead_with_shelf(), joined("ann"))
     id = post_round(lee, "SSO")
     first = question_for(lee, id)
-    give_answers(ann, id, [:bigger])
+    give_range(ann, id, "over 5")
     second = question_for(ann, id)
     close_round(lee, id)
     kill()
@@ -233,7 +222,7 @@ test "the history lists closed rounds, latest first, and scores the agreed ones"
     ids = ["A", "B", "C", "D", "E", "F", "G"].map(title => post_round(lee, title))
     lengths: List<Days?> = [6, 13, 20, 8, none, 1]
     for i, id in ids {
-      if i != 5 { give_answers(lee, id, [:bigger, :smaller]) }
+      if i != 5 { give_range(lee, id, "5–13") }
     }
 
     for i, took in reverse lengths {
@@ -265,14 +254,14 @@ test "the history scores a task that took less, but not a split or a round with 
     with scenarios, test_tabs {
   play(() => {
     team = [lead_with_shelf(), joined("ann"), joined("bo"), joined("cy")]
-    votes: List<List<Verdict>> = [
-      [:bigger, :smaller],
-      [:bigger, :bigger, :smaller, :smaller],
-      [:bigger],
+    given: List<List<Text>> = [
+      ["over 5", "under 5"],
+      ["over 5", "over 5", "under 5", "under 5"],
+      ["over 5"],
     ]
-    ids = votes.map(_ => post_round(team[0], "SSO"))
+    ids = given.map(_ => post_round(team[0], "SSO"))
     for round, id in ids {
-      for i, verdict in votes[round] { give_answers(team[i], id, [verdict]) }
+      for i, range in given[round] { give_range(team[i], id, range) }
       close_round(team[0], id)
       record_days(team[0], id, 4)
       wait(1s)
@@ -291,7 +280,7 @@ test "the history scores a task that took less, but not a split or a round with 
 test "a round with no agreement still has a planning range" with scenarios, test_tabs {
   play(() => {
     (last, expected) = each(("13–21", "3–13 days"), ("skipped", "2–13 days"))
-    tab = results_of(["2–3", "3–5", "5–8", "8–13", last].map(verdicts_for))
+    tab = results_of(["2–3", "3–5", "5–8", "8–13", last])
     expect tab.texts(css(".agreed .big-range")) == ["No agreement"]
     expect tab.texts(css(".planning .figure")) == [expected]
     expect tab.has_text(css(".planning"), "for every full five ranges")
@@ -300,7 +289,7 @@ test "a round with no agreement still has a planning range" with scenarios, test
 
 test "a round where everyone only skipped has no planning range" with scenarios, test_tabs {
   play(() => {
-    tab = results_of([[:skipped], [:skipped]])
+    tab = results_of(["skipped", "skipped"])
     expect tab.is_visible("No ranges") and not tab.is_visible("Planning range")
   })
 }
@@ -314,7 +303,7 @@ test "the planning range sets open ends aside first, and may be left with some"
       (["under 1", "over 21"], "No agreement", "Open at both ends"),
     ]
     (given, agreed, to_plan_on) = cases[each(0..3)]
-    tab = results_of(given.map(range => verdicts_for(range)))
+    tab = results_of(given)
     expect tab.texts(css(".agreed .big-range")) == [agreed]
     expect tab.texts(css(".planning .figure")) == [to_plan_on]
   })
@@ -324,8 +313,8 @@ test "one unfinished range doesn't keep a plan from fitting" with scenarios, tes
   play(() => {
     (lee, ann, bo, cy) = (lead_with_shelf(), joined("ann"), joined("bo"), joined("cy"))
     id = post_round(lee, "SSO")
-    for person in [copy lee, ann, bo] { give_answers(person, id, verdicts_for("8–13")) }
-    give_answers(cy, id, [:bigger])
+    for person in [copy lee, ann, bo] { give_range(person, id, "8–13") }
+    give_range(cy, id, "over 5")
     close_round(lee, id)
     tab = lee.open_tab("/rounds/{id}")
     expect tab.texts(css(".who .titled > *"))[..2] == ["cy", "Over 5 days (unfinished)"]
@@ -346,7 +335,7 @@ test "one unfinished range doesn't keep a plan from fitting" with scenarios, tes
 }
 
 fn expect_planning_range(given: [Text], expected: Str) {
-  tab = results_of(given.map(range => verdicts_for(range)))
+  tab = results_of(given)
   expect tab.texts(css(".planning .figure")) == [expected]
   tab.click("History")
   expect tab.texts(css("td .planning")) == [expected]
@@ -382,7 +371,7 @@ test "an unfinished range stays whole if it overlaps no finished stretch, and sk
 // Closes a round in which the team gave these ranges, and records its days.
 fn add_to_history(team: [TestClient], ranges: [Str], took: Days?) {
   id = post_round(team[0], "SSO")
-  for i, range in ranges { give_answers(team[i], id, verdicts_for(range)) }
+  for i, range in ranges { give_range(team[i], id, range) }
   close_round(team[0], id)
   record_days(team[0], id, took)
 
@@ -443,7 +432,7 @@ const first_note = "Trivial, just a config flag"
 // Returns the page of someone who was done at 1–2 days with a note, and has redone their first
 // answer as "bigger".
 fn think_again(person: TestClient, round_id: Str) -> BrowserTab {
-  give_answers(person, round_id, [:smaller, :smaller, :bigger])
+  give_range(person, round_id, "1–2")
   tab = person.open_tab("/rounds/{round_id}")
   expect tab.texts(css(".big-range")) == ["1–2 days"]
   expect tab.is_visible("Optional. It's shared only if you're done when the round closes.")

@@ -10,8 +10,8 @@ import ./access { Progress }
 import ./account { joined }
 import ./comparing { Verdict }
 import ./helpers {
-  Sprint, close_round, create_plan, delete_round, estimate_of, give_answers, is_accepted,
-  lead_with_shelf, post_round, record_days, recording_days, redo,
+  close_round, create_plan, delete_round, estimate_of, give_answers, is_accepted, lead_with_shelf,
+  post_round, record_days, recording_days, redo,
 }
 import ./main { play }
 import ./plans

@@ -6,8 +6,8 @@ import unicode
 import server/scenarios { stored_rows, TestClient, anonymous }
 import ./account { joined, signed_in }
 import ./helpers {
-  Sprint, close_round, create_plan, delete_round, give_answers, lead_with_shelf, post_round, redo,
-  redoing, say_done, verdicts_for,
+  close_round, create_plan, delete_round, give_range, lead_with_shelf, post_round, redo, redoing,
+  say_done,
 }
 import ./main { play }
 import ./people { id_of }
@@ -16,7 +16,7 @@ import ./rounds { Brief }
 import ./search
 
 fn be_done(person: TestClient, round_id: Str, note: Str) {
-  give_answers(person, round_id, verdicts_for("3–5"))
+  give_range(person, round_id, "3–5")
   say_done(person, round_id, note)
 }
 
@@ -121,7 +121,7 @@ test "nobody finds a withdrawn note, before the close or after" with scenarios {
     Team { lee, ann, bo, audit, .. } = three_rounds()
     be_done(ann, audit, "Ask legal")
     redo(ann, audit)
-    give_answers(ann, audit, verdicts_for("5–8"))
+    give_range(ann, audit, "5–8")
     if each(false, true) { close_round(lee, audit) }
     for person in [lee, ann, bo] { expect lines(person, "legal") == [] }
   })

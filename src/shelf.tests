@@ -4,8 +4,8 @@ import server/scenarios { TestClient, anonymous, becomes_true, kill, start, wait
 import ../share/days { parse_days }
 import ./account { joined, signed_in }
 import ./helpers {
-  close_round, estimate_of, finished_round, give_answers, lead_with_shelf, post_round, question_for,
-  record_days, recording_days,
+  close_round, estimate_of, finished_round, give_answers, give_range, lead_with_shelf, post_round,
+  question_for, record_days, recording_days,
 }
 import ./main { play }
 import ./rounds
@@ -124,7 +124,7 @@ test "recording a task's days puts it on the shelf, and they can be corrected or
   play(() => {
     lee = lead_with_shelf()
     id = post_round(lee, "SSO")
-    give_answers(lee, id, [:bigger, :smaller, :smaller])
+    give_range(lee, id, "5–8")
     close_round(lee, id)
     tab = lee.open_tab("/rounds/{id}")
     tab.click("Record how long it took")

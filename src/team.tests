@@ -5,7 +5,7 @@ import server/scenarios { becomes_true, wait }
 import ./account { joined, signed_in }
 import ./estimates
 import ./helpers {
-  close_round, give_answers, lead_with_shelf, not_done, post_round, range_for, redoing, say_done,
+  close_round, give_range, lead_with_shelf, not_done, post_round, range_for, redoing, say_done,
 }
 import ./main { play }
 import ./people { invited }
@@ -16,8 +16,8 @@ test "the team sees who is done, and their note once the round closes" with scen
   play(() => {
     (lee, ann, bo) = (lead_with_shelf(), joined("ann"), joined("bo"))
     id = post_round(lee, "SSO")
-    give_answers(ann, id, [:bigger, :bigger, :bigger])
-    give_answers(bo, id, [:bigger, :bigger, :bigger])
+    give_range(ann, id, "over 21")
+    give_range(bo, id, "over 21")
     (anns, bos_range) = (ann.open_tab("/rounds/{id}"), range_for(bo, id))
     anns.type(css("textarea"), "It needs a security review")
     anns.click("I'm done")
@@ -48,7 +48,7 @@ test "a lead who was told that everyone is done doesn't cut off someone who has 
     (lee, admin) = (lead_with_shelf(), signed_in("admin"))
     id = post_round(lee, "SSO")
     for person in [copy lee, copy admin] {
-      give_answers(person, id, [:bigger, :bigger, :bigger])
+      give_range(person, id, "over 21")
       say_done(person, id, "")
     }
 
@@ -75,7 +75,7 @@ test "of a redo and a close that counts on that person being done, just one is t
   play(() => {
     (lee, ann) = (lead_with_shelf(), joined("ann"))
     id = post_round(lee, "SSO")
-    give_answers(ann, id, [:bigger, :bigger, :bigger])
+    give_range(ann, id, "over 21")
     say_done(ann, id, "")
     taking_back = redoing(ann, id)
     closing = Server.rounds.close(Seen.of(lee.send(Server.rounds.one(id))), not_done(lee, id))
@@ -100,7 +100,7 @@ test "a round doesn't wait for someone who has left, or hasn't joined" with scen
   play(() => {
     (lee, (ann, ann_id), (_, bo_id)) = (lead_with_shelf(), invited("ann"), invited("bo"))
     id = post_round(lee, "SSO")
-    give_answers(ann, id, [:bigger])
+    give_range(ann, id, "over 5")
     for leaver in [ann_id, bo_id] { lee.send(Server.people.set_disabled(leaver, true)) }
     lee.send(Server.people.invite("cy", "cy@example.com", :engineer))
     expect lee.send(Server.team.progress(id)).map(it => it.name) == ["Admin", "lee", "ann"]
@@ -112,8 +112,8 @@ test "the first screen says where each round stands for its reader" with scenari
     (lee, ann) = (lead_with_shelf(), joined("ann"))
     ids = ["SSO", "Audit log", "Themes"].map(title => post_round(lee, title))
     close_round(lee, post_round(lee, "Over already"))
-    give_answers(ann, ids[0], [:bigger, :smaller, :bigger])
-    give_answers(ann, ids[1], [:bigger])
+    give_range(ann, ids[0], "8–13")
+    give_range(ann, ids[1], "over 5")
     tab = ann.open_tab("/rounds/{ids[0]}")
     tab.click("I'm done")
     tab.click("Next task")
@@ -129,7 +129,7 @@ test "the first screen says where each round stands for its reader" with scenari
 test "nobody is done while they have a comparison to make" with scenarios, test_tabs {
   play(() => {
     (id, ann) = (post_round(lead_with_shelf(), "SSO"), joined("ann"))
-    give_answers(ann, id, [:bigger, :smaller, :bigger])
+    give_range(ann, id, "8–13")
     tab = ann.open_tab("/rounds/{id}")
     tab.click("I'm done")
     tab.click("Redo from Search")
@@ -145,7 +145,7 @@ test "on a phone, the question before closing has room for the longest name"
     (lee, bo, name) = (lead_with_shelf(), joined("bo"), "W".repeat(100))
     id = post_round(lee, "SSO")
     _ = bo.send(Server.account.rename(Edit.of("bo", name)))
-    give_answers(bo, id, [:bigger])
+    give_range(bo, id, "over 5")
     tab = lee.open_tab("/rounds/{id}")
     tab.resize(390, 700)
     tab.click("Close the round")
