@@ -1,17 +1,16 @@
 import calls { Edit }
 import tasks
 import test_tabs { css }
-import server/members
 import server/saved_state
 import server/scenarios { Reply, TestClient, anonymous, checkpoint, start, wait }
 import server/store
 import ./account { UserName, joined, mailed_code, signed_in }
 import ./helpers { close_round, give_range, lead_with_shelf, post_round }
 import ./main { play, scene_settings }
+import ./old_data { main_on_old_data }
 import ./people { id_of, invited }
 import ./reset
 import ./results
-import ./state
 
 const in_use = "That name is in use. Please choose another."
 
@@ -207,28 +206,16 @@ OldState is saved_state.Stored {
   fn rules(_before: OldState, _after: OldState, edit _tx: saved_state.Tx) {}
 }
 
-// Saves two leads who are both called Bo.
-fn save_old_data() {
-  database = saved_state.Database<OldState>.new()
-  variables: [Literal] = ["FIRST_BO", "SECOND_BO"]
-  with saved_state.Store = database.open(state.store_options) {
-    for variable in variables {
-      members.add_admin_from_env_with(variable, "ADMIN_PASSWORD", database, (draft, bo) => {
-        draft.state.names.insert(bo.id, "Bo")
-      })
-    }
-  }
-}
-
-fn main_on_old_data() -> u8 {
-  save_old_data() catch _ { panic("the old data wasn't saved") }
-  main.main()
+fn main_on_two_bos() -> u8 {
+  main_on_old_data<OldState>(["FIRST_BO", "SECOND_BO"], (edit saved, id) => {
+    saved.names.insert(id, "Bo")
+  })
 }
 
 test "two people who already share a name work as before, until one of them renames"
     with scenarios {
   settings = scene_settings() + ["FIRST_BO=bo@example.com", "SECOND_BO=bo2@example.com"]
-  scenarios.run(main_on_old_data, settings: settings, () => {
+  scenarios.run(main_on_two_bos, settings: settings, () => {
     (lee, first, second) = (lead_with_shelf(), signed_in("bo"), signed_in("bo2"))
     id = post_round(lee, "SSO")
     give_range(first, id, "under 5")

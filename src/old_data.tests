@@ -1,4 +1,4 @@
-// Runs the server on data that was saved before there were plans or planning ranges.
+// Runs the server on data that an earlier build saved.
 import calls { Edit }
 import test_tabs { css }
 import server/members
@@ -14,6 +14,26 @@ import ./main { scene_settings }
 import ./plans
 import ./shelf { Task }
 import ./state { Entry, Estimate, FinishedTask, NameIndexes, Note, Stage, Title, UserName }
+
+// Saves an `Old`, which is a State as it once was, and then runs main. Each of `leads` is a setting
+// that has a lead's address, and `fill` gets that lead's id.
+pub fn main_on_old_data<Old: saved_state.Stored>(leads: [Literal], fill: fn(edit Old, Str)) -> u8 {
+  save_old_data<Old>(leads, fill) catch _ { panic("the old data wasn't saved") }
+  main.main()
+}
+
+fn save_old_data<Old: saved_state.Stored>(leads: [Literal], fill: fn(edit Old, Str)) {
+  database = saved_state.Database<Old>.new()
+  with saved_state.Store = database.open(state.store_options) {
+    for setting in leads {
+      members.add_admin_from_env_with(setting, "ADMIN_PASSWORD", database, (draft, lead) => {
+        fill(edit draft.state, lead.id)
+      })
+    }
+  }
+}
+
+// ## From before there were plans or planning ranges
 
 data OldRound {
   title: Title,
@@ -70,25 +90,17 @@ fn OldState.add_closed(
   }
 }
 
-fn main_on_old_data(fill: fn(edit OldState)) -> u8 {
-  save_old_data(fill) catch _ { panic("the old data wasn't saved") }
-  main.main()
-}
-
-fn save_old_data(fill: fn(edit OldState)) {
-  database = saved_state.Database<OldState>.new()
-  with saved_state.Store = database.open(state.store_options) {
-    members.add_admin_from_env_with("LEE", "ADMIN_PASSWORD", database, (draft, lee) => {
-      draft.state.names.insert(lee.id, "Lee")
-      fill(edit draft.state)
-    })
-  }
+fn main_on_old_rounds(fill: fn(edit OldState)) -> u8 {
+  main_on_old_data<OldState>(["LEE"], (edit saved, lee_id) => {
+    saved.names.insert(lee_id, "Lee")
+    fill(edit saved)
+  })
 }
 
 fn old_settings() -> List<Text> { scene_settings() + ["LEE=lee@example.com"] }
 
 fn main_on_three_rounds() -> u8 {
-  main_on_old_data(saved => {
+  main_on_old_rounds(saved => {
     saved.add_closed("Apart", 13, [(2, 3), (3, 5), (5, 8), (8, 13), (13, 21)])
     saved.add_closed("Agreed", 9, [(none, 1), (3, 5), (3, 5), (5, 8), (21, none)])
     saved.add_closed("Wide", 4, [(none, 1), (21, none)])
@@ -112,7 +124,7 @@ test "older rounds have planning ranges and can be planned, and there are no pla
 }
 
 fn main_on_an_unfinished_range() -> u8 {
-  main_on_old_data(saved => {
+  main_on_old_rounds(saved => {
     saved.add_closed("SSO", 6, [(8, 13), (8, 13), (8, 13), (5, none)], finished: 3)
   })
 }
@@ -129,7 +141,7 @@ test "an older round's unfinished range is cut down too" with scenarios, test_ta
 
 // A lead has reworded one task on the shelf, and has taken the other off.
 fn main_on_an_edited_shelf() -> u8 {
-  main_on_old_data(saved => {
+  main_on_old_rounds(saved => {
     for id in ["Imoprt users", "Removed"] { saved.add_closed(id, 4, []) }
     saved.shelf.insert("Imoprt users", FinishedTask {
       title: "Import users",
