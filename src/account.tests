@@ -81,6 +81,20 @@ test "nobody joins without the code that was mailed to their address" with scena
   })
 }
 
+test "a visitor can sign in or reset a password, but has no way to join" with scenarios, test_tabs {
+  play(() => {
+    tab = open_tab("/")
+    expect tab.texts(css(".sign-in label")) == ["Email", "Password"]
+    expect tab.texts(css("button, a")) == ["Sign in", "Forgot your password?"]
+    expect tab.is_visible("New here? Ask your lead for an invitation.")
+
+    joining = Server.account.join("Eve", "eve@example.com", "a-password", none)
+    expect anonymous().send(joining) fails e
+      and e.kind is :forbidden
+      and e.message == "You need an invitation to join."
+  })
+}
+
 test "the first admin can give their real name" with scenarios, test_tabs {
   play(() => {
     tab = signed_in("admin").open_tab("/account")

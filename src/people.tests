@@ -1,6 +1,7 @@
-import test_tabs { open_tab }
+import test_tabs { css, open_tab }
 import server/scenarios { TestClient, anonymous, checkpoint }
-import ./account { mailed_code, signed_in }
+import ./account { mailed_code, sign_in_by_form, signed_in }
+import ./helpers { estimate_of, give_range, lead_with_shelf, post_round }
 import ./main { play }
 import ./people
 import ./reset
@@ -56,5 +57,22 @@ test "an admin can disable another, even the first, but not themselves" with sce
     ann.send(Server.people.set_disabled(id_of(ann, "admin"), true))
     expect first.send(Server.people.list()) fails e and e.kind is :signed_out
     expect ann.send(Server.people.set_disabled(ann_id, true)) fails e and e.kind is :forbidden
+  })
+}
+
+test "someone whom a lead enables again signs in afresh, and carries on where they left off"
+    with scenarios, test_tabs {
+  play(() => {
+    (lee, (ann, ann_id)) = (lead_with_shelf(), invited("ann"))
+    id = post_round(lee, "SSO")
+    give_range(ann, id, "over 5")
+    signed_in("admin").send(Server.people.set_disabled(ann_id, true))
+    lee.open_tab("/people").click("Enable ann@example.com")
+    expect estimate_of(ann, id) fails e and e.kind is :signed_out
+
+    tab = open_tab("/rounds/{id}")
+    sign_in_by_form(tab, "ann", "a-password")
+    expect tab.texts(css("figcaption > *")).first() == "Over 5 days"
+    expect tab.texts(css(".finished h2")) == ["Billing"]  // which took 13 days
   })
 }

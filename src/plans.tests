@@ -4,7 +4,8 @@ import server/scenarios { Reply, TestClient, anonymous, becomes_true, kill, star
 import ./account { joined, signed_in }
 import ./helpers {
   Sprint, close_round, create_plan, delete_plan, delete_round, estimated_round, finished_round,
-  give_range, is_accepted, lead_with_shelf, outline, post_round, record_days, say_done, sprint_12,
+  give_answers, give_range, is_accepted, lead_with_shelf, outline, post_round, record_days,
+  say_done, sprint_12,
 }
 import ./main { play }
 import ./people { invited }
@@ -362,6 +363,30 @@ test "a total can start from 0, or pass 1,000 days" with scenarios, test_tabs {
     }
 
     expect rows(lee.open_tab("/plans")) == ["1,999.99 days (Doesn't fit)", "Up to 1 day (Fits)"]
+  })
+}
+
+test "1,000 days has a comma in a plan, and nowhere else" with scenarios, test_tabs {
+  play(() => {
+    lee = lead_with_shelf()
+    lee.send(Server.shelf.add(Task { title: "Rewrite", days: 1_000 }))
+    tab = lee.open_tab("/shelf")
+    expect tab.texts(css(".took")).last() == "1000 days"
+
+    id = post_round(lee, "SSO")
+    give_answers(joined("ann"), id, [:bigger, :bigger, :smaller])
+    close_round(lee, id)
+    tab.visit("/rounds/{id}")
+    expect tab.texts(css(".agreed .big-range, .planning .figure"))
+      == ["21–1000 days", "21–1000 days"]
+    tab.click("History")
+    expect tab.texts(css("td strong, td .planning")) == ["21–1000 days", "21–1000 days"]
+
+    plan = create_plan(lee, "Next year", 1_000)
+    lee.send(Server.plans.add_task(plan, id, none))
+    tab.visit("/plans/{plan}")
+    expect efforts(tab) == ["21–1,000 days"] and rows(tab) == ["21–1,000 days (Fits)"]
+    expect total(tab) == "21–1,000 days (Fits)"
   })
 }
 

@@ -5,8 +5,8 @@ import server/scenarios { TestClient, becomes_true, kill, start, wait }
 import ./account { joined, signed_in }
 import ./estimates
 import ./helpers {
-  close_round, create_plan, give_range, lead_with_shelf, not_done, post_round, question_for,
-  record_days, redo, say_done,
+  close_round, create_plan, give_answers, give_range, lead_with_shelf, not_done, post_round,
+  question_for, record_days, redo, say_done,
 }
 import ./main { play }
 import ./people { invited }
@@ -86,6 +86,20 @@ test "the tasks that were judged both ways are listed, with who said what"
     tab = results_of(["5–13", "2–5", "over 5, then skipped"])
     expect tab.texts(css(".dispute > *"))
       == ["Compared with Webhooks (5 days)", "Smaller: bo", "Bigger: ann, cy"]
+  })
+}
+
+test "after a skip, two ranges can be far apart with no task listed" with scenarios, test_tabs {
+  play(() => {
+    (lee, ann, bo) = (lead_with_shelf(), joined("ann"), joined("bo"))
+    id = post_round(lee, "SSO")
+    give_range(ann, id, "under 1")
+    give_answers(bo, id, [:skipped, :bigger, :bigger])
+    close_round(lee, id)
+    tab = lee.open_tab("/rounds/{id}")
+    expect tab.texts(css(".who .titled > *")) == ["ann", "Under 1 day", "bo", "Over 21 days"]
+    expect tab.texts(css(".agreed .big-range")) == ["No agreement"]
+    expect not tab.is_visible("Where people differ") and tab.count(css(".dispute")) == 0
   })
 }
 
@@ -331,6 +345,32 @@ test "one unfinished range doesn't keep a plan from fitting" with scenarios, tes
     tab.click("History")
     expect tab.texts(css("td .planning")) == ["8–13 days"]
     expect tab.texts(css(".stats div:last-child > *")) == ["In the planning range", "0 of 1"]
+  })
+}
+
+test "of ten ranges, two of each end are set aside, even though one is unfinished"
+    with scenarios, test_tabs {
+  play(() => {
+    lee = lead_with_shelf()
+    id = post_round(lee, "SSO")
+    given = ["under 1", "1–2", "2–3", "3–5", "3–5", "3–5", "5–8", "8–13", "over 21", "over 5"]
+    for i, range in given { give_range(joined("engineer{i}"), id, range) }
+    close_round(lee, id)
+    tab = lee.open_tab("/rounds/{id}")
+    expect tab.texts(css(".who small")) == [
+      "Under 1 day", "1–2 days", "2–3 days", "3–5 days", "3–5 days", "3–5 days", "5–8 days",
+      "Over 5 days (unfinished)", "8–13 days", "Over 21 days",
+    ]
+    expect tab.texts(css(".agreed p")) == ["3–5 days", "3 of 10 ranges agree"]
+    expect tab.texts(css(".planning .figure, .spread .figure"))
+      == ["2–13 days", "Open at both ends"]
+    tab.click("History")
+    expect tab.texts(css("td .planning")) == ["2–13 days"]
+
+    plan = create_plan(lee, "Sprint 12", 13)
+    lee.send(Server.plans.add_task(plan, id, none))
+    tab.visit("/plans/{plan}")
+    expect tab.texts(css(".plan-total .row > *")) == ["2–13 days", "Fits"]
   })
 }
 

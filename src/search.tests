@@ -316,6 +316,24 @@ test "the phrase is marked in titles, descriptions and notes, but not in names"
   })
 }
 
+test "notes that match once they're folded are marked whole, and go by their writers' folded names"
+    with scenarios, test_tabs {
+  play(() => {
+    (lee, note) = (lead_with_shelf(), "Don’t touch Straße")
+    id = post_round(lee, "SSO")
+    for i, name in ["Zoe", "Émile", "bo"] {
+      writer = joined("writer{i}")
+      _ = writer.send(Server.account.rename(Edit.of("writer{i}", name)))
+      be_done(writer, id, note)
+    }
+
+    close_round(lee, id)
+    tab = searching(lee, "don't touch strasse")
+    expect tab.texts(css(".found .note strong")) == ["bo", "Émile", "Zoe"]
+    expect tab.texts(css("mark")) == [note, note, note]
+  })
+}
+
 test "a note's markup is shown as typed, and the longest fits a phone" with scenarios, test_tabs {
   set_time_limit(2m)
   play(() => {

@@ -4,8 +4,8 @@ import server/scenarios { TestClient, anonymous, becomes_true, kill, start, wait
 import ../share/days { parse_days }
 import ./account { joined, signed_in }
 import ./helpers {
-  close_round, estimate_of, finished_round, give_answers, give_range, lead_with_shelf, post_round,
-  question_for, record_days, recording_days,
+  close_round, delete_round, estimate_of, finished_round, give_answers, give_range, lead_with_shelf,
+  post_round, question_for, record_days, recording_days,
 }
 import ./main { play }
 import ./rounds
@@ -70,6 +70,22 @@ test "a pasted list is added whole, or not at all" with scenarios, test_tabs {
     expect tab.texts(css("td strong, td .took")) == ["Login", "3 days", "Search", "8 days"]
     tab.reload()
     expect not tab.screen().contains("may not have been saved")
+  })
+}
+
+test "a spreadsheet's rows that are pasted twice are added twice" with scenarios, test_tabs {
+  play(() => {
+    tab = signed_in("admin").open_tab("/shelf")
+    for _ in 0..2 {
+      tab.click("Paste a list")
+      tab.paste(css("textarea"), "Login\t3\tWith email\nSearch\t8")
+      tab.click("Add them all")
+      wait(2s)  // A quicker press would be taken for a double click.
+    }
+
+    expect tab.texts(css("td strong")) == ["Login", "Login", "Search", "Search"]
+    expect tab.texts(css("td .took")) == ["3 days", "3 days", "8 days", "8 days"]
+    expect tab.texts(css("td small:not(:empty)")) == ["With email", "With email"]
   })
 }
 
@@ -175,6 +191,29 @@ test "a round's days follow an edit on the shelf, and outlast its removal" with 
     expect lee.send(Server.rounds.one(id)).took == 7
     record_days(lee, id, 8, was: 7)
     expect find_shelved(lee, "SSO") is none
+  })
+}
+
+test "a task outlasts its round, and is then like any other on the shelf"
+    with scenarios, test_tabs {
+  play(() => {
+    lee = lead_with_shelf()
+    id = finished_round(lee, "SSO", 4)
+    delete_round(lee, id)
+    tab = lee.open_tab("/history")
+    expect tab.is_visible("No round has closed yet")
+    expect find_shelved(lee, "SSO")?.task.days == 4
+
+    for button in ["Shelf", "Change SSO", "Edit"] { tab.click(button) }
+    tab.type("Title", "SAML")
+    tab.type("Days it took", "6")
+    tab.click("Save")
+    next = lee.open_tab("/rounds/{post_round(lee, "SCIM")}")
+    expect next.texts(css(".finished h2")) == ["SAML"]
+
+    for button in ["Change SAML", "Take off the shelf", "Remove"] { tab.click(button) }
+    next.reload()
+    expect find_shelved(lee, "SAML") is none and next.texts(css(".finished h2")) == ["SAML"]
   })
 }
 
