@@ -9,12 +9,12 @@ An estimating tool for one engineering team. A lead keeps a shelf of finished ta
 
 Open http://127.0.0.1:8080 and sign in with those. Stock the shelf, post a task, and invite the team from People. `SMTP=log` prints each invitation's link in place of mailing it. The server also starts with no settings, but then it has no account to sign in to. Admins give out roles, and can demote or disable each other.
 
-[NOTES.md](NOTES.md) has the rules and the open questions. To read the code, begin with src/comparing.stet and share/agreement.stet, and then src/state.stet and src/access.stet. Plans are in share/totals.stet and src/plans.stet, and searching is in share/phrases.stet and src/search.stet. The page is in site/.
+[NOTES.md](NOTES.md) has the rules and the open questions. To read the code, begin with share/comparing.stet and share/agreement.stet, and then src/state.stet and src/access.stet. Plans are in share/totals.stet and src/plans.stet, and searching is in share/phrases.stet and src/search.stet. The page is in site/.
 
 ## What's proved and what's tested
 `stet prove --thorough` proves the rules in these lists. The proofs trust Stet's store, and its sign-in to say who is calling. They say nothing of a call that panics, or of what the page draws.
 
-**Comparing** (src/comparing.stet and src/estimates.stet)
+**Comparing** (share/comparing.stet and src/estimates.stet)
 - A range runs from the longest task called smaller to the shortest called bigger, and is open just where there's no such task.
 - The next task is from the middle of those that the answers leave unsettled, and there is one as long as any is unsettled. No answer about it can contradict an earlier one.
 - An open round's page is sent that person's own saved answers, their range and their next task.

@@ -2,37 +2,35 @@
 import ./agreement
 import ./days { Days }
 import ./ranges { Landing, Range }
-
-// One person's range, and whether they made every comparison.
-pub data Given { range: Range, is_finished: Bool }
+import ./revealed { Revealed }
 
 // Nobody knows where an unfinished range would have ended, so it's taken to be among the finished
 // ones if it could be. It's none if no range has an end.
-pub fn range_of(given: [Given]) -> Range? {
-  spec if_whole = span_of(given.map(it => it.range))
-  claim (result is none) == given.all(it => it.range == Range {})
-  claim result == span_of(given.map(it => it.cut_to(finished_stretch(given))))
+pub fn range_of(people: [Revealed]) -> Range? {
+  spec if_whole = span_of(people.map(it => it.range))
+  claim (result is none) == people.all(it => it.range == Range {})
+  claim result == span_of(people.map(it => cut_to(it, finished_stretch(people))))
 
   // It's never wider than the whole ranges would make it, and is the same if all are finished.
   claim if result is some(found) { if_whole is some(widest) and widest.covers(found) }
-  claim if given.all(it => it.is_finished) { result == if_whole }
+  claim if people.all(it => it.is_complete) { result == if_whole }
 
   // Those who left early can't take it beyond those who finished, as long as they overlap them.
   claim if result is some(found)
-      and given.all(it => it.is_finished or overlaps_finished(it, given)) {
-    given.any(it => has_finished(it) and start_of(it.range) <= start_of(found))
-      and given.any(it => has_finished(it) and stop_of(it.range) >= stop_of(found))
+      and people.all(it => it.is_complete or overlaps_finished(it, people)) {
+    people.any(it => has_finished(it) and start_of(it.range) <= start_of(found))
+      and people.any(it => has_finished(it) and stop_of(it.range) >= stop_of(found))
   }
 
-  claim if result is some(found) and given.all(it => it.range.runs_forward()) {
+  claim if result is some(found) and people.all(it => it.range.runs_forward()) {
     found.runs_forward()
   }
 
-  stretch = finished_stretch(given)
-  cut = given.map(it => it.cut_to(stretch))
-  proof narrower_ranges_span_less(given.map(it => it.range), cut)
-  prove if given.all(it => it.is_finished) { identical(cut, given.map(it => it.range)) }
-  prove if given.all(it => it.is_finished or overlaps_finished(it, given)) {
+  stretch = finished_stretch(people)
+  cut = people.map(it => cut_to(it, stretch))
+  proof narrower_ranges_span_less(people.map(it => it.range), cut)
+  prove if people.all(it => it.is_complete) { identical(cut, people.map(it => it.range)) }
+  prove if people.all(it => it.is_complete or overlaps_finished(it, people)) {
     every range in cut { range == Range {} or stretch.covers(range) }
   }
 
@@ -40,42 +38,47 @@ pub fn range_of(given: [Given]) -> Range? {
 }
 
 // With no finished range it's open at both ends, and so cuts nothing.
-fn finished_stretch(given: [Given]) -> Range {
-  claim every it in given {
+fn finished_stretch(people: [Revealed]) -> Range {
+  claim every it in people {
     if has_finished(it) { result.covers(it.range) }
   }
 
-  claim if given.any(it => has_finished(it)) {
-    given.any(it => has_finished(it) and it.range.low == result.low)
-      and given.any(it => has_finished(it) and it.range.high == result.high)
+  claim if people.any(it => has_finished(it)) {
+    people.any(it => has_finished(it) and it.range.low == result.low)
+      and people.any(it => has_finished(it) and it.range.high == result.high)
   } else {
     result == Range {}
   }
 
-  claim if given.all(it => it.range.runs_forward()) { result.runs_forward() }
+  claim if people.all(it => it.range.runs_forward()) { result.runs_forward() }
 
-  finished = given.filter(it => it.is_finished).map(it => it.range)
-  prove every range in finished { given.any(it => it.is_finished and it.range == range) }
+  finished = people.filter(it => it.is_complete).map(it => it.range)
+  prove every range in finished { people.any(it => it.is_complete and it.range == range) }
   agreement.spread_of(finished)
 }
 
 // An unfinished range keeps only its part in `stretch`, if it has one. Any other stays whole.
-fn Given.cut_to(self, stretch: Range) -> Range {
-  spec overlaps = start_of(@range) < stop_of(stretch) and start_of(stretch) < stop_of(@range)
-  claim if not @is_finished and @range != Range {} and overlaps {
-    start_of(result) == max(start_of(@range), start_of(stretch))
-      and stop_of(result) == min(stop_of(@range), stop_of(stretch))
+fn cut_to(person: Revealed, stretch: Range) -> Range {
+  spec overlaps =
+    start_of(person.range) < stop_of(stretch) and start_of(stretch) < stop_of(person.range)
+  claim if not person.is_complete and person.range != Range {} and overlaps {
+    start_of(result) == max(start_of(person.range), start_of(stretch))
+      and stop_of(result) == min(stop_of(person.range), stop_of(stretch))
   } else {
-    result == @range
+    result == person.range
   }
 
-  claim if @range.runs_forward() and stretch.runs_forward() { result.runs_forward() }
+  claim if person.range.runs_forward() and stretch.runs_forward() { result.runs_forward() }
 
-  if @is_finished or not @range.has_an_end() { return @range }
-  if is_below(@range, stretch) or is_below(stretch, @range) { return @range }
+  if person.is_complete or not person.range.has_an_end() { return person.range }
+  if is_below(person.range, stretch) or is_below(stretch, person.range) { return person.range }
   Range {
-    low: if low_rank(@range) < low_rank(stretch) { stretch.low } else { @range.low },
-    high: if high_rank(@range) < high_rank(stretch) { stretch.high } else { @range.high },
+    low: if low_rank(person.range) < low_rank(stretch) { stretch.low } else { person.range.low },
+    high: if high_rank(person.range) < high_rank(stretch) {
+      stretch.high
+    } else {
+      person.range.high
+    },
   }
 }
 
@@ -213,13 +216,13 @@ spec fn are_narrowed(whole: [Range], cut: [Range]) -> Bool {
 }
 
 // Someone who only skipped has no range, even if they skipped to the end.
-spec fn has_finished(one: Given) -> Bool { one.is_finished and one.range != Range {} }
+spec fn has_finished(one: Revealed) -> Bool { one.is_complete and one.range != Range {} }
 
 // Whether it overlaps the stretch from the finished ranges' lowest low end to their highest high
 // end.
-spec fn overlaps_finished(one: Given, given: [Given]) -> Bool {
-  given.any(it => has_finished(it) and start_of(it.range) < stop_of(one.range))
-    and given.any(it => has_finished(it) and stop_of(it.range) > start_of(one.range))
+spec fn overlaps_finished(one: Revealed, people: [Revealed]) -> Bool {
+  people.any(it => has_finished(it) and start_of(it.range) < stop_of(one.range))
+    and people.any(it => has_finished(it) and stop_of(it.range) > start_of(one.range))
 }
 
 // A range's ends in hundredths of a day. An open one lies beyond any number of days.

@@ -1,7 +1,11 @@
 fn between(low: Days, high: Days) -> Range { Range { low, high } }
 
+fn person_with(range: Range, is_complete: Bool) -> Revealed {
+  Revealed { id: "", name: "", range, answers: [], is_complete, note: "" }
+}
+
 fn of_finished(ranges: [Range]) -> Range? {
-  range_of(ranges.map(range => Given { range, is_finished: true }))
+  range_of(ranges.map(range => person_with(range, is_complete: true)))
 }
 
 test "with five ranges, the lowest low end and the highest high end are set aside" {
@@ -67,7 +71,7 @@ test "the planning range is what cutting and then setting ends aside one at a ti
     if five.size == 5 { _ = (lows.remove(0), highs.pop()) }
   }
 
-  given = unfinished.map(((low, high)) => Given { range: range_at(low, high), is_finished: false })
-    + finished.map(((low, high)) => Given { range: range_at(low, high), is_finished: true })
-  expect range_of(given) == lows.first().map(low => range_at(low, highs[highs.size - 1]))
+  people = unfinished.map(((low, high)) => person_with(range_at(low, high), is_complete: false))
+    + finished.map(((low, high)) => person_with(range_at(low, high), is_complete: true))
+  expect range_of(people) == lows.first().map(low => range_at(low, highs[highs.size - 1]))
 }

@@ -4,7 +4,7 @@
 import calls
 import server/backend { Staff, User }
 import server/private_rows { Private }
-import ./comparing { Reference }
+import ../share/comparing { Reference }
 import ./state { Estimate, FinishedTask, Note, Placement, Plan, Round, State }
 
 // Everyone on the team may see the whole shelf.

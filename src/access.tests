@@ -4,8 +4,8 @@ import server/access_test { Customer }
 import server/backend
 import server/scenarios { Reply, TestClient, anonymous }
 import server/two_worlds
+import ../share/comparing { Answer, Verdict }
 import ./account { joined, signed_in }
-import ./comparing { Answer, Verdict }
 import ./estimates
 import ./helpers {
   close_round, create_plan, delete_plan, delete_round, estimate_of, give_answers, give_range,
@@ -15,12 +15,12 @@ import ./helpers {
 import ./main { play }
 import ./people { invited }
 import ./plans
+import ./results
 import ./rounds
 import ./search
 import ./shelf { Task }
 import ./state { Entry, Note }
 import ./team
-import ./results
 
 // This fails if a user can see or change what's another's, or use what's only for leads. It finds
 // each export by itself, and the list has those that are meant for the whole team.

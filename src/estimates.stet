@@ -2,10 +2,10 @@
 import calls { Edit, Seen }
 import server/backend { Tx, User }
 import server/private_rows { Private }
+import ../share/comparing { Answer, Reference, Verdict }
 import ../share/days { Days }
 import ../share/ranges { Range, range_changed }
 import ./access
-import ./comparing { Answer, Reference, Verdict }
 import ./rounds { Brief }
 import ./state { Entry, Estimate, Note, State }
 

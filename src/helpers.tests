@@ -2,9 +2,9 @@
 // a test that races it or reads its reply.
 import calls { Edit, ExportCall, Seen }
 import server/scenarios { Reply, TestClient }
+import ../share/comparing { Verdict }
 import ../share/days { Days }
 import ../share/ranges { Range }
-import ./comparing { Verdict }
 import ./estimates { MyEstimate, Question }
 import ./people { invited }
 import ./plans { Details, Outline, ShownPlan }

@@ -6,9 +6,9 @@ import server/private_rows { Private }
 import server/saved_state
 import server/scenarios
 import server/store
+import ../share/comparing { Answer, Reference, Verdict }
 import ../share/days { Days }
 import ./account { signed_in }
-import ./comparing { Answer, Reference, Verdict }
 import ./helpers { create_plan, record_days }
 import ./main { scene_settings }
 import ./plans

@@ -6,10 +6,10 @@ import calls { Edit, Seen }
 import server/backend { Staff, Tx, User }
 import server/members { Member }
 import server/private_rows { Private }
+import ../share/comparing { Verdict }
 import ../share/days { Days }
 import ../share/ranges { Range }
 import ./access
-import ./comparing { Verdict }
 import ./estimates { Question }
 import ./plans { Outline }
 import ./results

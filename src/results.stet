@@ -2,23 +2,14 @@
 import fields
 import server/backend { User }
 import ../share/agreement { Agreement }
+import ../share/comparing
 import ../share/days { Days }
-import ../share/planning { Given }
+import ../share/planning
 import ../share/ranges { Range }
+import ../share/revealed { Revealed }
 import ./access
 import ./account
-import ./comparing { Answer }
 import ./state { Estimate, State }
-
-// One person's estimate.
-pub data Revealed {
-  key id: Text,
-  name: Text,
-  range: Range,
-  answers: List<Answer>,
-  is_complete: Bool,
-  note: Text,
-}
 
 // Gives everyone who answered, from the lowest range up. It's none while the round is open.
 export query of_round(user: User, db: State, round_id: Text) -> List<Revealed>? {
@@ -77,7 +68,7 @@ fn summaries(db: State, user: User, limit: Size) -> List<ClosedRound> {
       title: round.title,
       closed_at,
       found: Agreement(people.map(person => person.range)),
-      planning_range: planning_range_of(people),
+      planning_range: planning.range_of(people),
       took: round.took,
     }
   })
@@ -86,11 +77,7 @@ fn summaries(db: State, user: User, limit: Size) -> List<ClosedRound> {
 // It's none while the round is open, when it would be made of the user's own range.
 pub fn planning_range(db: State, user: User, round_id: Str) -> Range? {
   if db.rounds.get(round_id)?.stage is not some(:closed(_)) { return none }
-  planning_range_of(revealed(db, user, round_id))
-}
-
-fn planning_range_of(people: [Revealed]) -> Range? {
-  planning.range_of(people.map(it => Given { range: it.range, is_finished: it.is_complete }))
+  planning.range_of(revealed(db, user, round_id))
 }
 
 fn revealed(db: State, user: User, round_id: Str) -> List<Revealed> {

@@ -1,11 +1,11 @@
 // Posting new tasks, and running their rounds.
 import calls { Edit, Seen }
 import server/backend { Staff, Tx, User }
+import ../share/comparing { Reference }
 import ../share/days { Days }
 import ../share/ranges { Range }
 import ./access { Progress }
 import ./account
-import ./comparing { Reference }
 import ./state { Note, Round, State, Title }
 
 // What a lead writes about a new task.

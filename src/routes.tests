@@ -3,12 +3,12 @@
 import calls { Edit, Seen }
 import server/scenarios { Reply, TestClient, kill, start }
 import ../share/agreement { Agreement }
+import ../share/comparing { Verdict }
 import ../share/days { Days }
 import ../share/ranges { Range }
 import ../share/totals { Effort }
 import ./access { Progress }
 import ./account { joined }
-import ./comparing { Verdict }
 import ./helpers {
   close_round, create_plan, delete_round, estimate_of, give_answers, is_accepted, lead_with_shelf,
   post_round, record_days, recording_days, redo,

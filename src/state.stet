@@ -5,8 +5,8 @@ import server/members
 import server/private_rows { Private }
 import server/saved_state
 import server/store
+import ../share/comparing { Answer, Reference }
 import ../share/days { Days }
-import ./comparing { Answer, Reference }
 import ./roles { Role }
 
 // A form shows the message that follows each `where`.

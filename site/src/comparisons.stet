@@ -1,6 +1,6 @@
 // What one person does in an open round.
+import ../../share/comparing { Answer, Verdict }
 import ../../share/days { in_days }
-import ../../src/comparing { Answer, Verdict }
 import ../../src/estimates { MyEstimate }
 import ./bookshelf { Bookshelf }
 import ./hand_in { HandIn }

@@ -1,7 +1,7 @@
 // The finished tasks that people judged both ways, which is where a discussion should begin.
+import ../../share/comparing { Answer, Reference, Verdict }
 import ../../share/days { in_days }
-import ../../src/comparing { Answer, Reference, Verdict }
-import ../../src/results { Revealed }
+import ../../share/revealed { Revealed }
 
 pub view Disputes(people: List<Revealed>) {
   live tasks = disputed_tasks(people)

@@ -1,7 +1,7 @@
 // One comparison, which can be answered by a button or a key.
 import calls
 import widgets/shortcuts { Command, KeyCaps }
-import ../../src/comparing { Verdict }
+import ../../share/comparing { Verdict }
 import ../../src/estimates { Question }
 
 const commands: List<Command<Verdict>> = [

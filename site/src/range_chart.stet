@@ -4,7 +4,7 @@ import avatar { Avatar }
 import ../../share/agreement { Band }
 import ../../share/days { Days, figure }
 import ../../share/ranges { Range }
-import ../../src/results { Revealed }
+import ../../share/revealed { Revealed }
 
 // `best` has the stretches to highlight.
 pub view RangeChart(people: List<Revealed>, best: List<Range>) {

@@ -2,8 +2,8 @@
 import avatar { Avatar }
 import ../../share/agreement { Agreement }
 import ../../share/days { Days, in_days }
-import ../../share/planning { Given }
-import ../../src/results { Revealed }
+import ../../share/planning
+import ../../share/revealed { Revealed }
 import ./disputes { Disputes }
 import ./outcome_words { LandingBadge, backing, headline, span_words }
 import ./range_chart { RangeChart }
@@ -20,10 +20,9 @@ pub view RoundResults(people: List<Revealed>, took: Days?) {
 
 view Summary(people: List<Revealed>, took: Days?) {
   live ranges = people.map(person => person.range)
-  live given = people.map(it => Given { range: it.range, is_finished: it.is_complete })
   live found = Agreement(@ranges)
   live spread = agreement.spread_of(@ranges)
-  live planning_range = planning.range_of(@given)
+  live planning_range = planning.range_of(people)
 
   <div class="card summary">
     <div class="agreed">

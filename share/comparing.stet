@@ -1,6 +1,6 @@
 // How one person's answers make a range, and what they're asked next.
-import ../share/days { Days }
-import ../share/ranges { Range }
+import ./days { Days }
+import ./ranges { Range }
 
 // A finished task, as it was when a round was posted.
 pub data Reference { id: Text, title: Text, days: Days, note: Text = "" }
