@@ -14,8 +14,8 @@ pub type Outcome =
 // `support` is the most ranges that overlap anywhere, out of `total`.
 pub data Agreement { outcome: Outcome, support: Size, total: Size }
 
-// Someone whose range has no end hasn't said anything, so they don't agree with anyone.
-fn counted(ranges: [Range]) -> List<Range> { ranges.filter(range => range.has_an_end()) }
+// The ranges that count are those that have an end. One with neither says nothing.
+pub fn counted_of(ranges: [Range]) -> List<Range> { ranges.filter(range => range.has_an_end()) }
 
 // Every end of every range, once each and in order.
 pub fn ends_of(ranges: [Range]) -> List<Days> {
@@ -58,10 +58,10 @@ pub fn bands_of(ranges: [Range]) -> List<Band> {
 
   claim every band in result { band.support == covering(ranges, band.range) }
 
-  (ends, voiced) = (ends_of(ranges), counted(ranges))
+  (ends, counted) = (ends_of(ranges), counted_of(ranges))
   bands = List.filled_by(ends.size + 1, i => {
     part = Range { low: ends.get(i - 1), high: ends.get(i) }
-    Band { range: part, support: voiced.count(range => range.covers(part)) }
+    Band { range: part, support: counted.count(range => range.covers(part)) }
   })
 
   prove every length: Int { allows(bands[band_at(ends, length)].range, length) }
@@ -85,7 +85,7 @@ pub fn Agreement.new(ranges: [Range]) -> Agreement {
 
   // "3 of 4 agree" means that just three of the ranges cover all of the agreed one.
   claim if result.outcome is :agreed(part) {
-    result.support == counted(ranges).count(range => range.covers(part))
+    result.support == counted_of(ranges).count(range => range.covers(part))
   }
 
   // A split has several sides, in order, and the same number of ranges cover all of each.
@@ -108,13 +108,13 @@ pub fn Agreement.new(ranges: [Range]) -> Agreement {
   (best, support) = most_covered(ranges)
 
   // A range votes for its own lengths.
-  prove every range in counted(ranges) {
+  prove every range in counted_of(ranges) {
     if range.runs_forward() { votes(ranges, shortest_in(range)) >= 1 }
   }
 
   // So if just one band has any votes, every range covers it.
   prove if support == 1 and best.size == 1 {
-    every range in counted(ranges) {
+    every range in counted_of(ranges) {
       if range.runs_forward() {
         allows(best[0], shortest_in(range)) and range.covers(best[0])
       }
@@ -122,13 +122,13 @@ pub fn Agreement.new(ranges: [Range]) -> Agreement {
   }
 
   prove if support == 1 and best.size == 1 and ranges.all(range => range.runs_forward()) {
-    counted(ranges).size == 1
+    counted_of(ranges).size == 1
   } by {
-    prove every range in counted(ranges) { range.runs_forward() }
+    prove every range in counted_of(ranges) { range.runs_forward() }
   }
 
   // And if two bands have one vote each, those come from different ranges.
-  prove if support == 1 and best.size > 1 { counted(ranges).size > 1 } by {
+  prove if support == 1 and best.size > 1 { counted_of(ranges).size > 1 } by {
     prove covering(ranges, best[0]) == 1 and covering(ranges, best[1]) == 1
   }
 
@@ -139,7 +139,7 @@ pub fn Agreement.new(ranges: [Range]) -> Agreement {
     else => :split(best)
   }
 
-  Agreement { outcome, support, total: counted(ranges).size }
+  Agreement { outcome, support, total: counted_of(ranges).size }
 }
 
 // The bands that the most ranges cover, and how many that is.
@@ -159,7 +159,7 @@ fn most_covered(ranges: [Range]) -> (List<Range>, Size) {
 
   // Two bands are parted by the end of some range, which can't cover both.
   claim if parts.size > 1 {
-    any range in counted(ranges) { not range.covers(parts[0]) or not range.covers(parts[1]) }
+    any range in counted_of(ranges) { not range.covers(parts[0]) or not range.covers(parts[1]) }
   }
 
   bands = bands_of(ranges)
@@ -199,20 +199,20 @@ pub fn Agreement.landing(self, took: Days?) -> Landing? {
 }
 
 // The narrowest range that covers everyone's. It's open at both ends if no range has an end.
-pub fn spread_of(ranges: [Range]) -> Range {
-  claim every range in counted(ranges) { result.covers(range) }
-  claim if counted(ranges).is_empty() {
+pub fn full_span_of(ranges: [Range]) -> Range {
+  claim every range in counted_of(ranges) { result.covers(range) }
+  claim if counted_of(ranges).is_empty() {
     result == Range {}
   } else {
-    counted(ranges).any(range => range.low == result.low)
-      and counted(ranges).any(range => range.high == result.high)
+    counted_of(ranges).any(range => range.low == result.low)
+      and counted_of(ranges).any(range => range.high == result.high)
   }
 
-  voiced = counted(ranges)
-  (lows, highs) = (voiced.filter_map(range => range.low), voiced.filter_map(range => range.high))
+  counted = counted_of(ranges)
+  (lows, highs) = (counted.filter_map(range => range.low), counted.filter_map(range => range.high))
   Range {
-    low: if voiced.any(range => range.low is none) { none } else { lows.min() },
-    high: if voiced.any(range => range.high is none) { none } else { highs.max() },
+    low: if counted.any(range => range.low is none) { none } else { lows.min() },
+    high: if counted.any(range => range.high is none) { none } else { highs.max() },
   }
 }
 
@@ -244,7 +244,7 @@ spec fn votes(ranges: [Range], length: Int) -> Int {
 
 // How many people's ranges cover all of `part`.
 spec fn covering(ranges: [Range], part: Range) -> Int {
-  counted(ranges).count(range => range.covers(part))
+  counted_of(ranges).count(range => range.covers(part))
 }
 
 spec fn shortest_in(range: Range) -> Int { range.low?.units else 0 }

@@ -28,10 +28,10 @@ test "a range with no end isn't counted" {
   expect found == Agreement { outcome: :agreed(between(1, 2)), support: 1, total: 1 }
 }
 
-test "the spread runs from the lowest end to the highest, and is open if any range is" {
-  expect spread_of([between(5, 8), Range {}, between(1, 2)]) == between(1, 8)
-  expect spread_of([between(5, 8), Range { low: 13 }]) == Range { low: 5 }
-  expect spread_of([between(5, 8), Range { high: 2 }]) == Range { high: 8 }
+test "the full span runs from the lowest end to the highest, and is open if any range is" {
+  expect full_span_of([between(5, 8), Range {}, between(1, 2)]) == between(1, 8)
+  expect full_span_of([between(5, 8), Range { low: 13 }]) == Range { low: 5 }
+  expect full_span_of([between(5, 8), Range { high: 2 }]) == Range { high: 8 }
 }
 
 // Few enough values that ends often coincide. 0 and 7 stand for open ends.

@@ -1,15 +1,16 @@
-// The range to plan on, which a closed round has even if its people don't agree.
+// The range to plan on, which a closed round has even if its people don't agree. It has two steps:
+// 1. Each unfinished range is cut down to the stretch that the finished ones span.
+// 2. The most extreme ends are set aside, and it spans the rest.
 import ./agreement
 import ./days { Days }
 import ./ranges { Landing, Range }
 import ./revealed { Revealed }
 
-// Nobody knows where an unfinished range would have ended, so it's taken to be among the finished
-// ones if it could be. It's none if no range has an end.
+// It's none if no range has an end.
 pub fn range_of(people: [Revealed]) -> Range? {
-  spec if_whole = span_of(people.map(it => it.range))
+  spec if_whole = trimmed_span_of(people.map(it => it.range))
   claim (result is none) == people.all(it => it.range == Range {})
-  claim result == span_of(people.map(it => cut_to(it, finished_stretch(people))))
+  claim result == trimmed_span_of(people.map(it => cut_to(it, finished_stretch(people))))
 
   // It's never wider than the whole ranges would make it, and is the same if all are finished.
   claim if result is some(found) { if_whole is some(widest) and widest.covers(found) }
@@ -26,16 +27,18 @@ pub fn range_of(people: [Revealed]) -> Range? {
     found.runs_forward()
   }
 
+  proof cutting_narrows(people)
   stretch = finished_stretch(people)
-  cut = people.map(it => cut_to(it, stretch))
-  proof narrower_ranges_span_less(people.map(it => it.range), cut)
-  prove if people.all(it => it.is_complete) { identical(cut, people.map(it => it.range)) }
-  prove if people.all(it => it.is_complete or overlaps_finished(it, people)) {
-    every range in cut { range == Range {} or stretch.covers(range) }
-  }
-
-  span_of(cut)
+  trimmed_span_of(people.map(it => cut_to(it, stretch)))
 }
+
+// It's none unless the task is finished, and its planning range has an end to judge it by.
+pub fn landing(planning_range: Range?, took: Days?) -> Landing? {
+  range = try planning_range
+  if range.has_an_end() { range.landing(try took) } else { none }
+}
+
+// ## Cutting down the unfinished ranges
 
 // With no finished range it's open at both ends, and so cuts nothing.
 fn finished_stretch(people: [Revealed]) -> Range {
@@ -54,10 +57,11 @@ fn finished_stretch(people: [Revealed]) -> Range {
 
   finished = people.filter(it => it.is_complete).map(it => it.range)
   prove every range in finished { people.any(it => it.is_complete and it.range == range) }
-  agreement.spread_of(finished)
+  agreement.full_span_of(finished)
 }
 
-// An unfinished range keeps only its part in `stretch`, if it has one. Any other stays whole.
+// Nobody knows where an unfinished range would have ended, so it keeps only its part in `stretch`,
+// if it has one. Any other stays whole.
 fn cut_to(person: Revealed, stretch: Range) -> Range {
   spec overlaps =
     start_of(person.range) < stop_of(stretch) and start_of(stretch) < stop_of(person.range)
@@ -70,15 +74,12 @@ fn cut_to(person: Revealed, stretch: Range) -> Range {
 
   claim if person.range.runs_forward() and stretch.runs_forward() { result.runs_forward() }
 
-  if person.is_complete or not person.range.has_an_end() { return person.range }
-  if is_below(person.range, stretch) or is_below(stretch, person.range) { return person.range }
+  range = person.range
+  if person.is_complete or not range.has_an_end() { return range }
+  if is_below(range, stretch) or is_below(stretch, range) { return range }
   Range {
-    low: if low_rank(person.range) < low_rank(stretch) { stretch.low } else { person.range.low },
-    high: if high_rank(person.range) < high_rank(stretch) {
-      stretch.high
-    } else {
-      person.range.high
-    },
+    low: if low_end(range) < low_end(stretch) { stretch.low } else { range.low },
+    high: if high_end(range) > high_end(stretch) { stretch.high } else { range.high },
   }
 }
 
@@ -86,21 +87,26 @@ fn is_below(lower: Range, upper: Range) -> Bool {
   lower.high is some(high) and upper.low is some(low) and high <= low
 }
 
-// Spans the ranges that have an end, less the most extreme low end and high end for every full
-// five.
-fn span_of(ranges: [Range]) -> Range? {
-  spec counted = ranges.filter(range => range != Range {})
-  claim (result is none) == counted.is_empty()
+// A range's ends as numbers to compare, in which an open end is the most extreme.
+fn low_end(range: Range) -> Int { range.low?.units else 0 }
+fn high_end(range: Range) -> Int { range.high?.units else Int.max_value() }
+
+// ## Setting the extremes aside
+
+// Spans the counted ranges, less the lowest low end and the highest high end for every full five.
+fn trimmed_span_of(ranges: [Range]) -> Range? {
+  spec plain = plain_counted(ranges)
+  claim (result is none) == plain.is_empty()
 
   // No more ends lie beyond it than are set aside, and the next most extreme is its own.
   claim if result is some(found) {
-    counted.count(range => start_of(range) < start_of(found)) <= counted.size / 5
-      and counted.count(range => start_of(range) <= start_of(found)) > counted.size / 5
+    plain.count(range => start_of(range) < start_of(found)) <= plain.size / 5
+      and plain.count(range => start_of(range) <= start_of(found)) > plain.size / 5
   }
 
   claim if result is some(found) {
-    counted.count(range => stop_of(range) > stop_of(found)) <= counted.size / 5
-      and counted.count(range => stop_of(range) >= stop_of(found)) > counted.size / 5
+    plain.count(range => stop_of(range) > stop_of(found)) <= plain.size / 5
+      and plain.count(range => stop_of(range) >= stop_of(found)) > plain.size / 5
   }
 
   claim if result is some(found) {
@@ -113,100 +119,34 @@ fn span_of(ranges: [Range]) -> Range? {
     found.runs_forward()
   }
 
-  voiced = ranges.filter(range => range.has_an_end())
-  if voiced.is_empty() { return none }
-  set_aside = voiced.size / 5
-  lowest = first_after(voiced, set_aside, low_rank)
-  highest = first_after(voiced, set_aside, high_rank)
-
-  // Fewer than half lose each end, so some range is left with both of its own.
-  proof counts_overlap(
-    voiced,
-    range => low_rank(range) >= low_rank(lowest),
-    range => high_rank(range) >= high_rank(highest),
-  )
-
-  spec span = Range { low: lowest.low, high: highest.high }
-  proof count_same(
-    voiced,
-    it => low_rank(it) < low_rank(lowest),
-    it => start_of(it) < start_of(span),
-  )
-  proof count_same(
-    voiced,
-    it => low_rank(it) <= low_rank(lowest),
-    it => start_of(it) <= start_of(span),
-  )
-  proof count_same(
-    voiced,
-    it => high_rank(it) < high_rank(highest),
-    it => stop_of(it) > stop_of(span),
-  )
-  proof count_same(
-    voiced,
-    it => high_rank(it) <= high_rank(highest),
-    it => stop_of(it) >= stop_of(span),
-  )
-  prove identical(voiced, counted)
+  counted = agreement.counted_of(ranges)
+  if counted.is_empty() { return none }
+  set_aside = counted.size / 5
+  lowest = nth_by(counted, set_aside, low_end)
+  highest = nth_by(counted, counted.size - 1 - set_aside, high_end)
+  proof ends_are_in_place(ranges, lowest, highest)
   Range { low: lowest.low, high: highest.high }
 }
 
-// The more extreme an end is, the lower it ranks.
-fn low_rank(range: Range) -> Int { range.low?.units else 0 }
-fn high_rank(range: Range) -> Int { -(range.high?.units else Int.max_value()) }
+// The range at `position`, when they're in rising order of `end`.
+fn nth_by(ranges: [Range], position: Size, end: pure fn(Range) -> Int) -> Range {
+  require position < ranges.size
+  claim ranges.count(range => end(range) < end(result)) <= position
+  claim ranges.count(range => end(range) <= end(result)) > position
+  claim ranges.count(range => end(range) >= end(result)) >= ranges.size - position
+  claim ranges.count(range => end(range) > end(result)) < ranges.size - position
 
-// The range with the least `rank`, once `set_aside` of the least have gone.
-fn first_after(ranges: [Range], set_aside: Size, rank: pure fn(Range) -> Int) -> Range {
-  require set_aside < ranges.size
-  claim ranges.count(range => rank(range) < rank(result)) <= set_aside
-  claim ranges.count(range => rank(range) <= rank(result)) > set_aside
-  claim ranges.count(range => rank(range) >= rank(result)) >= ranges.size - set_aside
-
-  in_order = ranges.sorted_by(range => rank(range))
-  found = in_order[set_aside]
-  prove in_order[set_aside..].count(range => rank(range) < rank(found)) == 0
-  prove in_order[..set_aside + 1].count(range => rank(range) <= rank(found)) == set_aside + 1
+  in_order = ranges.sorted_by(range => end(range))
+  found = in_order[position]
+  prove in_order[position..].count(range => end(range) < end(found)) == 0
+  prove in_order[..position + 1].count(range => end(range) <= end(found)) == position + 1
   found
 }
 
-// It's none unless the task is finished, and its planning range has an end to judge it by.
-pub fn landing(planning_range: Range?, took: Days?) -> Landing? {
-  range = try planning_range
-  if range.has_an_end() { range.landing(try took) } else { none }
-}
-
-proof fn narrower_ranges_span_less(whole: [Range], cut: [Range]) {
-  require are_narrowed(whole, cut)
-  claim if span_of(cut) is some(found) { span_of(whole) is some(widest) and widest.covers(found) }
-
-  if span_of(cut) is some(found) and span_of(whole) is some(widest) {
-    fewer_reach(whole, cut, found, widest)
-  }
-}
-
-// If `found` reaches beyond `widest`, each cut range that reaches as far was beyond it when whole.
-proof fn fewer_reach(whole: [Range], cut: [Range], found: Range, widest: Range) {
-  require are_narrowed(whole, cut)
-
-  spec before = whole.filter(range => range != Range {})
-  spec after = cut.filter(range => range != Range {})
-  claim before.size == after.size
-  claim if start_of(found) < start_of(widest) {
-    after.count(it => start_of(it) <= start_of(found))
-      <= before.count(it => start_of(it) < start_of(widest))
-  }
-
-  claim if stop_of(found) > stop_of(widest) {
-    after.count(it => stop_of(it) >= stop_of(found))
-      <= before.count(it => stop_of(it) > stop_of(widest))
-  }
-
-  if whole.size > 0 {
-    fewer_reach(whole[..whole.size - 1], cut[..cut.size - 1], found, widest)
-  }
-}
-
 // ## The terms that the claims use
+
+// The ranges that have an end, found without the code's help.
+spec fn plain_counted(ranges: [Range]) -> List<Range> { ranges.filter(range => range != Range {}) }
 
 // Whether each range lies within what it was, and has an end just if it had one.
 spec fn are_narrowed(whole: [Range], cut: [Range]) -> Bool {
@@ -228,3 +168,83 @@ spec fn overlaps_finished(one: Revealed, people: [Revealed]) -> Bool {
 // A range's ends in hundredths of a day. An open one lies beyond any number of days.
 spec fn start_of(range: Range) -> Int { range.low?.units else 0 }
 spec fn stop_of(range: Range) -> Int { range.high?.units else 1_000_000 }
+
+// ## Lemmas
+
+// What `range_of` needs to know of the ranges once they're cut down.
+proof fn cutting_narrows(people: [Revealed]) {
+  spec stretch = finished_stretch(people)
+  spec whole = people.map(it => it.range)
+  spec cut = people.map(it => cut_to(it, stretch))
+  claim if trimmed_span_of(cut) is some(found) {
+    trimmed_span_of(whole) is some(widest) and widest.covers(found)
+  }
+
+  claim if people.all(it => it.is_complete) { identical(cut, whole) }
+  claim if people.all(it => it.is_complete or overlaps_finished(it, people)) {
+    every range in cut { range == Range {} or stretch.covers(range) }
+  }
+
+  narrower_ranges_span_less(whole, cut)
+}
+
+proof fn narrower_ranges_span_less(whole: [Range], cut: [Range]) {
+  require are_narrowed(whole, cut)
+  claim if trimmed_span_of(cut) is some(found) {
+    trimmed_span_of(whole) is some(widest) and widest.covers(found)
+  }
+
+  if trimmed_span_of(cut) is some(found) and trimmed_span_of(whole) is some(widest) {
+    fewer_reach(whole, cut, found, widest)
+  }
+}
+
+// If `found` reaches beyond `widest`, each cut range that reaches as far was beyond it when whole.
+proof fn fewer_reach(whole: [Range], cut: [Range], found: Range, widest: Range) {
+  require are_narrowed(whole, cut)
+
+  spec before = plain_counted(whole)
+  spec after = plain_counted(cut)
+  claim before.size == after.size
+  claim if start_of(found) < start_of(widest) {
+    after.count(it => start_of(it) <= start_of(found))
+      <= before.count(it => start_of(it) < start_of(widest))
+  }
+
+  claim if stop_of(found) > stop_of(widest) {
+    after.count(it => stop_of(it) >= stop_of(found))
+      <= before.count(it => stop_of(it) > stop_of(widest))
+  }
+
+  if whole.size > 0 {
+    fewer_reach(whole[..whole.size - 1], cut[..cut.size - 1], found, widest)
+  }
+}
+
+// Relates what `nth_by` says of the two ranges that it picked to what `trimmed_span_of` claims.
+proof fn ends_are_in_place(ranges: [Range], lowest: Range, highest: Range) {
+  spec counted = agreement.counted_of(ranges)
+  claim identical(counted, plain_counted(ranges))
+
+  claim counted.count(it => low_end(it) < low_end(lowest))
+    == counted.count(it => start_of(it) < start_of(lowest))
+  claim counted.count(it => low_end(it) <= low_end(lowest))
+    == counted.count(it => start_of(it) <= start_of(lowest))
+  claim counted.count(it => high_end(it) > high_end(highest))
+    == counted.count(it => stop_of(it) > stop_of(highest))
+  claim counted.count(it => high_end(it) >= high_end(highest))
+    == counted.count(it => stop_of(it) >= stop_of(highest))
+
+  // If fewer than half lose each end, some range is left with both of its own.
+  claim if counted.count(it => low_end(it) >= low_end(lowest))
+        + counted.count(it => high_end(it) <= high_end(highest))
+      > counted.size {
+    counted.any(it => low_end(it) >= low_end(lowest) and high_end(it) <= high_end(highest))
+  }
+
+  counts_overlap(
+    counted,
+    it => low_end(it) >= low_end(lowest),
+    it => high_end(it) <= high_end(highest),
+  )
+}

@@ -21,7 +21,7 @@ pub view RoundResults(people: List<Revealed>, took: Days?) {
 view Summary(people: List<Revealed>, took: Days?) {
   live ranges = people.map(person => person.range)
   live found = Agreement(@ranges)
-  live spread = agreement.spread_of(@ranges)
+  live full_span = agreement.full_span_of(@ranges)
   live planning_range = planning.range_of(people)
 
   <div class="card summary">
@@ -45,7 +45,7 @@ view Summary(people: List<Revealed>, took: Days?) {
     if @found.total > 1 {
       <div class="spread">
         <h2 class="eyebrow">"All ranges together"</h2>
-        <p class="figure">{span_words(@spread)}</p>
+        <p class="figure">{span_words(@full_span)}</p>
         if agreement.meeting_point(@ranges) is some(point) {
           <p>"They all touch at {in_days(point)}"</p>
         }
