@@ -7,7 +7,8 @@ import ./access
 import ./results
 import ./state { Placement, Placements, Plan, PlanName, Round, State }
 
-// What a lead writes about a plan.
+// What a lead writes about a plan. It has the same fields as a saved `Plan` today, but Stet keeps a
+// row off the wire, so that a field that's added there isn't shown to a caller or set by one.
 pub data Details { name: PlanName, available: Days }
 
 fn Details.new(plan: Plan) -> Details { Details { name: plan.name, available: plan.available } }

@@ -1,7 +1,7 @@
 // Posting new tasks, and running their rounds.
 import calls { Edit, Seen }
 import server/backend { Staff, Tx, User }
-import ../share/comparing { Reference }
+import ../share/comparing
 import ../share/days { Days }
 import ../share/ranges { Range }
 import ./access { Progress }
@@ -59,9 +59,7 @@ export mutation post(lead: Staff, edit db: State, edit tx: Tx, brief: Brief) -> 
         == db.shelf.entries().map(((id, it)) => (id, it.title, it.days, it.note))
   }
 
-  shelf = db.shelf.all()
-    .to_list()
-    .map(((id, task)) => Reference { id, title: task.title, days: task.days, note: task.note })
+  shelf = db.shelf.all().to_list().map(((id, task)) => task.reference(id))
   if shelf.is_empty() {
     fail calls.invalid(
       "There's nothing to compare it with. Put some finished tasks on the shelf first."

@@ -4,27 +4,27 @@ import fields
 import server/backend { Staff, Tx, User }
 import ../share/days { Days }
 import ./access
-import ./state { FinishedTask, Round, State, Wording }
+import ./state { FinishedTask, Round, State }
 
 pub type Title = state.Title
 pub type Note = state.Note
 
-// A finished task as the page has it.
+// A finished task as the page has it. `FinishedTask` says why it's a type of its own.
 pub data Task { title: Title, days: Days, note: Note = "" }
+
+fn Task.new(saved: FinishedTask) -> Task {
+  Task { title: saved.title, days: saved.days, note: saved.note }
+}
+
+fn Task.saved(self) -> FinishedTask { FinishedTask { title: @title, days: @days, note: @note } }
 
 pub data Shelved { key id: Text, task: Task }
 
 pub Shelved is fields.Fields
 
-pub fn shown(id: Str, saved: FinishedTask) -> Shelved {
-  Shelved { id, task: Task { title: saved.title, days: saved.days, note: saved.note } }
-}
-
-fn Task.saved(self) -> FinishedTask { FinishedTask { title: @title, days: @days, note: @note } }
-
 // Gives the shortest task first.
 export query list(user: User, db: State) -> List<Shelved> {
-  tasks = access.finished_tasks(db, user).map(((id, saved)) => shown(id, saved))
+  tasks = access.finished_tasks(db, user).map(((id, saved)) => Shelved { id, task: Task(saved) })
   tasks.sorted_by(it => it.task.days)
 }
 
@@ -37,7 +37,7 @@ export mutation add_all(_: Staff, edit db: State, edit tx: Tx, tasks: List<Task>
 }
 
 export mutation update(lead: Staff, edit db: State, id: Text, change: Edit<Task>) -> Task {
-  task = change.over(shown(id, access.finished_task(db, lead, id)).task)
+  task = change.over(Task(access.finished_task(db, lead, id)))
   db.shelf.put(id, task.saved())
   _ = db.rounds.update(id, round => { round.took = task.days })  // if it was estimated here
   task
@@ -45,7 +45,7 @@ export mutation update(lead: Staff, edit db: State, id: Text, change: Edit<Task>
 
 export mutation remove(lead: Staff, edit db: State, seen: Seen<Shelved>) {
   id = seen.value.id
-  seen.check_unchanged(shown(id, access.finished_task(db, lead, id)))
+  seen.check_unchanged(Shelved { id, task: Task(access.finished_task(db, lead, id)) })
   take_off(edit db, id)
 }
 
@@ -88,10 +88,7 @@ export mutation record_days(
   db.rounds.put(round_id, Round { ..round, took })
   match took {
     none => take_off(edit db, round_id)
-    some(days) if round.took is none => {
-      words = round.left_shelf_as else Wording { title: round.title, note: round.details }
-      db.shelf.put(round_id, FinishedTask { title: words.title, days, note: words.note })
-    }
+    some(days) if round.took is none => db.shelf.put(round_id, round.task_wording().with_days(days))
     some(days) => _ = db.shelf.update(round_id, task => { task.days = days })
   }
 

@@ -31,11 +31,24 @@ pub NameIndexes is store.Indexes<Text, UserName> {
   fn add_keys(edit self, _id: Text, name: UserName) { @by_key.add(name_key(name)) }
 }
 
+// A row of the shelf. A finished task has three other shapes, and none can stand in for another:
+// - `shelf.Task` is what the page sends and is sent. Its fields are the same today, but Stet keeps
+//   a row off the wire, so that a field that's added here isn't shown to a caller or set by one.
+// - `Wording` is what a round keeps while its task is off the shelf, when it may have no days.
+// - `Reference` is the copy in an open round or an answer. Those are lists, so it has its own id.
 pub data FinishedTask { title: Title, days: Days, note: Note = "" }
 
 pub data Wording { title: Title, note: Note }
 
 pub fn FinishedTask.wording(self) -> Wording { Wording { title: @title, note: @note } }
+
+pub fn Wording.with_days(self, days: Days) -> FinishedTask {
+  FinishedTask { title: @title, days, note: @note }
+}
+
+pub fn FinishedTask.reference(self, id: Str) -> Reference {
+  Reference { id, title: @title, days: @days, note: @note }
+}
 
 // An open round has its own copy of the shelf, so that a later edit can't move anyone's range.
 pub type Stage = open(shelf: List<Reference>) | closed(at: Moment)
@@ -49,6 +62,11 @@ pub data Round {
   stage: Stage,
   took: Days? = none,
   left_shelf_as: Wording? = none,  // what its task had when it last left the shelf
+}
+
+// The words that its task goes on the shelf with.
+pub fn Round.task_wording(self) -> Wording {
+  @left_shelf_as else Wording { title: @title, note: @details }
 }
 
 pub data RoundIndexes { open: store.Index<Moment>, closed: store.Index<Moment> }
