@@ -145,77 +145,61 @@ pub State is saved_state.Stored {
   // This runs after every change, whichever mutation, job or sign-up made it. If a rule is broken,
   // nothing is saved. state.tests breaks each one on purpose.
   fn rules(before: State, after: State, edit tx: saved_state.Tx) {
-    // A new table won't compile until it's listed here. Give it a rule, or write `name: _`.
-    State { names, shelf, rounds, entries, plans, placements } = after
+    // A new table won't compile until it's listed here. Give it a rule too.
+    State { names: _, shelf: _, rounds: _, entries: _, plans: _, placements: _ } = after
     is_lead = tx.role >= Role.lead.rank()
 
-    only_own_name = names.all_changes(before.names, (member_id, _, _) => member_id == tx.user_id)
-    tx.guard_rule("only a lead can set someone else's name", is_lead or only_own_name)
-
-    are_unshared = names.all_new_values(
-      before.names,
-      name => name_key(name),
-      key => names.count_by(it => it.by_key, key) == 1,
+    tx.guard_rule(
+      "only a lead can set someone else's name",
+      is_lead or sets_only_own_name(before, after, tx.user_id),
     )
 
-    kept_names = tx.keeps_rule("nobody is given a name that someone else has", are_unshared)
+    kept_names = tx.keeps_rule(
+      "nobody is given a name that someone else has",
+      new_names_are_unshared(before, after),
+    )
     proved require kept_names
 
-    is_same_shelf = shelf.all_changes(before.shelf, (_, _, _) => false)
-    kept_shelf = tx.keeps_rule("only a lead changes the shelf", is_lead or is_same_shelf)
+    kept_shelf =
+      tx.keeps_rule("only a lead changes the shelf", is_lead or is_same_shelf(before, after))
     proved require kept_shelf
 
-    are_same_rounds = rounds.all_changes(before.rounds, (_, _, _) => false)
-    kept_rounds = tx.keeps_rule("only a lead runs a round", is_lead or are_same_rounds)
+    kept_rounds =
+      tx.keeps_rule("only a lead runs a round", is_lead or are_same_rounds(before, after))
     proved require kept_rounds
 
-    are_same_plans = plans.all_changes(before.plans, (_, _, _) => false)
-      and placements.all_changes(before.placements, (_, _, _) => false)
-    kept_plans = tx.keeps_rule("only a lead changes a plan", is_lead or are_same_plans)
+    kept_plans =
+      tx.keeps_rule("only a lead changes a plan", is_lead or are_same_plans(before, after))
     proved require kept_plans
 
-    only_closes = rounds.all_changes(before.rounds, (_, old_round, new_round) => {
-      (some(was), some(now)) = (old_round, new_round) else return true
-      was.stage == now.stage or (was.stage is :open(_) and now.stage is :closed(_))
-    })
-
-    kept_stages =
-      tx.keeps_rule("a round keeps its shelf until it closes, and never reopens", only_closes)
+    kept_stages = tx.keeps_rule(
+      "a round keeps its shelf until it closes, and never reopens",
+      stages_only_close(before, after),
+    )
     proved require kept_stages
 
-    keeps_wording = rounds.all_changes(before.rounds, (id, old_round, new_round) => {
-      (some(was), some(now)) = (old_round, new_round) else return true
-      (was.title == now.title and was.details == now.details) or entries.count_under(id) == 0
-    })
+    kept_briefs = tx.keeps_rule(
+      "a task isn't reworded once anyone has answered",
+      answered_briefs_stay(before, after),
+    )
+    proved require kept_briefs
 
-    kept_wording = tx.keeps_rule("a task isn't reworded once anyone has answered", keeps_wording)
-    proved require kept_wording
-
-    keep_shelf_wording = shelf.all_changes(
-      before.shelf,
-      (id, _, _) => keeps_words(before, after, id),
-    ) and rounds.all_changes(before.rounds, (id, _, _) => keeps_words(before, after, id))
-    kept_shelf_wording =
-      tx.keeps_rule("a round keeps the words that its task left the shelf with", keep_shelf_wording)
+    kept_shelf_wording = tx.keeps_rule(
+      "a round keeps the words that its task left the shelf with",
+      shelf_wording_is_kept(before, after),
+    )
     proved require kept_shelf_wording
 
-    // The next two rules let an entry go along with its round.
-    only_own_answers = entries.all_changes(before.entries, ((round_id, person_id), _, entry) => {
-      match entry {
-        some(saved) => person_id == tx.user_id and saved.estimate.owner == person_id
-        none => not rounds.has(round_id)
-      }
-    })
-
-    kept_own_answers = tx.keeps_rule("nobody answers for someone else", only_own_answers)
+    kept_own_answers = tx.keeps_rule(
+      "nobody answers for someone else",
+      changes_only_own_answers(before, after, tx.user_id),
+    )
     proved require kept_own_answers
 
-    are_in_time = entries.all_changes(before.entries, ((round_id, _), _, entry) => {
-      before.rounds.get(round_id)?.stage is some(:open(_))
-        or (entry is none and not rounds.has(round_id))
-    })
-
-    kept_in_time = tx.keeps_rule("no answer changes once its round has closed", are_in_time)
+    kept_in_time = tx.keeps_rule(
+      "no answer changes once its round has closed",
+      answers_are_in_time(before, after),
+    )
     proved require kept_in_time
   }
 
@@ -255,18 +239,83 @@ pub State is saved_state.Stored {
   }
 }
 
-// A round's task goes on the shelf under the round's id.
-fn State.has_same_days(self, id: Str) -> Bool {
-  (some(task), some(round)) = (@shelf.get(id), @rounds.get(id)) else return true
-  round.took == task.days
+// ## What each rule tests
+
+fn sets_only_own_name(before: State, after: State, user_id: Str) -> Bool {
+  after.names.all_changes(before.names, (member_id, _, _) => member_id == user_id)
+}
+
+fn new_names_are_unshared(before: State, after: State) -> Bool {
+  after.names.all_new_values(
+    before.names,
+    name => name_key(name),
+    key => after.names.count_by(it => it.by_key, key) == 1,
+  )
+}
+
+fn is_same_shelf(before: State, after: State) -> Bool {
+  after.shelf.all_changes(before.shelf, (_, _, _) => false)
+}
+
+fn are_same_rounds(before: State, after: State) -> Bool {
+  after.rounds.all_changes(before.rounds, (_, _, _) => false)
+}
+
+fn are_same_plans(before: State, after: State) -> Bool {
+  after.plans.all_changes(before.plans, (_, _, _) => false)
+    and after.placements.all_changes(before.placements, (_, _, _) => false)
+}
+
+fn stages_only_close(before: State, after: State) -> Bool {
+  after.rounds.all_changes(before.rounds, (_, old_round, new_round) => {
+    (some(was), some(now)) = (old_round, new_round) else return true
+    was.stage == now.stage or (was.stage is :open(_) and now.stage is :closed(_))
+  })
+}
+
+// A brief is a round's own title and details, which is what people answer about.
+fn answered_briefs_stay(before: State, after: State) -> Bool {
+  after.rounds.all_changes(before.rounds, (id, old_round, new_round) => {
+    (some(was), some(now)) = (old_round, new_round) else return true
+    (was.title == now.title and was.details == now.details) or after.entries.count_under(id) == 0
+  })
+}
+
+// A change to either table could lose it.
+fn shelf_wording_is_kept(before: State, after: State) -> Bool {
+  after.shelf.all_changes(before.shelf, (id, _, _) => has_shelf_wording(before, after, id))
+    and after.rounds.all_changes(before.rounds, (id, _, _) => has_shelf_wording(before, after, id))
 }
 
 // Whether a round whose task is off the shelf has the title and note that it last had there.
-fn keeps_words(before: State, after: State, id: Str) -> Bool {
+fn has_shelf_wording(before: State, after: State, id: Str) -> Bool {
   (some(was), some(now)) = (before.rounds.get(id), after.rounds.get(id)) else return true
   if after.shelf.has(id) { return true }
   match before.shelf.get(id) {
     some(task) => now.left_shelf_as == task.wording()
     none => now.left_shelf_as == was.left_shelf_as
   }
+}
+
+// This rule and the next let an entry go along with its round.
+fn changes_only_own_answers(before: State, after: State, user_id: Str) -> Bool {
+  after.entries.all_changes(before.entries, ((round_id, person_id), _, entry) => {
+    match entry {
+      some(saved) => person_id == user_id and saved.estimate.owner == person_id
+      none => not after.rounds.has(round_id)
+    }
+  })
+}
+
+fn answers_are_in_time(before: State, after: State) -> Bool {
+  after.entries.all_changes(before.entries, ((round_id, _), _, entry) => {
+    before.rounds.get(round_id)?.stage is some(:open(_))
+      or (entry is none and not after.rounds.has(round_id))
+  })
+}
+
+// A round's task goes on the shelf under the round's id.
+fn State.has_same_days(self, id: Str) -> Bool {
+  (some(task), some(round)) = (@shelf.get(id), @rounds.get(id)) else return true
+  round.took == task.days
 }
