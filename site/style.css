@@ -24,7 +24,6 @@ h1, h2, h3, hgroup, dialog, #notices { overflow-wrap: anywhere }
 .sign-in-again[open] { display: grid; gap: 1rem }
 .sign-in-again > .row { order: -1 }
 .sign-in-again::backdrop { background: var(--background) }
-fieldset[name=code] { display: contents }
 
 /* A row's title, with up to two lines about it. */
 .titled { display: grid; align-content: start; gap: 0.125rem; overflow-wrap: anywhere }

@@ -1,9 +1,7 @@
-// Joining, signing in, and a user's own account.
+// Signing in, and a user's own account.
 import calls { Edit }
 import error
 import server/backend { Password, Session, User }
-import ../share/joining { anyone_may_join }
-import ./account_mail
 import ./roles { Role }
 import ./state { database, name_key, State }
 
@@ -26,7 +24,6 @@ pub fn set_name(edit db: State, user_id: Str, name: UserName) {
 
   is_own = db.names.get(user_id) is some(current) and name_key(current) == name_key(name)
   if not is_own and is_in_use(db, name) {
-    // This isn't a `calls.invalid`, since joining can only fail with an Error.
     fail error.with_sentence(error.bad_request(), "That name is in use. Please choose another.")
   }
 
@@ -48,12 +45,10 @@ export mutation rename(user: User, edit db: State, change: Edit<UserName>) -> Us
 export query is_lead(user: User) -> Bool { user.role >= Role.lead.rank() }
 export query is_admin(user: User) -> Bool { user.role >= Role.admin.rank() }
 
-// The page calls this twice: the first call mails a code, and the second brings it. Without that, a
-// stranger could take someone's address, and be given their records by staff who go by it. The
-// function that's passed last runs in the transaction that adds the user. It can refuse them or
-// save rows.
+// People join only by invitation, in people.stet. The page doesn't call this, and it stays so that
+// anyone who does is told why they can't.
 export mutation join(
-  edit session: Session,
+  edit _session: Session,
   name: UserName,
   email: Text,
   password: Password,
@@ -61,11 +56,8 @@ export mutation join(
 ) by anyone {
   safe to repeat
 
-  if not anyone_may_join { fail calls.forbidden("You need an invitation to join.") }
-  account_mail.check_can_send()
-  backend.sign_up_with_code(edit session, email, password, code, database, (draft, user) => {
-    set_name(edit draft.state, user.id, name)
-  })
+  _ = (name, email, password, code)  // A caller sends these by name, so they keep theirs.
+  fail calls.forbidden("You need an invitation to join.")
 }
 
 export mutation sign_in(edit session: Session, email: Text, password: Password) by anyone {

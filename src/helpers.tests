@@ -1,5 +1,8 @@
-// What the scenes share. A helper that's named like `redoing` makes a call without sending it, for
-// a test that races it or reads its reply.
+// What the scenes share.
+//
+// `Server.FILE.NAME(…)` makes the call that the page would. A client's `send` sends it and returns
+// the result, or fails as it would on the page. `post_call` returns the whole reply. Helpers such
+// as `redoing` make a call without sending it, for a test that races it or reads its reply.
 import calls { Edit, ExportCall, Seen }
 import server/scenarios { Reply, TestClient }
 import ../share/comparing { Verdict }
