@@ -1,5 +1,8 @@
 // Who may see what. Queries and mutations get their rows from these functions, and don't test the
 // user themselves. What only a lead may do takes a `Staff`, which the server checks.
+//
+// There are two exceptions. People's names are no secret, and account.stet looks after them. And a
+// mutation goes straight to a table for the rows that it's about to edit or remove.
 
 import calls
 import server/backend { Staff, User }
@@ -20,6 +23,12 @@ pub fn finished_task(db: State, _lead: Staff, id: Str) -> FinishedTask {
 pub fn round(db: State, id: Str) -> Round {
   db.rounds.get(id) else fail calls.not_found("There's no such round. It may have been deleted.")
 }
+
+pub fn is_closed(db: State, round_id: Str) -> Bool {
+  db.rounds.get(round_id)?.stage is some(:closed(_))
+}
+
+pub fn round_count(db: State) -> Size { db.rounds.size() }
 
 // Gives the latest to be posted first.
 pub fn rounds(db: State, _user: User) -> List<(Text, Round)> {
@@ -43,6 +52,15 @@ pub fn plan(db: State, id: Str) -> Plan {
 
 // Gives the newest first.
 pub fn plans(db: State, _user: User) -> List<(Text, Plan)> { db.plans.all().to_list().reversed() }
+
+// It's none if the round is in no plan.
+pub fn placement_of(db: State, round_id: Str) -> Placement? { db.placements.get(round_id) }
+
+// The id of the plan that a round is in, and that plan.
+pub fn plan_with(db: State, round_id: Str) -> (Text, Plan)? {
+  id = try placement_of(db, round_id)?.plan_id
+  (id, db.plans.get(id) else panic("no task is in a deleted plan"))
+}
 
 // A plan's tasks, by their rounds' ids, from the top down.
 pub fn placements(db: State, plan_id: Str) -> List<(Text, Placement)> {
@@ -103,7 +121,7 @@ pub fn estimate(db: State, user: User, round_id: Str, person_id: Str) -> Estimat
     }
   }
 
-  is_revealed = db.rounds.get(round_id)?.stage is some(:closed(_))
+  is_revealed = is_closed(db, round_id)
   if person_id != user.id and not is_revealed { return none }
   entry = try db.entries.get((round_id, person_id))
   found = try entry.estimate.value.read(private_rows.read_as(person_id))
@@ -130,6 +148,9 @@ pub fn own_estimate(db: State, user: User, round_id: Str) -> Estimate {
 
   estimate(db, user, round_id, user.id) else Estimate {}
 }
+
+// Whether nobody has begun the round. Someone who took every answer back has still begun.
+pub fn is_unanswered(db: State, round_id: Str) -> Bool { db.entries.count_under(round_id) == 0 }
 
 // The ids of everyone who has begun a round, whatever has become of their accounts since.
 pub fn entrants(db: State, round_id: Str) -> List<Text> {

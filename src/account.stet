@@ -9,6 +9,9 @@ pub type UserName = state.UserName
 
 pub fn name_of(db: State, user_id: Str) -> Text { db.names.get(user_id) else "" }
 
+// The ids of everyone on the team, including those who are invited or disabled.
+pub fn everyone(db: State) -> List<Text> { db.names.all().keys() }
+
 pub fn is_in_use(db: State, name: Str) -> Bool {
   claim result == any id: Text { has_name(db, id, name) }
 

@@ -79,8 +79,8 @@ export query one(user: User, db: State, id: Text) -> ShownPlan {
 pub data PlanLink { id: Text, name: Text }
 
 fn plan_of(db: State, round_id: Str) -> PlanLink? {
-  id = try db.placements.get(round_id)?.plan_id
-  PlanLink { id, name: db.plans.get(id)?.name else panic("no task is in a deleted plan") }
+  (id, plan) = try access.plan_with(db, round_id)
+  PlanLink { id, name: plan.name }
 }
 
 // It's none if the round is in no plan.
@@ -176,7 +176,7 @@ export mutation add_task(_: Staff, edit db: State, id: Text, round_id: Text, lea
   }
 
   _ = (access.plan(db, id), access.round(db, round_id))
-  if db.placements.get(round_id)?.plan_id is some(current) {
+  if access.placement_of(db, round_id)?.plan_id is some(current) {
     if current == id { fail calls.invalid("That task is already in this plan.") }
     if current != leaving {
       name = access.plan(db, current).name
@@ -270,7 +270,7 @@ fn make_room(edit placements: Placements, id: Str, position: Int) {
 
 // It's none unless the task is in that plan.
 fn position_in(db: State, plan_id: Str, round_id: Str) -> Int? {
-  placement = try db.placements.get(round_id)
+  placement = try access.placement_of(db, round_id)
   if placement.plan_id == plan_id { placement.position } else { none }
 }
 

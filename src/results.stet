@@ -56,7 +56,7 @@ pub ClosedRound is fields.Fields
 export query latest(user: User, db: State) -> List<ClosedRound> { summaries(db, user, 5) }
 
 export query history(user: User, db: State) -> List<ClosedRound> {
-  summaries(db, user, db.rounds.size())
+  summaries(db, user, access.round_count(db))
 }
 
 fn summaries(db: State, user: User, limit: Size) -> List<ClosedRound> {
@@ -76,7 +76,7 @@ fn summaries(db: State, user: User, limit: Size) -> List<ClosedRound> {
 
 // It's none while the round is open, when it would be made of the user's own range.
 pub fn planning_range(db: State, user: User, round_id: Str) -> Range? {
-  if db.rounds.get(round_id)?.stage is not some(:closed(_)) { return none }
+  if not access.is_closed(db, round_id) { return none }
   planning.range_of(revealed(db, user, round_id))
 }
 

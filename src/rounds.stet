@@ -40,7 +40,7 @@ export query list_open(user: User, db: State) -> List<OpenRound> {
     round: shown(db, id, round),
     my_progress: access.progress(db, id, user.id),
     my_range: comparing.range_of(access.own_estimate(db, user, id).answers),
-    done_count: db.names.all().keys().count(person => access.progress(db, id, person) is :done),
+    done_count: account.everyone(db).count(person => access.progress(db, id, person) is :done),
   })
 }
 
@@ -59,7 +59,7 @@ export mutation post(lead: Staff, edit db: State, edit tx: Tx, brief: Brief) -> 
         == db.shelf.entries().map(((id, it)) => (id, it.title, it.days, it.note))
   }
 
-  shelf = db.shelf.all().to_list().map(((id, task)) => task.reference(id))
+  shelf = access.finished_tasks(db, User.of_staff(lead)).map(((id, task)) => task.reference(id))
   if shelf.is_empty() {
     fail calls.invalid(
       "There's nothing to compare it with. Put some finished tasks on the shelf first."
@@ -79,13 +79,11 @@ export mutation post(lead: Staff, edit db: State, edit tx: Tx, brief: Brief) -> 
   id
 }
 
-fn is_unanswered(db: State, id: Str) -> Bool { db.entries.count_under(id) == 0 }
-
-export query can_reword(_: Staff, db: State, id: Text) -> Bool { is_unanswered(db, id) }
+export query can_reword(_: Staff, db: State, id: Text) -> Bool { access.is_unanswered(db, id) }
 
 export mutation reword(_: Staff, edit db: State, id: Text, change: Edit<Brief>) -> Brief {
   round = access.round(db, id)
-  if not is_unanswered(db, id) {
+  if not access.is_unanswered(db, id) {
     fail calls.invalid("Someone has already answered about this wording. Post a new task instead.")
   }
 
