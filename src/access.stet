@@ -183,3 +183,16 @@ pub fn progress(db: State, round_id: Str, person_id: Str) -> Progress {
   entry = db.entries.get((round_id, person_id)) else return :not_started
   if entry.is_done { :done } else { :comparing }
 }
+
+// Whether two states have the same rounds, names and entrants, and show `user` the same estimates.
+// They may differ in what's hidden from them. Each file's lemma for privacy.stet starts from this.
+pub spec fn look_alike(first: State, second: State, user: User) -> Bool {
+  identical(first.rounds, second.rounds)
+    and identical(first.names, second.names)
+    and (every id: Text { identical(ids_under(first, id), ids_under(second, id)) })
+    and every id: Text {
+      every person: Text {
+        identical(estimate(first, user, id, person), estimate(second, user, id, person))
+      }
+    }
+}

@@ -281,17 +281,10 @@ fn end_of(db: State, plan_id: Str) -> Int {
 
 // A plan depends on the entries only through access.stet. privacy.stet builds on this.
 pub proof fn same_plans(first: State, second: State, user: User) {
-  require identical(first.rounds, second.rounds) and identical(first.names, second.names)
-  require identical(first.plans, second.plans) and identical(first.placements, second.placements)
-  require every id: Text {
-    identical(access.ids_under(first, id), access.ids_under(second, id))
-  }
+  require access.look_alike(first, second, user)
 
-  require every id: Text {
-    every person: Text {
-      identical(access.estimate(first, user, id, person), access.estimate(second, user, id, person))
-    }
-  }
+  // Unlike the results, it also reads these two tables.
+  require identical(first.plans, second.plans) and identical(first.placements, second.placements)
 
   claim every id: Text {
     every round: Round {

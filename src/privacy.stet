@@ -25,7 +25,7 @@ pub data Swap { round_id: Text, person_id: Text, estimate: Estimate, real_note: 
 
 pub type Proved = ProofOnly<Bool>
 
-// ## Queries
+// ## Queries that look inside no estimate but the caller's
 
 pub fn shelf_list(db: State, user: User, swap: Swap) -> Proved fails nothing {
   claim result
@@ -64,11 +64,19 @@ pub fn progress(db: State, user: User, swap: Swap, accounts: [Member], id: Text)
   reads_alike(db, swapped(db, user.id, swap), it => team.teammates(it, accounts, id))
 }
 
+pub fn plan_of_round(db: State, user: User, swap: Swap, id: Text) -> Proved fails nothing {
+  claim result
+
+  reads_alike(db, swapped(db, user.id, swap), it => plans.of_round(user, it, id))
+}
+
+// ## Queries that go through everyone's estimates
+// Each needs the lemma from its own file, which says that states that look alike read the same.
+
 pub fn of_round(db: State, user: User, swap: Swap, id: Text) -> Proved fails nothing {
   claim result
 
-  other = swapped(db, user.id, swap)
-  proof same_estimates(db, user, swap)
+  other = swapped_alike(db, user, swap)
   proof results.same_results(db, other, user)
   reads_alike(db, other, it => results.of_round(user, it, id))
 }
@@ -76,8 +84,7 @@ pub fn of_round(db: State, user: User, swap: Swap, id: Text) -> Proved fails not
 pub fn latest(db: State, user: User, swap: Swap) -> Proved fails nothing {
   claim result
 
-  other = swapped(db, user.id, swap)
-  proof same_estimates(db, user, swap)
+  other = swapped_alike(db, user, swap)
   proof results.same_results(db, other, user)
   reads_alike(db, other, it => results.latest(user, it))
 }
@@ -85,8 +92,7 @@ pub fn latest(db: State, user: User, swap: Swap) -> Proved fails nothing {
 pub fn history(db: State, user: User, swap: Swap) -> Proved fails nothing {
   claim result
 
-  other = swapped(db, user.id, swap)
-  proof same_estimates(db, user, swap)
+  other = swapped_alike(db, user, swap)
   proof results.same_results(db, other, user)
   reads_alike(db, other, it => results.history(user, it))
 }
@@ -94,8 +100,7 @@ pub fn history(db: State, user: User, swap: Swap) -> Proved fails nothing {
 pub fn find(db: State, user: User, swap: Swap, typed: Text) -> Proved fails nothing {
   claim result
 
-  other = swapped(db, user.id, swap)
-  proof same_estimates(db, user, swap)
+  other = swapped_alike(db, user, swap)
   proof search.same_search(db, other, user, typed)
   reads_alike(db, other, it => search.find(user, it, typed))
 }
@@ -103,8 +108,7 @@ pub fn find(db: State, user: User, swap: Swap, typed: Text) -> Proved fails noth
 pub fn list_plans(db: State, user: User, swap: Swap) -> Proved fails nothing {
   claim result
 
-  other = swapped(db, user.id, swap)
-  proof same_estimates(db, user, swap)
+  other = swapped_alike(db, user, swap)
   proof plans.same_plans(db, other, user)
   reads_alike(db, other, it => plans.list(user, it))
 }
@@ -112,24 +116,16 @@ pub fn list_plans(db: State, user: User, swap: Swap) -> Proved fails nothing {
 pub fn one_plan(db: State, user: User, swap: Swap, id: Text) -> Proved fails nothing {
   claim result
 
-  other = swapped(db, user.id, swap)
-  proof same_estimates(db, user, swap)
+  other = swapped_alike(db, user, swap)
   proof plans.same_plans(db, other, user)
   reads_alike(db, other, it => plans.one(user, it, id))
-}
-
-pub fn plan_of_round(db: State, user: User, swap: Swap, id: Text) -> Proved fails nothing {
-  claim result
-
-  reads_alike(db, swapped(db, user.id, swap), it => plans.of_round(user, it, id))
 }
 
 pub fn candidates(db: State, lead: Staff, swap: Swap, id: Text) -> Proved fails nothing {
   claim result
 
   user = User.of_staff(lead)
-  other = swapped(db, user.id, swap)
-  proof same_estimates(db, user, swap)
+  other = swapped_alike(db, user, swap)
   proof plans.same_plans(db, other, user)
   reads_alike(db, other, it => plans.candidates(lead, it, id))
 }
@@ -333,6 +329,13 @@ fn swapped(db: State, viewer_id: Str, swap: Swap) -> State {
   other
 }
 
+// The same as `swapped`, for a proof that needs to know that access.stet hides the swap.
+fn swapped_alike(db: State, user: User, swap: Swap) -> State {
+  claim access.look_alike(db, result, user)
+
+  swapped(db, user.id, swap)
+}
+
 // A refusal can give a secret away too, so it's compared like any other reply.
 type Reply<T, E> = sent(T) | refused(E)
 
@@ -393,13 +396,4 @@ proof fn same_entrants(first: State, second: State, round_id: Text) {
     access.ids_under(second, round_id),
     (a, b) => a < b,
   )
-}
-
-proof fn same_estimates(db: State, user: User, swap: Swap) {
-  spec other = swapped(db, user.id, swap)
-  claim every id: Text {
-    every person: Text {
-      identical(access.estimate(db, user, id, person), access.estimate(other, user, id, person))
-    }
-  }
 }

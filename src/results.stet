@@ -115,16 +115,7 @@ fn order_of(range: Range) -> (Bool, Int, Int) {
 
 // The results depend on the entries only through access.stet. privacy.stet builds on this.
 pub proof fn same_results(first: State, second: State, user: User) {
-  require identical(first.rounds, second.rounds) and identical(first.names, second.names)
-  require every id: Text {
-    identical(access.ids_under(first, id), access.ids_under(second, id))
-  }
-
-  require every id: Text {
-    every person: Text {
-      identical(access.estimate(first, user, id, person), access.estimate(second, user, id, person))
-    }
-  }
+  require access.look_alike(first, second, user)
 
   claim every id: Text {
     identical(revealed(first, user, id), revealed(second, user, id))

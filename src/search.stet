@@ -123,15 +123,12 @@ fn matching_note(db: State, user: User, round_id: Str, id: Str, phrase: Phrase) 
 
 // A search depends on the entries only through access.stet. privacy.stet builds on this.
 pub proof fn same_search(first: State, second: State, user: User, typed: Text) {
-  require identical(first.rounds, second.rounds) and identical(first.names, second.names)
-  require every id: Text {
-    identical(access.ids_under(first, id), access.ids_under(second, id))
-  }
+  require access.look_alike(first, second, user)
 
+  // Unlike the results, it also asks who is done, since only their notes are searched.
   require every id: Text {
     every person: Text {
-      identical(access.estimate(first, user, id, person), access.estimate(second, user, id, person))
-        and access.progress(first, id, person) == access.progress(second, id, person)
+      access.progress(first, id, person) == access.progress(second, id, person)
     }
   }
 
