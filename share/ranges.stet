@@ -4,10 +4,6 @@ import ./days { Days, figure, in_days }
 // An end that's none is open.
 pub data Range { low: Days? = none, high: Days? = none }
 
-// What someone is told if they said that they were done with a range that they no longer have.
-pub const range_changed =
-  "Your range has changed since you saw it, so nothing was saved. Please look again."
-
 // A range that's open at both ends says nothing.
 pub fn Range.has_an_end(self) -> Bool { @low is not none or @high is not none }
 

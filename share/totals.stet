@@ -1,5 +1,5 @@
 // What a plan's tasks add up to, and whether that fits in the days available.
-import ./days { Days, Hundredths }
+import ./days { Days, Hundredths, figure_with_commas, in_days_with_commas }
 import ./ranges { Range }
 
 // What's known of how long a task takes.
@@ -11,10 +11,11 @@ pub data Total { low: Hundredths, high: Hundredths? }
 
 const no_days = Total { low: 0, high: 0 }
 
-pub table Verdict | label: Str {
-  fits            | "Fits"
-  might_fit       | "Might fit"
-  doesnt_fit      | "Doesn't fit"
+// Whether a total fits in the days available.
+pub table Fit | label: Str {
+  fits        | "Fits"
+  might_fit   | "Might fit"
+  doesnt_fit  | "Doesn't fit"
 }
 
 pub fn Effort.counts_for(self) -> Total {
@@ -56,7 +57,7 @@ pub fn total_of(efforts: [Effort]) -> Total {
   running(efforts).last() else no_days
 }
 
-pub fn Total.verdict(self, available: Days) -> Verdict {
+pub fn Total.fit(self, available: Days) -> Fit {
   claim (result is :fits) == (@high is some(high) and high.units <= available.units)
   claim if result is not :fits { (result is :doesnt_fit) == (@low.units > available.units) }
 
@@ -67,25 +68,16 @@ pub fn Total.verdict(self, available: Days) -> Verdict {
 pub fn Total.words(self) -> Text {
   match @high {
     none if @low == 0 => "Unknown"
-    none => "At least {in_days(@low)}"
-    some(high) if high == @low => in_days(high)
-    some(high) if @low == 0 => "Up to {in_days(high)}"
-    some(high) => "{figure(@low)}–{in_days(high)}"
+    none => "At least {in_days_with_commas(@low)}"
+    some(high) if high == @low => in_days_with_commas(high)
+    some(high) if @low == 0 => "Up to {in_days_with_commas(high)}"
+    some(high) => "{figure_with_commas(@low)}–{in_days_with_commas(high)}"
   }
-}
-
-// A plan's figures have commas, as in "1,999.99 days", since they can run to many thousands.
-pub fn in_days(days: Hundredths) -> Text {
-  if days == 1 { "1 day" } else { "{figure(days)} days" }
-}
-
-fn figure(days: Hundredths) -> Text {
-  "{(days.units / 100).with_commas()}.{(days.units % 100).zero_pad(2)}".without_trailing_zeros()
 }
 
 // However long each task takes, within what it counts for, those down to a row that "Fits" take no
 // more than the days available, and those down to one that "Doesn't fit" take more.
-pub proof fn no_verdict_misleads(
+pub proof fn no_fit_misleads(
   efforts: [Effort],
   row: Size,
   available: Days,
@@ -96,9 +88,9 @@ pub proof fn no_verdict_misleads(
     bottom_of(effort) <= takes(effort) and (if top_of(effort) is some(top) { takes(effort) <= top })
   }
 
-  spec verdict = running(efforts)[row].verdict(available)
-  claim if verdict is :fits { efforts[..row + 1].sum(takes) <= available.units }
-  claim if verdict is :doesnt_fit { efforts[..row + 1].sum(takes) > available.units }
+  spec fit = running(efforts)[row].fit(available)
+  claim if fit is :fits { efforts[..row + 1].sum(takes) <= available.units }
+  claim if fit is :doesnt_fit { efforts[..row + 1].sum(takes) > available.units }
 }
 
 // ## The terms that the claims use, in hundredths of a day

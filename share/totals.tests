@@ -1,7 +1,7 @@
 fn between(low: Days, high: Days) -> Effort { :estimated(Range { low, high }) }
 
 fn rows(efforts: [Effort], available: Days) -> List<Text> {
-  running(efforts).map(total => "{total.words()} ({total.verdict(available).label})")
+  running(efforts).map(total => "{total.words()} ({total.fit(available).label})")
 }
 
 test "each row has the total down to it" {
@@ -31,5 +31,5 @@ test "totals are exact, and may pass 1,000 days" {
 }
 
 test "no tasks come to 0 days, which fit" {
-  expect total_of([]).words() == "0 days" and total_of([]).verdict(0.01) == :fits
+  expect total_of([]).words() == "0 days" and total_of([]).fit(0.01) == :fits
 }

@@ -4,7 +4,8 @@ import server/backend { Tx, User }
 import server/private_rows { Private }
 import ../share/comparing { Answer, Reference, Verdict }
 import ../share/days { Days }
-import ../share/ranges { Range, range_changed }
+import ../share/ranges { Range }
+import ../share/refusals { range_changed }
 import ./access
 import ./rounds { Brief }
 import ./state { Entry, Estimate, Note, State }

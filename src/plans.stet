@@ -2,7 +2,7 @@
 import calls { Edit, Seen }
 import server/backend { Staff, Tx, User }
 import ../share/days { Days }
-import ../share/totals { Effort, Total, Verdict }
+import ../share/totals { Effort, Fit, Total }
 import ./access
 import ./results
 import ./state { Placement, Placements, Plan, PlanName, Round, State }
@@ -23,7 +23,7 @@ pub data ShownPlan {
   details: Details,
   tasks: List<PlannedTask>,
   total: Total,
-  verdict: Verdict,
+  verdict: Fit,  // Replies have always called it this. It's unrelated to comparing.Verdict.
 }
 
 fn planned_task(db: State, user: User, id: Str, round: Round) -> PlannedTask {
@@ -51,12 +51,12 @@ fn shown(db: State, user: User, id: Str, plan: Plan) -> ShownPlan {
   claim has_its_tasks(db, result)
   claim every task in result.tasks { counts_rightly(db, user, task) }
   claim totals.is_sum_of(result.total, result.tasks.map(task => task.effort))
-  claim result.verdict == result.total.verdict(plan.available)
+  claim result.verdict == result.total.fit(plan.available)
   claim if result.verdict is :fits { fits_at_worst(result.tasks, plan.available) }
 
   tasks = tasks_of(db, user, id)
   total = totals.total_of(tasks.map(task => task.effort))
-  ShownPlan { id, details: Details(plan), tasks, total, verdict: total.verdict(plan.available) }
+  ShownPlan { id, details: Details(plan), tasks, total, verdict: total.fit(plan.available) }
 }
 
 // Gives the newest first.

@@ -240,7 +240,7 @@ test "adding a task as its round or its plan is deleted leaves nothing dangling"
 
 // ## Totals on the screen
 
-// The running total and the verdict of each row.
+// The running total of each row, and whether it fits.
 fn rows(tab: BrowserTab) -> List<Text> {
   tab.texts(css(".tally > *")).chunks(2).map(pair => "{pair[0]} ({pair[1]})")
 }

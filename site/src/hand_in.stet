@@ -3,7 +3,8 @@ import calls { Seen }
 import editing { Draft }
 import icons { Icon }
 import router
-import ../../share/ranges { Range, range_changed }
+import ../../share/ranges { Range }
+import ../../share/refusals { range_changed }
 import ../../src/estimates { MyEstimate }
 import ../../src/rounds
 import ./layout { LongField }
@@ -11,7 +12,9 @@ import ./layout { LongField }
 pub view HandIn(round_id: Text, estimate: MyEstimate) {
   var draft = Draft.of(estimate.note)
 
-  // The range of a press that never reached the server, which so couldn't say that it has changed.
+  // The server refuses a press if the range has changed since, and says so. But in a long outage
+  // the page gives up sending, so that refusal never comes. This keeps the range of such a press.
+  // If `estimate` has another once the page is back in touch, the form shows the refusal itself.
   var unsent_for: Range? = none
 
   // This takes the focus from the buttons that it replaces.

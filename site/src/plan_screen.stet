@@ -4,13 +4,13 @@ import icons { Icon }
 import router
 import widgets/dialog
 import widgets/menus
-import ../../share/totals { in_days }
+import ../../share/days { in_days_with_commas }
 import ../../src/account
 import ../../src/plans { Outline, ShownPlan }
 import ./layout { Shell }
 import ./plan_forms { EditPlanDialog }
 import ./plan_tasks { EditableTasks, PlanTasks }
-import ./plan_totals { Gauge, VerdictBadge, task_count }
+import ./plan_totals { FitBadge, Gauge, task_count }
 import ./task_picker { TaskPicker }
 
 view PlanScreen(id: Text) at "/plans/{id}" in Shell {
@@ -21,7 +21,7 @@ view PlanScreen(id: Text) at "/plans/{id}" in Shell {
   <header>
     <hgroup>
       <h1>{@plan.details.name}</h1>
-      <p>"{in_days(@plan.details.available)} available"</p>
+      <p>"{in_days_with_commas(@plan.details.available)} available"</p>
     </hgroup>
     if @is_lead { <PlanButtons plan={@plan}/> }
   </header>
@@ -29,11 +29,13 @@ view PlanScreen(id: Text) at "/plans/{id}" in Shell {
     <h2 class="eyebrow">"Total"</h2>
     <div class="row">
       <p class="big-range">{@plan.total.words()}</p>
-      <VerdictBadge verdict={@plan.verdict}/>
+      <FitBadge fit={@plan.verdict}/>
     </div>
     <p class="muted">{task_count(@plan)}</p>
     <Gauge total={@plan.total} available={@plan.details.available}/>
-    <small class="limit-label" aria-hidden="true">{in_days(@plan.details.available)}</small>
+    <small class="limit-label" aria-hidden="true">
+      {in_days_with_commas(@plan.details.available)}
+    </small>
   </div>
 
   // This takes the focus when the row that had it is removed.

@@ -1,8 +1,8 @@
 // A plan's tasks, each with the total down to it.
 import icons { Icon }
 import extra/sortable
-import ../../share/days { Days }
-import ../../share/totals { Effort, Total, in_days }
+import ../../share/days { Days, in_days_with_commas }
+import ../../share/totals { Effort, Total }
 import ../../src/plans { PlannedTask, ShownPlan }
 import ./plan_totals { Tally }
 
@@ -85,7 +85,7 @@ view RemoveButton(plan_id: Text, task: PlannedTask) {
 
 pub fn effort_words(effort: Effort) -> Text {
   match effort {
-    :took(days) => "Took {in_days(days)}"
+    :took(days) => "Took {in_days_with_commas(days)}"
     :estimated(_) => effort.counts_for().words()
     :not_estimated => "Not estimated"
   }

@@ -1,16 +1,16 @@
-// How a total and its verdict are shown, for a plan or for one of its rows.
+// How a total is shown, and whether it fits, for a plan or for one of its rows.
 import ../../share/days { Days, Hundredths }
-import ../../share/totals { Total, Verdict }
+import ../../share/totals { Fit, Total }
 import ../../src/plans { ShownPlan }
 
-pub view VerdictBadge(verdict: Verdict) {
+pub view FitBadge(fit: Fit) {
   <span
     class="badge"
-    class.success={verdict is :fits}
-    class.warning={verdict is :might_fit}
-    class.danger={verdict is :doesnt_fit}
+    class.success={fit is :fits}
+    class.warning={fit is :might_fit}
+    class.danger={fit is :doesnt_fit}
   >
-    {verdict.label}
+    {fit.label}
   </span>
 }
 
@@ -18,7 +18,7 @@ pub view Tally(total: Total, available: Days) {
   <div>
     <div class="tally">
       <strong>{total.words()}</strong>
-      <VerdictBadge verdict={total.verdict(available)}/>
+      <FitBadge fit={total.fit(available)}/>
     </div>
     <Gauge total={total} available={available}/>
   </div>
@@ -30,7 +30,7 @@ pub view Gauge(total: Total, available: Days) {
   live low = percent_at(total.low, available)
   live high = total.high.map(days => percent_at(days, available)) else 100.0
 
-  <div class="gauge" data-verdict={total.verdict(available).name} aria-hidden="true">
+  <div class="gauge" data-verdict={total.fit(available).name} aria-hidden="true">
     <div class="track">
       <div class="least" style.width="{@low}%"></div>
       <div class="most" class.open={total.high is none} style.width="{@high - @low}%"></div>

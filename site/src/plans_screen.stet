@@ -1,6 +1,6 @@
 // Every plan, newest first.
 import icons { Icon }
-import ../../share/totals { in_days }
+import ../../share/days { in_days_with_commas }
 import ../../src/account
 import ../../src/plans { ShownPlan }
 import ./layout { Shell }
@@ -49,7 +49,7 @@ view PlanRow(plan: ShownPlan) {
   <div class="plan-row">
     <div class="titled">
       <a href="/plans/{plan.id}">{plan.details.name}</a>
-      <small>"{in_days(plan.details.available)} available · {task_count(plan)}"</small>
+      <small>"{in_days_with_commas(plan.details.available)} available · {task_count(plan)}"</small>
     </div>
     <Tally total={plan.total} available={plan.details.available}/>
   </div>
