@@ -41,7 +41,6 @@ Names:
 - A long name wraps, except for someone's own name in the header, which is cut short, or left to its initials on a narrow screen.
 
 The shelf and the forms:
-- A task takes more than 0 days and at most 1,000, to two decimal places. A title has up to 120 characters, and a description or a note up to 2,000. A plan's days available and its name have the limits of a task's days and title.
 - A pasted list is added whole or not at all, and pasting it again adds its tasks again. A line is refused if its last comma could be inside a number, as in "Fix typo, 0,5" or "Python 3,5".
 - Cancel or Escape discards a form that opens over the screen, and a click beside it does nothing. A task's edit form shuts if the task leaves the shelf, and stays shut if it comes back.
 - The shelf's edit form and "Correct the days" always say that rounds already open will still use the task as it was.
