@@ -136,11 +136,7 @@ fn nth_by(ranges: [Range], position: Size, end: pure fn(Range) -> Int) -> Range 
   claim ranges.count(range => end(range) >= end(result)) >= ranges.size - position
   claim ranges.count(range => end(range) > end(result)) < ranges.size - position
 
-  in_order = ranges.sorted_by(range => end(range))
-  found = in_order[position]
-  prove in_order[position..].count(range => end(range) < end(found)) == 0
-  prove in_order[..position + 1].count(range => end(range) <= end(found)) == position + 1
-  found
+  ranges.sorted_by(range => end(range))[position]
 }
 
 // ## The terms that the claims use

@@ -42,6 +42,8 @@ pub fn running(efforts: [Effort]) -> List<Total> {
   var totals = List<Total>(), so_far = no_days
   for at, effort in efforts {
     invariant totals.size == at and is_sum_of(so_far, efforts[..at])
+
+    // Each row so far has the total down to it, which is what's claimed of them all.
     invariant every i, total in totals { is_sum_of(total, efforts[..i + 1]) }
 
     so_far = so_far.plus(effort.counts_for())
