@@ -156,7 +156,15 @@ const box = "Search rounds"
 
 fn type_search(tab: BrowserTab, typed: Str) {
   tab.type(box, typed)
-  wait(300ms)
+  wait_for_search(tab)
+}
+
+// Gives the page 300 ms. A simulated tab sometimes sends nothing until it's next read, so this
+// reads it once the pause in the typing is over, and leaves time for the reply.
+fn wait_for_search(tab: BrowserTab) {
+  wait(250ms)
+  _ = tab.value(box)
+  wait(50ms)
 }
 
 fn searching(person: TestClient, typed: Str) -> BrowserTab {
@@ -349,7 +357,7 @@ test "a note's markup is shown as typed, and the longest fits a phone" with scen
 
     type_search(tab, "")
     tab.paste(box, note)
-    wait(300ms)
+    wait_for_search(tab)
     expect tab.texts(css("mark")) == [note]
     expect not tab.overflows_horizontally(css("html, .found, .found li, .found p"))
   })
